@@ -1,0 +1,63 @@
+// One year's measurements, and what makes them fit to use.
+
+// One year's survey, as three arrays with an item for each point. All are in one unit of length.
+pub data Survey {
+  // Horizontal distances along the line, in increasing order.
+  distances: [F64],
+  heights: [F64],
+  // The standard deviation of each height. A point's weight is one over its square.
+  errors: [F64],
+}
+
+// Why a survey can't be used. A number is the index of the first point that's at fault.
+pub type Flaw =
+  | sizes_differ
+  | too_few_points
+  | bad_distance(Size)
+  | bad_height(Size)
+  | bad_error(Size)
+  | out_of_order(Size)
+
+// It takes three points to see a bend, and one more to leave out.
+pub const min_points = 4
+
+// The fit multiplies about a dozen lengths together. Within these bounds no such product overflows
+// a double, which could give a wrong answer that looks like a right one.
+pub const min_length = 1e-20
+pub const max_length = 1e20
+
+pub fn Survey.size(self) -> Size { @distances.size }
+
+pub spec fn Survey.is_usable(self) -> Bool {
+  @heights.size == @distances.size
+    and @errors.size == @distances.size
+    and @distances.size >= min_points
+    and every i in 0..@distances.size { @is_usable_point(i) }
+}
+
+spec fn Survey.is_usable_point(self, i: Int) -> Bool {
+  0 <= i < min(@distances.size, min(@heights.size, @errors.size))
+    and @distances[i].abs() <= max_length
+    and @heights[i].abs() <= max_length
+    and min_length <= @errors[i] <= max_length
+    and (i == 0 or @distances[i] - @distances[i - 1] >= min_length)
+}
+
+pub fn Survey.flaw(self) -> Flaw? {
+  claim (result is none) == @is_usable()
+
+  if @heights.size != @size() or @errors.size != @size() { return :sizes_differ }
+  if @size() < min_points { return :too_few_points }
+
+  // Each test is written so that a NaN fails it.
+  for i, distance in @distances {
+    if not distance.abs() <= max_length { return :bad_distance(i) }
+    if not @heights[i].abs() <= max_length { return :bad_height(i) }
+    if not min_length <= @errors[i] <= max_length { return :bad_error(i) }
+
+    // A point that's listed twice would predict itself, and so defeat cross-validation.
+    if i > 0 and not distance - @distances[i - 1] >= min_length { return :out_of_order(i) }
+  }
+
+  none
+}
