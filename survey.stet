@@ -28,6 +28,8 @@ pub const max_length = 1e20
 
 pub fn Survey.size(self) -> Size { @distances.size }
 
+pub fn Survey.weight(self, i: Size) -> F64 { 1.0 / (@errors[i] * @errors[i]) }
+
 pub spec fn Survey.is_usable(self) -> Bool {
   @heights.size == @distances.size
     and @errors.size == @distances.size

@@ -1,0 +1,28 @@
+// Made-up surveys for the tests.
+
+import random
+import ./survey { Survey }
+
+// A survey that owns its numbers.
+pub data Sample { distances: List<F64>, heights: List<F64>, errors: List<F64> }
+
+pub fn Sample.survey(self) -> Survey {
+  Survey { distances: @distances, heights: @heights, errors: @errors }
+}
+
+// Surveys a shape from distance 0, at steps of 1 to 3, with noise of 0.001 to 0.003.
+pub fn surveyed(seed: Int, size: Size, shape: fn(F64) -> F64) -> Sample {
+  var rng = random.new(seed), distance = 0.0
+  var sample = Sample { distances: [], heights: [], errors: [] }
+  for _ in 0..size {
+    error = 0.001 + 0.002 * rng.float()
+    sample.distances.push(distance)
+    sample.heights.push(shape(distance) + error * rng.normal())
+    sample.errors.push(error)
+    distance += 1.0 + 2.0 * rng.float()
+  }
+
+  sample
+}
+
+pub fn hills(distance: F64) -> F64 { 0.3 * (distance / 15.0).sin() }
