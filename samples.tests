@@ -26,3 +26,11 @@ pub fn surveyed(seed: Int, size: Size, shape: fn(F64) -> F64) -> Sample {
 }
 
 pub fn hills(distance: F64) -> F64 { 0.3 * (distance / 15.0).sin() }
+
+pub fn level(_distance: F64) -> F64 { 0.0 }
+
+// Returns the same points, with the ground's movement added to their heights.
+pub fn Sample.moved(self, movement: fn(F64) -> F64) -> Sample {
+  heights = List.filled_by(@heights.size, i => @heights[i] + movement(@distances[i]))
+  Sample { ..self, heights }
+}
