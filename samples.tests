@@ -34,3 +34,26 @@ pub fn Sample.moved(self, movement: fn(F64) -> F64) -> Sample {
   heights = List.filled_by(@heights.size, i => @heights[i] + movement(@distances[i]))
   Sample { ..self, heights }
 }
+
+// A bell-shaped sag. Its curvature is depth / width^2 at the bottom.
+pub fn sag(distance: F64, center: F64, width: F64, depth: F64) -> F64 {
+  -depth * (-((distance - center) / width).powi(2) / 2.0).exp()
+}
+
+// Returns the survey without its points between two distances.
+pub fn Sample.without(self, start: F64, end: F64) -> Sample {
+  var kept = Sample { distances: [], heights: [], errors: [] }
+  for i, distance in @distances {
+    if start < distance < end { continue }
+    kept.distances.push(distance)
+    kept.heights.push(@heights[i])
+    kept.errors.push(@errors[i])
+  }
+
+  kept
+}
+
+// Returns the same points, with a shape's true heights.
+pub fn Sample.exactly(self, shape: fn(F64) -> F64) -> Sample {
+  Sample { ..self, heights: @distances.map(shape) }
+}

@@ -1,0 +1,132 @@
+import ./samples { Sample, hills, level, sag, surveyed }
+import ./stretches { Verdict }
+
+type Points = Int where 4 <= it <= 60
+type Outcome { stations: List<F64>, changes: List<F64>, report: Report }
+
+const usual = Limits { max_change: 0.001, max_gap: 5.0 }
+
+fn run(before: Sample, after: Sample, limits: Limits = usual) -> Outcome {
+  room = before.distances.size + after.distances.size
+  var stations = List.filled(room, 0.0), changes = List.filled(room, 0.0)
+  report = compare(before.survey(), after.survey(), limits, edit stations, edit changes)
+  stations.truncate(report.station_count)
+  changes.truncate(report.station_count)
+  Outcome { stations, changes, report }
+}
+
+fn Outcome.verdicts(self) -> List<Verdict> { @report.stretches.map(stretch => stretch.verdict) }
+
+fn Outcome.flagged(self) -> List<Stretch> {
+  @report.stretches.filter(stretch => stretch.verdict == :flagged)
+}
+
+fn Outcome.largest_change(self) -> F64 {
+  known = @changes.filter(change => not change.is_nan())
+  known.map(change => change.abs()).max() else panic("nothing is known")
+}
+
+fn sagging(distance: F64) -> F64 { hills(distance) + sag(distance, 300.0, 10.0, 0.4) }
+
+test "exact heights give a new sag's true curvature" {
+  seed = each(1..=5)
+  outcome =
+    run(surveyed(seed, 300, level).exactly(hills), surveyed(-seed, 280, level).exactly(sagging))
+
+  // A cubic spline's curvature is off by about span^2 / 12 times the fourth derivative, or 1e-4.
+  for k, station in outcome.stations {
+    if not 20.0 < station < 520.0 { continue }
+    z = (station - 300.0) / 10.0
+    expect (outcome.changes[k] - 0.004 * (1.0 - z * z) * (-z * z / 2.0).exp()).abs() < 1e-4
+  }
+
+  // The pipe bends up at the bottom of the sag, and down at its two shoulders.
+  flagged = outcome.flagged()
+  for peak in [283.0, 300.0, 317.0] { expect flagged.any(it => it.start < peak < it.end) }
+  expect flagged.all(stretch => 265.0 < stretch.start and stretch.end < 335.0)
+}
+
+test "a new sag is found among old hills, through noise" {
+  // Noise alone puts about 0.0003 into each change, and up to 0.001 somewhere along the line.
+  seed = each(1..=5)
+  limits = Limits { ..usual, max_change: 0.002 }
+  flagged = run(surveyed(seed, 300, hills), surveyed(-seed, 280, sagging), limits).flagged()
+  expect flagged.any(stretch => stretch.start < 300.0 < stretch.end)
+  expect flagged.all(stretch => 265.0 < stretch.start and stretch.end < 335.0)
+}
+
+test "a pipe that hasn't moved is acceptable between its ends" {
+  seed = each(1..=5)
+  outcome = run(surveyed(seed, 300, hills), surveyed(-seed, 280, hills))
+  expect outcome.verdicts() == [:unknown, :acceptable, :unknown]
+}
+
+test "a shift or a tilt shows no bending" (seed: Int, size: Points, shift: i16, tilt: i8) {
+  before = surveyed(seed, size, hills)
+  after = before.moved(distance => F64(shift) / 10.0 + F64(tilt) / 100.0 * distance)
+
+  // Heights of up to 3,500 are rounded by up to 2.3e-13, and points are at least 1 apart.
+  expect run(before, after).largest_change() <= 3e-12
+}
+
+test "a straight pipe shows no bending, wherever each year's points are" (seed: i32, tilt: i8) {
+  before = surveyed(seed, 30, level).exactly(distance => 800.0 - 0.03 * distance)
+  after = surveyed(Int(seed) + 1, 40, level).exactly(distance => F64(tilt) / 100.0 * distance)
+  expect run(before, after).largest_change() <= 1e-12
+}
+
+test "a gap in either year is unknown, with the span on each side of it" {
+  whole = surveyed(1, 200, hills)
+  holed = whole.without(100.0, 150.0)
+  outcome = if each(true, false) { run(whole, holed) } else { run(holed, whole) }
+  edge = holed.distances.count(distance => distance <= 100.0) - 1
+  [gap] = outcome.report.stretches.filter(it => it.start < 125.0 < it.end) else panic("no stretch")
+  expect gap.verdict == :unknown
+  expect (gap.start, gap.end) == (holed.distances[edge - 1], holed.distances[edge + 2])
+}
+
+test "surveys of different places show nothing" {
+  whole = surveyed(1, 100, hills)
+  outcome = run(whole.without(-1.0, 100.0), whole.without(100.0, 999.0))
+  expect outcome.verdicts() == [:unknown] and outcome.changes.all(change => change.is_nan())
+}
+
+test "surveys that are all gaps show nothing" {
+  outcome = run(surveyed(1, 9, hills), surveyed(2, 9, hills), Limits { ..usual, max_gap: 0.5 })
+  expect outcome.verdicts() == [:unknown] and outcome.report.smoothness_before is none
+}
+
+test "a wild height that's marked as uncertain raises no flag" {
+  before = surveyed(1, 100, hills)
+  var after = surveyed(2, 100, hills)
+  after.heights[50] += 1.0
+  expect run(before, after).verdicts().has(:flagged)
+  after.errors[50] = 1.0
+  expect not run(before, after).verdicts().has(:flagged)
+}
+
+test "swapping the years reverses each change" {
+  (first, second) = (surveyed(1, 200, hills), surveyed(2, 200, sagging))
+  backward = run(second, first).changes.map(change => (0.0 - change).bits())
+  expect run(first, second).changes.map(change => change.bits()) == backward
+}
+
+test "bad input is refused" {
+  good = surveyed(1, 10, hills)
+  expect run(surveyed(1, 3, hills), good) fails :bad_before(:too_few_points)
+  expect run(good, good.moved(_ => F64.nan())) fails :bad_after(:bad_height(0))
+  bad = each(0.0, -1.0, F64.nan())
+  expect run(good, good, Limits { ..usual, max_change: bad }) fails :bad_max_change
+  expect run(good, good, Limits { ..usual, max_gap: bad }) fails :bad_max_gap
+}
+
+test "each array needs room for the stations, and no more" {
+  sample = surveyed(1, 10, hills)
+  survey = sample.survey()
+  var short = [7.0; 9], exact = [7.0; 10], long = [7.0; 11]
+  expect compare(survey, survey, usual, edit short, edit exact) fails :no_room(10)
+  expect compare(survey, survey, usual, edit exact, edit short) fails :no_room(10)
+  expect short == [7.0; 9] and exact == [7.0; 10]
+  expect compare(survey, survey, usual, edit exact, edit long).station_count == 10
+  expect exact[..] == sample.distances[..] and long[10] == 7.0
+}
