@@ -1,9 +1,10 @@
 // Finds where a pipe has bent between two elevation surveys.
 
 import ./curve
+import ./rules { flags_are_separate, is_clear, is_flagged, is_justified, is_surveyed }
 import ./smoothness
-import ./stations { merge, resample }
-import ./stretches { Stretch }
+import ./stations { is_increasing, merge, resample }
+import ./stretches { Stretch, divides }
 import ./survey { Flaw, Survey }
 
 // What the engineers will accept. Both have to be above zero.
@@ -38,11 +39,59 @@ export fn compare(
   edit stations: [F64],
   edit changes: [F64],
 ) -> Report fails Problem {
+  // Good input is never refused, bad input always is, and a refusal writes nothing.
+  spec is_usable =
+    before.is_usable() and after.is_usable() and limits.max_change > 0.0 and limits.max_gap > 0.0
+
+  claim if not is_usable { fails }
+  claim if is_usable and min(stations.size, changes.size) >= before.size() + after.size() {
+    succeeds
+  }
+
+  claim if fails {
+    identical(stations, old stations) and identical(changes, old changes)
+  }
+
+  // The stations are the surveys' distances, in order, and the stretches divide up the line.
+  claim if succeeds { result.station_count <= min(stations.size, changes.size) }
+  claim if succeeds { is_increasing(stations[..result.station_count]) }
+  claim if succeeds {
+    every distance in before.distances + after.distances {
+      stations[..result.station_count].has(distance)
+    }
+  }
+
+  claim if succeeds { divides(result.stretches, stations[..result.station_count]) }
+
+  // Flagged stretches are ordered, separate, and cover every station above the limit.
+  claim if succeeds { flags_are_separate(result.stretches) }
+  claim if succeeds {
+    every k in 0..result.station_count {
+      if changes[k].abs() > limits.max_change { is_flagged(result.stretches, k) }
+    }
+  }
+
+  // A stretch is only flagged for a reason, and only acceptable if all of it is known to be.
+  claim if succeeds {
+    every stretch in result.stretches { is_justified(stretch, changes, limits.max_change) }
+  }
+
+  // A stretch that reaches into a gap in either survey, or past an end, is unknown.
+  claim if succeeds {
+    every stretch in result.stretches {
+      stretch.verdict == :unknown
+        or (is_surveyed(stretch, before.distances, limits.max_gap)
+          and is_surveyed(stretch, after.distances, limits.max_gap))
+    }
+  }
+
   if before.flaw() is some(flaw) { fail :bad_before(flaw) }
   if after.flaw() is some(flaw) { fail :bad_after(flaw) }
   if not limits.max_change > 0.0 { fail :bad_max_change }
   if not limits.max_gap > 0.0 { fail :bad_max_gap }
 
+  proof rules.distances_increase(before)
+  proof rules.distances_increase(after)
   merged = merge(before.distances, after.distances)
   count = merged.size
   if stations.size < count or changes.size < count { fail :no_room(count) }
@@ -50,18 +99,40 @@ export fn compare(
   gap = limits.max_gap
   (smoothness_before, smoothness_after) =
     smoothness.choose(curve.parts(before, gap), curve.parts(after, gap))
-  earlier = resample(before.distances, curve.curvatures(before, gap, smoothness_before), merged)
-  later = resample(after.distances, curve.curvatures(after, gap, smoothness_after), merged)
+  earlier = curvatures_at(merged, before, gap, smoothness_before)
+  later = curvatures_at(merged, after, gap, smoothness_after)
   found = List.filled_by(count, k => change(earlier[k], later[k]))
+  listed = stretches.list(merged, found, limits.max_change)
+
+  proof rules.separates_flags(listed, merged)
+  prove every k in 0..count {
+    found[k].is_nan()
+      or (is_clear(merged[k], before.distances, gap) and is_clear(merged[k], after.distances, gap))
+  }
+
+  prove every stretch in listed {
+    if stretch.verdict != :unknown {
+      is_surveyed(stretch, before.distances, gap) and is_surveyed(stretch, after.distances, gap)
+    }
+  } by {
+    rules.stays_surveyed(stretch, merged, before.distances, gap)
+    rules.stays_surveyed(stretch, merged, after.distances, gap)
+  }
 
   stations[..count].copy_from(merged)
   changes[..count].copy_from(found)
-  Report {
-    station_count: count,
-    stretches: stretches.list(merged, found, limits.max_change),
-    smoothness_before,
-    smoothness_after,
+  Report { station_count: count, stretches: listed, smoothness_before, smoothness_after }
+}
+
+fn curvatures_at(stations: [F64], survey: Survey, max_gap: F64, chosen: F64?) -> List<F64?> {
+  proved require is_increasing(stations), is_increasing(survey.distances), survey.size() > 0
+
+  claim result.size == stations.size
+  claim every k in 0..stations.size {
+    if result[k] is not none { is_clear(stations[k], survey.distances, max_gap) }
   }
+
+  resample(survey.distances, curve.curvatures(survey, max_gap, chosen), stations)
 }
 
 fn change(earlier: F64?, later: F64?) -> F64 {

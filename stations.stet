@@ -71,15 +71,15 @@ pub fn resample(distances: [F64], curvatures: [F64?], stations: [F64]) -> List<F
   found
 }
 
-// Whether a station is within the survey, and each span that it touches has a known end.
+// Whether each point of unknown curvature has another point between it and the station, or at the
+// station.
 pub spec fn is_among_known(distances: [F64], curvatures: [F64?], station: F64) -> Bool {
-  0 < distances.size == curvatures.size
-    and distances[0] <= station <= distances[distances.size - 1]
-    and every i in 0..distances.size - 1 {
-      if distances[i] <= station <= distances[i + 1] {
-        curvatures[i] is not none or curvatures[i + 1] is not none
-      }
+  distances.size == curvatures.size and every i in 0..distances.size {
+    if curvatures[i] is none {
+      (i > 0 and station <= distances[i - 1])
+        or (i + 1 < distances.size and distances[i + 1] <= station)
     }
+  }
 }
 
 // `next` is the first point that isn't short of the station.

@@ -42,6 +42,10 @@ pub fn list(stations: [F64], changes: [F64], limit: F64) -> List<Stretch> {
   require stations.size >= 2, changes.size == stations.size
 
   claim divides(result, stations)
+  claim every k in 0..stations.size - 1 {
+    any stretch in result { stretch.first_station <= k < stretch.last_station }
+  }
+
   claim every stretch in result {
     every k in stretch.first_station..stretch.last_station {
       stretch.verdict == judge(changes[k], changes[k + 1], limit)
@@ -54,6 +58,10 @@ pub fn list(stations: [F64], changes: [F64], limit: F64) -> List<Stretch> {
     invariant if first == 0 { stretches.is_empty() } else { divides(stretches, stations[..=first]) }
     invariant if 0 < first < stations.size - 1 {
       stretches[stretches.size - 1].verdict != judge(changes[first], changes[first + 1], limit)
+    }
+
+    invariant every k in 0..first {
+      any stretch in stretches { stretch.first_station <= k < stretch.last_station }
     }
 
     invariant every stretch in stretches {

@@ -1,0 +1,131 @@
+// The terms that `compare` states its rules in, and the lemmas behind them. None of this runs.
+
+import ./curve { is_gap }
+import ./stations { is_among_known, is_increasing }
+import ./stretches { Stretch, divides, judge }
+import ./survey { Survey }
+
+// Whether each flagged stretch ends before any later one starts.
+pub spec fn flags_are_separate(stretches: [Stretch]) -> Bool {
+  every j in 0..stretches.size {
+    every i in 0..j {
+      if stretches[i].verdict == :flagged and stretches[j].verdict == :flagged {
+        stretches[i].end < stretches[j].start
+      }
+    }
+  }
+}
+
+pub spec fn is_flagged(stretches: [Stretch], station: Int) -> Bool {
+  any stretch in stretches {
+    stretch.verdict == :flagged and stretch.first_station <= station <= stretch.last_station
+  }
+}
+
+// Whether each span of a stretch has a reason for its verdict.
+pub spec fn is_justified(stretch: Stretch, changes: [F64], limit: F64) -> Bool {
+  stretch.last_station < changes.size and every k in stretch.first_station..stretch.last_station {
+    match stretch.verdict {
+      :acceptable => changes[k].abs() <= limit and changes[k + 1].abs() <= limit
+      :flagged => changes[k].abs() > limit or changes[k + 1].abs() > limit
+      :unknown => changes[k].is_nan() or changes[k + 1].is_nan()
+    }
+  }
+}
+
+// Whether a stretch is between a survey's ends, and reaches into none of its gaps.
+pub spec fn is_surveyed(stretch: Stretch, distances: [F64], max_gap: F64) -> Bool {
+  distances.size > 0
+    and distances[0] <= stretch.start
+    and stretch.end <= distances[distances.size - 1]
+    and every i in 0..distances.size - 1 {
+      if is_gap(distances, i, max_gap) {
+        stretch.end <= distances[i] or distances[i + 1] <= stretch.start
+      }
+    }
+}
+
+// Whether a station is between a survey's ends, and touches neither an end nor a gap.
+pub spec fn is_clear(station: F64, distances: [F64], max_gap: F64) -> Bool {
+  distances.size > 0
+    and distances[0] < station < distances[distances.size - 1]
+    and every i in 0..distances.size - 1 {
+      if is_gap(distances, i, max_gap) { station < distances[i] or distances[i + 1] < station }
+    }
+}
+
+pub proof fn steps_add_up(xs: [F64]) {
+  require xs.size > 0, xs[0] == xs[0], every i in 1..xs.size { xs[i - 1] < xs[i] }
+
+  claim is_increasing(xs)
+
+  if xs.size > 1 { steps_add_up(xs[..xs.size - 1]) }
+}
+
+pub proof fn distances_increase(survey: Survey) {
+  require survey.is_usable()
+
+  claim is_increasing(survey.distances)
+
+  prove every i in 1..survey.distances.size { survey.distances[i - 1] < survey.distances[i] }
+
+  steps_add_up(survey.distances)
+}
+
+pub proof fn keeps_order(stretches: [Stretch], stations: [F64], i: Int, j: Int) {
+  require divides(stretches, stations), 0 <= i < j < stretches.size
+
+  claim stretches[i].last_station <= stretches[j].first_station
+  claim j == i + 1 or stretches[i].last_station < stretches[j].first_station
+
+  if j > i + 1 { keeps_order(stretches, stations, i, j - 1) }
+}
+
+pub proof fn separates_flags(stretches: [Stretch], stations: [F64]) {
+  require divides(stretches, stations), is_increasing(stations)
+
+  claim flags_are_separate(stretches)
+
+  prove every j in 0..stretches.size {
+    every i in 0..j {
+      j == i + 1 or stretches[i].last_station < stretches[j].first_station
+    }
+  } by {
+    keeps_order(stretches, stations, i, j)
+  }
+}
+
+// A stretch can't reach into a gap, or past an end, without a whole span doing so, because the
+// gap's ends are stations too.
+pub proof fn stays_surveyed(stretch: Stretch, stations: [F64], distances: [F64], max_gap: F64) {
+  require is_increasing(stations), is_increasing(distances)
+  require every distance in distances { stations.has(distance) }
+  require stretch.first_station < stretch.last_station < stations.size
+  require identical(stretch.start, stations[stretch.first_station])
+  require identical(stretch.end, stations[stretch.last_station])
+  require every k in stretch.first_station..stretch.last_station {
+    is_clear(stations[k], distances, max_gap) or is_clear(stations[k + 1], distances, max_gap)
+  }
+
+  claim is_surveyed(stretch, distances, max_gap)
+
+  prove is_clear(stations[stretch.first_station], distances, max_gap)
+    or is_clear(stations[stretch.first_station + 1], distances, max_gap)
+  prove is_clear(stations[stretch.last_station - 1], distances, max_gap)
+    or is_clear(stations[stretch.last_station], distances, max_gap)
+  prove distances[0] <= stretch.start
+  prove stretch.end <= distances[distances.size - 1]
+  prove every i in 0..distances.size - 1 {
+    if is_gap(distances, i, max_gap) {
+      stretch.end <= distances[i] or distances[i + 1] <= stretch.start
+    }
+  } by {
+    prove stations.has(distances[i]) and stations.has(distances[i + 1])
+    if stations.find(distances[i]) is some(edge) {
+      k = max(edge, stretch.first_station)
+      prove if k < stretch.last_station {
+        is_clear(stations[k], distances, max_gap) or is_clear(stations[k + 1], distances, max_gap)
+      }
+    }
+  }
+}
