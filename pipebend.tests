@@ -1,3 +1,4 @@
+import random
 import ./samples { Sample, hills, level, sag, surveyed }
 import ./stretches { Verdict }
 
@@ -129,4 +130,59 @@ test "each array needs room for the stations, and no more" {
   expect short == [7.0; 9] and exact == [7.0; 10]
   expect compare(survey, survey, usual, edit exact, edit long).station_count == 10
   expect exact[..] == sample.distances[..] and long[10] == 7.0
+}
+
+type Step = Int where 1 <= it <= 7
+type Steps = List<Step> where 4 <= it.size <= 20
+
+// Whole distances make the two years share points, and make spans of exactly the most allowed.
+fn stepped(steps: [Step]) -> Sample {
+  distances = List.filled_by(steps.size, i => F64(steps[..=i].sum(step => Int(step))))
+  Sample { distances, heights: distances.map(hills), errors: distances.map(_ => 0.002) }
+}
+
+// A plain reading of the rule: a station needs four points in a row around it, with no gap.
+fn shows(sample: Sample, station: F64) -> Bool {
+  x = sample.distances
+  for i in 0..x.size - 3 {
+    has_gap = [i, i + 1, i + 2].any(j => x[j + 1] - x[j] > usual.max_gap)
+    if not has_gap and x[i + 1] <= station <= x[i + 2] { return true }
+  }
+
+  false
+}
+
+test "a change is known exactly where both surveys show it" (first: Steps, second: Steps) {
+  (before, after) = (stepped(first), stepped(second))
+  outcome = run(before, after)
+  for k, station in outcome.stations {
+    expect outcome.changes[k].is_finite() == (shows(before, station) and shows(after, station))
+  }
+}
+
+test "the unit of length doesn't matter" {
+  (before, after) = (surveyed(1, 200, hills), surveyed(2, 200, sagging))
+  unit = F64(2).powi(each(-50, 10, 50))
+  [small, large] = [before, after].map(sample => Sample {
+    distances: sample.distances.map(x => x * unit),
+    heights: sample.heights.map(x => x * unit),
+    errors: sample.errors.map(x => x * unit),
+  }) else panic("there are two")
+
+  scaled = run(small, large, Limits { max_change: usual.max_change / unit, max_gap: 5.0 * unit })
+  plain = run(before, after)
+  expect scaled.verdicts() == plain.verdicts()
+  for k, change in plain.changes {
+    expect change.is_nan() or (scaled.changes[k] * unit - change).abs() <= 1e-15
+  }
+}
+
+test "the most extreme numbers that are allowed don't overflow" (seed: Int) {
+  var rng = random.new(seed)
+  distances: List<F64> = [-1e20, -1.0, -1e-20, 0.0, 1e-20, 2e-20, 1.0, 1e20]
+  heights = distances.map(_ => [-1e20, 0.0, 1e-20, 1.0, 1e20][rng.below(5)])
+  errors = distances.map(_ => [1e-20, 1.0, 1e20][rng.below(3)])
+  after = Sample { distances, heights, errors }
+  outcome = run(after.exactly(level), after, Limits { ..usual, max_gap: F64.infinity() })
+  expect outcome.changes[1..7].all(change => change.is_finite())
 }
