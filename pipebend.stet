@@ -28,6 +28,17 @@ pub data Report {
 // `no_room` holds the size that each array needs.
 pub type Problem = bad_before(Flaw) | bad_after(Flaw) | bad_max_change | bad_max_gap | no_room(Size)
 
+// Returns a message for a person, which counts points from 1. Free it when you've finished with it.
+export fn describe(problem: Problem) -> Text {
+  match problem {
+    :bad_before(flaw) => "the earlier survey can't be used: {flaw}"
+    :bad_after(flaw) => "the later survey can't be used: {flaw}"
+    :bad_max_change => "the limit on the change in curvature has to be above zero"
+    :bad_max_gap => "the limit on the distance between points has to be above zero"
+    :no_room(needed) => "each output array needs room for {needed} stations"
+  }
+}
+
 // Fits a curve to each survey, and compares them at every distance that either one measured. Those
 // distances go in `stations`, and the later curvature minus the earlier goes in `changes`, which is
 // positive at the bottom of a new sag, and NaN where it's unknown. The two surveys' sizes added

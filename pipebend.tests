@@ -186,3 +186,9 @@ test "the most extreme numbers that are allowed don't overflow" (seed: Int) {
   outcome = run(after.exactly(level), after, Limits { ..usual, max_gap: F64.infinity() })
   expect outcome.changes[1..7].all(change => change.is_finite())
 }
+
+test describe {
+  :bad_before(:too_few_points) => "the earlier survey can't be used: it has fewer than 4 points"
+  :bad_after(:out_of_order(7)) => "the later survey can't be used: point 8 isn't farther along than point 7"
+  :no_room(12)                 => "each output array needs room for 12 stations"
+}

@@ -18,6 +18,19 @@ pub type Flaw =
   | bad_error(Size)
   | out_of_order(Size)
 
+pub Flaw is Shown {
+  fn text(self) -> Text {
+    match self {
+      :sizes_differ => "its three arrays aren't the same size"
+      :too_few_points => "it has fewer than {min_points} points"
+      :bad_distance(i) => "point {i + 1}'s distance isn't a number between -1e20 and 1e20"
+      :bad_height(i) => "point {i + 1}'s height isn't a number between -1e20 and 1e20"
+      :bad_error(i) => "point {i + 1}'s error isn't a number between 1e-20 and 1e20"
+      :out_of_order(i) => "point {i + 1} isn't farther along than point {i}"
+    }
+  }
+}
+
 // It takes three points to see a bend, and one more to leave out.
 pub const min_points = 4
 

@@ -1,0 +1,134 @@
+// A small caller. It reads two surveys, and prints the verdict on each stretch of the line.
+// Each line of a survey file has a distance, a height and an error, or starts with #.
+#include <math.h>
+#include <stdio.h>
+#include <stdlib.h>
+#include <string.h>
+#include "pipebend.h"
+
+typedef struct {
+  double *distances, *heights, *errors;
+  size_t size, capacity;
+} Points;
+
+static _Noreturn void give_up(const char *what) {
+  perror(what);
+  exit(EXIT_FAILURE);
+}
+
+static double *resize(double *numbers, size_t size) {
+  numbers = realloc(numbers, (size ? size : 1) * sizeof *numbers);
+  if (!numbers) give_up("bends");
+  return numbers;
+}
+
+static void add_point(Points *points, double distance, double height, double error) {
+  if (points->size == points->capacity) {
+    points->capacity = 2 * points->capacity + 64;
+    points->distances = resize(points->distances, points->capacity);
+    points->heights = resize(points->heights, points->capacity);
+    points->errors = resize(points->errors, points->capacity);
+  }
+  points->distances[points->size] = distance;
+  points->heights[points->size] = height;
+  points->errors[points->size++] = error;
+}
+
+static Points read_points(const char *path) {
+  FILE *file = fopen(path, "r");
+  if (!file) give_up(path);
+
+  Points points = {0};
+  char *line = NULL;
+  size_t line_capacity = 0;
+  for (size_t number = 1; getline(&line, &line_capacity, file) >= 0; number++) {
+    const char *text = line + strspn(line, " \t\r\n");
+    if (*text == '\0' || *text == '#') continue;
+
+    double distance, height, error;
+    char extra;
+    if (sscanf(text, "%lf %lf %lf %c", &distance, &height, &error, &extra) != 3) {
+      fprintf(stderr, "%s:%zu: expected a distance, a height and an error\n", path, number);
+      exit(EXIT_FAILURE);
+    }
+    add_point(&points, distance, height, error);
+  }
+  if (!feof(file)) give_up(path);
+
+  free(line);
+  fclose(file);
+  return points;
+}
+
+static void free_points(Points *points) {
+  free(points->distances);
+  free(points->heights);
+  free(points->errors);
+}
+
+static pipebend_Survey as_survey(const Points *points) {
+  return (pipebend_Survey){
+    .distances = {points->distances, points->size},
+    .heights = {points->heights, points->size},
+    .errors = {points->errors, points->size},
+  };
+}
+
+static double read_number(const char *text) {
+  char *end;
+  double number = strtod(text, &end);
+  if (end != text && *end == '\0') return number;
+  fprintf(stderr, "%s isn't a number\n", text);
+  exit(EXIT_FAILURE);
+}
+
+static void print_stretch(const pipebend_Stretch *stretch, const double *stations, const double *changes) {
+  printf("%10.2f to %10.2f  ", stretch->start, stretch->end);
+  if (stretch->verdict == pipebend_Verdict_unknown) {
+    puts("unknown");
+    return;
+  }
+
+  // A flagged stretch may begin or end at a station whose change is NaN.
+  int64_t peak = stretch->first_station;
+  for (int64_t k = peak; k <= stretch->last_station; k++) {
+    if (isnan(changes[peak]) || fabs(changes[k]) > fabs(changes[peak])) peak = k;
+  }
+  const char *verdict = stretch->verdict == pipebend_Verdict_flagged ? "FLAGGED" : "acceptable";
+  printf("%-10s  largest change %+.2e at %.2f\n", verdict, changes[peak], stations[peak]);
+}
+
+int main(int argc, char **argv) {
+  if (argc != 5) {
+    fputs("usage: bends BEFORE AFTER MAX_CHANGE MAX_GAP\n", stderr);
+    return EXIT_FAILURE;
+  }
+
+  pipebend_Limits limits = {.max_change = read_number(argv[3]), .max_gap = read_number(argv[4])};
+  Points earlier = read_points(argv[1]), later = read_points(argv[2]);
+  pipebend_Survey before = as_survey(&earlier), after = as_survey(&later);
+
+  size_t room = earlier.size + later.size;
+  pipebend_MutableF64Slice stations = {resize(NULL, room), room}, changes = {resize(NULL, room), room};
+  pipebend_ReportOrProblem result = pipebend_compare(&before, &after, &limits, stations, changes);
+
+  int status = EXIT_SUCCESS;
+  if (result.kind == pipebend_ReportOrProblem_ok) {
+    for (size_t i = 0; i < result.ok.stretches.size; i++) {
+      print_stretch(&result.ok.stretches.data[i], stations.data, changes.data);
+    }
+    pipebend_drop_Report(&result.ok);
+  } else {
+    pipebend_Text message = pipebend_describe(&result.failed);
+    fprintf(stderr, "%.*s\n", (int)message.size, message.data);
+    pipebend_drop_Text(&message);
+    status = EXIT_FAILURE;
+  }
+
+  free(stations.data);
+  free(changes.data);
+  free_points(&earlier);
+  free_points(&later);
+  if (fflush(stdout) != 0) give_up("bends");
+  return status;
+}

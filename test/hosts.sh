@@ -1,0 +1,56 @@
+#!/bin/sh
+# Builds the library for C, and runs it from there. This starts in the project's folder.
+set -eu
+
+stet build --lib c pipebend.stet -o dist/c
+compile() {
+  cc -O2 -Wall -Wextra -iquote dist/c "hosts/c/$1.c" dist/c/pipebend_rt.c dist/c/libpipebend.a \
+    -pthread -lm -o "dist/$1"
+}
+
+# Takes an exit status and the arguments for bends, and reads what it should print.
+expect() {
+  wanted=$1 status=0
+  shift
+  dist/bends "$@" </dev/null >dist/printed.txt 2>&1 || status=$?
+  diff - dist/printed.txt
+  [ "$status" = "$wanted" ] || { echo "bends $* exited with $status, not $wanted"; exit 1; }
+}
+
+compile bends
+
+# The sample's sag has a true curvature of 0.3 / 12^2 = 2.08e-03, at 100.
+expect 0 samples/before.txt samples/after.txt 0.0015 10 <<END
+      0.00 to       4.50  unknown
+      4.50 to      93.60  acceptable  largest change +1.43e-03 at 93.60
+     93.60 to     106.70  FLAGGED     largest change +2.11e-03 at 99.90
+    106.70 to     195.90  acceptable  largest change +1.26e-03 at 106.70
+    195.90 to     248.20  unknown
+    248.20 to     292.30  acceptable  largest change -4.95e-04 at 277.00
+    292.30 to     299.60  unknown
+END
+
+expect 0 samples/before.txt samples/after.txt 0.0015 1 <<END
+      0.00 to     299.60  unknown
+END
+
+printf '0 1 0.1\n1 1 0.1\n2 1 0.1\n3 1 0.1\n' >dist/level.txt
+expect 0 dist/level.txt dist/level.txt 0.0015 10 <<END
+      0.00 to       1.00  unknown
+      1.00 to       2.00  acceptable  largest change +0.00e+00 at 1.00
+      2.00 to       3.00  unknown
+END
+
+printf '0 1 0.1\n2 1 0.1\n1 1 0.1\n3 1 0.1\n' >dist/bad.txt
+expect 1 dist/level.txt dist/bad.txt 0.0015 10 <<END
+the later survey can't be used: point 3 isn't farther along than point 2
+END
+
+expect 1 /dev/null dist/level.txt 0.0015 10 <<END
+the earlier survey can't be used: it has fewer than 4 points
+END
+
+printf '0 1 0.1\n2 1\n' >dist/bad.txt
+expect 1 dist/bad.txt dist/level.txt 0.0015 10 <<END
+dist/bad.txt:2: expected a distance, a height and an error
+END
