@@ -54,3 +54,6 @@ printf '0 1 0.1\n2 1\n' >dist/bad.txt
 expect 1 dist/bad.txt dist/level.txt 0.0015 10 <<END
 dist/bad.txt:2: expected a distance, a height and an error
 END
+
+compile full_size
+dist/full_size
