@@ -102,7 +102,7 @@ export fn compare(
   if not limits.max_gap > 0.0 { fail :bad_max_gap }
 
   proof rules.distances_increase(before)
-  proof rules.distances_increase(after)
+  proof rules.distances_increase(after)  // Merging relies on the order of both.
   merged = merge(before.distances, after.distances)
   count = merged.size
   if stations.size < count or changes.size < count { fail :no_room(count) }
@@ -116,6 +116,8 @@ export fn compare(
   listed = stretches.list(merged, found, limits.max_change)
 
   proof rules.separates_flags(listed, merged)
+
+  // A change is only known away from both surveys' gaps and ends, which keeps verdicts out of them.
   prove every k in 0..count {
     found[k].is_nan()
       or (is_clear(merged[k], before.distances, gap) and is_clear(merged[k], after.distances, gap))

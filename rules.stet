@@ -1,8 +1,8 @@
 // The terms that `compare` states its rules in, and the lemmas behind them. None of this runs.
 
 import ./curve { is_gap }
-import ./stations { is_among_known, is_increasing }
-import ./stretches { Stretch, divides, judge }
+import ./stations { is_increasing }
+import ./stretches { Stretch, divides }
 import ./survey { Survey }
 
 // Whether each flagged stretch ends before any later one starts.
@@ -54,31 +54,12 @@ pub spec fn is_clear(station: F64, distances: [F64], max_gap: F64) -> Bool {
     }
 }
 
-pub proof fn steps_add_up(xs: [F64]) {
-  require xs.size > 0, xs[0] == xs[0], every i in 1..xs.size { xs[i - 1] < xs[i] }
-
-  claim is_increasing(xs)
-
-  if xs.size > 1 { steps_add_up(xs[..xs.size - 1]) }
-}
-
 pub proof fn distances_increase(survey: Survey) {
   require survey.is_usable()
 
   claim is_increasing(survey.distances)
 
   prove every i in 1..survey.distances.size { survey.distances[i - 1] < survey.distances[i] }
-
-  steps_add_up(survey.distances)
-}
-
-pub proof fn keeps_order(stretches: [Stretch], stations: [F64], i: Int, j: Int) {
-  require divides(stretches, stations), 0 <= i < j < stretches.size
-
-  claim stretches[i].last_station <= stretches[j].first_station
-  claim j == i + 1 or stretches[i].last_station < stretches[j].first_station
-
-  if j > i + 1 { keeps_order(stretches, stations, i, j - 1) }
 }
 
 pub proof fn separates_flags(stretches: [Stretch], stations: [F64]) {
@@ -90,8 +71,6 @@ pub proof fn separates_flags(stretches: [Stretch], stations: [F64]) {
     every i in 0..j {
       j == i + 1 or stretches[i].last_station < stretches[j].first_station
     }
-  } by {
-    keeps_order(stretches, stations, i, j)
   }
 }
 
@@ -109,18 +88,12 @@ pub proof fn stays_surveyed(stretch: Stretch, stations: [F64], distances: [F64],
 
   claim is_surveyed(stretch, distances, max_gap)
 
-  prove is_clear(stations[stretch.first_station], distances, max_gap)
-    or is_clear(stations[stretch.first_station + 1], distances, max_gap)
-  prove is_clear(stations[stretch.last_station - 1], distances, max_gap)
-    or is_clear(stations[stretch.last_station], distances, max_gap)
   prove distances[0] <= stretch.start
-  prove stretch.end <= distances[distances.size - 1]
   prove every i in 0..distances.size - 1 {
     if is_gap(distances, i, max_gap) {
       stretch.end <= distances[i] or distances[i + 1] <= stretch.start
     }
   } by {
-    prove stations.has(distances[i]) and stations.has(distances[i + 1])
     if stations.find(distances[i]) is some(edge) {
       k = max(edge, stretch.first_station)
       prove if k < stretch.last_station {

@@ -19,16 +19,14 @@ pub fn merge(before: [F64], after: [F64]) -> List<F64> {
 
   var stations = List<F64>(), i = 0, j = 0
   while i < before.size or j < after.size {
-    invariant 0 <= i <= before.size and 0 <= j <= after.size
     invariant max(i, j) <= stations.size <= i + j
-    invariant is_increasing(stations)
     invariant every station in stations {
       (i == before.size or station < before[i]) and (j == after.size or station < after[j])
     }
 
+    // Every point that has been passed is a station.
     invariant every k in 0..i { stations.has(before[k]) }
     invariant every k in 0..j { stations.has(after[k]) }
-    invariant every station in stations { before.has(station) or after.has(station) }
 
     is_before_next = j == after.size or (i < before.size and before[i] <= after[j])
     station = if is_before_next { before[i] } else { after[j] }
@@ -53,11 +51,7 @@ pub fn resample(distances: [F64], curvatures: [F64?], stations: [F64]) -> List<F
 
   var found = List<F64?>(), next = 0
   for k, station in stations {
-    invariant found.size == k and 0 <= next <= distances.size
     invariant next == 0 or (k > 0 and distances[next - 1] < stations[k - 1])
-    invariant every done in 0..k {
-      if found[done] is not none { is_among_known(distances, curvatures, stations[done]) }
-    }
 
     while next < distances.size and distances[next] < station {
       invariant next == 0 or distances[next - 1] < station

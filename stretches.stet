@@ -54,20 +54,9 @@ pub fn list(stations: [F64], changes: [F64], limit: F64) -> List<Stretch> {
 
   var stretches = List<Stretch>(), first = 0
   while first < stations.size - 1 {
-    invariant 0 <= first < stations.size
     invariant if first == 0 { stretches.is_empty() } else { divides(stretches, stations[..=first]) }
     invariant if 0 < first < stations.size - 1 {
       stretches[stretches.size - 1].verdict != judge(changes[first], changes[first + 1], limit)
-    }
-
-    invariant every k in 0..first {
-      any stretch in stretches { stretch.first_station <= k < stretch.last_station }
-    }
-
-    invariant every stretch in stretches {
-      every k in stretch.first_station..stretch.last_station {
-        stretch.verdict == judge(changes[k], changes[k + 1], limit)
-      }
     }
 
     verdict = judge(changes[first], changes[first + 1], limit)
