@@ -1,5 +1,5 @@
 import random
-import ./samples { Sample, hills, level, sag, surveyed }
+import ./samples { Sample, elbow, hills, level, marked, sag, surveyed }
 import ./stretches { Verdict }
 
 type Points = Int where 4 <= it <= 60
@@ -191,4 +191,86 @@ test describe {
   :bad_before(:too_few_points) => "the earlier survey can't be used: it has fewer than 4 points"
   :bad_after(:out_of_order(7)) => "the later survey can't be used: point 8 isn't farther along than point 7"
   :no_room(12)                 => "each output array needs room for 12 stations"
+}
+
+// Pipes that were built with a bend, and are leveled at the same marks each year.
+
+const yearly = Limits { max_change: 0.0015, max_gap: 10.0 }
+
+fn Outcome.outline(self) -> Text {
+  @report.stretches.map(it => "{it.verdict} {it.start}-{it.end}").join(", ")
+}
+
+fn Outcome.change_at(self, station: F64) -> F64 {
+  @changes[@stations.find(station) else panic("no such station")]
+}
+
+fn Outcome.is_flagged_only_around(self, center: F64) -> Bool {
+  @flagged().any(it => it.start < center < it.end)
+    and @flagged().all(it => center - 21.0 <= it.start and it.end <= center + 21.0)
+}
+
+fn Outcome.agrees_with(self, other: Outcome) -> Bool {
+  for k, change in @changes {
+    if change.is_nan() and other.changes[k].is_nan() { continue }
+    if not (change - other.changes[k]).abs() <= 1e-12 { return false }
+  }
+
+  @outline() == other.outline()
+}
+
+fn short_line() -> Sample {
+  heights: List<F64> = [
+    10.002, 9.997, 10.003, 9.998, 10.001, 9.999, 10.080, 10.313, 10.633, 10.942, 11.262, 11.573,
+    11.892,
+  ]
+
+  Sample { ..marked(13, 3.0, level), heights }
+}
+
+fn long_line(seed: Int) -> Sample { marked(101, 3.0, elbow).noisy(seed) }
+
+test "a bent pipe that drops shows no bending when a mark is missed" {
+  outcome = run(short_line(), short_line().moved(_ => -0.05).missing(18.0), yearly)
+  expect outcome.largest_change() < 1e-12
+  expect outcome.outline() == "unknown 0-3, acceptable 3-33, unknown 33-36"
+}
+
+test "a bent pipe that drops shows no bending when its errors are stated differently" {
+  var after = short_line().moved(_ => -0.05)
+  for i in 5..=7 { after.errors[i] = 0.01 }
+  if each(false, true) {
+    after = after.moved(distance => 0.002 * distance).missing(15.0)
+  }
+
+  outcome = run(short_line(), after, yearly)
+  expect outcome.largest_change() < 1e-12
+  expect outcome.outline() == "unknown 0-3, acceptable 3-33, unknown 33-36"
+}
+
+test "noise shows no more on a pipe with an old bend than on a level one" {
+  outcome = run(long_line(1), long_line(2), yearly)
+  expect outcome.outline() == "unknown 0-3, acceptable 3-297, unknown 297-300"
+  flat = marked(101, 3.0, level)
+  expect outcome.agrees_with(run(flat.noisy(1), flat.noisy(2), yearly))
+}
+
+test "an old bend raises no flag when each year misses a mark" {
+  expect run(long_line(1).missing(60.0), long_line(2).missing(240.0), yearly).flagged().is_empty()
+}
+
+test "a new sag is measured, away from an old bend or on it" {
+  center = each(60.0, 150.0)
+  after = long_line(2).moved(distance => sag(distance, center, 6.0, 0.108))
+  outcome = run(long_line(1), after, yearly)
+  expect 0.0024 <= outcome.change_at(center) <= 0.0036
+  expect outcome.is_flagged_only_around(center)
+}
+
+test "a new sag that only added marks show is found" {
+  after = marked(61, 1.5, distance => sag(distance, 40.5, 4.0, 0.048))
+  outcome = run(marked(11, 9.0, level), after, yearly)
+  expect outcome.change_at(40.5) > yearly.max_change
+  expect outcome.outline().starts_with("unknown 0-9,")
+  expect outcome.outline().ends_with("unknown 81-90")
 }

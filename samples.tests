@@ -57,3 +57,26 @@ pub fn Sample.without(self, start: F64, end: F64) -> Sample {
 pub fn Sample.exactly(self, shape: fn(F64) -> F64) -> Sample {
   Sample { ..self, heights: @distances.map(shape) }
 }
+
+// A shape's true heights at evenly spaced marks from distance 0, each with an error of 0.003.
+pub fn marked(size: Size, spacing: F64, shape: fn(F64) -> F64) -> Sample {
+  distances = List.filled_by(size, i => spacing * F64(i))
+  Sample { distances, heights: distances.map(shape), errors: List.filled(size, 0.003) }
+}
+
+// Adds from -0.005 to 0.005 to each height.
+pub fn Sample.noisy(self, seed: Int) -> Sample {
+  var state = seed
+  @moved(_ => {
+    state = state * 16807 % 2147483647
+    F64(state % 11 - 5) / 1000.0
+  })
+}
+
+pub fn Sample.missing(self, mark: F64) -> Sample { @without(mark - 0.1, mark + 0.1) }
+
+// A level pipe that was built to turn up by six degrees at 150.
+pub fn elbow(distance: F64) -> F64 {
+  if distance <= 147.0 { return 0.0 }
+  if distance <= 153.0 { 0.00875 * (distance - 147.0).powi(2) } else { 0.105 * (distance - 150.0) }
+}
