@@ -274,3 +274,62 @@ test "a new sag that only added marks show is found" {
   expect outcome.outline().starts_with("unknown 0-9,")
   expect outcome.outline().ends_with("unknown 81-90")
 }
+
+// Each of these draws a pipe of any shape, with gaps, and with errors from 0.1 mm to 1 m.
+
+type Grade = Int where 0 <= it <= 4
+type Mark { step: Step, built: i16, movement: i8, grades: (Grade, Grade) }
+type Marks = List<Mark> where 8 <= it.size <= 40
+
+// Returns both years' surveys of the pipe as it was built.
+fn unmoved(marks: [Mark]) -> (Sample, Sample) {
+  distances = stepped(marks.map(mark => mark.step)).distances.map(distance => 1.5 * distance)
+  heights = marks.map(mark => F64(mark.built) / 1000.0)
+  (
+    Sample { distances, heights, errors: marks.map(mark => F64(0.1).powi(mark.grades.0)) },
+    Sample { distances, heights, errors: marks.map(mark => F64(0.1).powi(mark.grades.1)) },
+  )
+}
+
+fn Sample.settled(self, marks: [Mark]) -> Sample {
+  heights = List.filled_by(marks.size, i => @heights[i] + F64(marks[i].movement) / 1000.0)
+  Sample { ..self, heights }
+}
+
+test "a shift or a tilt shows no bending, whatever the errors and the marks missed" (
+  marks: Marks,
+  missed: [u8; 4],
+  shift: i8,
+  tilt: i8,
+) {
+  (before, same) = unmoved(marks)
+  var after = same.moved(distance => F64(shift) / 100.0 + F64(tilt) / 1000.0 * distance)
+  for i in missed { after = after.missing(before.distances[Int(i) % marks.size]) }
+  expect run(before, after, yearly).changes.all(change => change.is_nan() or change.abs() < 1e-12)
+}
+
+test "on the same marks, the shape that the pipe was built with has no effect" (marks: Marks) {
+  (before, after) = unmoved(marks)
+  expect run(before, after.settled(marks), yearly)
+    .agrees_with(run(before.exactly(level), after.exactly(level).settled(marks), yearly))
+}
+
+// These keep the noise that raises no flag on a level pipe, and vary the marks that are missed.
+
+test "an old bend raises no flag, whichever few marks each year misses" (missed: [(u8, u8); 3]) {
+  var before = long_line(1), after = long_line(2)
+  for (earlier, later) in missed {
+    before = before.missing(3.0 * F64(earlier % 101))
+    after = after.missing(3.0 * F64(later % 101))
+  }
+
+  expect run(before, after, yearly).flagged().is_empty()
+}
+
+test "an old bend raises no flag when the marks that are missed are on it" {
+  steepness = each(1.0, 4.0)
+  built = marked(101, 3.0, distance => steepness * elbow(distance))
+  holed = built.noisy(1).missing(3.0 * F64(each(47..=53))).missing(3.0 * F64(each(47..=53)))
+  expect run(holed, built.noisy(2), yearly).flagged().is_empty()
+  expect run(built.noisy(2), holed, yearly).flagged().is_empty()
+}
