@@ -10,6 +10,7 @@
 // where two points almost coincide. This one keeps each block factored, as a Trend, so that weights
 // are only ever added, multiplied and divided, and never subtracted.
 
+import ./stations { locate }
 import ./survey { Survey }
 
 // What's left of some points' equations once they've been eliminated, as seen from one point. If
@@ -118,4 +119,55 @@ pub fn prediction_error(survey: Survey, smoothness: F64) -> F64 {
   })
 
   total
+}
+
+// How the curve passes a point. `offset` is its height above the measured one, and `miss` is what
+// that would be if the point were left out.
+type Knot { offset: F64 = 0.0, slope: F64 = 0.0, miss: F64 = 0.0 }
+
+pub type Spline { survey: Survey, knots: List<Knot> }
+
+pub data Reading { height: F64, error: F64 }
+
+pub fn fit(survey: Survey, smoothness: F64) -> Spline {
+  var knots = List.filled(survey.size(), Knot {})
+  eliminate(survey, smoothness, (i, before, after) => {
+    others = before.plus(after)
+    curve = others.plus(Trend { weight: survey.weight(i) })
+    knots[i] = Knot { offset: curve.offset(), slope: curve.slope, miss: others.offset() }
+  })
+
+  Spline { survey, knots }
+}
+
+// Returns the survey's own reading if it has one at this distance, and otherwise the curve's.
+pub fn Spline.reading_at(self, distance: F64) -> Reading {
+  (i, along) = locate(@survey.distances, distance)
+  for j in i..=i + 1 {
+    if @survey.distances[j] == distance {
+      return Reading { height: @survey.heights[j], error: @survey.errors[j] }
+    }
+  }
+
+  // A curve that can't predict the points on each side, as at a sharp bend, is doubtful between
+  // them too, and more so the farther it is from both.
+  share = along.clamp(0.0, 1.0)
+  stated = (1.0 - share) * @survey.errors[i] + share * @survey.errors[i + 1]
+  remoteness = min(1.0, min(along.abs(), (1.0 - along).abs()))
+  miss = max(@knots[i].miss.abs(), @knots[i + 1].miss.abs())
+  Reading { height: @height(i, along), error: stated.hypot(remoteness * miss) }
+}
+
+// The curve is a cubic between two points, and a straight line beyond its ends.
+fn Spline.height(self, i: Size, along: F64) -> F64 {
+  (left, right) = (@knots[i], @knots[i + 1])
+  (start, end) = (@survey.heights[i] + left.offset, @survey.heights[i + 1] + right.offset)
+  run = @survey.distances[i + 1] - @survey.distances[i]
+  rest = 1.0 - along
+  if along < 0.0 { return start + along * run * left.slope }
+  if rest < 0.0 { return end - rest * run * right.slope }
+
+  rise = end - start
+  bulge = along * rest * (rest * (run * left.slope - rise) - along * (run * right.slope - rise))
+  start + along * rise + bulge
 }

@@ -86,3 +86,12 @@ fn curvature_at(distances: [F64], curvatures: [F64?], next: Size, station: F64) 
   fraction = (station - distances[next - 1]) / (distances[next] - distances[next - 1])
   left + fraction * (right - left)
 }
+
+// Returns the span that a distance is in, or else the nearest, as the index of its first point.
+// With it comes how far along the span the distance is, which is from 0 to 1 inside it.
+pub fn locate(distances: [F64], distance: F64) -> (Size, F64) {
+  require distances.size >= 2
+
+  i = distances[1..distances.size - 1].partition_point(point => point <= distance)
+  (i, (distance - distances[i]) / (distances[i + 1] - distances[i]))
+}

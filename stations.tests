@@ -10,3 +10,8 @@ test "a curvature is a straight line between two known points, and unknown elsew
   wanted: List<F64?> = [none, none, none, 1.0, 2.0, 5.0, none, none, none]
   expect resample([0.0, 2.0, 6.0, 7.0], curvatures, stations) == wanted
 }
+
+test "a distance is placed along its span, or the nearest one" {
+  places = [-1.0, 0.0, 2.0, 3.0, 6.0, 8.0].map(distance => locate([0.0, 2.0, 6.0], distance))
+  expect places == [(0, -0.5), (0, 0.0), (1, 0.0), (1, 0.25), (1, 1.0), (1, 1.5)]
+}

@@ -58,7 +58,7 @@ pub fn fit(sample: Sample, smoothness: F64) -> Spline {
 }
 
 // Beyond its ends, the spline is a straight line.
-fn Spline.height_at(self, at: F64) -> F64 {
+pub fn Spline.height_at(self, at: F64) -> F64 {
   i = (@distances.count(distance => distance <= at) - 1).clamp(0, @distances.size - 2)
   span = @distances[i + 1] - @distances[i]
   (a, b) = (at - @distances[i], @distances[i + 1] - at)
