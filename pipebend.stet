@@ -1,9 +1,8 @@
 // Finds where a pipe has bent between two elevation surveys.
 
-import ./curve
+import ./movement { Bending, bending }
 import ./rules { flags_are_separate, is_clear, is_flagged, is_justified, is_surveyed }
-import ./smoothness
-import ./stations { is_increasing, merge, resample }
+import ./stations { is_increasing, merge }
 import ./stretches { Stretch, divides }
 import ./survey { Flaw, Survey }
 
@@ -20,9 +19,8 @@ pub data Report {
   station_count: Size,
   // The whole line in order, from the first station to the last.
   stretches: List<Stretch>,
-  // What cross-validation chose, or none if gaps left nothing of that survey to fit.
-  smoothness_before: F64?,
-  smoothness_after: F64?,
+  // What cross-validation chose for the movement's curve, or none if no change is known.
+  smoothness: F64?,
 }
 
 // `no_room` holds the size that each array needs.
@@ -39,8 +37,8 @@ export fn describe(problem: Problem) -> Text {
   }
 }
 
-// Fits a curve to each survey, and compares them at every distance that either one measured. Those
-// distances go in `stations`, and the later curvature minus the earlier goes in `changes`, which is
+// Fits a curve to the pipe's movement, and reads it at every distance that either survey measured.
+// Those go in `stations`, and the later curvature minus the earlier goes in `changes`, which is
 // positive at the bottom of a new sag, and NaN where it's unknown. The two surveys' sizes added
 // together are always enough for each array. Free the report when you've finished with it.
 export fn compare(
@@ -108,11 +106,7 @@ export fn compare(
   if stations.size < count or changes.size < count { fail :no_room(count) }
 
   gap = limits.max_gap
-  (smoothness_before, smoothness_after) =
-    smoothness.choose(curve.parts(before, gap), curve.parts(after, gap))
-  earlier = curvatures_at(merged, before, gap, smoothness_before)
-  later = curvatures_at(merged, after, gap, smoothness_after)
-  found = List.filled_by(count, k => change(earlier[k], later[k]))
+  Bending { changes: found, smoothness } = bending(before, after, gap, merged)
   listed = stretches.list(merged, found, limits.max_change)
 
   proof rules.separates_flags(listed, merged)
@@ -134,20 +128,5 @@ export fn compare(
 
   stations[..count].copy_from(merged)
   changes[..count].copy_from(found)
-  Report { station_count: count, stretches: listed, smoothness_before, smoothness_after }
-}
-
-fn curvatures_at(stations: [F64], survey: Survey, max_gap: F64, chosen: F64?) -> List<F64?> {
-  proved require is_increasing(stations), is_increasing(survey.distances), survey.size() > 0
-
-  claim result.size == stations.size
-  claim every k in 0..stations.size {
-    if result[k] is not none { is_clear(stations[k], survey.distances, max_gap) }
-  }
-
-  resample(survey.distances, curve.curvatures(survey, max_gap, chosen), stations)
-}
-
-fn change(earlier: F64?, later: F64?) -> F64 {
-  if earlier is some(from) and later is some(to) { to - from } else { F64.nan() }
+  Report { station_count: count, stretches: listed, smoothness }
 }

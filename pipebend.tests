@@ -94,20 +94,24 @@ test "surveys of different places show nothing" {
 
 test "surveys that are all gaps show nothing" {
   outcome = run(surveyed(1, 9, hills), surveyed(2, 9, hills), Limits { ..usual, max_gap: 0.5 })
-  expect outcome.verdicts() == [:unknown] and outcome.report.smoothness_before is none
+  expect outcome.verdicts() == [:unknown] and outcome.report.smoothness is none
 }
 
-test "a wild height that's marked as uncertain raises no flag" {
-  before = surveyed(1, 100, hills)
-  var after = surveyed(2, 100, hills)
-  after.heights[50] += 1.0
-  expect run(before, after).verdicts().has(:flagged)
-  after.errors[50] = 1.0
-  expect not run(before, after).verdicts().has(:flagged)
+test "wild heights that are marked as uncertain raise no flag, in either year" {
+  (tame, is_earlier, count) = (surveyed(1, 100, hills), each(false, true), each(1, 2))
+  var wild = surveyed(2, 100, hills)
+  for i in 50..50 + count { wild.heights[i] += 1.0 }
+
+  // Two bear each other out. One alone predicts nothing, so cross-validation takes it for noise.
+  if count == 2 { expect run(tame, wild).verdicts().has(:flagged) }
+  for i in 50..50 + count { wild.errors[i] = 1.0 }
+  outcome = if is_earlier { run(wild, tame) } else { run(tame, wild) }
+  expect not outcome.verdicts().has(:flagged)
 }
 
-test "swapping the years reverses each change" {
-  (first, second) = (surveyed(1, 200, hills), surveyed(2, 200, sagging))
+test "on the same marks, swapping the years reverses each change" {
+  first = surveyed(1, 200, hills)
+  second = Sample { ..surveyed(2, 200, level), distances: first.distances }.moved(sagging)
   backward = run(second, first).changes.map(change => (0.0 - change).bits())
   expect run(first, second).changes.map(change => change.bits()) == backward
 }
@@ -185,6 +189,24 @@ test "the most extreme numbers that are allowed don't overflow" (seed: Int) {
   after = Sample { distances, heights, errors }
   outcome = run(after.exactly(level), after, Limits { ..usual, max_gap: F64.infinity() })
   expect outcome.changes[1..7].all(change => change.is_finite())
+}
+
+test "nor do they overflow when the years' distances differ" (seed: Int) {
+  var rng = random.new(seed)
+  places: List<F64> = [-1e20, -1e19, -1.0, -2e-20, -1e-20, 0.0, 1e-20, 2e-20, 1.0, 1e19, 1e20]
+  years = List.filled_by(2, _ => {
+    var shuffled = copy places
+    rng.shuffle(edit shuffled)
+    distances = shuffled[..4 + rng.below(6)].sorted()
+    heights = distances.map(_ => [-1e20, 0.0, 1e-20, 1.0, 1e20][rng.below(5)])
+    Sample { distances, heights, errors: distances.map(_ => [1e-20, 1.0, 1e20][rng.below(3)]) }
+  })
+
+  outcome = run(years[0], years[1], Limits { ..usual, max_gap: F64.infinity() })
+  for k, station in outcome.stations {
+    expect outcome.changes[k].is_finite()
+      == years.all(it => it.distances[1] <= station <= it.distances[it.distances.size - 2])
+  }
 }
 
 test describe {
@@ -273,6 +295,26 @@ test "a new sag that only added marks show is found" {
   expect outcome.change_at(40.5) > yearly.max_change
   expect outcome.outline().starts_with("unknown 0-9,")
   expect outcome.outline().ends_with("unknown 81-90")
+}
+
+test "a new sag is found, away from an old bend or on it, when the years share no distance" {
+  center = each(61.5, 151.5)
+  marks = marked(100, 3.0, level)
+  after = Sample { ..marks, distances: marks.distances.map(x => x + 1.5) }.exactly(elbow).noisy(2)
+  expect run(long_line(1), after, yearly).flagged().is_empty()
+  expect run(long_line(1), after.moved(distance => sag(distance, center, 6.0, 0.108)), yearly)
+    .is_flagged_only_around(center)
+}
+
+test "a new sag that only added marks show is found among old hills" {
+  after = marked(201, 1.5, distance => hills(distance) + sag(distance, 67.5, 4.0, 0.048))
+  expect run(marked(34, 9.0, hills).noisy(1), after.noisy(2), yearly).is_flagged_only_around(67.5)
+}
+
+test "new bending is found where all of the earlier survey is between two later marks" {
+  before = Sample { ..marked(4, 1.0, level), distances: [38.0, 39.0, 40.0, 41.0] }
+  outcome = run(before, marked(11, 9.0, distance => 0.001 * distance * distance), yearly)
+  expect outcome.outline() == "unknown 0-38, flagged 38-41, unknown 41-90"
 }
 
 // Each of these draws a pipe of any shape, with gaps, and with errors from 0.1 mm to 1 m.

@@ -1,6 +1,6 @@
 // The terms that `compare` states its rules in, and the lemmas behind them. None of this runs.
 
-import ./curve { is_gap }
+import ./sections { is_gap }
 import ./stations { is_increasing }
 import ./stretches { Stretch, divides }
 import ./survey { Survey }

@@ -11,9 +11,6 @@ const rungs_per_doubling = 8
 // The first pass tries every fourfold smoothness, which reaches about 1.4 times as far.
 const coarse_stride = 16
 
-// Prediction errors that differ by less than this fraction are a tie.
-const tie = 1e-6
-
 type Trial { rung: Int, error: F64 }
 
 fn smoothness_at(rung: Int) -> F64 { (F64(rung) / rungs_per_doubling).exp2() }
@@ -64,9 +61,9 @@ fn refine(sections: [Survey], start: Trial) -> Trial {
   best
 }
 
-// Returns the rung that predicts best, or none if there's nothing to fit.
-fn search(sections: [Survey]) -> Trial? {
-  if sections.is_empty() { return none }
+// Returns the rung that predicts best.
+fn search(sections: [Survey]) -> Trial {
+  require not sections.is_empty()
 
   // The stiffest come first, so they win an exact tie.
   (lowest, highest) = useful_rungs(sections)
@@ -84,22 +81,4 @@ fn search(sections: [Survey]) -> Trial? {
   bottoms.min_by(trial => trial.error) else panic("the least error is in a dip")
 }
 
-fn is_as_good(sections: [Survey], rung: Int, best: Trial) -> Bool {
-  rung == best.rung or try_rung(sections, rung).error <= best.error * (1.0 + tie)
-}
-
-// Returns each survey's best smoothness, or none for one that has no sections. If one's choice is
-// as good for the other, both get it. Otherwise rounding could break a tie one way for a survey and
-// the other way for its tilted copy.
-pub fn choose(before: [Survey], after: [Survey]) -> (F64?, F64?) {
-  var (first, second) = (search(before), search(after))
-  if first is some(earlier) and second is some(later) {
-    if is_as_good(after, earlier.rung, later) {
-      second = earlier
-    } else if is_as_good(before, later.rung, earlier) {
-      first = later
-    }
-  }
-
-  (first.map(trial => smoothness_at(trial.rung)), second.map(trial => smoothness_at(trial.rung)))
-}
+pub fn choose(sections: [Survey]) -> F64 { smoothness_at(search(sections).rung) }

@@ -1,5 +1,5 @@
-// Puts two surveys on common stations. A station is any distance that either one measured, so both
-// curvatures are straight lines from one station to the next, and so is their difference.
+// Puts two surveys on common stations. A station is any distance that either one measured, so the
+// change in curvature is a straight line from one station to the next.
 
 // Only a NaN isn't equal to itself.
 pub spec fn is_increasing(xs: [F64]) -> Bool {
@@ -36,55 +36,6 @@ pub fn merge(before: [F64], after: [F64]) -> List<F64> {
   }
 
   stations
-}
-
-// Returns a curve's curvature at each station. It's known at a point where it was known, and
-// between two such points.
-pub fn resample(distances: [F64], curvatures: [F64?], stations: [F64]) -> List<F64?> {
-  require curvatures.size == distances.size
-  proved require is_increasing(distances), is_increasing(stations)
-
-  claim result.size == stations.size
-  claim every k in 0..stations.size {
-    if result[k] is not none { is_among_known(distances, curvatures, stations[k]) }
-  }
-
-  var found = List<F64?>(), next = 0
-  for k, station in stations {
-    invariant next == 0 or (k > 0 and distances[next - 1] < stations[k - 1])
-
-    while next < distances.size and distances[next] < station {
-      invariant next == 0 or distances[next - 1] < station
-
-      next += 1
-    }
-
-    found.push(curvature_at(distances, curvatures, next, station))
-  }
-
-  found
-}
-
-// Whether each point of unknown curvature has another point between it and the station, or at the
-// station.
-pub spec fn is_among_known(distances: [F64], curvatures: [F64?], station: F64) -> Bool {
-  distances.size == curvatures.size and every i in 0..distances.size {
-    if curvatures[i] is none {
-      (i > 0 and station <= distances[i - 1])
-        or (i + 1 < distances.size and distances[i + 1] <= station)
-    }
-  }
-}
-
-// `next` is the first point that isn't short of the station.
-fn curvature_at(distances: [F64], curvatures: [F64?], next: Size, station: F64) -> F64? {
-  if next == distances.size { return none }
-  if distances[next] == station { return curvatures[next] }
-  if next == 0 { return none }
-
-  (left, right) = (try curvatures[next - 1], try curvatures[next])
-  fraction = (station - distances[next - 1]) / (distances[next] - distances[next - 1])
-  left + fraction * (right - left)
 }
 
 // Returns the span that a distance is in, or else the nearest, as the index of its first point.

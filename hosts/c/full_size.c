@@ -137,8 +137,9 @@ static void test_precision_of_a_stiff_curve(void) {
   for (size_t i = 0; i < before.size; i++) before.heights[i] = 0;
 
   pipebend_Report report = compare(1);
-  expect(report.smoothness_after.value > 1e18, "the curve is stiff");
-  Quad *wanted = reference_curvatures(&after, report.smoothness_after.value);
+  expect(report.smoothness.value > 1e18, "the curve is stiff");
+  // Two years' errors give each point half the weight of one.
+  Quad *wanted = reference_curvatures(&after, 2 * report.smoothness.value);
   double largest = 0.01 / 20000 / 20000;
   for (size_t i = 1; i < after.size - 1; i++) {
     expect(fabs(changes[i] - (double)wanted[i]) <= 1e-7 * largest, "each curvature has seven digits right");

@@ -1,0 +1,87 @@
+// Finds new bending as the curvature of the pipe's movement, which is each later height minus the
+// earlier one. The heights are subtracted before anything is smoothed, so that a shape which the
+// pipe had in both years cancels. Two curves would each round it off in their own way.
+
+import ./rules { is_clear }
+import ./sections { Overlap, Section, find_overlaps, find_sections, part }
+import ./smoothness
+import ./spline { Spline }
+import ./stations { is_increasing, locate }
+import ./survey { Survey, min_points }
+
+// The change in curvature at each station, or NaN where it's unknown, and the smoothness behind it.
+pub data Bending { changes: List<F64>, smoothness: F64? }
+
+// How far the pipe has risen at some of the later survey's points.
+type Movement { distances: [F64], rises: List<F64>, errors: List<F64> }
+
+fn Movement.survey(self) -> Survey {
+  Survey { distances: @distances, heights: @rises, errors: @errors }
+}
+
+pub fn bending(before: Survey, after: Survey, max_gap: F64, stations: [F64]) -> Bending {
+  proved require is_increasing(before.distances), is_increasing(after.distances)
+  proved require is_increasing(stations)
+
+  claim result.changes.size == stations.size
+  claim every k in 0..stations.size {
+    result.changes[k].is_nan()
+      or (is_clear(stations[k], before.distances, max_gap)
+        and is_clear(stations[k], after.distances, max_gap))
+  }
+
+  overlaps = find_overlaps(before.distances, after.distances, max_gap)
+  var changes = List.filled(stations.size, F64.nan())
+  if overlaps.is_empty() { return Bending { changes, smoothness: none } }
+
+  movements = measure(before, after, max_gap, overlaps)
+  chosen = smoothness.choose(movements.map(movement => movement.survey()))
+  for n, overlap in overlaps {
+    curvatures = spline.curvatures(movements[n].survey(), chosen)
+    first = stations.partition_point(station => station < overlap.start)
+    for k in first..stations.partition_point(station => station <= overlap.end) {
+      (i, along) = locate(movements[n].distances, stations[k])
+      changes[k] = curvatures[i] + along * (curvatures[i + 1] - curvatures[i])
+    }
+  }
+
+  Bending { changes, smoothness: chosen }
+}
+
+// Returns the movement around each overlap. Only the later survey's points are used, since a guess
+// at the later height of a mark that it missed would turn an old bend there into a new one.
+fn measure(before: Survey, after: Survey, max_gap: F64, overlaps: [Overlap]) -> List<Movement> {
+  parts = find_sections(before.distances, max_gap).map(section => part(before, section))
+  chosen = smoothness.choose(parts)
+  var movements = List<Movement>()
+  for group in overlaps.chunks_by(overlap => overlap.earlier) {
+    earlier = spline.fit(part(before, group[0].earlier), chosen)
+    for overlap in group {
+      movements.push(subtract(points_around(overlap, after), earlier))
+    }
+  }
+
+  movements
+}
+
+// Returns the later points that span an overlap, and one more at each end, where the curve will be
+// straight. Any more would reach farther into pipe that the earlier survey doesn't show.
+fn points_around(overlap: Overlap, after: Survey) -> Survey {
+  later = part(after, overlap.later)
+  (start, _) = locate(later.distances[1..later.size() - 1], overlap.start)
+  last = later.distances.partition_point(distance => distance < overlap.end) + 1
+  part(later, Section { start, end: max(last + 1, start + min_points) })
+}
+
+fn subtract(later: Survey, earlier: Spline) -> Movement {
+  from later
+
+  var rises = copy later.heights, errors = copy later.errors
+  for i, distance in later.distances {
+    reading = earlier.reading_at(distance)
+    rises[i] -= reading.height
+    errors[i] = errors[i].hypot(reading.error)
+  }
+
+  Movement { distances: later.distances, rises, errors }
+}
