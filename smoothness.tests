@@ -1,4 +1,4 @@
-import ./samples { Sample, hills, level, surveyed }
+import ./samples { Sample, elbow, hills, level, surveyed }
 import ./textbook
 
 type Points = Int where 4 <= it <= 40
@@ -36,4 +36,33 @@ test "every section has a say" {
   both = [flat.survey(), hilly.survey()]
   best = search(both)
   expect best_of(hilly).rung < best.rung < best_of(flat).rung
+}
+
+test "rounding doesn't alter the curve, even when two rungs are tied for best" {
+  // Bisection finds the height of the hills at which the best rung changes.
+  noise = surveyed(each(1..=10), 40, level)
+  var low = 1.0, high = 2.0
+  first_rung = best_of(noise.moved(hills)).rung
+  for _ in 0..55 {
+    middle = (low + high) / 2.0
+    rung = best_of(noise.moved(distance => middle * hills(distance))).rung
+    if rung == first_rung { low = middle } else { high = middle }
+  }
+
+  exact = noise.moved(distance => low * hills(distance))
+  wanted = spline.curvatures(exact.survey(), choose([exact.survey()]))
+  var disagreements = 0
+  for step in 1..=20 {
+    // A shape that's in both years leaves only its rounding in the movement.
+    rounded = exact
+      .moved(distance => F64(step) * elbow(100.0 + distance))
+      .moved(distance => -F64(step) * elbow(100.0 + distance))
+    if best_of(rounded).rung != first_rung { disagreements += 1 }
+    for i, found in spline.curvatures(rounded.survey(), choose([rounded.survey()])) {
+      expect (found - wanted[i]).abs() <= 1e-13
+    }
+  }
+
+  // The search does break this tie both ways.
+  expect disagreements > 0
 }
