@@ -350,10 +350,27 @@ test "a shift or a tilt shows no bending, whatever the errors and the marks miss
   expect run(before, after, yearly).changes.all(change => change.is_nan() or change.abs() < 1e-12)
 }
 
-test "on the same marks, the shape that the pipe was built with has no effect" (marks: Marks) {
+fn ignores_built_shape(marks: [Mark]) -> Bool {
   (before, after) = unmoved(marks)
-  expect run(before, after.settled(marks), yearly)
+  run(before, after.settled(marks), yearly)
     .agrees_with(run(before.exactly(level), after.exactly(level).settled(marks), yearly))
+}
+
+test "on the same marks, the shape that the pipe was built with has no effect" (marks: Marks) {
+  expect ignores_built_shape(marks)
+}
+
+test "nor has it any when all smoothnesses predict almost equally well" {
+  steps: List<Step> = [1, 4, 2, 1, 7, 1, 2, 2, 3, 2, 2]
+  movements: List<i8> = [0, 63, 39, -101, -51, 9, 47, 44, -46, 84, 98]
+  earlier: List<Grade> = [1, 4, 3, 4, 0, 2, 0, 2, 2, 0, 0]
+  later: List<Grade> = [3, 2, 4, 4, 0, 1, 2, 3, 1, 1, 4]
+  var marks = List.filled_by(11, i => {
+    Mark { step: steps[i], built: 0, movement: movements[i], grades: (earlier[i], later[i]) }
+  })
+
+  marks[7].built = 999
+  expect ignores_built_shape(marks)
 }
 
 // These keep the noise that raises no flag on a level pipe, and vary the marks that are missed.

@@ -11,6 +11,9 @@ const rungs_per_doubling = 8
 // The first pass tries every fourfold smoothness, which reaches about 1.4 times as far.
 const coarse_stride = 16
 
+// Prediction errors are a tie if they differ by less than this share of an average point's.
+const tie = 0.002
+
 type Trial { rung: Int, error: F64 }
 
 fn smoothness_at(rung: Int) -> F64 { (F64(rung) / rungs_per_doubling).exp2() }
@@ -81,4 +84,23 @@ fn search(sections: [Survey]) -> Trial {
   bottoms.min_by(trial => trial.error) else panic("the least error is in a dip")
 }
 
-pub fn choose(sections: [Survey]) -> F64 { smoothness_at(search(sections).rung) }
+// Returns the stiffest smoothness that ties with the best. That moves steadily with the heights,
+// whereas the best rung can jump at a rounding error.
+pub fn choose(sections: [Survey]) -> F64 {
+  var tied = search(sections), stride = coarse_stride
+  most = tied.error * (1.0 + tie / F64(sections.sum(section => Int(section.size()))))
+  (_, highest) = useful_rungs(sections)
+  while tied.rung < highest {
+    next = try_rung(sections, tied.rung + stride)
+    if next.error <= most {
+      tied = next
+    } else if stride > 1 {
+      stride /= 2
+    } else {
+      share = (most - tied.error) / (next.error - tied.error)
+      return (1.0 - share) * smoothness_at(tied.rung) + share * smoothness_at(next.rung)
+    }
+  }
+
+  smoothness_at(highest)
+}

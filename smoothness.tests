@@ -7,7 +7,7 @@ fn best_of(sample: Sample) -> Trial { search([sample.survey()]) }
 
 test "no rung of a far longer ladder predicts better" (seed: Int, size: Points, is_hilly: Bool) {
   sample = surveyed(seed, size, distance => if is_hilly { hills(distance) } else { 0.0 })
-  found = best_of(sample).error
+  found = spline.prediction_error(sample.survey(), choose([sample.survey()]))
 
   // The best may be a curve that's even closer to straight, or to the points, than was tried.
   for rung in -160..480 {
@@ -21,14 +21,12 @@ test "the choice beats its neighbors when the points are really left out" {
   errors =
     [rung - 1, rung, rung + 1].map(at => textbook.prediction_error(sample, smoothness_at(at)))
   expect errors[1] < errors[0] and errors[1] < errors[2]
+  expect textbook.prediction_error(sample, choose([sample.survey()])) <= errors[1] * 1.0001
 }
 
 test "each survey gets its own smoothness" {
   (flat, hilly) = (surveyed(1, 300, level), surveyed(2, 300, hills))
-  (stiff, supple) = (best_of(flat).rung, best_of(hilly).rung)
-  expect smoothness_at(stiff) > 1000.0 * smoothness_at(supple)
-  expect choose([flat.survey()]) == smoothness_at(stiff)
-  expect choose([hilly.survey()]) == smoothness_at(supple)
+  expect choose([flat.survey()]) > 1000.0 * choose([hilly.survey()])
 }
 
 test "every section has a say" {
