@@ -88,7 +88,6 @@ pub proof fn stays_surveyed(stretch: Stretch, stations: [F64], distances: [F64],
 
   claim is_surveyed(stretch, distances, max_gap)
 
-  prove distances[0] <= stretch.start
   prove every i in 0..distances.size - 1 {
     if is_gap(distances, i, max_gap) {
       stretch.end <= distances[i] or distances[i + 1] <= stretch.start
