@@ -392,3 +392,9 @@ test "an old bend raises no flag when the marks that are missed are on it" {
   expect run(holed, built.noisy(2), yearly).flagged().is_empty()
   expect run(built.noisy(2), holed, yearly).flagged().is_empty()
 }
+
+test "an old bend raises no flag when it's in a gap of the earlier survey" {
+  start = 3.0 * F64(each(46..=50))
+  after = long_line(2).missing(3.0 * F64(each(47..=53))).missing(3.0 * F64(each(47..=53)))
+  expect run(long_line(1).without(start, start + 12.0), after, yearly).flagged().is_empty()
+}
