@@ -31,6 +31,7 @@
 - The limit is compared with the best estimate, with no margin for noise.
 - A spline is straight at its last point, so curvature is understated for a few points beyond the unknown span at a gap or an end.
 - A mark that the later survey missed is still a station, but has no movement of its own to fit.
+- Later points past an end or inside a gap of the earlier survey have no say in the smoothness, unless that would leave their section with fewer than four.
 - Swapping the years reverses each change exactly only when both have the same distances.
 - Smoothnesses are tied if their prediction errors differ by less than 0.2% of an average point's, and the stiffest wins.
 - A distance that's listed twice is refused, since its copy would predict it. Average such points first.

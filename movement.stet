@@ -19,6 +19,16 @@ fn Movement.survey(self) -> Survey {
   Survey { distances: @distances, heights: @rises, errors: @errors }
 }
 
+// Returns the points that have a say in the smoothness. An old bend may lie unseen past the ends of
+// the earlier section, so points there have none, unless too few would be left.
+fn Movement.within(self, earlier: Survey) -> Survey {
+  from self
+
+  start = @distances.partition_point(distance => distance < earlier.distances[0])
+  end = @distances.partition_point(distance => distance <= earlier.distances[earlier.size() - 1])
+  if end - start < min_points { @survey() } else { part(@survey(), Section { start, end }) }
+}
+
 pub fn bending(before: Survey, after: Survey, max_gap: F64, stations: [F64]) -> Bending {
   proved require is_increasing(before.distances), is_increasing(after.distances)
   proved require is_increasing(stations)
@@ -35,7 +45,8 @@ pub fn bending(before: Survey, after: Survey, max_gap: F64, stations: [F64]) -> 
   if overlaps.is_empty() { return Bending { changes, smoothness: none } }
 
   movements = measure(before, after, max_gap, overlaps)
-  chosen = smoothness.choose(movements.map(movement => movement.survey()))
+  parts = List.filled_by(overlaps.size, n => movements[n].within(part(before, overlaps[n].earlier)))
+  chosen = smoothness.choose(parts)
   for n, overlap in overlaps {
     curvatures = spline.curvatures(movements[n].survey(), chosen)
     first = stations.partition_point(station => station < overlap.start)
