@@ -80,3 +80,19 @@ pub fn elbow(distance: F64) -> F64 {
   if distance <= 147.0 { return 0.0 }
   if distance <= 153.0 { 0.00875 * (distance - 147.0).powi(2) } else { 0.105 * (distance - 150.0) }
 }
+
+// One to three short sections with a wave in them. Each error is that of two years together, and a
+// year's is 1, 2, 3 or 20 mm. Such a mixture often gives the prediction error several dips.
+pub fn mixed_sections(seed: Int) -> List<Sample> {
+  var rng = random.new(seed)
+  grades = [0.001, 0.002, 0.003, 0.02]
+  (height, length) = (0.1 * rng.float().powi(3), 2.0 + 20.0 * rng.float())
+  List.filled_by(1 + rng.below(3), n => {
+    marks = surveyed(rng.below(1_000_000), 4 + rng.below(16), level)
+    distances = marks.distances.map(distance => distance + 100.0 * F64(n))
+    errors = distances.map(_ => grades[rng.below(4)].hypot(grades[rng.below(4)]))
+    Sample { distances, heights: errors.map(error => error * rng.normal()), errors }.moved(
+      distance => height * (distance / length).sin()
+    )
+  })
+}

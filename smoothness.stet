@@ -8,13 +8,22 @@ import ./survey { Survey }
 // minimum would stop somewhere else whenever rounding changed, and that would look like bending.
 const rungs_per_doubling = 8
 
-// The first pass tries every fourfold smoothness, which reaches about 1.4 times as far.
-const coarse_stride = 16
+// The first pass tries about every sixfold smoothness, which reaches about 1.5 times as far.
+const coarse_stride = 20
+
+// Each later pass halves some of the intervals, so this many get down to single rungs.
+const passes = 5
+
+// How many times more sharply the error may curve between two trials than it's seen to at them.
+// It's a guess, so a very narrow dip can still be missed. NOTES.md says how often.
+const margin = 4.0
 
 // Prediction errors are a tie if they differ by less than this share of an average point's.
 const tie = 0.002
 
 type Trial { rung: Int, error: F64 }
+
+fn Trial.slope_to(self, other: Trial) -> F64 { (other.error - @error) / F64(other.rung - @rung) }
 
 fn smoothness_at(rung: Int) -> F64 { (F64(rung) / rungs_per_doubling).exp2() }
 
@@ -46,42 +55,65 @@ fn useful_rungs(sections: [Survey]) -> (Int, Int) {
     stiffest = max(stiffest, total_weight * (distances[distances.size - 1] - distances[0]).powi(3))
   }
 
-  (rung_below(1e-4 * lightest * shortest.powi(3)), rung_below(10.0 * stiffest))
+  (rung_below(1e-7 * lightest * shortest.powi(3)), rung_below(10.0 * stiffest))
 }
 
-// Finds the bottom of a dip that the first pass saw.
-fn refine(sections: [Survey], start: Trial) -> Trial {
-  var best = start, stride = coarse_stride / 2
-  while stride > 0 {
-    for rung in [best.rung + stride, best.rung - stride] {
-      trial = try_rung(sections, rung)
-      if trial.error < best.error { best = trial }
-    }
+// How sharply the error curves at a trial, as the a of the parabola a * rung^2 + b * rung + c
+// through it and its neighbors. The two trials at the ends show no curve.
+fn sharpness(trials: [Trial], i: Size) -> F64 {
+  if not 0 < i < trials.size - 1 { return 0.0 }
+  (left, middle, right) = (trials[i - 1], trials[i], trials[i + 1])
+  (left.slope_to(middle) - middle.slope_to(right)).abs() / F64(left.rung - right.rung).abs()
+}
 
-    stride /= 2
+// Returns the least error that a rung between trial i and the next is likely to have. That's the
+// bottom of a parabola through both, which curves several times as sharply as the error does there.
+fn floor_after(trials: [Trial], i: Size) -> F64 {
+  (left, right) = (trials[i], trials[i + 1])
+  width = F64(left.rung - right.rung)
+  depth = margin * max(sharpness(trials, i), sharpness(trials, i + 1)) * width * width
+  drop = (left.error - right.error).abs()
+  shortfall = if drop < depth { (depth - drop).powi(2) / (4.0 * depth) } else { 0.0 }
+  min(left.error, right.error) - shortfall
+}
+
+// The stiffest come first, so they win an exact tie.
+fn best(trials: [Trial]) -> Trial {
+  var found = trials[0]
+  for trial in trials {
+    if trial.error < found.error { found = trial }
   }
 
-  best
+  found
+}
+
+// Adds a trial halfway along each interval that could hide a better one than the best so far. There
+// can be several dips, such as one for the hills and one for a short sag, and the deepest can lie
+// between two trials that are both on a slope.
+fn refined(sections: [Survey], trials: [Trial]) -> List<Trial> {
+  least = best(trials).error
+  var finer = List<Trial>()
+  for i, trial in trials {
+    finer.push(trial)
+    if i + 1 < trials.size
+        and trial.rung - trials[i + 1].rung > 1
+        and floor_after(trials, i) < least {
+      finer.push(try_rung(sections, (trial.rung + trials[i + 1].rung).floor_div(2)))
+    }
+  }
+
+  finer
 }
 
 // Returns the rung that predicts best.
 fn search(sections: [Survey]) -> Trial {
   require not sections.is_empty()
 
-  // The stiffest come first, so they win an exact tie.
   (lowest, highest) = useful_rungs(sections)
   count = (highest - lowest).ceil_div(coarse_stride) + 1
-  coarse = List.filled_by(count, i => try_rung(sections, highest - i * coarse_stride))
-
-  // There can be several dips, such as one for the hills and one for a short sag.
-  var bottoms = List<Trial>()
-  for i, trial in coarse {
-    is_dip = (i == 0 or trial.error < coarse[i - 1].error)
-      and (i == coarse.size - 1 or trial.error <= coarse[i + 1].error)
-    if is_dip { bottoms.push(refine(sections, trial)) }
-  }
-
-  bottoms.min_by(trial => trial.error) else panic("the least error is in a dip")
+  var trials = List.filled_by(count, i => try_rung(sections, highest - i * coarse_stride))
+  for _ in 0..passes { trials = refined(sections, trials) }
+  best(trials)
 }
 
 // Returns the stiffest smoothness that ties with the best. That moves steadily with the heights,

@@ -1,4 +1,4 @@
-import ./samples { Sample, elbow, hills, level, surveyed }
+import ./samples { Sample, elbow, hills, level, mixed_sections, surveyed }
 import ./textbook
 
 type Points = Int where 4 <= it <= 40
@@ -13,6 +13,29 @@ test "no rung of a far longer ladder predicts better" (seed: Int, size: Points, 
   for rung in -160..480 {
     expect found <= try_rung([sample.survey()], rung).error * 1.001
   }
+}
+
+// Returns how many times worse the choice predicts than the best rung of a far longer ladder.
+fn regret(drawn: [Sample]) -> F64 {
+  sections = drawn.map(sample => sample.survey())
+  chosen = choose(sections)
+  var found = 0.0, least = F64.infinity()
+  for section in sections { found += spline.prediction_error(section, chosen) }
+  for rung in -300..480 { least = min(least, try_rung(sections, rung).error) }
+  found / least
+}
+
+test "nor does any for several sections, with mixed errors" (seed: Int) {
+  expect regret(mixed_sections(seed)) <= 1.001
+}
+
+test "a dip is found even if the first pass shows only a slope there" {
+  // Refining only the dips that the first pass sees does from 1% to 71% worse on these.
+  expect regret(mixed_sections(each(5803, 6038, 11622, 31667, 110789, 118562))) <= 1.001
+}
+
+test "the search reaches a curve that all but passes through every point" {
+  expect regret(mixed_sections(each(35240, 70925, 177168))) <= 1.001
 }
 
 test "the choice beats its neighbors when the points are really left out" {
