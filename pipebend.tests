@@ -1,6 +1,9 @@
 import random
-import ./samples { Sample, elbow, hills, level, marked, sag, surveyed }
+import ./plain
+import ./samples { Sample, elbow, hills, level, marked, ragged_pair, sag, surveyed }
+import ./spline
 import ./stretches { Verdict }
+import ./textbook
 
 type Points = Int where 4 <= it <= 60
 type Outcome { stations: List<F64>, changes: List<F64>, report: Report }
@@ -161,6 +164,41 @@ test "a change is known exactly where both surveys show it" (first: Steps, secon
   outcome = run(before, after)
   for k, station in outcome.stations {
     expect outcome.changes[k].is_finite() == (shows(before, station) and shows(after, station))
+  }
+}
+
+test "each change is the plain model's, whatever each year's gaps, ends and marks" (seed: Int) {
+  (before, after) = ragged_pair(seed)
+  (outcome, pieces) = (run(before, after), plain.pieces(before, after, usual.max_gap))
+  var wanted = outcome.stations.map(_ => F64.nan())
+  for piece in pieces {
+    curve = textbook.fit(piece.movement, outcome.report.smoothness else panic("a piece is known"))
+    for k, station in outcome.stations {
+      if piece.start <= station <= piece.end { wanted[k] = curve.curvature_at(station) }
+    }
+  }
+
+  for k, change in outcome.changes {
+    expect if wanted[k].is_nan() { change.is_nan() } else { (change - wanted[k]).abs() <= 1e-10 }
+  }
+}
+
+fn prediction_error(pieces: [plain.Piece], smoothness: F64) -> F64 {
+  var total = 0.0
+  for piece in pieces {
+    total += spline.prediction_error(piece.voters.survey(), smoothness)
+  }
+
+  total
+}
+
+test "no smoothness predicts the movement better than the one that's reported" (seed: Int) {
+  (before, after) = ragged_pair(seed)
+  pieces = plain.pieces(before, after, usual.max_gap)
+  chosen = run(before, after).report.smoothness else panic("the surveys share four marks")
+  found = prediction_error(pieces, chosen)
+  for rung in -160..480 {
+    expect found <= 1.001 * prediction_error(pieces, (F64(rung) / 8.0).exp2())
   }
 }
 

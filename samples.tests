@@ -40,17 +40,26 @@ pub fn sag(distance: F64, center: F64, width: F64, depth: F64) -> F64 {
   -depth * (-((distance - center) / width).powi(2) / 2.0).exp()
 }
 
-// Returns the survey without its points between two distances.
-pub fn Sample.without(self, start: F64, end: F64) -> Sample {
+// Returns the points whose distances pass a test.
+pub fn Sample.only(self, is_kept: fn(F64) -> Bool) -> Sample {
   var kept = Sample { distances: [], heights: [], errors: [] }
   for i, distance in @distances {
-    if start < distance < end { continue }
+    if not is_kept(distance) { continue }
     kept.distances.push(distance)
     kept.heights.push(@heights[i])
     kept.errors.push(@errors[i])
   }
 
   kept
+}
+
+pub fn Sample.between(self, start: F64, end: F64) -> Sample {
+  @only(distance => start <= distance <= end)
+}
+
+// Returns the survey without its points between two distances.
+pub fn Sample.without(self, start: F64, end: F64) -> Sample {
+  @only(distance => not start < distance < end)
 }
 
 // Returns the same points, with a shape's true heights.
@@ -95,4 +104,21 @@ pub fn mixed_sections(seed: Int) -> List<Sample> {
       distance => height * (distance / length).sin()
     )
   })
+}
+
+// Two years' surveys of hills that have sagged. Each has its own ends, marks, gaps and errors. The
+// marks from 25 to 37 are never missed, so that there are always four.
+pub fn ragged_pair(seed: Int) -> (Sample, Sample) {
+  var rng = random.new(seed)
+  marks = surveyed(seed, 36, level)
+  years = List.filled_by(2, _ => {
+    share = [1.0, 0.9, 0.7][rng.below(3)]
+    reached = marks.between(15.0 * rng.float(), 50.0 + 20.0 * rng.float())
+    distances = reached.distances.filter(distance => 25.0 <= distance <= 37.0 or rng.chance(share))
+    errors = distances.map(_ => [0.001, 0.002, 0.003, 0.02][rng.below(4)])
+    Sample { distances, heights: errors.map(error => error * rng.normal()), errors }.moved(hills)
+  })
+
+  (center, depth) = (70.0 * rng.float(), 0.1 * rng.float())
+  (years[0], years[1].moved(distance => sag(distance, center, 8.0, depth)))
 }

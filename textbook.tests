@@ -69,16 +69,21 @@ pub fn Spline.height_at(self, at: F64) -> F64 {
   chord - a * b * ((1.0 + a / span) * right + (1.0 + b / span) * left) / 6.0
 }
 
+// The curvature is a straight line from one point to the next.
+pub fn Spline.curvature_at(self, at: F64) -> F64 {
+  i = @distances.count(distance => distance <= at) - 1
+  (a, b) = (at - @distances[i], @distances[i + 1] - at)
+  (b * @curvatures[i] + a * @curvatures[i + 1]) / (a + b)
+}
+
+// How far point i is above the spline of all the others.
+pub fn miss(sample: Sample, smoothness: F64, i: Size) -> F64 {
+  others = sample.only(distance => distance != sample.distances[i])
+  sample.heights[i] - fit(others, smoothness).height_at(sample.distances[i])
+}
+
 pub fn prediction_error(sample: Sample, smoothness: F64) -> F64 {
   var total = 0.0
-  for i, distance in sample.distances {
-    var others = copy sample
-    _ = others.distances.remove(i)
-    _ = others.heights.remove(i)
-    _ = others.errors.remove(i)
-    miss = (sample.heights[i] - fit(others, smoothness).height_at(distance)) / sample.errors[i]
-    total += miss * miss
-  }
-
+  for i, error in sample.errors { total += (miss(sample, smoothness, i) / error).powi(2) }
   total
 }

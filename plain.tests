@@ -1,0 +1,66 @@
+// A slow model of the pipe's movement, as README.md and NOTES.md describe it. Its curves are the
+// textbook's. All that it takes from the library is `choose`, which has tests of its own.
+
+import ./samples { Sample }
+import ./smoothness
+import ./textbook
+
+// A length whose bending is known, the movement around it, and the points of that movement that
+// have a say in the smoothness.
+pub data Piece { start: F64, end: F64, movement: Sample, voters: Sample }
+
+// Returns the runs of four or more points that have no gap.
+fn runs(sample: Sample, max_gap: F64) -> List<Sample> {
+  x = sample.distances
+  starts = x.filter(start => not x.any(other => 0.0 < start - other <= max_gap))
+  ends = x.filter(end => not x.any(other => 0.0 < other - end <= max_gap))
+  List
+    .filled_by(starts.size, n => sample.between(starts[n], ends[n]))
+    .filter(run => run.distances.size >= 4)
+}
+
+// Returns the earlier height at a distance, and its error.
+fn reading(earlier: Sample, chosen: F64, at: F64) -> (F64, F64) {
+  x = earlier.distances
+  if x.find(at) is some(mark) { return (earlier.heights[mark], earlier.errors[mark]) }
+
+  right = x.count(distance => distance < at).clamp(1, x.size - 1)
+  left = right - 1
+  (span, behind, ahead) = (x[right] - x[left], at - x[left], x[right] - at)
+  var stated = (ahead * earlier.errors[left] + behind * earlier.errors[right]) / span
+  if behind < 0.0 { stated = earlier.errors[left] }
+  if ahead < 0.0 { stated = earlier.errors[right] }
+
+  miss =
+    max(textbook.miss(earlier, chosen, left).abs(), textbook.miss(earlier, chosen, right).abs())
+  doubt = miss * min(span, min(behind.abs(), ahead.abs())) / span
+  (textbook.fit(earlier, chosen).height_at(at), (stated * stated + doubt * doubt).sqrt())
+}
+
+fn piece(earlier: Sample, later: Sample, chosen: F64) -> Piece? {
+  (then, now) = (earlier.distances, later.distances)
+  (start, end) = (max(then[1], now[1]), min(then[then.size - 2], now[now.size - 2]))
+  if start > end { return none }
+
+  // These are the later points that span the piece, and one more at each end, or at least four.
+  first = min(now.count(distance => distance <= start) - 2, now.size - 4)
+  last = max(now.count(distance => distance < end) + 1, first + 3)
+  var movement = later.between(now[first], now[last])
+  for i in 0..movement.distances.size {
+    (height, error) = reading(earlier, chosen, movement.distances[i])
+    movement.heights[i] -= height
+    movement.errors[i] = (movement.errors[i].powi(2) + error.powi(2)).sqrt()
+  }
+
+  inside = movement.between(then[0], then[then.size - 1])
+  Piece { start, end, movement, voters: if inside.distances.size < 4 { movement } else { inside } }
+}
+
+pub fn pieces(before: Sample, after: Sample, max_gap: F64) -> List<Piece> {
+  sections = runs(before, max_gap)
+  if sections.is_empty() { return [] }
+  chosen = smoothness.choose(sections.map(section => section.survey()))
+  sections.flat_map(
+    earlier => runs(after, max_gap).filter_map(later => piece(earlier, later, chosen))
+  )
+}
