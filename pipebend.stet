@@ -70,6 +70,12 @@ export fn compare(
     }
   }
 
+  claim if succeeds {
+    every station in stations[..result.station_count] {
+      before.distances.has(station) or after.distances.has(station)
+    }
+  }
+
   claim if succeeds { divides(result.stretches, stations[..result.station_count]) }
 
   // Flagged stretches are ordered, separate, and cover every station above the limit.
