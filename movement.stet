@@ -14,6 +14,8 @@ pub data Bending { changes: List<F64>, smoothness: F64? }
 
 // How far the pipe has risen at some of the later survey's points.
 type Movement { distances: [F64], rises: List<F64>, errors: List<F64> }
+  claim @rises.size == @distances.size and @errors.size == @distances.size
+  claim @distances.size >= min_points
 
 fn Movement.survey(self) -> Survey {
   Survey { distances: @distances, heights: @rises, errors: @errors }
@@ -23,6 +25,10 @@ fn Movement.survey(self) -> Survey {
 // the earlier section, so points there have none, unless too few would be left.
 fn Movement.within(self, earlier: Survey) -> Survey {
   from self
+  proved require earlier.is_complete()
+
+  claim never panics
+  claim result.is_complete()
 
   start = @distances.partition_point(distance => distance < earlier.distances[0])
   end = @distances.partition_point(distance => distance <= earlier.distances[earlier.size() - 1])
@@ -30,9 +36,11 @@ fn Movement.within(self, earlier: Survey) -> Survey {
 }
 
 pub fn bending(before: Survey, after: Survey, max_gap: F64, stations: [F64]) -> Bending {
+  proved require before.is_complete(), after.is_complete()
   proved require is_increasing(before.distances), is_increasing(after.distances)
   proved require is_increasing(stations)
 
+  claim never panics except [smoothness.overflowed]
   claim result.changes.size == stations.size
   claim every k in 0..stations.size {
     result.changes[k].is_nan()
@@ -62,14 +70,30 @@ pub fn bending(before: Survey, after: Survey, max_gap: F64, stations: [F64]) -> 
 // Returns the movement around each overlap. Only the later survey's points are used, since a guess
 // at the later height of a mark that it missed would turn an old bend there into a new one.
 fn measure(before: Survey, after: Survey, max_gap: F64, overlaps: [Overlap]) -> List<Movement> {
+  proved require before.is_complete(), after.is_complete(), is_increasing(after.distances)
+  proved require overlaps.size > 0, find_sections(before.distances, max_gap).size > 0
+  proved require every overlap in overlaps {
+    overlap.is_inside(overlap.earlier, before.distances, max_gap)
+      and overlap.is_inside(overlap.later, after.distances, max_gap)
+  }
+
+  claim never panics except [smoothness.overflowed]
+  claim result.size == overlaps.size
+
   parts = find_sections(before.distances, max_gap).map(section => part(before, section))
   chosen = smoothness.choose(parts)
-  var movements = List<Movement>()
-  for group in overlaps.chunks_by(overlap => overlap.earlier) {
-    earlier = spline.fit(part(before, group[0].earlier), chosen)
-    for overlap in group {
-      movements.push(subtract(points_around(overlap, after), earlier))
+  var movements = List<Movement>(), section = overlaps[0].earlier
+  var earlier = spline.fit(part(before, section), chosen)
+  for n, overlap in overlaps {
+    invariant movements.size == n
+
+    // Many overlaps can share one section, which is only fitted once.
+    if overlap.earlier != section {
+      section = overlap.earlier
+      earlier = spline.fit(part(before, section), chosen)
     }
+
+    movements.push(subtract(points_around(overlap, after), earlier))
   }
 
   movements
@@ -78,6 +102,12 @@ fn measure(before: Survey, after: Survey, max_gap: F64, overlaps: [Overlap]) -> 
 // Returns the later points that span an overlap, and one more at each end, where the curve will be
 // straight. Any more would reach farther into pipe that the earlier survey doesn't show.
 fn points_around(overlap: Overlap, after: Survey) -> Survey {
+  proved require after.is_complete(), is_increasing(after.distances)
+  proved require overlap.later.start + min_points <= overlap.later.end <= after.size()
+  proved require overlap.end <= after.distances[overlap.later.end - 2]
+
+  claim result.is_complete()
+
   later = part(after, overlap.later)
   (start, _) = locate(later.distances[1..later.size() - 1], overlap.start)
   last = later.distances.partition_point(distance => distance < overlap.end) + 1
@@ -86,6 +116,9 @@ fn points_around(overlap: Overlap, after: Survey) -> Survey {
 
 fn subtract(later: Survey, earlier: Spline) -> Movement {
   from later
+  proved require later.is_complete()
+
+  claim never panics
 
   var rises = copy later.heights, errors = copy later.errors
   for i, distance in later.distances {

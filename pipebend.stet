@@ -2,6 +2,7 @@
 
 import ./movement { Bending, bending }
 import ./rules { flags_are_separate, is_clear, is_flagged, is_justified, is_surveyed }
+import ./smoothness { overflowed }
 import ./stations { is_increasing, merge }
 import ./stretches { Stretch, divides }
 import ./survey { Flaw, Survey }
@@ -48,6 +49,11 @@ export fn compare(
   edit stations: [F64],
   edit changes: [F64],
 ) -> Report fails Problem {
+  // Every call ends, and no guard fails. Floats this large are beyond the prover, so it's left to
+  // the tests to show that usable surveys never overflow.
+  claim never panics except [overflowed]
+  claim terminates
+
   // Good input is never refused, bad input always is, and a refusal writes nothing.
   spec is_usable =
     before.is_usable() and after.is_usable() and limits.max_change > 0.0 and limits.max_gap > 0.0

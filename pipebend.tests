@@ -149,10 +149,10 @@ fn stepped(steps: [Step]) -> Sample {
 }
 
 // A plain reading of the rule: a station needs four points in a row around it, with no gap.
-fn shows(sample: Sample, station: F64) -> Bool {
+fn shows(sample: Sample, station: F64, max_gap: F64 = usual.max_gap) -> Bool {
   x = sample.distances
   for i in 0..x.size - 3 {
-    has_gap = [i, i + 1, i + 2].any(j => x[j + 1] - x[j] > usual.max_gap)
+    has_gap = [i, i + 1, i + 2].any(j => x[j + 1] - x[j] > max_gap)
     if not has_gap and x[i + 1] <= station <= x[i + 2] { return true }
   }
 
@@ -164,6 +164,25 @@ test "a change is known exactly where both surveys show it" (first: Steps, secon
   outcome = run(before, after)
   for k, station in outcome.stations {
     expect outcome.changes[k].is_finite() == (shows(before, station) and shows(after, station))
+  }
+}
+
+// Returns the marks from 0 to 7 whose bits are set.
+fn chosen_marks(bits: Int) -> Sample {
+  marked(8, 1.0, hills).only(distance => ((bits >> distance.to_int_clamped(0, 7)) & 1) == 1)
+}
+
+test "that's so for every two choices among eight marks" {
+  max_gap = each(1.0, 2.0)
+  usable = List.filled_by(256, chosen_marks).filter(sample => sample.distances.size >= 4)
+  for before in usable {
+    for after in usable {
+      outcome = run(before, after, Limits { ..usual, max_gap })
+      for k, station in outcome.stations {
+        expect outcome.changes[k].is_finite()
+          == (shows(before, station, max_gap) and shows(after, station, max_gap))
+      }
+    }
   }
 }
 
@@ -244,6 +263,30 @@ test "nor do they overflow when the years' distances differ" (seed: Int) {
   for k, station in outcome.stations {
     expect outcome.changes[k].is_finite()
       == years.all(it => it.distances[1] <= station <= it.distances[it.distances.size - 2])
+  }
+}
+
+// A length of any size that's allowed, which is often the least or the most.
+fn any_length(edit rng: random.Rng) -> F64 {
+  F64(10).pow(60.0 * rng.float() - 30.0).clamp(1e-20, 1e20)
+}
+
+test "nor do numbers of any size, when the years' gaps and ends differ too" (seed: Int) {
+  var rng = random.new(seed)
+  signs = [-1.0, 1.0]
+  var places = List.filled_by(24, _ => signs[rng.below(2)] * any_length(edit rng)).sorted()
+  places = places.filter(place => not places.any(other => 0.0 < place - other < 1e-20))
+  places.dedup()
+  years = List.filled_by(2, _ => {
+    distances = rng.sample(places, 4 + rng.below(places.size - 3)).sorted()
+    heights = distances.map(_ => signs[rng.below(2)] * any_length(edit rng))
+    Sample { distances, heights, errors: distances.map(_ => any_length(edit rng)) }
+  })
+
+  max_gap = 2.0 * any_length(edit rng)
+  outcome = run(years[0], years[1], Limits { ..usual, max_gap })
+  for k, station in outcome.stations {
+    expect outcome.changes[k].is_finite() == years.all(year => shows(year, station, max_gap))
   }
 }
 

@@ -12,7 +12,7 @@ pub spec fn is_gap(distances: [F64], i: Int, max_gap: F64) -> Bool {
   0 <= i < distances.size - 1 and distances[i + 1] - distances[i] > max_gap
 }
 
-spec fn is_section(section: Section, distances: [F64], max_gap: F64) -> Bool {
+pub spec fn is_section(section: Section, distances: [F64], max_gap: F64) -> Bool {
   section.start + min_points <= section.end <= distances.size
     and every i in section.start..section.end - 1 { not is_gap(distances, i, max_gap) }
 }
@@ -46,7 +46,7 @@ pub fn part(survey: Survey, section: Section) -> Survey {
 pub data Overlap { earlier: Section, later: Section, start: F64, end: F64 }
 
 // Whether an overlap is within a section, and clear of its first and last spans.
-spec fn Overlap.is_inside(self, section: Section, distances: [F64], max_gap: F64) -> Bool {
+pub spec fn Overlap.is_inside(self, section: Section, distances: [F64], max_gap: F64) -> Bool {
   is_section(section, distances, max_gap)
     and distances[section.start + 1] <= @start
     and @end <= distances[section.end - 2]
@@ -55,6 +55,7 @@ spec fn Overlap.is_inside(self, section: Section, distances: [F64], max_gap: F64
 pub fn find_overlaps(before: [F64], after: [F64], max_gap: F64) -> List<Overlap> {
   proved require is_increasing(before), is_increasing(after)
 
+  claim if result.size > 0 { find_sections(before, max_gap).size > 0 }
   claim every overlap in result {
     overlap.is_inside(overlap.earlier, before, max_gap)
       and overlap.is_inside(overlap.later, after, max_gap)

@@ -21,18 +21,27 @@ const margin = 4.0
 // Prediction errors are a tie if they differ by less than this share of an average point's.
 const tie = 0.002
 
-type Trial { rung: Int, error: F64 }
+// The largest double is just below this rung.
+const top_rung = 1024 * rungs_per_doubling
+
+// A search may go one stride past each end of its range.
+type Rung = Int where -top_rung - coarse_stride <= it <= top_rung + coarse_stride
+
+type Trial { rung: Rung, error: F64 }
 
 fn Trial.slope_to(self, other: Trial) -> F64 { (other.error - @error) / F64(other.rung - @rung) }
 
 fn smoothness_at(rung: Int) -> F64 { (F64(rung) / rungs_per_doubling).exp2() }
 
-fn rung_below(smoothness: F64) -> Int {
-  (smoothness.log2() * rungs_per_doubling).floor().to_int()
-    else panic("a usable survey's numbers don't overflow")
+pub fn overflowed() -> never { panic("a usable survey's numbers don't overflow") }
+
+fn rung_below(smoothness: F64) -> Rung {
+  (smoothness.log2() * rungs_per_doubling).floor().to_int(-top_rung, top_rung) else overflowed()
 }
 
-fn try_rung(sections: [Survey], rung: Int) -> Trial {
+fn try_rung(sections: [Survey], rung: Rung) -> Trial {
+  proved require every section in sections { section.is_complete() }
+
   smoothness = smoothness_at(rung)
   var error = 0.0
   for section in sections { error += spline.prediction_error(section, smoothness) }
@@ -41,7 +50,11 @@ fn try_rung(sections: [Survey], rung: Int) -> Trial {
 
 // Returns a rung where the curve all but passes through every point, and one where it's all but
 // straight. Nothing changes much beyond them.
-fn useful_rungs(sections: [Survey]) -> (Int, Int) {
+fn useful_rungs(sections: [Survey]) -> (Rung, Rung) {
+  proved require every section in sections { section.is_complete() }
+
+  claim -top_rung <= result.0 <= result.1 <= top_rung
+
   var lightest = F64.infinity(), shortest = F64.infinity(), stiffest = 0.0
   for section in sections {
     distances = section.distances
@@ -55,7 +68,9 @@ fn useful_rungs(sections: [Survey]) -> (Int, Int) {
     stiffest = max(stiffest, total_weight * (distances[distances.size - 1] - distances[0]).powi(3))
   }
 
-  (rung_below(1e-7 * lightest * shortest.powi(3)), rung_below(10.0 * stiffest))
+  (lowest, highest) = (rung_below(1e-7 * lightest * shortest.powi(3)), rung_below(10.0 * stiffest))
+  if lowest > highest { overflowed() }
+  (lowest, highest)
 }
 
 // How sharply the error curves at a trial, as the a of the parabola a * rung^2 + b * rung + c
@@ -91,6 +106,10 @@ fn best(trials: [Trial]) -> Trial {
 // can be several dips, such as one for the hills and one for a short sag, and the deepest can lie
 // between two trials that are both on a slope.
 fn refined(sections: [Survey], trials: [Trial]) -> List<Trial> {
+  proved require every section in sections { section.is_complete() }
+
+  claim result.size >= trials.size
+
   least = best(trials).error
   var finer = List<Trial>()
   for i, trial in trials {
@@ -108,6 +127,7 @@ fn refined(sections: [Survey], trials: [Trial]) -> List<Trial> {
 // Returns the rung that predicts best.
 fn search(sections: [Survey]) -> Trial {
   require not sections.is_empty()
+  proved require every section in sections { section.is_complete() }
 
   (lowest, highest) = useful_rungs(sections)
   count = (highest - lowest).ceil_div(coarse_stride) + 1
@@ -119,10 +139,18 @@ fn search(sections: [Survey]) -> Trial {
 // Returns the stiffest smoothness that ties with the best. That moves steadily with the heights,
 // whereas the best rung can jump at a rounding error.
 pub fn choose(sections: [Survey]) -> F64 {
+  require not sections.is_empty()
+  proved require every section in sections { section.is_complete() }
+
+  claim never panics except [overflowed]
+
   var tied = search(sections), stride = coarse_stride
-  most = tied.error * (1.0 + tie / F64(sections.sum(section => Int(section.size()))))
+  most = tied.error * (1.0 + tie / sections.sum(section => F64(section.size())))
   (_, highest) = useful_rungs(sections)
   while tied.rung < highest {
+    invariant 1 <= stride <= coarse_stride
+    decreases (stride, highest + coarse_stride - tied.rung)
+
     next = try_rung(sections, tied.rung + stride)
     if next.error <= most {
       tied = next

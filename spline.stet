@@ -94,6 +94,9 @@ fn eliminate(survey: Survey, smoothness: F64, visit: fn(Size, Trend, Trend)) {
 
 // Returns the spline's second derivative at each point. It's a straight line between two points.
 pub fn curvatures(survey: Survey, smoothness: F64) -> List<F64> {
+  proved require survey.is_complete()
+
+  claim never panics
   claim result.size == survey.size()
 
   var found = List.filled(survey.size(), 0.0)
@@ -112,6 +115,10 @@ pub fn curvatures(survey: Survey, smoothness: F64) -> List<F64> {
 // Leaves out each point in turn, and predicts it by the spline of all the others. Returns the sum
 // of the squared misses, each in units of its point's error.
 pub fn prediction_error(survey: Survey, smoothness: F64) -> F64 {
+  proved require survey.is_complete()
+
+  claim never panics
+
   var total = 0.0
   eliminate(survey, smoothness, (i, before, after) => {
     miss = before.plus(after).offset()
@@ -126,10 +133,15 @@ pub fn prediction_error(survey: Survey, smoothness: F64) -> F64 {
 type Knot { offset: F64 = 0.0, slope: F64 = 0.0, miss: F64 = 0.0 }
 
 pub type Spline { survey: Survey, knots: List<Knot> }
+  claim @survey.is_complete() and @knots.size == @survey.distances.size
 
 pub data Reading { height: F64, error: F64 }
 
 pub fn fit(survey: Survey, smoothness: F64) -> Spline {
+  proved require survey.is_complete()
+
+  claim never panics
+
   var knots = List.filled(survey.size(), Knot {})
   eliminate(survey, smoothness, (i, before, after) => {
     others = before.plus(after)

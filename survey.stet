@@ -43,11 +43,15 @@ pub fn Survey.size(self) -> Size { @distances.size }
 
 pub fn Survey.weight(self, i: Size) -> F64 { 1.0 / (@errors[i] * @errors[i]) }
 
-pub spec fn Survey.is_usable(self) -> Bool {
+// Whether the three arrays are the same size, and long enough to fit a curve to.
+pub spec fn Survey.is_complete(self) -> Bool {
   @heights.size == @distances.size
     and @errors.size == @distances.size
     and @distances.size >= min_points
-    and every i in 0..@distances.size { @is_usable_point(i) }
+}
+
+pub spec fn Survey.is_usable(self) -> Bool {
+  @is_complete() and every i in 0..@distances.size { @is_usable_point(i) }
 }
 
 spec fn Survey.is_usable_point(self, i: Int) -> Bool {
