@@ -3,7 +3,7 @@
 // pipe had in both years cancels. Two curves would each round it off in their own way.
 
 import ./rules { is_clear }
-import ./sections { Overlap, Section, find_overlaps, find_sections, part }
+import ./sections { Overlap, Section, find_overlaps, find_sections, is_covered, is_shown, part }
 import ./smoothness
 import ./spline { Spline }
 import ./stations { is_increasing, locate }
@@ -23,16 +23,40 @@ fn Movement.survey(self) -> Survey {
 
 // Returns the points that have a say in the smoothness. An old bend may lie unseen past the ends of
 // the earlier section, so points there have none, unless too few would be left.
-fn Movement.within(self, earlier: Survey) -> Survey {
+fn Movement.within(self, earlier_start: F64, earlier_end: F64) -> Survey {
   from self
-  proved require earlier.is_complete()
 
   claim never panics
   claim result.is_complete()
 
-  start = @distances.partition_point(distance => distance < earlier.distances[0])
-  end = @distances.partition_point(distance => distance <= earlier.distances[earlier.size() - 1])
+  start = @distances.partition_point(distance => distance < earlier_start)
+  end = @distances.partition_point(distance => distance <= earlier_end)
   if end - start < min_points { @survey() } else { part(@survey(), Section { start, end }) }
+}
+
+// A curvature is a straight line from one point to the next.
+fn Movement.interpolate(self, curvatures: [F64], station: F64) -> F64 {
+  require curvatures.size == @distances.size
+
+  (i, along) = locate(@distances, station)
+  curvatures[i] + along * (curvatures[i + 1] - curvatures[i])
+}
+
+// Whether a change is the curvature of a movement whose overlap covers the station.
+spec fn is_fitted(
+  change: F64,
+  station: F64,
+  overlaps: [Overlap],
+  movements: [Movement],
+  chosen: F64,
+) -> Bool {
+  any n in 0..min(overlaps.size, movements.size) {
+    overlaps[n].covers(station)
+      and identical(
+        change,
+        movements[n].interpolate(spline.curvatures(movements[n].survey(), chosen), station),
+      )
+  }
 }
 
 pub fn bending(before: Survey, after: Survey, max_gap: F64, stations: [F64]) -> Bending {
@@ -48,19 +72,97 @@ pub fn bending(before: Survey, after: Survey, max_gap: F64, stations: [F64]) -> 
         and is_clear(stations[k], after.distances, max_gap))
   }
 
-  overlaps = find_overlaps(before.distances, after.distances, max_gap)
-  var changes = List.filled(stations.size, F64.nan())
-  if overlaps.is_empty() { return Bending { changes, smoothness: none } }
+  // A change is read from a curve wherever both surveys show it, and is unknown everywhere else.
+  spec shared = find_overlaps(before.distances, after.distances, max_gap)
 
-  movements = measure(before, after, max_gap, overlaps)
-  parts = List.filled_by(overlaps.size, n => movements[n].within(part(before, overlaps[n].earlier)))
+  claim every k, station in stations {
+    if is_shown(station, before.distances, max_gap)
+        and is_shown(station, after.distances, max_gap) {
+      shared.size > 0
+        and result.smoothness is some(chosen)
+        and is_fitted(
+          result.changes[k],
+          station,
+          shared,
+          measure(before, after, max_gap, shared),
+          chosen,
+        )
+    } else {
+      result.changes[k].is_nan()
+    }
+  }
+
+  overlaps = find_overlaps(before.distances, after.distances, max_gap)
+  prove every station in stations {
+    is_covered(station, overlaps)
+      == (is_shown(station, before.distances, max_gap)
+        and is_shown(station, after.distances, max_gap))
+  } by {
+    sections.covers_what_is_shown(station, before.distances, after.distances, max_gap)
+  }
+
+  if overlaps.is_empty() {
+    return Bending { changes: List.filled(stations.size, F64.nan()), smoothness: none }
+  }
+
+  fit_curves(measure(before, after, max_gap, overlaps), overlaps, before.distances, stations)
+}
+
+// This isn't given either survey's heights, so only the movements can affect it.
+fn fit_curves(
+  movements: [Movement],
+  overlaps: [Overlap],
+  before: [F64],
+  stations: [F64],
+) -> Bending {
+  proved require 0 < overlaps.size, movements.size == overlaps.size, is_increasing(stations)
+  proved require every overlap in overlaps {
+    overlap.earlier.start < overlap.earlier.end <= before.size and overlap.start <= overlap.end
+  }
+
+  claim never panics except [smoothness.overflowed]
+  claim result.changes.size == stations.size
+  claim result.smoothness is some(chosen) and every k, station in stations {
+    if is_covered(station, overlaps) {
+      is_fitted(result.changes[k], station, overlaps, movements, chosen)
+    } else {
+      result.changes[k].is_nan()
+    }
+  }
+
+  parts = List.filled_by(overlaps.size, n => {
+    Section { start, end } = overlaps[n].earlier
+    movements[n].within(before[start], before[end - 1])
+  })
+
   chosen = smoothness.choose(parts)
+  var changes = List.filled(stations.size, F64.nan())
   for n, overlap in overlaps {
+    invariant changes.size == stations.size
+    invariant every k, station in stations {
+      if is_covered(station, overlaps[..n]) {
+        is_fitted(changes[k], station, overlaps, movements, chosen)
+      } else {
+        changes[k].is_nan()
+      }
+    }
+
+    spec previous = changes
     curvatures = spline.curvatures(movements[n].survey(), chosen)
     first = stations.partition_point(station => station < overlap.start)
     for k in first..stations.partition_point(station => station <= overlap.end) {
-      (i, along) = locate(movements[n].distances, stations[k])
-      changes[k] = curvatures[i] + along * (curvatures[i + 1] - curvatures[i])
+      invariant changes.size == stations.size
+      invariant every j, station in stations {
+        if first <= j < k {
+          is_fitted(changes[j], station, overlaps, movements, chosen)
+        } else {
+          identical(changes[j], previous[j])
+        }
+      }
+
+      changes[k] = movements[n].interpolate(curvatures, stations[k])
+      prove overlaps[n].covers(stations[k])
+      prove is_fitted(changes[k], stations[k], overlaps, movements, chosen)
     }
   }
 

@@ -84,6 +84,14 @@ export fn compare(
 
   claim if succeeds { divides(result.stretches, stations[..result.station_count]) }
 
+  // The changes are those of `bending`, whose claims say where each is known.
+  claim if succeeds {
+    identical(
+      Bending { changes: changes[..result.station_count], smoothness: result.smoothness },
+      bending(before, after, limits.max_gap, stations[..result.station_count]),
+    )
+  }
+
   // Flagged stretches are ordered, separate, and cover every station above the limit.
   claim if succeeds { flags_are_separate(result.stretches) }
   claim if succeeds {
@@ -140,5 +148,6 @@ export fn compare(
 
   stations[..count].copy_from(merged)
   changes[..count].copy_from(found)
+  prove identical(stations[..count], merged) and identical(changes[..count], found)
   Report { station_count: count, stretches: listed, smoothness }
 }

@@ -12,17 +12,53 @@ pub spec fn is_gap(distances: [F64], i: Int, max_gap: F64) -> Bool {
   0 <= i < distances.size - 1 and distances[i + 1] - distances[i] > max_gap
 }
 
+// Whether point i and the next three have no gap.
+spec fn starts_run(distances: [F64], i: Int, max_gap: F64) -> Bool {
+  0 <= i < distances.size - 3
+    and not is_gap(distances, i, max_gap)
+    and not is_gap(distances, i + 1, max_gap)
+    and not is_gap(distances, i + 2, max_gap)
+}
+
+// Whether a survey shows the bending at a place, by having it in the middle span of such a run.
+pub spec fn is_shown(place: F64, distances: [F64], max_gap: F64) -> Bool {
+  any i in 0..distances.size - 3 {
+    starts_run(distances, i, max_gap) and distances[i + 1] <= place <= distances[i + 2]
+  }
+}
+
 pub spec fn is_section(section: Section, distances: [F64], max_gap: F64) -> Bool {
   section.start + min_points <= section.end <= distances.size
     and every i in section.start..section.end - 1 { not is_gap(distances, i, max_gap) }
 }
 
+spec fn is_ordered(sections: [Section]) -> Bool {
+  every j in 0..sections.size {
+    every i in 0..j { sections[i].end <= sections[j].start }
+  }
+}
+
+spec fn has_run(sections: [Section], i: Int) -> Bool {
+  any section in sections { section.start <= i and i + 4 <= section.end }
+}
+
 // Returns each run of points that has no gap and is long enough to fit.
 pub fn find_sections(distances: [F64], max_gap: F64) -> List<Section> {
   claim every section in result { is_section(section, distances, max_gap) }
+  claim is_ordered(result)
+  claim every i in 0..distances.size {
+    if starts_run(distances, i, max_gap) { has_run(result, i) }
+  }
 
   var sections = List<Section>(), start = 0
-  for end in 1..=distances.size {
+  for end in 1..distances.size + 1 {
+    invariant every section in sections { section.end <= start }
+    invariant is_ordered(sections)
+    invariant if end > distances.size { start == distances.size }
+    invariant every i in 0..start {
+      if starts_run(distances, i, max_gap) { has_run(sections, i) }
+    }
+
     if end == distances.size or distances[end] - distances[end - 1] > max_gap {
       if end - start >= min_points { sections.push(Section { start, end }) }
       start = end
@@ -52,26 +88,104 @@ pub spec fn Overlap.is_inside(self, section: Section, distances: [F64], max_gap:
     and @end <= distances[section.end - 2]
 }
 
+pub spec fn Overlap.covers(self, place: F64) -> Bool { @start <= place <= @end }
+
+// Whether a place is within a section, and clear of its first and last spans.
+spec fn Section.covers(self, place: F64, distances: [F64]) -> Bool {
+  @start + min_points <= @end <= distances.size
+    and distances[@start + 1] <= place <= distances[@end - 2]
+}
+
+pub spec fn is_covered(place: F64, overlaps: [Overlap]) -> Bool {
+  any overlap in overlaps { overlap.covers(place) }
+}
+
 pub fn find_overlaps(before: [F64], after: [F64], max_gap: F64) -> List<Overlap> {
   proved require is_increasing(before), is_increasing(after)
 
+  claim every overlap in result { overlap.start <= overlap.end }
   claim if result.size > 0 { find_sections(before, max_gap).size > 0 }
   claim every overlap in result {
     overlap.is_inside(overlap.earlier, before, max_gap)
       and overlap.is_inside(overlap.later, after, max_gap)
   }
 
+  // No place that a section of each survey covers is left out.
+  claim every place: F64 {
+    every earlier in find_sections(before, max_gap) {
+      every later in find_sections(after, max_gap) {
+        if earlier.covers(place, before) and later.covers(place, after) {
+          is_covered(place, result)
+        }
+      }
+    }
+  }
+
   (earlier_sections, later_sections) =
     (find_sections(before, max_gap), find_sections(after, max_gap))
   var overlaps = List<Overlap>(), i = 0, j = 0
   while i < earlier_sections.size and j < later_sections.size {
+    invariant every place: F64 {
+      every m, earlier in earlier_sections {
+        every n, later in later_sections {
+          if (m < i or n < j) and earlier.covers(place, before) and later.covers(place, after) {
+            is_covered(place, overlaps)
+          }
+        }
+      }
+    }
+
     (earlier, later) = (earlier_sections[i], later_sections[j])
     (earlier_end, later_end) = (before[earlier.end - 2], after[later.end - 2])
     start = max(before[earlier.start + 1], after[later.start + 1])
     end = min(earlier_end, later_end)
+    prove every m in i + 1..earlier_sections.size {
+      earlier_end < before[earlier_sections[m].start + 1]
+    }
+
+    prove every n in j + 1..later_sections.size { later_end < after[later_sections[n].start + 1] }
     if start <= end { overlaps.push(Overlap { earlier, later, start, end }) }
     if earlier_end < later_end { i += 1 } else { j += 1 }
   }
 
   overlaps
+}
+
+// The overlaps cover just those places that both surveys show.
+pub proof fn covers_what_is_shown(place: F64, before: [F64], after: [F64], max_gap: F64) {
+  require is_increasing(before), is_increasing(after)
+
+  claim is_covered(place, find_overlaps(before, after, max_gap))
+    == (is_shown(place, before, max_gap) and is_shown(place, after, max_gap))
+
+  prove if is_shown(place, before, max_gap) {
+    any section in find_sections(before, max_gap) { section.covers(place, before) }
+  }
+
+  prove if is_shown(place, after, max_gap) {
+    any section in find_sections(after, max_gap) { section.covers(place, after) }
+  }
+
+  prove every overlap in find_overlaps(before, after, max_gap) {
+    if overlap.covers(place) {
+      is_shown(place, before, max_gap) and is_shown(place, after, max_gap)
+    }
+  } by {
+    section_shows(place, overlap.earlier, before, max_gap)
+    section_shows(place, overlap.later, after, max_gap)
+  }
+}
+
+proof fn section_shows(place: F64, section: Section, distances: [F64], max_gap: F64) {
+  require is_increasing(distances), is_section(section, distances, max_gap)
+  require section.covers(place, distances)
+  decreases section.end - section.start
+
+  claim is_shown(place, distances, max_gap)
+
+  prove starts_run(distances, section.start, max_gap)
+
+  if place > distances[section.start + 2] {
+    section_shows(place, Section { ..section, start: section.start + 1 }, distances, max_gap)
+  }
 }
