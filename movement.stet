@@ -2,12 +2,16 @@
 // earlier one. The heights are subtracted before anything is smoothed, so that a shape which the
 // pipe had in both years cancels. Two curves would each round it off in their own way.
 
+part laws
+
 import ./rules { is_clear }
-import ./sections { Overlap, Section, find_overlaps, find_sections, is_covered, is_shown, part }
+import ./sections {
+  Overlap, Section, find_overlaps, find_sections, is_covered, is_gap, is_section, is_shown, part,
+}
 import ./smoothness
 import ./spline { Spline }
 import ./stations { is_increasing, locate }
-import ./survey { Survey, min_points }
+import ./survey { Survey, max_length, min_points }
 
 // The change in curvature at each station, or NaN where it's unknown, and the smoothness behind it.
 pub data Bending { changes: List<F64>, smoothness: F64? }
@@ -92,6 +96,17 @@ pub fn bending(before: Survey, after: Survey, max_gap: F64, stations: [F64]) -> 
     }
   }
 
+  // The heights only reach the answer by way of the movements.
+  claim if shared.size > 0 {
+    measure(before, after, max_gap, shared) returns _
+      and identical(
+        result,
+        fit_curves(measure(before, after, max_gap, shared), shared, before.distances, stations),
+      )
+  } else {
+    result.smoothness is none and identical(result.changes, List.filled(stations.size, F64.nan()))
+  }
+
   overlaps = find_overlaps(before.distances, after.distances, max_gap)
   prove every station in stations {
     is_covered(station, overlaps)
@@ -172,7 +187,8 @@ fn fit_curves(
 // Returns the movement around each overlap. Only the later survey's points are used, since a guess
 // at the later height of a mark that it missed would turn an old bend there into a new one.
 fn measure(before: Survey, after: Survey, max_gap: F64, overlaps: [Overlap]) -> List<Movement> {
-  proved require before.is_complete(), after.is_complete(), is_increasing(after.distances)
+  proved require before.is_complete(), after.is_complete()
+  proved require is_increasing(before.distances), is_increasing(after.distances)
   proved require overlaps.size > 0, find_sections(before.distances, max_gap).size > 0
   proved require every overlap in overlaps {
     overlap.is_inside(overlap.earlier, before.distances, max_gap)
@@ -181,6 +197,12 @@ fn measure(before: Survey, after: Survey, max_gap: F64, overlaps: [Overlap]) -> 
 
   claim never panics except [smoothness.overflowed]
   claim result.size == overlaps.size
+  claim every n, overlap in overlaps {
+    result[n].is_difference(
+      part(after, points_around(overlap, after.distances)),
+      part(before, overlap.earlier),
+    )
+  }
 
   parts = find_sections(before.distances, max_gap).map(section => part(before, section))
   chosen = smoothness.choose(parts)
@@ -188,6 +210,14 @@ fn measure(before: Survey, after: Survey, max_gap: F64, overlaps: [Overlap]) -> 
   var earlier = spline.fit(part(before, section), chosen)
   for n, overlap in overlaps {
     invariant movements.size == n
+    invariant section.start <= section.end <= before.size()
+      and identical(earlier.survey, part(before, section))
+    invariant every m in 0..n {
+      movements[m].is_difference(
+        part(after, points_around(overlaps[m], after.distances)),
+        part(before, overlaps[m].earlier),
+      )
+    }
 
     // Many overlaps can share one section, which is only fitted once.
     if overlap.earlier != section {
@@ -195,7 +225,7 @@ fn measure(before: Survey, after: Survey, max_gap: F64, overlaps: [Overlap]) -> 
       earlier = spline.fit(part(before, section), chosen)
     }
 
-    movements.push(subtract(points_around(overlap, after), earlier))
+    movements.push(subtract(part(after, points_around(overlap, after.distances)), earlier))
   }
 
   movements
@@ -203,27 +233,57 @@ fn measure(before: Survey, after: Survey, max_gap: F64, overlaps: [Overlap]) -> 
 
 // Returns the later points that span an overlap, and one more at each end, where the curve will be
 // straight. Any more would reach farther into pipe that the earlier survey doesn't show.
-fn points_around(overlap: Overlap, after: Survey) -> Survey {
-  proved require after.is_complete(), is_increasing(after.distances)
-  proved require overlap.later.start + min_points <= overlap.later.end <= after.size()
-  proved require overlap.end <= after.distances[overlap.later.end - 2]
+fn points_around(overlap: Overlap, after: [F64]) -> Section {
+  proved require is_increasing(after)
+  proved require overlap.later.start + min_points <= overlap.later.end <= after.size
+  proved require overlap.end <= after[overlap.later.end - 2]
 
-  claim result.is_complete()
+  claim overlap.later.start <= result.start
+  claim result.start + min_points <= result.end <= overlap.later.end
 
-  later = part(after, overlap.later)
-  (start, _) = locate(later.distances[1..later.size() - 1], overlap.start)
-  last = later.distances.partition_point(distance => distance < overlap.end) + 1
-  part(later, Section { start, end: max(last + 1, start + min_points) })
+  offset = overlap.later.start
+  later = after[offset..overlap.later.end]
+  (start, _) = locate(later[1..later.size - 1], overlap.start)
+  last = later.partition_point(distance => distance < overlap.end) + 1
+  Section { start: offset + start, end: offset + max(last + 1, start + min_points) }
+}
+
+// Whether a movement is at the later points, and owes nothing to a curve at a mark of both years.
+spec fn Movement.is_difference(self, later: Survey, earlier: Survey) -> Bool {
+  later.is_complete()
+    and earlier.is_complete()
+    and identical(@distances, later.distances)
+    and every i in 0..later.distances.size {
+      every j in 0..earlier.distances.size {
+        if later.distances[i] == earlier.distances[j] {
+          identical(@rises[i], later.heights[i] - earlier.heights[j])
+            and identical(@errors[i], later.errors[i].hypot(earlier.errors[j]))
+        }
+      }
+    }
 }
 
 fn subtract(later: Survey, earlier: Spline) -> Movement {
   from later
-  proved require later.is_complete()
+  proved require later.is_complete(), is_increasing(earlier.survey.distances)
 
   claim never panics
+  claim result.is_difference(later, earlier.survey)
 
   var rises = copy later.heights, errors = copy later.errors
   for i, distance in later.distances {
+    invariant rises.size == later.size() and errors.size == later.size()
+    invariant identical(rises[i..], later.heights[i..])
+      and identical(errors[i..], later.errors[i..])
+    invariant every k in 0..i {
+      every j in 0..earlier.survey.distances.size {
+        if later.distances[k] == earlier.survey.distances[j] {
+          identical(rises[k], later.heights[k] - earlier.survey.heights[j])
+            and identical(errors[k], later.errors[k].hypot(earlier.survey.errors[j]))
+        }
+      }
+    }
+
     reading = earlier.reading_at(distance)
     rises[i] -= reading.height
     errors[i] = errors[i].hypot(reading.error)

@@ -29,6 +29,8 @@ pub spec fn is_shown(place: F64, distances: [F64], max_gap: F64) -> Bool {
 
 pub spec fn is_section(section: Section, distances: [F64], max_gap: F64) -> Bool {
   section.start + min_points <= section.end <= distances.size
+    and (section.start == 0 or is_gap(distances, section.start - 1, max_gap))
+    and (section.end == distances.size or is_gap(distances, section.end - 1, max_gap))
     and every i in section.start..section.end - 1 { not is_gap(distances, i, max_gap) }
 }
 
@@ -54,6 +56,7 @@ pub fn find_sections(distances: [F64], max_gap: F64) -> List<Section> {
   for end in 1..distances.size + 1 {
     invariant every section in sections { section.end <= start }
     invariant is_ordered(sections)
+    invariant start == 0 or start == distances.size or is_gap(distances, start - 1, max_gap)
     invariant if end > distances.size { start == distances.size }
     invariant every i in 0..start {
       if starts_run(distances, i, max_gap) { has_run(sections, i) }
@@ -177,8 +180,8 @@ pub proof fn covers_what_is_shown(place: F64, before: [F64], after: [F64], max_g
 }
 
 proof fn section_shows(place: F64, section: Section, distances: [F64], max_gap: F64) {
-  require is_increasing(distances), is_section(section, distances, max_gap)
-  require section.covers(place, distances)
+  require is_increasing(distances), section.covers(place, distances)
+  require every i in section.start..section.end - 1 { not is_gap(distances, i, max_gap) }
   decreases section.end - section.start
 
   claim is_shown(place, distances, max_gap)

@@ -10,7 +10,7 @@
 // where two points almost coincide. This one keeps each block factored, as a Trend, so that weights
 // are only ever added, multiplied and divided, and never subtracted.
 
-import ./stations { locate }
+import ./stations { is_increasing, locate }
 import ./survey { Survey }
 
 // What's left of some points' equations once they've been eliminated, as seen from one point. If
@@ -132,7 +132,7 @@ pub fn prediction_error(survey: Survey, smoothness: F64) -> F64 {
 // that would be if the point were left out.
 type Knot { offset: F64 = 0.0, slope: F64 = 0.0, miss: F64 = 0.0 }
 
-pub type Spline { survey: Survey, knots: List<Knot> }
+pub type Spline { pub readonly survey: Survey, knots: List<Knot> }
   claim @survey.is_complete() and @knots.size == @survey.distances.size
 
 pub data Reading { height: F64, error: F64 }
@@ -141,6 +141,7 @@ pub fn fit(survey: Survey, smoothness: F64) -> Spline {
   proved require survey.is_complete()
 
   claim never panics
+  claim identical(result.survey, survey)
 
   var knots = List.filled(survey.size(), Knot {})
   eliminate(survey, smoothness, (i, before, after) => {
@@ -154,6 +155,14 @@ pub fn fit(survey: Survey, smoothness: F64) -> Spline {
 
 // Returns the survey's own reading if it has one at this distance, and otherwise the curve's.
 pub fn Spline.reading_at(self, distance: F64) -> Reading {
+  proved require is_increasing(@survey.distances)
+
+  claim every j in 0..@survey.distances.size {
+    if @survey.distances[j] == distance {
+      identical(result.height, @survey.heights[j]) and identical(result.error, @survey.errors[j])
+    }
+  }
+
   (i, along) = locate(@survey.distances, distance)
   for j in i..=i + 1 {
     if @survey.distances[j] == distance {

@@ -1,0 +1,159 @@
+// What can't affect the bending that's found, when the later survey adds no marks. It may miss any.
+// None of this runs.
+
+part of movement
+
+spec fn adds_no_marks(before: [F64], after: [F64]) -> Bool {
+  every distance in after { before.has(distance) }
+}
+
+// Whether two surveys are usable, and differ only in their heights.
+spec fn is_alike(one: Survey, other: Survey) -> Bool {
+  one.is_usable()
+    and other.is_usable()
+    and identical(one.distances, other.distances)
+    and identical(one.errors, other.errors)
+}
+
+// Whether each mark of one pipe rose by as much as that mark of another.
+spec fn rise_alike(
+  before: Survey,
+  after: Survey,
+  other_before: Survey,
+  other_after: Survey,
+) -> Bool {
+  is_alike(before, other_before)
+    and is_alike(after, other_after)
+    and every i in 0..after.distances.size {
+      every j in 0..before.distances.size {
+        if after.distances[i] == before.distances[j] {
+          identical(
+            after.heights[i] - before.heights[j],
+            other_after.heights[i] - other_before.heights[j],
+          )
+        }
+      }
+    }
+}
+
+// Two pipes whose marks rose alike get the very same answer, whatever their shapes.
+pub proof fn old_shape_is_ignored(
+  before: Survey,
+  after: Survey,
+  other_before: Survey,
+  other_after: Survey,
+  max_gap: F64,
+  stations: [F64],
+) {
+  require rise_alike(before, after, other_before, other_after)
+  require adds_no_marks(before.distances, after.distances)
+  require is_increasing(before.distances), is_increasing(after.distances), is_increasing(stations)
+  require bending(before, after, max_gap, stations) returns _
+  require bending(other_before, other_after, max_gap, stations) returns _
+
+  claim identical(
+    bending(before, after, max_gap, stations),
+    bending(other_before, other_after, max_gap, stations),
+  )
+
+  overlaps = find_overlaps(before.distances, after.distances, max_gap)
+  if overlaps.size > 0 {
+    movements = measure(before, after, max_gap, overlaps)
+    others = measure(other_before, other_after, max_gap, overlaps)
+    prove every n, overlap in overlaps { identical(movements[n], others[n]) } by {
+      around = points_around(overlap, after.distances)
+      (earlier, later) = (part(before, overlap.earlier), part(after, around))
+      (other_earlier, other_later) =
+        (part(other_before, overlap.earlier), part(other_after, around))
+      shares_marks(overlap, around, before.distances, after.distances, max_gap)
+      prove movements[n].is_difference(later, earlier)
+      prove others[n].is_difference(other_later, other_earlier)
+      prove every i in 0..later.distances.size {
+        identical(movements[n].rises[i], others[n].rises[i])
+          and identical(movements[n].errors[i], others[n].errors[i])
+      } by {
+        prove earlier.distances.has(later.distances[i])
+        if earlier.distances.find(later.distances[i]) is some(j) {
+          prove after.distances[around.start + i] == before.distances[overlap.earlier.start + j]
+        }
+      }
+
+      prove identical(movements[n].rises, others[n].rises)
+      prove identical(movements[n].errors, others[n].errors)
+    }
+
+    prove identical(movements, others)
+  }
+}
+
+// A gap of the earlier survey is one of the later too, so a later section can't reach out of the
+// earlier one that it overlaps.
+proof fn shares_marks(
+  overlap: Overlap,
+  around: Section,
+  before: [F64],
+  after: [F64],
+  max_gap: F64,
+) {
+  require is_increasing(before), is_increasing(after), adds_no_marks(before, after)
+  require overlap.is_inside(overlap.earlier, before, max_gap)
+  require overlap.is_inside(overlap.later, after, max_gap)
+  require overlap.start <= overlap.end
+  require every distance in before { distance.abs() <= max_length }
+  require overlap.later.start <= around.start <= around.end <= overlap.later.end
+
+  claim adds_no_marks(
+    before[overlap.earlier.start..overlap.earlier.end],
+    after[around.start..around.end],
+  )
+
+  Section { start, end } = overlap.earlier
+  (first, last) = (overlap.later.start, overlap.later.end - 1)
+  prove before[start] < after[last] and after[first] < before[end - 1]
+  if start > 0 {
+    stays_on_one_side(start - 1, first, last, before, after, max_gap)
+  }
+
+  if end < before.size {
+    stays_on_one_side(end - 1, first, last, before, after, max_gap)
+  }
+
+  prove every i in around.start..around.end { before[start..end].has(after[i]) } by {
+    prove after[first] <= after[i] <= after[last]
+    if before.find(after[i]) is some(j) {
+      prove start <= j < end
+      prove before[start..end][j - start] == after[i]
+    }
+  }
+}
+
+// Later points that have no gap are all on one side of the gap that follows an earlier point.
+proof fn stays_on_one_side(
+  edge: Int,
+  first: Int,
+  last: Int,
+  before: [F64],
+  after: [F64],
+  max_gap: F64,
+) {
+  require is_increasing(before), adds_no_marks(before, after), is_gap(before, edge, max_gap)
+  require every distance in before { distance.abs() <= max_length }
+  require 0 <= first <= last < after.size
+  require every i in first..last { not is_gap(after, i, max_gap) }
+  decreases last - first
+
+  claim if after[first] <= before[edge] { after[last] <= before[edge] }
+
+  if first < last and after[first] <= before[edge] {
+    next = after[first + 1]
+    prove before.has(next)
+    prove next <= before[edge] or before[edge + 1] <= next
+    prove not is_gap(after, first, max_gap)
+    prove before[edge] < before[edge + 1]
+    prove before.has(after[first])
+    prove next.abs() <= max_length and after[first].abs() <= max_length
+    prove before[edge].abs() <= max_length and before[edge + 1].abs() <= max_length
+    prove if before[edge + 1] <= next { next - after[first] >= before[edge + 1] - before[edge] }
+    stays_on_one_side(edge, first + 1, last, before, after, max_gap)
+  }
+}
