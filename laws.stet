@@ -86,6 +86,65 @@ pub proof fn old_shape_is_ignored(
   }
 }
 
+spec fn is_shifted(before: Survey, after: Survey, shift: F64) -> Bool {
+  before.is_usable() and after.is_usable() and every i in 0..after.distances.size {
+    every j in 0..before.distances.size {
+      if after.distances[i] == before.distances[j] { after.heights[i] - before.heights[j] == shift }
+    }
+  }
+}
+
+// A pipe whose marks all rose by one amount shows no bending at all, whatever the errors.
+pub proof fn shift_is_not_bending(
+  before: Survey,
+  after: Survey,
+  shift: F64,
+  max_gap: F64,
+  stations: [F64],
+) {
+  require is_shifted(before, after, shift), adds_no_marks(before.distances, after.distances)
+  require is_increasing(before.distances), is_increasing(after.distances), is_increasing(stations)
+  require bending(before, after, max_gap, stations) returns _
+
+  claim every change in bending(before, after, max_gap, stations).changes { is_zero_or_nan(change) }
+
+  overlaps = find_overlaps(before.distances, after.distances, max_gap)
+  if overlaps.size > 0 {
+    movements = measure(before, after, max_gap, overlaps)
+    prove every n, overlap in overlaps { movements[n].survey().is_level() } by {
+      around = points_around(overlap, after.distances)
+      (earlier, later) = (part(before, overlap.earlier), part(after, around))
+      shares_marks(overlap, around, before.distances, after.distances, max_gap)
+      prove movements[n].is_difference(later, earlier)
+      prove every i in 0..later.distances.size { movements[n].rises[i] == shift } by {
+        prove earlier.distances.has(later.distances[i])
+        if earlier.distances.find(later.distances[i]) is some(j) {
+          prove after.distances[around.start + i] == before.distances[overlap.earlier.start + j]
+        }
+      }
+    }
+
+    found = bending(before, after, max_gap, stations)
+    if found.smoothness is some(chosen) {
+      prove every k, station in stations { is_zero_or_nan(found.changes[k]) } by {
+        level_is_straight(found.changes[k], station, overlaps, movements, chosen)
+      }
+    }
+  }
+}
+
+proof fn level_is_straight(
+  change: F64,
+  station: F64,
+  overlaps: [Overlap],
+  movements: [Movement],
+  chosen: F64,
+) {
+  require every movement in movements { movement.survey().is_level() }
+
+  claim if is_fitted(change, station, overlaps, movements, chosen) { is_zero_or_nan(change) }
+}
+
 // A gap of the earlier survey is one of the later too, so a later section can't reach out of the
 // earlier one that it overlaps.
 proof fn shares_marks(

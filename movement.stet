@@ -9,7 +9,7 @@ import ./sections {
   Overlap, Section, find_overlaps, find_sections, is_covered, is_gap, is_section, is_shown, part,
 }
 import ./smoothness
-import ./spline { Spline }
+import ./spline { Spline, is_zero_or_nan }
 import ./stations { is_increasing, locate }
 import ./survey { Survey, max_length, min_points }
 
@@ -41,6 +41,8 @@ fn Movement.within(self, earlier_start: F64, earlier_end: F64) -> Survey {
 // A curvature is a straight line from one point to the next.
 fn Movement.interpolate(self, curvatures: [F64], station: F64) -> F64 {
   require curvatures.size == @distances.size
+
+  claim if every curvature in curvatures { is_zero_or_nan(curvature) } { is_zero_or_nan(result) }
 
   (i, along) = locate(@distances, station)
   curvatures[i] + along * (curvatures[i + 1] - curvatures[i])

@@ -28,11 +28,18 @@ type Trend {
   slope: F64 = 0.0,
 }
 
+// Zero stays zero through any product, except with a number that has overflowed.
+pub spec fn is_zero_or_nan(number: F64) -> Bool { number == 0.0 or number.is_nan() }
+
+spec fn Trend.is_level(self) -> Bool { is_zero_or_nan(@rise) and is_zero_or_nan(@slope) }
+
 // Returns the line's height above the point that it's seen from.
 fn Trend.offset(self) -> F64 { @rise - @slope * @run }
 
 // Adds two sets of equations that are seen from the same point. One of them may be empty.
 fn Trend.plus(self, other: Trend) -> Trend {
+  claim if @is_level() and other.is_level() { result.is_level() }
+
   weight = @weight + other.weight
   (share, other_share) = (@weight / weight, other.weight / weight)
 
@@ -55,6 +62,8 @@ fn Trend.plus(self, other: Trend) -> Trend {
 // Takes one step of elimination. This is the trend of the points behind `from`. It adds that point,
 // and returns what they all say about its neighbor `to`, given that the curve may bend on the way.
 fn Trend.advanced(self, survey: Survey, from: Size, to: Size, smoothness: F64) -> Trend {
+  claim if @is_level() and survey.is_level() { result.is_level() }
+
   behind = @plus(Trend { weight: survey.weight(from) })
   run = survey.distances[to] - survey.distances[from]
   rise = survey.heights[to] - survey.heights[from]
@@ -82,11 +91,17 @@ fn Trend.advanced(self, survey: Survey, from: Size, to: Size, smoothness: F64) -
 fn eliminate(survey: Survey, smoothness: F64, visit: fn(Size, Trend, Trend)) {
   var before = List.filled(survey.size(), Trend {})
   for i in 1..survey.size() {
+    invariant if survey.is_level() {
+      every trend in before { trend.is_level() }
+    }
+
     before[i] = before[i - 1].advanced(survey, i - 1, i, smoothness)
   }
 
   var after = Trend {}
   for i in reverse 0..survey.size() {
+    invariant if survey.is_level() { after.is_level() }
+
     visit(i, before[i], after)
     if i > 0 { after = after.advanced(survey, i, i - 1, smoothness) }
   }
@@ -98,9 +113,16 @@ pub fn curvatures(survey: Survey, smoothness: F64) -> List<F64> {
 
   claim never panics
   claim result.size == survey.size()
+  claim if survey.is_level() {
+    every curvature in result { is_zero_or_nan(curvature) }
+  }
 
   var found = List.filled(survey.size(), 0.0)
   eliminate(survey, smoothness, (i, before, after) => {
+    invariant if survey.is_level() {
+      every curvature in found { is_zero_or_nan(curvature) }
+    }
+
     curve = before.plus(Trend { weight: survey.weight(i) }).plus(after)
 
     // As in a beam, the curvature is the moment of the forces on one side, over the stiffness.

@@ -43,6 +43,10 @@ pub fn Survey.size(self) -> Size { @distances.size }
 
 pub fn Survey.weight(self, i: Size) -> F64 { 1.0 / (@errors[i] * @errors[i]) }
 
+pub spec fn Survey.is_level(self) -> Bool {
+  every height in @heights { height == @heights[0] }
+}
+
 // Whether the three arrays are the same size, and long enough to fit a curve to.
 pub spec fn Survey.is_complete(self) -> Bool {
   @heights.size == @distances.size
