@@ -441,6 +441,14 @@ test "on the same marks, the shape that the pipe was built with has no effect" (
   expect ignores_built_shape(marks)
 }
 
+test "nor has it any when the later survey misses marks, whatever the noise" (seed: Int) {
+  var rng = random.new(seed)
+  (before, after) =
+    (resurveyed(level, edit rng), resurveyed(level, edit rng).missing_near_bend(3, edit rng))
+  expect run(before.moved(elbow), after.moved(elbow), yearly)
+    .agrees_with(run(before, after, yearly))
+}
+
 test "nor has it any when all smoothnesses predict almost equally well" {
   steps: List<Step> = [1, 4, 2, 1, 7, 1, 2, 2, 3, 2, 2]
   movements: List<i8> = [0, 63, 39, -101, -51, 9, 47, 44, -46, 84, 98]
@@ -478,4 +486,41 @@ test "an old bend raises no flag when it's in a gap of the earlier survey" {
   start = 3.0 * F64(each(46..=50))
   after = long_line(2).missing(3.0 * F64(each(47..=53))).missing(3.0 * F64(each(47..=53)))
   expect run(long_line(1).without(start, start + 12.0), after, yearly).flagged().is_empty()
+}
+
+// These draw new noise for each trial. Noise alone gets a level pipe flagged about once in 4,000
+// trials, when it happens to look like a shape, so they limit how often that happens.
+
+fn resurveyed(shape: fn(F64) -> F64, edit rng: random.Rng) -> Sample {
+  marked(101, 3.0, shape).noisy(1 + rng.below(2_000_000_000))
+}
+
+fn Sample.missing_near_bend(self, count: Size, edit rng: random.Rng) -> Sample {
+  missed = List.filled_by(count, _ => 141.0 + 3.0 * F64(rng.below(7)))
+  @only(distance => not missed.has(distance))
+}
+
+test "whatever the noise, marks that are missed on an old bend hardly ever raise a flag" {
+  var rng = random.new(1), flagged = 0
+  for _ in 0..1000 {
+    before = resurveyed(elbow, edit rng).missing_near_bend(3, edit rng)
+    after = resurveyed(elbow, edit rng).missing_near_bend(rng.below(4), edit rng)
+    if run(before, after, yearly).verdicts().has(:flagged) { flagged += 1 }
+  }
+
+  expect flagged <= 2
+}
+
+test "nor does an old bend that's in a gap of the earlier survey" {
+  var rng = random.new(1), flagged = 0
+  for _ in 0..1000 {
+    start = 138.0 + 3.0 * F64(rng.below(5))
+    before = resurveyed(elbow, edit rng).without(start, start + 12.0)
+    after = resurveyed(elbow, edit rng).missing_near_bend(2, edit rng)
+    if run(before, after, yearly).verdicts().has(:flagged) { flagged += 1 }
+  }
+
+  // About one is expected, since the later points in the gap meet a bend that the earlier don't
+  // show.
+  expect flagged <= 4
 }
