@@ -10,7 +10,7 @@ import ./sections {
 }
 import ./smoothness
 import ./spline { Spline, is_zero_or_nan }
-import ./stations { is_increasing, locate }
+import ./stations { is_increasing, locate, merge }
 import ./survey { Survey, max_length, min_points }
 
 // The change in curvature at each station, or NaN where it's unknown, and the smoothness behind it.
@@ -207,7 +207,10 @@ fn measure(before: Survey, after: Survey, max_gap: F64, overlaps: [Overlap]) -> 
   }
 
   parts = find_sections(before.distances, max_gap).map(section => part(before, section))
-  chosen = smoothness.choose(parts)
+
+  // The earlier curve is only read at added marks, so without any it isn't worth a search.
+  has_added_marks = merge(before.distances, after.distances).size > before.size()
+  chosen = if has_added_marks { smoothness.choose(parts) } else { 1.0 }
   var movements = List<Movement>(), section = overlaps[0].earlier
   var earlier = spline.fit(part(before, section), chosen)
   for n, overlap in overlaps {
