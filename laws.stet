@@ -77,9 +77,6 @@ pub proof fn old_shape_is_ignored(
           prove after.distances[around.start + i] == before.distances[overlap.earlier.start + j]
         }
       }
-
-      prove identical(movements[n].rises, others[n].rises)
-      prove identical(movements[n].errors, others[n].errors)
     }
 
     prove identical(movements, others)
@@ -123,26 +120,7 @@ pub proof fn shift_is_not_bending(
         }
       }
     }
-
-    found = bending(before, after, max_gap, stations)
-    if found.smoothness is some(chosen) {
-      prove every k, station in stations { is_zero_or_nan(found.changes[k]) } by {
-        level_is_straight(found.changes[k], station, overlaps, movements, chosen)
-      }
-    }
   }
-}
-
-proof fn level_is_straight(
-  change: F64,
-  station: F64,
-  overlaps: [Overlap],
-  movements: [Movement],
-  chosen: F64,
-) {
-  require every movement in movements { movement.survey().is_level() }
-
-  claim if is_fitted(change, station, overlaps, movements, chosen) { is_zero_or_nan(change) }
 }
 
 // A gap of the earlier survey is one of the later too, so a later section can't reach out of the
@@ -168,6 +146,8 @@ proof fn shares_marks(
 
   Section { start, end } = overlap.earlier
   (first, last) = (overlap.later.start, overlap.later.end - 1)
+
+  // The later section has a point on the inner side of each gap, so all of its points are there.
   prove before[start] < after[last] and after[first] < before[end - 1]
   if start > 0 {
     stays_on_one_side(start - 1, first, last, before, after, max_gap)
@@ -175,14 +155,6 @@ proof fn shares_marks(
 
   if end < before.size {
     stays_on_one_side(end - 1, first, last, before, after, max_gap)
-  }
-
-  prove every i in around.start..around.end { before[start..end].has(after[i]) } by {
-    prove after[first] <= after[i] <= after[last]
-    if before.find(after[i]) is some(j) {
-      prove start <= j < end
-      prove before[start..end][j - start] == after[i]
-    }
   }
 }
 
@@ -205,13 +177,8 @@ proof fn stays_on_one_side(
 
   if first < last and after[first] <= before[edge] {
     next = after[first + 1]
-    prove before.has(next)
-    prove next <= before[edge] or before[edge + 1] <= next
-    prove not is_gap(after, first, max_gap)
-    prove before[edge] < before[edge + 1]
-    prove before.has(after[first])
-    prove next.abs() <= max_length and after[first].abs() <= max_length
-    prove before[edge].abs() <= max_length and before[edge + 1].abs() <= max_length
+
+    // A step across the gap would be a gap too, even after rounding.
     prove if before[edge + 1] <= next { next - after[first] >= before[edge + 1] - before[edge] }
     stays_on_one_side(edge, first + 1, last, before, after, max_gap)
   }

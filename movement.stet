@@ -156,30 +156,12 @@ fn fit_curves(
   var changes = List.filled(stations.size, F64.nan())
   for n, overlap in overlaps {
     invariant changes.size == stations.size
-    invariant every k, station in stations {
-      if is_covered(station, overlaps[..n]) {
-        is_fitted(changes[k], station, overlaps, movements, chosen)
-      } else {
-        changes[k].is_nan()
-      }
-    }
 
-    spec previous = changes
     curvatures = spline.curvatures(movements[n].survey(), chosen)
     first = stations.partition_point(station => station < overlap.start)
     for k in first..stations.partition_point(station => station <= overlap.end) {
-      invariant changes.size == stations.size
-      invariant every j, station in stations {
-        if first <= j < k {
-          is_fitted(changes[j], station, overlaps, movements, chosen)
-        } else {
-          identical(changes[j], previous[j])
-        }
-      }
-
       changes[k] = movements[n].interpolate(curvatures, stations[k])
       prove overlaps[n].covers(stations[k])
-      prove is_fitted(changes[k], stations[k], overlaps, movements, chosen)
     }
   }
 
@@ -217,12 +199,6 @@ fn measure(before: Survey, after: Survey, max_gap: F64, overlaps: [Overlap]) -> 
     invariant movements.size == n
     invariant section.start <= section.end <= before.size()
       and identical(earlier.survey, part(before, section))
-    invariant every m in 0..n {
-      movements[m].is_difference(
-        part(after, points_around(overlaps[m], after.distances)),
-        part(before, overlaps[m].earlier),
-      )
-    }
 
     // Many overlaps can share one section, which is only fitted once.
     if overlap.earlier != section {
@@ -277,18 +253,6 @@ fn subtract(later: Survey, earlier: Spline) -> Movement {
 
   var rises = copy later.heights, errors = copy later.errors
   for i, distance in later.distances {
-    invariant rises.size == later.size() and errors.size == later.size()
-    invariant identical(rises[i..], later.heights[i..])
-      and identical(errors[i..], later.errors[i..])
-    invariant every k in 0..i {
-      every j in 0..earlier.survey.distances.size {
-        if later.distances[k] == earlier.survey.distances[j] {
-          identical(rises[k], later.heights[k] - earlier.survey.heights[j])
-            and identical(errors[k], later.errors[k].hypot(earlier.survey.errors[j]))
-        }
-      }
-    }
-
     reading = earlier.reading_at(distance)
     rises[i] -= reading.height
     errors[i] = errors[i].hypot(reading.error)

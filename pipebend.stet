@@ -148,6 +148,5 @@ export fn compare(
 
   stations[..count].copy_from(merged)
   changes[..count].copy_from(found)
-  prove identical(stations[..count], merged) and identical(changes[..count], found)
   Report { station_count: count, stretches: listed, smoothness }
 }

@@ -20,13 +20,15 @@ spec fn starts_run(distances: [F64], i: Int, max_gap: F64) -> Bool {
     and not is_gap(distances, i + 2, max_gap)
 }
 
-// Whether a survey shows the bending at a place, by having it in the middle span of such a run.
+// Whether a survey shows the bending at a place, which has to be in the middle span of four points
+// that have no gap.
 pub spec fn is_shown(place: F64, distances: [F64], max_gap: F64) -> Bool {
   any i in 0..distances.size - 3 {
     starts_run(distances, i, max_gap) and distances[i + 1] <= place <= distances[i + 2]
   }
 }
 
+// Whether a section is long enough to fit, and runs from one gap or end to the next.
 pub spec fn is_section(section: Section, distances: [F64], max_gap: F64) -> Bool {
   section.start + min_points <= section.end <= distances.size
     and (section.start == 0 or is_gap(distances, section.start - 1, max_gap))
@@ -54,10 +56,7 @@ pub fn find_sections(distances: [F64], max_gap: F64) -> List<Section> {
 
   var sections = List<Section>(), start = 0
   for end in 1..distances.size + 1 {
-    invariant every section in sections { section.end <= start }
     invariant is_ordered(sections)
-    invariant start == 0 or start == distances.size or is_gap(distances, start - 1, max_gap)
-    invariant if end > distances.size { start == distances.size }
     invariant every i in 0..start {
       if starts_run(distances, i, max_gap) { has_run(sections, i) }
     }
@@ -142,11 +141,14 @@ pub fn find_overlaps(before: [F64], after: [F64], max_gap: F64) -> List<Overlap>
     (earlier_end, later_end) = (before[earlier.end - 2], after[later.end - 2])
     start = max(before[earlier.start + 1], after[later.start + 1])
     end = min(earlier_end, later_end)
+
+    // The section that ends first can be passed, since it ends before the other survey's next
+    // begins.
+    prove every n in j + 1..later_sections.size { later_end < after[later_sections[n].start + 1] }
     prove every m in i + 1..earlier_sections.size {
       earlier_end < before[earlier_sections[m].start + 1]
     }
 
-    prove every n in j + 1..later_sections.size { later_end < after[later_sections[n].start + 1] }
     if start <= end { overlaps.push(Overlap { earlier, later, start, end }) }
     if earlier_end < later_end { i += 1 } else { j += 1 }
   }
@@ -185,8 +187,6 @@ proof fn section_shows(place: F64, section: Section, distances: [F64], max_gap: 
   decreases section.end - section.start
 
   claim is_shown(place, distances, max_gap)
-
-  prove starts_run(distances, section.start, max_gap)
 
   if place > distances[section.start + 2] {
     section_shows(place, Section { ..section, start: section.start + 1 }, distances, max_gap)

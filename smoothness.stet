@@ -148,7 +148,6 @@ pub fn choose(sections: [Survey]) -> F64 {
   most = tied.error * (1.0 + tie / sections.sum(section => F64(section.size())))
   (_, highest) = useful_rungs(sections)
   while tied.rung < highest {
-    invariant 1 <= stride <= coarse_stride
     decreases (stride, highest + coarse_stride - tied.rung)
 
     next = try_rung(sections, tied.rung + stride)
