@@ -12,6 +12,8 @@
 
   And a sharp new bend makes the curve follow noise elsewhere. On 300 m, with marks 3 m apart, errors of 3 mm and a limit of 0.0015, a new sag of twice the limit brought stray flags in 8 of 200 trials, and one of eight times the limit in all 200.
 - **Is the rule for added marks good enough?** README.md gives it, and its limits. On the same line, unmoved, with an old bend of six degrees, 200 trials each gave false flags in none when the earlier survey missed two marks on the bend, in 3 when the years shared no distance, and in about half when the later survey added a mark between every two.
+- **Should noise alone ever raise a flag?** Now and then it looks like a shape, and cross-validation follows it. On the same line, unmoved, 20,000 trials flagged a level pipe 3 to 8 times. With an old bend of six degrees, they flagged it 4 to 9 times when a few marks were missed, and 20 times when the bend was in a gap of the earlier survey, or 75 for one four times as sharp.
+- **Is it worth trying every smoothness?** That would take about ten times as long. The search skips those that look worse, so rule 5 can fail at a very narrow dip in the prediction error. Of 200,000 short surveys with errors of 1 to 20 mm, none was over 0.1% worse than the best. Of 200,000 with errors of 0.1 mm to 1 m, 13 were, and the worst had five times the least prediction error.
 - **Should one mark that has moved alone be flagged?** On an otherwise quiet line it isn't, even if it's a meter out. It predicts none of its neighbors, so cross-validation takes it for noise.
 - **What if two very different smoothnesses predict equally well?** Whatever picks the best has to jump from one to the other somewhere. Within a rounding error of that place, rounding decides, and so rule 2 can fail. No drawn survey has landed there.
 
