@@ -524,3 +524,21 @@ test "nor does an old bend that's in a gap of the earlier survey" {
   // show.
   expect flagged <= 4
 }
+
+// A benchmark is a mark whose height is known far better than the others'.
+
+// Returns the survey of a level pipe, with one of its marks made a benchmark.
+fn Sample.with_benchmark(self, i: Size, error: F64) -> Sample {
+  var sample = copy self
+  sample.heights[i] *= error / @errors[i]
+  sample.errors[i] = error
+  sample
+}
+
+test "a sag is found when the line starts at a benchmark" {
+  flat = marked(101, 3.0, level)
+  before = flat.noisy(1).with_benchmark(0, 0.00001)
+  after = flat.noisy(each(2..=11)).with_benchmark(0, 0.00001)
+  outcome = run(before, after.moved(distance => sag(distance, 210.0, 6.0, 0.108)), yearly)
+  expect outcome.is_flagged_only_around(210.0)
+}
