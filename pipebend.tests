@@ -542,3 +542,37 @@ test "a sag is found when the line starts at a benchmark" {
   outcome = run(before, after.moved(distance => sag(distance, 210.0, 6.0, 0.108)), yearly)
   expect outcome.is_flagged_only_around(210.0)
 }
+
+// Returns both years' surveys of a level pipe. Up to a fifth of the marks are benchmarks, in runs
+// of one to five, and their error is anything from 3 mm down to 3 nm.
+fn benchmarked(edit rng: random.Rng) -> (Sample, Sample) {
+  var before = resurveyed(level, edit rng), after = resurveyed(level, edit rng)
+  for _ in 0..1 + rng.below(4) {
+    (count, error) = (1 + rng.below(5), 0.003 * F64(0.1).pow(6.0 * rng.float()))
+    first = [0, 101 - count, rng.below(101 - count)][rng.below(3)]
+    for i in first..first + count {
+      before = before.with_benchmark(i, error)
+      after = after.with_benchmark(i, error)
+    }
+  }
+
+  (before, after)
+}
+
+test "knowing some marks better never hides a plain sag" (seed: Int) {
+  var rng = random.new(seed)
+  (before, after) = benchmarked(edit rng)
+  center = 30.0 + 240.0 * rng.float()
+  outcome = run(before, after.moved(distance => sag(distance, center, 6.0, 0.216)), yearly)
+  expect outcome.flagged().any(stretch => stretch.start < center < stretch.end)
+}
+
+test "and it seldom gets a pipe that hasn't moved flagged" {
+  var rng = random.new(1), flagged = 0
+  for _ in 0..1000 {
+    (before, after) = benchmarked(edit rng)
+    if run(before, after, yearly).verdicts().has(:flagged) { flagged += 1 }
+  }
+
+  expect flagged <= 2
+}
