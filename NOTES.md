@@ -35,6 +35,7 @@
 - A mark that the later survey missed is still a station, but has no movement of its own to fit.
 - Later points past an end or inside a gap of the earlier survey have no say in the smoothness, unless that would leave their section with fewer than four.
 - Swapping the years reverses each change exactly only when both have the same distances.
+- A miss is measured in its point's error. So that a few benchmarks can't choose the smoothness, that error counts as at least a third of each neighbor's, a ninth of the next one's, and so on. No neighbor counts as worse than the error that a quarter of the points do better than. The curve itself uses the errors as they're stated.
 - Smoothnesses are tied if their prediction errors differ by less than 0.2% of an average point's, and the stiffest wins.
 - A distance that's listed twice is refused, since its copy would predict it. Average such points first.
 - Distances and heights have to be within ±1e20, errors from 1e-20 to 1e20, and points at least 1e-20 apart, so that nothing overflows.

@@ -1,6 +1,7 @@
 // Chooses a smoothness by leave-one-out cross-validation. A survey arrives here as its sections,
 // which are fitted separately, with one smoothness for all of them.
 
+import ./ballots { Ballot, weigh }
 import ./spline
 import ./survey { Survey }
 
@@ -39,24 +40,24 @@ fn rung_below(smoothness: F64) -> Rung {
   (smoothness.log2() * rungs_per_doubling).floor().to_int(-top_rung, top_rung) else overflowed()
 }
 
-fn try_rung(sections: [Survey], rung: Rung) -> Trial {
-  proved require every section in sections { section.is_complete() }
-
+fn try_rung(ballots: [Ballot], rung: Rung) -> Trial {
   smoothness = smoothness_at(rung)
   var error = 0.0
-  for section in sections { error += spline.prediction_error(section, smoothness) }
+  for ballot in ballots {
+    error += spline.prediction_error(ballot.section, ballot.says, smoothness)
+  }
+
   Trial { rung, error }
 }
 
 // Returns a rung where the curve all but passes through every point, and one where it's all but
 // straight. Nothing changes much beyond them.
-fn useful_rungs(sections: [Survey]) -> (Rung, Rung) {
-  proved require every section in sections { section.is_complete() }
-
+fn useful_rungs(ballots: [Ballot]) -> (Rung, Rung) {
   claim -top_rung <= result.0 <= result.1 <= top_rung
 
   var lightest = F64.infinity(), shortest = F64.infinity(), stiffest = 0.0
-  for section in sections {
+  for ballot in ballots {
+    section = ballot.section
     distances = section.distances
     var total_weight = 0.0
     for i in 0..section.size() {
@@ -105,9 +106,7 @@ fn best(trials: [Trial]) -> Trial {
 // Adds a trial halfway along each interval that could hide a better one than the best so far. There
 // can be several dips, such as one for the hills and one for a short sag, and the deepest can lie
 // between two trials that are both on a slope.
-fn refined(sections: [Survey], trials: [Trial]) -> List<Trial> {
-  proved require every section in sections { section.is_complete() }
-
+fn refined(ballots: [Ballot], trials: [Trial]) -> List<Trial> {
   claim result.size >= trials.size
 
   least = best(trials).error
@@ -117,7 +116,7 @@ fn refined(sections: [Survey], trials: [Trial]) -> List<Trial> {
     if i + 1 < trials.size
         and trial.rung - trials[i + 1].rung > 1
         and floor_after(trials, i) < least {
-      finer.push(try_rung(sections, (trial.rung + trials[i + 1].rung).floor_div(2)))
+      finer.push(try_rung(ballots, (trial.rung + trials[i + 1].rung).floor_div(2)))
     }
   }
 
@@ -125,14 +124,13 @@ fn refined(sections: [Survey], trials: [Trial]) -> List<Trial> {
 }
 
 // Returns the rung that predicts best.
-fn search(sections: [Survey]) -> Trial {
-  require not sections.is_empty()
-  proved require every section in sections { section.is_complete() }
+fn search(ballots: [Ballot]) -> Trial {
+  require not ballots.is_empty()
 
-  (lowest, highest) = useful_rungs(sections)
+  (lowest, highest) = useful_rungs(ballots)
   count = (highest - lowest).ceil_div(coarse_stride) + 1
-  var trials = List.filled_by(count, i => try_rung(sections, highest - i * coarse_stride))
-  for _ in 0..passes { trials = refined(sections, trials) }
+  var trials = List.filled_by(count, i => try_rung(ballots, highest - i * coarse_stride))
+  for _ in 0..passes { trials = refined(ballots, trials) }
   best(trials)
 }
 
@@ -144,13 +142,14 @@ pub fn choose(sections: [Survey]) -> F64 {
 
   claim never panics except [overflowed]
 
-  var tied = search(sections), stride = coarse_stride
+  ballots = weigh(sections)
+  var tied = search(ballots), stride = coarse_stride
   most = tied.error * (1.0 + tie / sections.sum(section => F64(section.size())))
-  (_, highest) = useful_rungs(sections)
+  (_, highest) = useful_rungs(ballots)
   while tied.rung < highest {
     decreases (stride, highest + coarse_stride - tied.rung)
 
-    next = try_rung(sections, tied.rung + stride)
+    next = try_rung(ballots, tied.rung + stride)
     if next.error <= most {
       tied = next
     } else if stride > 1 {

@@ -3,25 +3,27 @@ import ./textbook
 
 type Points = Int where 4 <= it <= 40
 
-fn best_of(sample: Sample) -> Trial { search([sample.survey()]) }
+fn best_of(sample: Sample) -> Trial { search(weigh([sample.survey()])) }
 
 test "no rung of a far longer ladder predicts better" (seed: Int, size: Points, is_hilly: Bool) {
   sample = surveyed(seed, size, distance => if is_hilly { hills(distance) } else { 0.0 })
-  found = spline.prediction_error(sample.survey(), choose([sample.survey()]))
+  ballots = weigh([sample.survey()])
+  found = spline.prediction_error(sample.survey(), ballots[0].says, choose([sample.survey()]))
 
   // The best may be a curve that's even closer to straight, or to the points, than was tried.
-  for rung in -160..480 {
-    expect found <= try_rung([sample.survey()], rung).error * 1.001
-  }
+  for rung in -160..480 { expect found <= try_rung(ballots, rung).error * 1.001 }
 }
 
 // Returns how many times worse the choice predicts than the best rung of a far longer ladder.
 fn regret(drawn: [Sample]) -> F64 {
   sections = drawn.map(sample => sample.survey())
-  chosen = choose(sections)
+  (chosen, ballots) = (choose(sections), weigh(sections))
   var found = 0.0, least = F64.infinity()
-  for section in sections { found += spline.prediction_error(section, chosen) }
-  for rung in -300..480 { least = min(least, try_rung(sections, rung).error) }
+  for ballot in ballots {
+    found += spline.prediction_error(ballot.section, ballot.says, chosen)
+  }
+
+  for rung in -300..480 { least = min(least, try_rung(ballots, rung).error) }
   found / least
 }
 
@@ -55,7 +57,7 @@ test "each survey gets its own smoothness" {
 test "every section has a say" {
   (flat, hilly) = (surveyed(1, 100, level), surveyed(2, 100, hills))
   both = [flat.survey(), hilly.survey()]
-  best = search(both)
+  best = search(weigh(both))
   expect best_of(hilly).rung < best.rung < best_of(flat).rung
 }
 

@@ -135,16 +135,16 @@ pub fn curvatures(survey: Survey, smoothness: F64) -> List<F64> {
 }
 
 // Leaves out each point in turn, and predicts it by the spline of all the others. Returns the sum
-// of the squared misses, each in units of its point's error.
-pub fn prediction_error(survey: Survey, smoothness: F64) -> F64 {
-  proved require survey.is_complete()
+// of the squared misses, each multiplied by its point's say.
+pub fn prediction_error(survey: Survey, says: [F64], smoothness: F64) -> F64 {
+  proved require survey.is_complete(), says.size == survey.size()
 
   claim never panics
 
   var total = 0.0
   eliminate(survey, smoothness, (i, before, after) => {
     miss = before.plus(after).offset()
-    total += survey.weight(i) * miss * miss
+    total += says[i] * miss * miss
   })
 
   total

@@ -20,7 +20,8 @@ test "the prediction error is that of refitting" (seed: Int, size: Points, power
   sample = surveyed(seed, size, hills)
   smoothness = F64(10).powi(power)
   wanted = textbook.prediction_error(sample, smoothness)
-  expect (prediction_error(sample.survey(), smoothness) - wanted).abs() <= 1e-9 * wanted
+  found = prediction_error(sample.survey(), textbook.says(sample, [sample]), smoothness)
+  expect (found - wanted).abs() <= 1e-9 * wanted
 }
 
 test "a spline through four points has the curvatures that were worked out by hand" {

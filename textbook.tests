@@ -82,8 +82,23 @@ pub fn miss(sample: Sample, smoothness: F64, i: Size) -> F64 {
   sample.heights[i] - fit(others, smoothness).height_at(sample.distances[i])
 }
 
+// This isn't in the book. It's NOTES.md's rule for the say of each point of one of the samples.
+pub fn says(sample: Sample, among: [Sample]) -> List<F64> {
+  all = among.flat_map(it => it.errors)
+  best_quarter = all.filter(error => 4 * all.count(other => other < error) <= all.size)
+  ordinary = best_quarter.max() else panic("there are points")
+  List.filled_by(sample.errors.size, i => {
+    var counted = sample.errors[i]
+    for j, error in sample.errors {
+      counted = max(counted, min(error, ordinary) / F64(3).powi((i - j).abs()))
+    }
+
+    counted.powi(-2)
+  })
+}
+
 pub fn prediction_error(sample: Sample, smoothness: F64) -> F64 {
   var total = 0.0
-  for i, error in sample.errors { total += (miss(sample, smoothness, i) / error).powi(2) }
+  for i, say in says(sample, [sample]) { total += say * miss(sample, smoothness, i).powi(2) }
   total
 }
