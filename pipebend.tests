@@ -593,3 +593,23 @@ test "a length that's leveled precisely shows its sag on a line that's otherwise
   after = years[1].moved(distance => sag(distance, 210.0, 6.0, 0.108))
   expect run(years[0], after, yearly).is_flagged_only_around(210.0)
 }
+
+// The later crew levels the same marks, but their distances come out a little differently.
+
+fn Sample.rechained(self, slip: fn(F64) -> F64) -> Sample {
+  Sample { ..self, distances: @distances.map(distance => distance + slip(distance)) }
+}
+
+test "a sag is found beside an old step when the distances differ by rounding, or a millimeter" {
+  (built, slip) =
+    (marked(13, 3.0, distance => if distance > 13.0 { 0.15 } else { 0.0 }), each(1e-12, 0.001))
+  after = built.noisy(2).moved(distance => sag(distance, 18.0, 6.0, 0.108))
+  outcome = run(built.noisy(1), after.rechained(_ => slip), yearly)
+  expect outcome.change_at(18.0) > yearly.max_change
+}
+
+test "a pipe that drops shows no bending when the distances differ by rounding" {
+  before = marked(13, 3.0, level).noisy(2)
+  expect run(before, before.moved(_ => -0.05).rechained(_ => 1e-12), yearly).largest_change()
+    < 1e-12
+}
