@@ -613,3 +613,32 @@ test "a pipe that drops shows no bending when the distances differ by rounding" 
   expect run(before, before.moved(_ => -0.05).rechained(_ => 1e-12), yearly).largest_change()
     < 1e-12
 }
+
+test "a shift or a tilt shows no bending, however the distances were rounded" (
+  marks: Marks,
+  seed: Int,
+  shift: i8,
+  tilt: i8,
+) {
+  var rng = random.new(seed)
+  (before, same) = unmoved(marks)
+  after = same
+    .moved(distance => F64(shift) / 100.0 + F64(tilt) / 1000.0 * distance)
+    .rechained(distance => distance * F64.epsilon() * F64(rng.below(3) - 1))
+
+  // A distance is off by up to 1e-13, where the earlier curve may be as steep as 100 to 1.
+  expect run(before, after, yearly).changes.all(change => change.is_nan() or change.abs() < 1e-10)
+}
+
+test "a pipe's old roughness never hides a plain sag, with distances up to 2 cm off" (seed: Int) {
+  var rng = random.new(seed)
+  (roughness, slip) = (0.1 * rng.float(), 0.02 * rng.float().powi(4))
+  built = marked(101, 3.0, level).moved(_ => roughness * rng.normal())
+  center = 30.0 + 240.0 * rng.float()
+  after = built.noisy(1 + rng.below(2_000_000_000))
+    .moved(distance => sag(distance, center, 6.0, 0.216))
+    .rechained(_ => slip * (2.0 * rng.float() - 1.0))
+
+  outcome = run(built.noisy(1 + rng.below(2_000_000_000)), after, yearly)
+  expect outcome.flagged().any(stretch => stretch.start < center < stretch.end)
+}
