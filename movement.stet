@@ -253,7 +253,7 @@ fn subtract(later: Survey, earlier: Spline) -> Movement {
 
   var rises = copy later.heights, errors = copy later.errors
   for i, distance in later.distances {
-    reading = earlier.reading_at(distance)
+    reading = earlier.reading_at(distance, later.spacing(i))
     rises[i] -= reading.height
     errors[i] = errors[i].hypot(reading.error)
   }

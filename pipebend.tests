@@ -187,7 +187,11 @@ test "that's so for every two choices among eight marks" {
 }
 
 test "each change is the plain model's, whatever each year's gaps, ends and marks" (seed: Int) {
-  (before, after) = ragged_pair(seed)
+  (before, exact) = ragged_pair(seed)
+
+  // Marks are 1 to 3 apart, so some of these slips are too large for the same mark.
+  slip = each(0.0, 0.25)
+  after = exact.rechained(distance => slip * distance.sin())
   (outcome, pieces) = (run(before, after), plain.pieces(before, after, usual.max_gap))
   var wanted = outcome.stations.map(_ => F64.nan())
   for piece in pieces {

@@ -19,8 +19,15 @@ fn runs(sample: Sample, max_gap: F64) -> List<Sample> {
     .filter(run => run.distances.size >= 4)
 }
 
-// Returns the earlier height at a distance, and its error.
-fn reading(earlier: Sample, chosen: F64, at: F64) -> (F64, F64) {
+// Whether two points are ten times nearer to each other than either is to any other of its year.
+fn is_one_mark(earlier: Sample, then: F64, later: Sample, now: F64) -> Bool {
+  reach = 10.0 * (now - then).abs()
+  earlier.distances.all(other => other == then or (other - then).abs() >= reach)
+    and later.distances.all(other => other == now or (other - now).abs() >= reach)
+}
+
+// Returns the earlier height at one of the later distances, and its error.
+fn reading(earlier: Sample, chosen: F64, later: Sample, at: F64) -> (F64, F64) {
   x = earlier.distances
   if x.find(at) is some(mark) { return (earlier.heights[mark], earlier.errors[mark]) }
 
@@ -34,7 +41,14 @@ fn reading(earlier: Sample, chosen: F64, at: F64) -> (F64, F64) {
   miss =
     max(textbook.miss(earlier, chosen, left).abs(), textbook.miss(earlier, chosen, right).abs())
   doubt = miss * min(span, min(behind.abs(), ahead.abs())) / span
-  (textbook.fit(earlier, chosen).height_at(at), (stated * stated + doubt * doubt).sqrt())
+  curve = textbook.fit(earlier, chosen)
+  height = if x.find_where(mark => is_one_mark(earlier, mark, later, at)) is some(mark) {
+    earlier.heights[mark] + curve.height_at(at) - curve.height_at(x[mark])
+  } else {
+    curve.height_at(at)
+  }
+
+  (height, (stated * stated + doubt * doubt).sqrt())
 }
 
 fn piece(earlier: Sample, later: Sample, chosen: F64) -> Piece? {
@@ -47,7 +61,7 @@ fn piece(earlier: Sample, later: Sample, chosen: F64) -> Piece? {
   last = max(now.count(distance => distance < end) + 1, first + 3)
   var movement = later.between(now[first], now[last])
   for i in 0..movement.distances.size {
-    (height, error) = reading(earlier, chosen, movement.distances[i])
+    (height, error) = reading(earlier, chosen, movement, movement.distances[i])
     movement.heights[i] -= height
     movement.errors[i] = (movement.errors[i].powi(2) + error.powi(2)).sqrt()
   }

@@ -175,8 +175,13 @@ pub fn fit(survey: Survey, smoothness: F64) -> Spline {
   Spline { survey, knots }
 }
 
-// Returns the survey's own reading if it has one at this distance, and otherwise the curve's.
-pub fn Spline.reading_at(self, distance: F64) -> Reading {
+// Two years' points are one mark if they're within this share of its spacing in both years. So each
+// point has at most one partner.
+const max_slip = 0.1
+
+// Returns the height at a point of another survey, given that point's spacing there. It's this
+// survey's own reading if it has the same mark, and otherwise the curve's.
+pub fn Spline.reading_at(self, distance: F64, spacing: F64) -> Reading {
   proved require is_increasing(@survey.distances)
 
   claim every j in 0..@survey.distances.size {
@@ -192,13 +197,20 @@ pub fn Spline.reading_at(self, distance: F64) -> Reading {
     }
   }
 
+  // A mark whose distance has slipped keeps its own height, and takes only the slope from the
+  // curve. Whatever the curve rounds off there would otherwise look like movement.
+  nearest = if along < 0.5 { i } else { i + 1 }
+  slip = (distance - @survey.distances[nearest]).abs()
+  var height = @height(i, along)
+  if slip <= max_slip * min(spacing, @survey.spacing(nearest)) { height -= @knots[nearest].offset }
+
   // A curve that can't predict the points on each side, as at a sharp bend, is doubtful between
   // them too, and more so the farther it is from both.
   share = along.clamp(0.0, 1.0)
   stated = (1.0 - share) * @survey.errors[i] + share * @survey.errors[i + 1]
   remoteness = min(1.0, min(along.abs(), (1.0 - along).abs()))
   miss = max(@knots[i].miss.abs(), @knots[i + 1].miss.abs())
-  Reading { height: @height(i, along), error: stated.hypot(remoteness * miss) }
+  Reading { height, error: stated.hypot(remoteness * miss) }
 }
 
 // The curve is a cubic between two points, and a straight line beyond its ends.

@@ -22,7 +22,7 @@ compile bends
 # The sample's sag has a true curvature of 0.3 / 12^2 = 2.08e-03, at 100.
 expect 0 samples/before.txt samples/after.txt 0.0015 10 <<END
       0.00 to       4.50  unknown
-      4.50 to      93.60  acceptable  largest change +1.34e-03 at 93.60
+      4.50 to      93.60  acceptable  largest change +1.30e-03 at 93.60
      93.60 to     106.70  FLAGGED     largest change +2.21e-03 at 99.90
     106.70 to     195.90  acceptable  largest change +1.20e-03 at 106.70
     195.90 to     248.20  unknown
