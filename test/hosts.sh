@@ -55,5 +55,11 @@ expect 1 dist/bad.txt dist/level.txt 0.0015 10 <<END
 dist/bad.txt:2: expected a distance, a height and an error
 END
 
+# These are stations as American crews write them, with a height and no error.
+printf '0+00 100.0\n1+00 99.0\n2+00 99.0\n3+00 100.0\n' >dist/bad.txt
+expect 1 dist/level.txt dist/bad.txt 0.0015 10 <<END
+dist/bad.txt:1: expected a distance, a height and an error
+END
+
 compile full_size
 dist/full_size
