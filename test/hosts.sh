@@ -61,5 +61,23 @@ expect 1 dist/level.txt dist/bad.txt 0.0015 10 <<END
 dist/bad.txt:1: expected a distance, a height and an error
 END
 
+# A line has to be three separate numbers and no more, whatever joins two of them or cuts it short.
+for joint in + - . , e x '\0' '\0 '; do
+  for line in "1.0${joint}1 0.1" "1 1.0${joint}1" "1 1 0.1${joint}z" "${joint}z 1 0.1"; do
+    printf "0 1 0.1\n$line\n2 1 0.1\n3 1 0.1\n4 1 0.1\n" >dist/bad.txt
+    expect 1 dist/level.txt dist/bad.txt 0.0015 10 <<END
+dist/bad.txt:2: expected a distance, a height and an error
+END
+  done
+done
+
+# Any blanks may separate them, and the last line needs no ending.
+printf ' # Notes\r\n\r\n0\t1\t.1\r\n  1  +1  1e-1  \n2 1 0.1\n3 1 0.1' >dist/loose.txt
+expect 0 dist/level.txt dist/loose.txt 0.0015 10 <<END
+      0.00 to       1.00  unknown
+      1.00 to       2.00  acceptable  largest change +0.00e+00 at 1.00
+      2.00 to       3.00  unknown
+END
+
 compile full_size
 dist/full_size
