@@ -61,7 +61,7 @@ expect 1 dist/level.txt dist/bad.txt 0.0015 10 <<END
 dist/bad.txt:1: expected a distance, a height and an error
 END
 
-# A line has to be three separate numbers and no more, whatever joins two of them or cuts it short.
+# A line has to be three separate numbers, whatever joins two of them or cuts it short.
 for joint in + - . , e x '\0' '\0 '; do
   for line in "1.0${joint}1 0.1" "1 1.0${joint}1" "1 1 0.1${joint}z" "${joint}z 1 0.1"; do
     printf "0 1 0.1\n$line\n2 1 0.1\n3 1 0.1\n4 1 0.1\n" >dist/bad.txt

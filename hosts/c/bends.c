@@ -1,9 +1,9 @@
 // A small caller. It reads two surveys, and prints the verdict on each stretch of the line.
-// Each line of a survey file has a distance, a height and an error, or starts with #.
+// Each line of a survey file has a distance, a height and an error between blanks, or starts with #.
+#include <ctype.h>
 #include <math.h>
 #include <stdio.h>
 #include <stdlib.h>
-#include <string.h>
 #include "pipebend.h"
 
 typedef struct {
@@ -34,6 +34,22 @@ static void add_point(Points *points, double distance, double height, double err
   points->errors[points->size++] = error;
 }
 
+static const char *skip_blanks(const char *text) {
+  while (isspace((unsigned char)*text)) text++;
+  return text;
+}
+
+// Reads three numbers that fill a line. Each has to end at a blank, or 1+00 would be two of them.
+static bool parse_point(const char *text, const char *line_end, double numbers[3]) {
+  for (int i = 0; i < 3; i++) {
+    char *end;
+    numbers[i] = strtod(text, &end);
+    if (end == text || (end != line_end && !isspace((unsigned char)*end))) return false;
+    text = end;
+  }
+  return skip_blanks(text) == line_end;
+}
+
 static Points read_points(const char *path) {
   FILE *file = fopen(path, "r");
   if (!file) give_up(path);
@@ -41,17 +57,17 @@ static Points read_points(const char *path) {
   Points points = {0};
   char *line = NULL;
   size_t line_capacity = 0;
-  for (size_t number = 1; getline(&line, &line_capacity, file) >= 0; number++) {
-    const char *text = line + strspn(line, " \t\r\n");
-    if (*text == '\0' || *text == '#') continue;
+  ssize_t length;
+  for (size_t number = 1; (length = getline(&line, &line_capacity, file)) >= 0; number++) {
+    const char *text = skip_blanks(line), *line_end = line + length;
+    if (text == line_end || *text == '#') continue;
 
-    double distance, height, error;
-    char extra;
-    if (sscanf(text, "%lf %lf %lf %c", &distance, &height, &error, &extra) != 3) {
+    double numbers[3];
+    if (!parse_point(text, line_end, numbers)) {
       fprintf(stderr, "%s:%zu: expected a distance, a height and an error\n", path, number);
       exit(EXIT_FAILURE);
     }
-    add_point(&points, distance, height, error);
+    add_point(&points, numbers[0], numbers[1], numbers[2]);
   }
   if (!feof(file)) give_up(path);
 
