@@ -1,6 +1,7 @@
 # Notes
 
 ## Open questions
+- **Should a place be acceptable when the curve misses its marks by far more than their errors?** Today it is. A mark that has moved alone predicts none of its neighbors, so cross-validation takes it for noise, even if it's a meter out. With 31 marks 8 m apart and errors of 3 mm, a sag that lowered three marks by 68, 500 and 68 mm was **reported as acceptable** in 176 of 200 trials. A drop of 100 mm at every other mark was in all 200. The alternative is to report such places as unknown, which would also expose blunders and the sags that a long line hides.
 - **Is a smoothness that varies along the line worth building?** The owner allows one, but today one smoothness serves the whole call, which does two kinds of harm.
 
   A long quiet line outvotes a short sag, which is smoothed away and **can be reported as acceptable**. These are the shares of a lone sag's true curvature that were found, as the median and range of nine trials, with the same marks in both years, a meter apart, and errors of 1 to 3 mm. The terrain makes no difference to them.
@@ -11,10 +12,13 @@
   | 27 mm deep and about 12 m long | 54% (40-82) | 15% (1-21) | 0% | 0% |
 
   And a sharp new bend makes the curve follow noise elsewhere. On 300 m, with marks 3 m apart, errors of 3 mm and a limit of 0.0015, a new sag of twice the limit brought stray flags in 8 of 200 trials, and one of eight times the limit in all 200.
-- **Is the rule for added marks good enough?** README.md gives it, and its limits. On the same line, unmoved, with an old bend of six degrees, 200 trials each gave false flags in none when the earlier survey missed two marks on the bend, in 3 when the years shared no distance, and in about half when the later survey added a mark between every two.
+- **Is the rule for added marks good enough?** README.md gives it, and its limits. On the same line, unmoved, with an old bend of six degrees, 200 trials each gave false flags in none when the earlier survey missed two marks on the bend, in 3 when the years shared no distance, and in about half when the later survey added a mark between every two. With two added between every two, it was 188. On gentle hills with no sharp bend, those last two counts were 18 and 9, and on a level pipe none.
+- **Should more be unknown beside a gap or an end?** Only one span is, but a spline straightens over the whole length that it smooths. With errors of 3 mm, a pipe that was bent all along by 0.002, against a limit of 0.0015, was **acceptable for about its first 3 m**, whether the marks were 1 m or 0.1 m apart.
 - **Should noise alone ever raise a flag?** Now and then it looks like a shape, and cross-validation follows it. On the same line, unmoved, 20,000 trials flagged a level pipe 3 to 8 times. With an old bend of six degrees, they flagged it 4 to 9 times when a few marks were missed, and 20 times when the bend was in a gap of the earlier survey, or 75 for one four times as sharp.
-- **Is it worth trying every smoothness?** That would take about ten times as long. The search skips those that look worse, so rule 5 can fail at a very narrow dip in the prediction error. Of 200,000 short surveys with errors of 1 to 20 mm, none was over 0.1% worse than the best. Of 200,000 with errors of 0.1 mm to 1 m, 13 were, and the worst had five times the least prediction error.
-- **Should one mark that has moved alone be flagged?** On an otherwise quiet line it isn't, even if it's a meter out. It predicts none of its neighbors, so cross-validation takes it for noise.
+
+  Short surveys do much worse: a level pipe was flagged in 7% of trials with 4 or 13 marks, 2% with 30, and 0.8% with 50. So do errors that aren't independent. With a correlation of 0.8 between neighbors, 101 marks were flagged in 9 of 200 trials when 3 m apart, and in 193 when 1 m apart.
+- **Will one survey mix instruments whose errors differ thirtyfold?** The rule for benchmarks, below, suits a few of them. If 40 of 101 marks in a row were 100 times as precise as the rest, a sag of twice the limit among the rest was **missed** in 115 of 400 trials, or in 12 at 30 times, and none at 10. With one mark of 3 mm to every four of 100 mm, it was missed in 10 of 200.
+- **Is it worth trying every smoothness?** That would take about ten times as long. The search skips those that look worse, so rule 5 can fail at a very narrow dip in the prediction error. But none was over 0.1% worse than the best, of 200,000 short surveys with errors of 1 to 20 mm, and 200,000 with errors of 0.1 mm to 1 m.
 - **What if two very different smoothnesses predict equally well?** Whatever picks the best has to jump from one to the other somewhere. Within a rounding error of that place, rounding decides, and so rule 2 can fail. No drawn survey has landed there.
 
 ## Rules that must always hold
@@ -31,7 +35,7 @@
 - A flagged stretch runs out to the next station on each side, to cover where the change crosses the limit. That may take in part of the span next to a gap, but never the gap.
 - Each section between gaps is fitted by itself. One of fewer than four points is unknown.
 - The limit is compared with the best estimate, with no margin for noise.
-- A spline is straight at its last point, so curvature is understated for a few points beyond the unknown span at a gap or an end.
+- A mark whose two distances differ is two stations. Its distances are believed, so on a slope, a wrong one looks like a rise or a drop.
 - A mark that the later survey missed is still a station, but has no movement of its own to fit.
 - Later points past an end or inside a gap of the earlier survey have no say in the smoothness, unless that would leave their section with fewer than four.
 - Swapping the years reverses each change exactly only when both have the same distances.

@@ -1,5 +1,5 @@
-// What can't affect the bending that's found, when the later survey adds no marks. It may miss any.
-// None of this runs.
+// What can't affect the bending that's found, when each later distance is exactly an earlier one.
+// The later survey may miss any marks. None of this runs.
 
 part of movement
 

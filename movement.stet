@@ -190,9 +190,9 @@ fn measure(before: Survey, after: Survey, max_gap: F64, overlaps: [Overlap]) -> 
 
   parts = find_sections(before.distances, max_gap).map(section => part(before, section))
 
-  // The earlier curve is only read at added marks, so without any it isn't worth a search.
-  has_added_marks = merge(before.distances, after.distances).size > before.size()
-  chosen = if has_added_marks { smoothness.choose(parts) } else { 1.0 }
+  // The earlier curve is only read at distances that it lacks, so without any it needs no search.
+  has_new_distances = merge(before.distances, after.distances).size > before.size()
+  chosen = if has_new_distances { smoothness.choose(parts) } else { 1.0 }
   var movements = List<Movement>(), section = overlaps[0].earlier
   var earlier = spline.fit(part(before, section), chosen)
   for n, overlap in overlaps {
