@@ -646,3 +646,72 @@ test "a pipe's old roughness never hides a plain sag, with distances up to 2 cm 
   outcome = run(built.noisy(1 + rng.below(2_000_000_000)), after, yearly)
   expect outcome.flagged().any(stretch => stretch.start < center < stretch.end)
 }
+
+// Cross-validation takes each of these movements for noise, so the curve passes them by.
+
+fn level_line(seed: Int) -> Sample { marked(101, 3.0, level).noisy(seed) }
+
+fn Sample.lowered(self, mark: F64, drop: F64) -> Sample {
+  @moved(distance => if distance == mark { -drop } else { 0.0 })
+}
+
+// Returns the verdicts of the stretches that reach in between two distances.
+fn Outcome.verdicts_between(self, start: F64, end: F64) -> List<Verdict> {
+  @report.stretches.filter(it => start < it.end and it.start < end).map(it => it.verdict)
+}
+
+test "a deep, narrow sag is unknown" {
+  line = marked(31, 8.0, level)
+  after = line.noisy(2).lowered(112.0, 0.068).lowered(120.0, 0.5).lowered(128.0, 0.068)
+  expect run(line.noisy(1), after, yearly).verdicts_between(72.0, 168.0) == [:unknown]
+}
+
+test "a line that drops at every other mark is unknown" {
+  line = marked(31, 8.0, level)
+  var after = line.noisy(2)
+  for i in 1..31 by 2 { after.heights[i] -= 0.1 }
+  expect run(line.noisy(1), after, yearly).outline() == "unknown 0-240"
+}
+
+test "a mark that drops alone is unknown with its neighbors, in either year" {
+  (earlier, later) = each((0.0, 0.1), (0.0, 0.3), (0.1, 0.0))
+  outcome = run(level_line(1).lowered(150.0, earlier), level_line(2).lowered(150.0, later), yearly)
+  for station in [147.0, 150.0, 153.0] { expect outcome.change_at(station).is_nan() }
+  expect outcome.outline()
+    == "unknown 0-3, acceptable 3-144, unknown 144-156, acceptable 156-297, unknown 297-300"
+}
+
+test "its neighbors are those of the later survey" {
+  expect run(level_line(1), level_line(2).lowered(150.0, 0.1).missing(153.0), yearly).outline()
+    == "unknown 0-3, acceptable 3-144, unknown 144-159, acceptable 159-297, unknown 297-300"
+}
+
+test "a drop that's within the mark's error is acceptable" {
+  var after = level_line(2).lowered(150.0, 0.1)
+  after.errors[50] = 0.1
+  expect run(level_line(1), after, yearly).outline()
+    == "unknown 0-3, acceptable 3-297, unknown 297-300"
+}
+
+test "a short sag that a long line outvotes is unknown" {
+  line = marked(1001, 3.0, level)
+  after = line.noisy(2).moved(distance => sag(distance, 1500.0, 4.0, 0.048))
+  expect run(line.noisy(1), after, yearly).outline()
+    == "unknown 0-3, acceptable 3-1494, unknown 1494-1506, acceptable 1506-2997, unknown 2997-3000"
+}
+
+test "a sag is unknown when a misread rod elsewhere stiffens the curve" {
+  after = level_line(2).moved(distance => sag(distance, 60.0, 6.0, 0.108)).lowered(240.0, -0.3048)
+  expect run(level_line(1), after, yearly)
+    .outline()
+    .contains("unknown 51-69, acceptable 69-225, unknown 225-255")
+}
+
+test "a change above the limit keeps its value beside an unexplained point" {
+  after = level_line(2).moved(distance => sag(distance, 60.0, 6.0, 0.108)).lowered(60.0, 0.05)
+  outcome = run(level_line(1), after, yearly)
+  expect (outcome.change_at(60.0) - 0.0065).abs() < 0.00005
+  expect (outcome.change_at(63.0) - 0.0016).abs() < 0.00005
+  expect outcome.change_at(57.0).is_nan()
+  expect outcome.outline().contains("flagged 48-54, unknown 54-57, flagged 57-66")
+}
