@@ -715,3 +715,37 @@ test "a change above the limit keeps its value beside an unexplained point" {
   expect outcome.change_at(57.0).is_nan()
   expect outcome.outline().contains("flagged 48-54, unknown 54-57, flagged 57-66")
 }
+
+test "the pipe around a point that the textbook's curve misses is never acceptable" (seed: Int) {
+  var rng = random.new(seed)
+  pair = ragged_pair(seed)
+  (before, after) = (pair.0.misread(edit rng), pair.1.misread(edit rng))
+  outcome = run(before, after)
+  chosen = outcome.report.smoothness else panic("the surveys share four marks")
+  for piece in plain.pieces(before, after, usual.max_gap) {
+    for (start, end) in piece.surroundings(after, chosen) {
+      expect not outcome.verdicts_between(start, end).has(:acceptable)
+    }
+  }
+}
+
+test "a deep sag is never acceptable, however narrow, on any line and with any misreading" (
+  seed: Int,
+) {
+  var rng = random.new(seed)
+  line = marked([13, 31, 101, 1001][rng.below(4)], 3.0 + 5.0 * rng.float(), level)
+  (bottom, depth) = (1 + rng.below(line.distances.size - 2), 0.1 + rng.float())
+
+  // The widest has twice the limit at its bottom, and the narrowest lowers only one mark.
+  (center, width) = (line.distances[bottom], (0.05 + 0.95 * rng.float()) * (depth / 0.003).sqrt())
+  honest = line.noisy(1 + rng.below(2_000_000_000)).moved(it => sag(it, center, width, depth))
+  var after = honest.misread(edit rng)
+
+  // A misreading within the sag could fill it in.
+  for i, distance in line.distances {
+    if (distance - center).abs() <= 10.0 + 2.0 * width { after.heights[i] = honest.heights[i] }
+  }
+
+  outcome = run(line.noisy(1 + rng.below(2_000_000_000)), after, yearly)
+  expect not outcome.verdicts_between(center, center).has(:acceptable)
+}

@@ -78,3 +78,19 @@ pub fn pieces(before: Sample, after: Sample, max_gap: F64) -> List<Piece> {
     earlier => runs(after, max_gap).filter_map(later => piece(earlier, later, chosen))
   )
 }
+
+// Returns the ends of the surroundings of each point that a piece's curve leaves unexplained.
+pub fn Piece.surroundings(self, after: Sample, chosen: F64) -> List<(F64, F64)> {
+  curve = textbook.fit(@movement, chosen)
+  var found = List<(F64, F64)>()
+  for i, at in @movement.distances {
+    miss = (curve.heights[i] - @movement.heights[i]).abs()
+    others = after.distances.filter(other => other != at)
+    if miss > 5.0 * @movement.errors[i] and others.any(other => miss > (other - at).abs() / 1e9) {
+      (behind, ahead) = (others.last_where(it => it < at), others.first_where(it => it > at))
+      found.push((behind else at, ahead else at))
+    }
+  }
+
+  found
+}

@@ -122,3 +122,13 @@ pub fn ragged_pair(seed: Int) -> (Sample, Sample) {
   (center, depth) = (70.0 * rng.float(), 0.1 * rng.float())
   (years[0], years[1].moved(distance => sag(distance, center, 8.0, depth)))
 }
+
+// Returns the survey with up to two of its heights misread by as much as 0.5.
+pub fn Sample.misread(self, edit rng: random.Rng) -> Sample {
+  var sample = copy self
+  for _ in 0..rng.below(3) {
+    sample.heights[rng.below(@heights.size)] += rng.float() - 0.5
+  }
+
+  sample
+}
