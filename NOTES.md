@@ -1,7 +1,6 @@
 # Notes
 
 ## Open questions
-- **Should a place be acceptable when the curve misses its marks by far more than their errors?** Today it is. A mark that has moved alone predicts none of its neighbors, so cross-validation takes it for noise, even if it's a meter out. With 31 marks 8 m apart and errors of 3 mm, a sag that lowered three marks by 68, 500 and 68 mm was **reported as acceptable** in 176 of 200 trials. A drop of 100 mm at every other mark was in all 200. The alternative is to report such places as unknown, which would also expose blunders and the sags that a long line hides.
 - **Is a smoothness that varies along the line worth building?** The owner allows one, but today one smoothness serves the whole call, which does two kinds of harm.
 
   A long quiet line outvotes a short sag, which is smoothed away and **can be reported as acceptable**. These are the shares of a lone sag's true curvature that were found, as the median and range of nine trials, with the same marks in both years, a meter apart, and errors of 1 to 3 mm. The terrain makes no difference to them.
@@ -28,6 +27,8 @@
 4. Flagged stretches are in order and separate, and cover every station above the limit.
 5. Each curve is a weighted smoothing spline, at the smoothness that best predicts omitted points.
 6. Bad input is refused with a reason, and leaves the caller's arrays as they were.
+7. Wherever the curve leaves a point unexplained, the pipe from the later point before it to the one after it is never acceptable.
+8. A shift, a tilt, or an old shape on the same marks makes nothing flagged or unknown.
 
 ## Other rules
 - Curvature is the second derivative of height, which no tilt changes. On a slope of 10%, that's 1.5% more than the pipe's true curvature.
@@ -38,6 +39,7 @@
 - A mark whose two distances differ is two stations. Its distances are believed, so on a slope, a wrong one looks like a rise or a drop.
 - A mark that the later survey missed is still a station, but has no movement of its own to fit.
 - Later points past an end or inside a gap of the earlier survey have no say in the smoothness, unless that would leave their section with fewer than four.
+- Only a point that a curve is fitted to can be unexplained, and one beside a gap of the earlier survey may have two curves. Its neighbors are those of the whole later survey, so its surroundings can reach across that gap.
 - Swapping the years reverses each change exactly only when both have the same distances.
 - A miss is measured in its point's error. So that a few benchmarks can't choose the smoothness, that error counts as at least a third of each neighbor's, a ninth of the next one's, and so on. No neighbor counts as worse than the error that a quarter of the points do better than. The curve itself uses the errors as they're stated.
 - Smoothnesses are tied if their prediction errors differ by less than 0.2% of an average point's, and the stiffest wins.

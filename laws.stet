@@ -91,7 +91,8 @@ spec fn is_shifted(before: Survey, after: Survey, shift: F64) -> Bool {
   }
 }
 
-// A pipe whose marks all rose by one amount shows no bending at all, whatever the errors.
+// A pipe whose marks all rose by one amount shows no bending at all, and has no unexplained point,
+// whatever the errors.
 pub proof fn shift_is_not_bending(
   before: Survey,
   after: Survey,
@@ -104,6 +105,7 @@ pub proof fn shift_is_not_bending(
   require bending(before, after, max_gap, stations) returns _
 
   claim every change in bending(before, after, max_gap, stations).changes { is_zero_or_nan(change) }
+  claim bending(before, after, max_gap, stations).unexplained.is_empty()
 
   overlaps = find_overlaps(before.distances, after.distances, max_gap)
   if overlaps.size > 0 {
@@ -119,6 +121,12 @@ pub proof fn shift_is_not_bending(
           prove after.distances[around.start + i] == before.distances[overlap.earlier.start + j]
         }
       }
+    }
+
+    fitted = bending(before, after, max_gap, stations)
+    if fitted.unexplained.first() is some(point) and fitted.smoothness is some(chosen) {
+      prove every movement in movements { not movement.misses(point, after.distances, chosen) }
+      prove not fitted.unexplained.has(point)
     }
   }
 }

@@ -10,14 +10,25 @@ import ./sections {
 }
 import ./smoothness
 import ./spline { Spline, is_zero_or_nan }
-import ./stations { is_increasing, locate, merge }
+import ./stations { is_increasing, locate, merge, spacing_at }
 import ./survey { Survey, max_length, min_points }
 
-// The change in curvature at each station, or NaN where it's unknown, and the smoothness behind it.
-pub data Bending { changes: List<F64>, smoothness: F64? }
+pub data Bending {
+  // The curve's change in curvature at each station, or NaN where the surveys don't both show it.
+  changes: List<F64>,
+  smoothness: F64?,
+  // The index in the later survey of each point that a curve leaves unexplained.
+  unexplained: List<Size> = [],
+}
 
-// How far the pipe has risen at some of the later survey's points.
-type Movement { distances: [F64], rises: List<F64>, errors: List<F64> }
+// A point is unexplained if the curve misses its rise by more than this many times its error.
+const max_miss = 5.0
+
+// A miss is only rounding unless it's more than this share of the point's spacing.
+const rounding = 1e-9
+
+// How far the pipe has risen at a run of the later survey's points, from its point `first`.
+type Movement { first: Size, distances: [F64], rises: List<F64>, errors: List<F64> }
   claim @rises.size == @distances.size and @errors.size == @distances.size
   claim @distances.size >= min_points
 
@@ -65,6 +76,14 @@ spec fn is_fitted(
   }
 }
 
+// Whether a movement's curve leaves one of the later survey's points unexplained.
+spec fn Movement.misses(self, point: Int, after: [F64], chosen: F64) -> Bool {
+  i = point - @first
+  if not (0 <= i < @distances.size and point < after.size) { return false }
+  miss = spline.offsets(@survey(), chosen)[i].abs()
+  miss > 5.0 * @errors[i] and miss > 1e-9 * spacing_at(after, point)
+}
+
 pub fn bending(before: Survey, after: Survey, max_gap: F64, stations: [F64]) -> Bending {
   proved require before.is_complete(), after.is_complete()
   proved require is_increasing(before.distances), is_increasing(after.distances)
@@ -98,15 +117,31 @@ pub fn bending(before: Survey, after: Survey, max_gap: F64, stations: [F64]) -> 
     }
   }
 
+  // The unexplained points are just those that a curve misses.
+  claim every point in result.unexplained { point < after.size() }
+  claim if shared.size > 0 and result.smoothness is some(chosen) {
+    every point in 0..after.size() {
+      result.unexplained.has(point) == any movement in measure(before, after, max_gap, shared) {
+        movement.misses(point, after.distances, chosen)
+      }
+    }
+  }
+
   // The heights only reach the answer by way of the movements.
   claim if shared.size > 0 {
     measure(before, after, max_gap, shared) returns _
       and identical(
         result,
-        fit_curves(measure(before, after, max_gap, shared), shared, before.distances, stations),
+        fit_curves(
+          measure(before, after, max_gap, shared),
+          shared,
+          before.distances,
+          after.distances,
+          stations,
+        ),
       )
   } else {
-    result.smoothness is none and identical(result.changes, List.filled(stations.size, F64.nan()))
+    identical(result, Bending { changes: List.filled(stations.size, F64.nan()), smoothness: none })
   }
 
   overlaps = find_overlaps(before.distances, after.distances, max_gap)
@@ -122,7 +157,8 @@ pub fn bending(before: Survey, after: Survey, max_gap: F64, stations: [F64]) -> 
     return Bending { changes: List.filled(stations.size, F64.nan()), smoothness: none }
   }
 
-  fit_curves(measure(before, after, max_gap, overlaps), overlaps, before.distances, stations)
+  movements = measure(before, after, max_gap, overlaps)
+  fit_curves(movements, overlaps, before.distances, after.distances, stations)
 }
 
 // This isn't given either survey's heights, so only the movements can affect it.
@@ -130,9 +166,14 @@ fn fit_curves(
   movements: [Movement],
   overlaps: [Overlap],
   before: [F64],
+  after: [F64],
   stations: [F64],
 ) -> Bending {
   proved require 0 < overlaps.size, movements.size == overlaps.size, is_increasing(stations)
+  proved require every movement in movements {
+    movement.first + movement.distances.size <= after.size
+  }
+
   proved require every overlap in overlaps {
     overlap.earlier.start < overlap.earlier.end <= before.size and overlap.start <= overlap.end
   }
@@ -146,6 +187,9 @@ fn fit_curves(
       result.changes[k].is_nan()
     }
   }
+
+  claim result.smoothness is some(chosen)
+    and identical(result.unexplained, find_unexplained(movements, after, chosen))
 
   parts = List.filled_by(overlaps.size, n => {
     Section { start, end } = overlaps[n].earlier
@@ -165,7 +209,43 @@ fn fit_curves(
     }
   }
 
-  Bending { changes, smoothness: chosen }
+  Bending { changes, smoothness: chosen, unexplained: find_unexplained(movements, after, chosen) }
+}
+
+// A point beside a gap of the earlier survey can be in two movements, and either may miss it.
+fn find_unexplained(movements: [Movement], after: [F64], chosen: F64) -> List<Size> {
+  proved require every movement in movements {
+    movement.first + movement.distances.size <= after.size
+  }
+
+  claim never panics
+  claim every point in result { point < after.size }
+  claim every point in 0..after.size {
+    result.has(point) == any movement in movements { movement.misses(point, after, chosen) }
+  }
+
+  var points = List<Size>()
+  for n, movement in movements {
+    invariant every point in 0..after.size {
+      points.has(point) == any m in 0..n { movements[m].misses(point, after, chosen) }
+    }
+
+    spec found = points
+    for i, offset in spline.offsets(movement.survey(), chosen) {
+      invariant every point in 0..after.size {
+        points.has(point)
+          == (found.has(point)
+            or (point < movement.first + i and movement.misses(point, after, chosen)))
+      }
+
+      (point, miss) = (movement.first + i, offset.abs())
+      if miss > max_miss * movement.errors[i] and miss > rounding * spacing_at(after, point) {
+        points.push(point)
+      }
+    }
+  }
+
+  points
 }
 
 // Returns the movement around each overlap. Only the later survey's points are used, since a guess
@@ -182,10 +262,11 @@ fn measure(before: Survey, after: Survey, max_gap: F64, overlaps: [Overlap]) -> 
   claim never panics except [smoothness.overflowed]
   claim result.size == overlaps.size
   claim every n, overlap in overlaps {
-    result[n].is_difference(
-      part(after, points_around(overlap, after.distances)),
-      part(before, overlap.earlier),
-    )
+    result[n].first == points_around(overlap, after.distances).start
+      and result[n].is_difference(
+        part(after, points_around(overlap, after.distances)),
+        part(before, overlap.earlier),
+      )
   }
 
   parts = find_sections(before.distances, max_gap).map(section => part(before, section))
@@ -206,7 +287,7 @@ fn measure(before: Survey, after: Survey, max_gap: F64, overlaps: [Overlap]) -> 
       earlier = spline.fit(part(before, section), chosen)
     }
 
-    movements.push(subtract(part(after, points_around(overlap, after.distances)), earlier))
+    movements.push(subtract(after, points_around(overlap, after.distances), earlier))
   }
 
   movements
@@ -244,19 +325,21 @@ spec fn Movement.is_difference(self, later: Survey, earlier: Survey) -> Bool {
     }
 }
 
-fn subtract(later: Survey, earlier: Spline) -> Movement {
-  from later
-  proved require later.is_complete(), is_increasing(earlier.survey.distances)
+fn subtract(after: Survey, points: Section, earlier: Spline) -> Movement {
+  from after
+  proved require after.is_complete(), points.start + min_points <= points.end <= after.size()
+  proved require is_increasing(earlier.survey.distances)
 
   claim never panics
-  claim result.is_difference(later, earlier.survey)
+  claim result.first == points.start and result.is_difference(part(after, points), earlier.survey)
 
+  later = part(after, points)
   var rises = copy later.heights, errors = copy later.errors
   for i, distance in later.distances {
-    reading = earlier.reading_at(distance, later.spacing(i))
+    reading = earlier.reading_at(distance, spacing_at(later.distances, i))
     rises[i] -= reading.height
     errors[i] = errors[i].hypot(reading.error)
   }
 
-  Movement { distances: later.distances, rises, errors }
+  Movement { first: points.start, distances: later.distances, rises, errors }
 }

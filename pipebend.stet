@@ -1,7 +1,8 @@
 // Finds where a pipe has bent between two elevation surveys.
 
-import ./movement { Bending, bending }
-import ./rules { flags_are_separate, is_clear, is_flagged, is_justified, is_surveyed }
+import ./doubts { is_doubtful }
+import ./movement { bending }
+import ./rules { avoids, flags_are_separate, is_clear, is_flagged, is_justified, is_surveyed }
 import ./smoothness { overflowed }
 import ./stations { is_increasing, merge }
 import ./stretches { Stretch, divides }
@@ -84,12 +85,28 @@ export fn compare(
 
   claim if succeeds { divides(result.stretches, stations[..result.station_count]) }
 
-  // The changes are those of `bending`, whose claims say where each is known.
+  // The changes are those of `bending`, whose claims say where it has one. But a doubtful change is
+  // unknown unless it's above the limit.
   claim if succeeds {
-    identical(
-      Bending { changes: changes[..result.station_count], smoothness: result.smoothness },
-      bending(before, after, limits.max_gap, stations[..result.station_count]),
-    )
+    fitted = bending(before, after, limits.max_gap, stations[..result.station_count])
+    identical(result.smoothness, fitted.smoothness) and every k, change in fitted.changes {
+      if is_doubtful(stations[k], fitted, after.distances)
+          and not change.abs() > limits.max_change {
+        changes[k].is_nan()
+      } else {
+        identical(changes[k], change)
+      }
+    }
+  }
+
+  // Nothing is acceptable from the point before an unexplained one to the point after it.
+  claim if succeeds {
+    fitted = bending(before, after, limits.max_gap, stations[..result.station_count])
+    every stretch in result.stretches {
+      every point in fitted.unexplained {
+        if stretch.verdict == :acceptable { avoids(stretch, after.distances, point) }
+      }
+    }
   }
 
   // Flagged stretches are ordered, separate, and cover every station above the limit.
@@ -126,7 +143,8 @@ export fn compare(
   if stations.size < count or changes.size < count { fail :no_room(count) }
 
   gap = limits.max_gap
-  Bending { changes: found, smoothness } = bending(before, after, gap, merged)
+  fitted = bending(before, after, gap, merged)
+  found = doubts.withhold(fitted, merged, after.distances, limits.max_change)
   listed = stretches.list(merged, found, limits.max_change)
 
   proof rules.separates_flags(listed, merged)
@@ -146,7 +164,22 @@ export fn compare(
     rules.stays_surveyed(stretch, merged, after.distances, gap)
   }
 
+  prove every stretch in listed {
+    every point in fitted.unexplained {
+      if stretch.verdict == :acceptable { avoids(stretch, after.distances, point) }
+    }
+  } by {
+    prove every k in stretch.first_station..stretch.last_station + 1 {
+      found[k].abs() <= limits.max_change
+    } by {
+      span = min(k, stretch.last_station - 1)
+      prove stretches.judge(found[span], found[span + 1], limits.max_change) == :acceptable
+    }
+
+    rules.stays_away(stretch, merged, after.distances, point)
+  }
+
   stations[..count].copy_from(merged)
   changes[..count].copy_from(found)
-  Report { station_count: count, stretches: listed, smoothness }
+  Report { station_count: count, stretches: listed, smoothness: fitted.smoothness }
 }

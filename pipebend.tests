@@ -1,6 +1,6 @@
 import random
 import ./plain
-import ./samples { Sample, elbow, hills, level, marked, ragged_pair, sag, surveyed }
+import ./samples { Sample, elbow, hills, level, marked, misread_pair, ragged_pair, sag, surveyed }
 import ./spline
 import ./stretches { Verdict }
 import ./textbook
@@ -187,7 +187,7 @@ test "that's so for every two choices among eight marks" {
 }
 
 test "each change is the plain model's, whatever each year's gaps, ends and marks" (seed: Int) {
-  (before, exact) = ragged_pair(seed)
+  (before, exact) = if each(false, true) { misread_pair(seed) } else { ragged_pair(seed) }
 
   // Marks are 1 to 3 apart, so some of these slips are too large for the same mark.
   slip = each(0.0, 0.25)
@@ -198,6 +198,15 @@ test "each change is the plain model's, whatever each year's gaps, ends and mark
     curve = textbook.fit(piece.movement, outcome.report.smoothness else panic("a piece is known"))
     for k, station in outcome.stations {
       if piece.start <= station <= piece.end { wanted[k] = curve.curvature_at(station) }
+    }
+  }
+
+  for piece in pieces {
+    chosen = outcome.report.smoothness else panic("a piece is known")
+    for (start, end) in piece.surroundings(after, chosen) {
+      for k, station in outcome.stations {
+        if start <= station <= end and wanted[k].abs() <= usual.max_change { wanted[k] = F64.nan() }
+      }
     }
   }
 
@@ -243,13 +252,21 @@ test "the unit of length doesn't matter" {
   }
 }
 
+// Makes the call, but returns the changes as they were before any was withheld, so that an
+// overflow's NaN can't pass for a doubt.
+fn unwithheld(before: Sample, after: Sample, max_gap: F64) -> Outcome {
+  outcome = run(before, after, Limits { ..usual, max_gap })
+  changes = bending(before.survey(), after.survey(), max_gap, outcome.stations).changes
+  Outcome { ..outcome, changes }
+}
+
 test "the most extreme numbers that are allowed don't overflow" (seed: Int) {
   var rng = random.new(seed)
   distances: List<F64> = [-1e20, -1.0, -1e-20, 0.0, 1e-20, 2e-20, 1.0, 1e20]
   heights = distances.map(_ => [-1e20, 0.0, 1e-20, 1.0, 1e20][rng.below(5)])
   errors = distances.map(_ => [1e-20, 1.0, 1e20][rng.below(3)])
   after = Sample { distances, heights, errors }
-  outcome = run(after.exactly(level), after, Limits { ..usual, max_gap: F64.infinity() })
+  outcome = unwithheld(after.exactly(level), after, F64.infinity())
   expect outcome.changes[1..7].all(change => change.is_finite())
 }
 
@@ -264,7 +281,7 @@ test "nor do they overflow when the years' distances differ" (seed: Int) {
     Sample { distances, heights, errors: distances.map(_ => [1e-20, 1.0, 1e20][rng.below(3)]) }
   })
 
-  outcome = run(years[0], years[1], Limits { ..usual, max_gap: F64.infinity() })
+  outcome = unwithheld(years[0], years[1], F64.infinity())
   for k, station in outcome.stations {
     expect outcome.changes[k].is_finite()
       == years.all(it => it.distances[1] <= station <= it.distances[it.distances.size - 2])
@@ -289,7 +306,7 @@ test "nor do numbers of any size, when the years' gaps and ends differ too" (see
   })
 
   max_gap = 2.0 * any_length(edit rng)
-  outcome = run(years[0], years[1], Limits { ..usual, max_gap })
+  outcome = unwithheld(years[0], years[1], max_gap)
   for k, station in outcome.stations {
     expect outcome.changes[k].is_finite() == years.all(year => shows(year, station, max_gap))
   }
@@ -717,9 +734,7 @@ test "a change above the limit keeps its value beside an unexplained point" {
 }
 
 test "the pipe around a point that the textbook's curve misses is never acceptable" (seed: Int) {
-  var rng = random.new(seed)
-  pair = ragged_pair(seed)
-  (before, after) = (pair.0.misread(edit rng), pair.1.misread(edit rng))
+  (before, after) = misread_pair(seed)
   outcome = run(before, after)
   chosen = outcome.report.smoothness else panic("the surveys share four marks")
   for piece in plain.pieces(before, after, usual.max_gap) {
@@ -748,4 +763,52 @@ test "a deep sag is never acceptable, however narrow, on any line and with any m
 
   outcome = run(line.noisy(1 + rng.below(2_000_000_000)), after, yearly)
   expect not outcome.verdicts_between(center, center).has(:acceptable)
+}
+
+test "an added mark that drops alone is unknown too" {
+  after = marked(201, 1.5, level).noisy(2).lowered(151.5, 0.1)
+  expect run(level_line(1), after, yearly).outline()
+    == "unknown 0-3, acceptable 3-148.5, unknown 148.5-154.5, acceptable 154.5-297, unknown 297-300"
+}
+
+test "a point's surroundings reach across a gap of the earlier survey" {
+  // The first curve ends at 162, and misses it. The second starts there, and is level.
+  before = marked(101, 3.0, level).without(150.0, 162.0)
+  after = marked(101, 3.0, distance => if distance < 162.0 { 0.0 } else { -0.1 })
+    .without(144.0, 153.0)
+    .without(153.0, 162.0)
+
+  expect run(before, after, yearly).outline()
+    == "unknown 0-3, acceptable 3-147, unknown 147-168, acceptable 168-297, unknown 297-300"
+}
+
+test "rounding leaves no point unexplained, however small the errors" {
+  before = Sample { ..level_line(1).moved(_ => 800.0), errors: List.filled(101, 1e-18) }
+  after = before.moved(distance => 0.002 * distance - 0.05)
+  expect run(before, after, yearly).outline() == "unknown 0-3, acceptable 3-297, unknown 297-300"
+
+  // The marks are 3 apart, so a miss counts from 3e-9.
+  expect not run(before, after.lowered(150.0, 2.9e-9), yearly).change_at(150.0).is_nan()
+  expect run(before, after.lowered(150.0, 3.2e-9), yearly).change_at(150.0).is_nan()
+}
+
+test "a shift, a tilt or an old shape makes nothing flagged or unknown" (
+  marks: Marks,
+  missed: [u8; 4],
+  shift: i8,
+  tilt: i8,
+) {
+  (built, same) = unmoved(marks)
+  scale = each(1.0, 1e-15)
+  before = Sample { ..built, errors: built.errors.map(error => scale * error) }
+  var after = Sample { ..same, errors: same.errors.map(error => scale * error) }.moved(
+    distance => F64(shift) / 100.0 + F64(tilt) / 1000.0 * distance
+  )
+
+  for i in missed { after = after.missing(before.distances[Int(i) % marks.size]) }
+  outcome = run(before, after, yearly)
+  for k, station in outcome.stations {
+    expect (outcome.changes[k].abs() <= yearly.max_change)
+      == (shows(before, station, yearly.max_gap) and shows(after, station, yearly.max_gap))
+  }
 }

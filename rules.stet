@@ -1,5 +1,6 @@
 // The terms that `compare` states its rules in, and the lemmas behind them. None of this runs.
 
+import ./doubts { surrounds }
 import ./sections { is_gap }
 import ./stations { is_increasing }
 import ./stretches { Stretch, divides }
@@ -43,6 +44,13 @@ pub spec fn is_surveyed(stretch: Stretch, distances: [F64], max_gap: F64) -> Boo
         stretch.end <= distances[i] or distances[i + 1] <= stretch.start
       }
     }
+}
+
+// Whether a stretch doesn't even touch the pipe from the point before a point to the one after it.
+pub spec fn avoids(stretch: Stretch, distances: [F64], point: Int) -> Bool {
+  0 <= point < distances.size
+    and (stretch.end < distances[max(point - 1, 0)]
+      or distances[min(point + 1, distances.size - 1)] < stretch.start)
 }
 
 // Whether a station is between a survey's ends, and touches neither an end nor a gap.
@@ -99,5 +107,25 @@ pub proof fn stays_surveyed(stretch: Stretch, stations: [F64], distances: [F64],
         is_clear(stations[k], distances, max_gap) or is_clear(stations[k + 1], distances, max_gap)
       }
     }
+  }
+}
+
+// A stretch can't touch a point's surroundings without having one of their stations, because their
+// ends are stations too.
+pub proof fn stays_away(stretch: Stretch, stations: [F64], distances: [F64], point: Int) {
+  require is_increasing(stations), is_increasing(distances), 0 <= point < distances.size
+  require every distance in distances { stations.has(distance) }
+  require stretch.first_station < stretch.last_station < stations.size
+  require identical(stretch.start, stations[stretch.first_station])
+  require identical(stretch.end, stations[stretch.last_station])
+  require every k in stretch.first_station..stretch.last_station + 1 {
+    not surrounds(stations[k], distances, point)
+  }
+
+  claim avoids(stretch, distances, point)
+
+  if stations.find(distances[max(point - 1, 0)]) is some(edge) {
+    k = max(edge, stretch.first_station)
+    prove k > stretch.last_station or not surrounds(stations[k], distances, point)
   }
 }

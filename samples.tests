@@ -132,3 +132,9 @@ pub fn Sample.misread(self, edit rng: random.Rng) -> Sample {
 
   sample
 }
+
+pub fn misread_pair(seed: Int) -> (Sample, Sample) {
+  var rng = random.new(seed)
+  (before, after) = ragged_pair(seed)
+  (before.misread(edit rng), after.misread(edit rng))
+}

@@ -10,7 +10,7 @@
 // where two points almost coincide. This one keeps each block factored, as a Trend, so that weights
 // are only ever added, multiplied and divided, and never subtracted.
 
-import ./stations { is_increasing, locate }
+import ./stations { is_increasing, locate, spacing_at }
 import ./survey { Survey }
 
 // What's left of some points' equations once they've been eliminated, as seen from one point. If
@@ -134,6 +134,28 @@ pub fn curvatures(survey: Survey, smoothness: F64) -> List<F64> {
   found
 }
 
+// Returns the spline's height above each point.
+pub fn offsets(survey: Survey, smoothness: F64) -> List<F64> {
+  proved require survey.is_complete()
+
+  claim never panics
+  claim result.size == survey.size()
+  claim if survey.is_level() {
+    every offset in result { is_zero_or_nan(offset) }
+  }
+
+  var found = List.filled(survey.size(), 0.0)
+  eliminate(survey, smoothness, (i, before, after) => {
+    invariant if survey.is_level() {
+      every offset in found { is_zero_or_nan(offset) }
+    }
+
+    found[i] = before.plus(Trend { weight: survey.weight(i) }).plus(after).offset()
+  })
+
+  found
+}
+
 // Leaves out each point in turn, and predicts it by the spline of all the others. Returns the sum
 // of the squared misses, each multiplied by its point's say.
 pub fn prediction_error(survey: Survey, says: [F64], smoothness: F64) -> F64 {
@@ -202,7 +224,9 @@ pub fn Spline.reading_at(self, distance: F64, spacing: F64) -> Reading {
   nearest = if along < 0.5 { i } else { i + 1 }
   slip = (distance - @survey.distances[nearest]).abs()
   var height = @height(i, along)
-  if slip <= max_slip * min(spacing, @survey.spacing(nearest)) { height -= @knots[nearest].offset }
+  if slip <= max_slip * min(spacing, spacing_at(@survey.distances, nearest)) {
+    height -= @knots[nearest].offset
+  }
 
   // A curve that can't predict the points on each side, as at a sharp bend, is doubtful between
   // them too, and more so the farther it is from both.

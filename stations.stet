@@ -46,3 +46,10 @@ pub fn locate(distances: [F64], distance: F64) -> (Size, F64) {
   i = distances[1..distances.size - 1].partition_point(point => point <= distance)
   (i, (distance - distances[i]) / (distances[i + 1] - distances[i]))
 }
+
+// Returns the distance from a point to its nearest neighbor.
+pub fn spacing_at(distances: [F64], i: Size) -> F64 {
+  behind = if i > 0 { distances[i] - distances[i - 1] } else { F64.infinity() }
+  ahead = if i + 1 < distances.size { distances[i + 1] - distances[i] } else { F64.infinity() }
+  min(behind, ahead)
+}

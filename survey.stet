@@ -43,13 +43,6 @@ pub fn Survey.size(self) -> Size { @distances.size }
 
 pub fn Survey.weight(self, i: Size) -> F64 { 1.0 / (@errors[i] * @errors[i]) }
 
-// Returns the distance from a point to its nearest neighbor.
-pub fn Survey.spacing(self, i: Size) -> F64 {
-  behind = if i > 0 { @distances[i] - @distances[i - 1] } else { F64.infinity() }
-  ahead = if i + 1 < @size() { @distances[i + 1] - @distances[i] } else { F64.infinity() }
-  min(behind, ahead)
-}
-
 pub spec fn Survey.is_level(self) -> Bool {
   every height in @heights { height == @heights[0] }
 }
