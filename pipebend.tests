@@ -812,3 +812,23 @@ test "a shift, a tilt or an old shape makes nothing flagged or unknown" (
       == (shows(before, station, yearly.max_gap) and shows(after, station, yearly.max_gap))
   }
 }
+
+// A curve ends straight, so it understates the bending beside an end or a gap.
+
+// Compares two surveys of a line of 50 with marks 0.25 apart. The later has a gap from 18 to 32.
+fn run_dense(movement: fn(F64) -> F64) -> Outcome {
+  line = marked(201, 0.25, level)
+  run(line.noisy(1), line.noisy(2).moved(movement).without(18.0, 32.0), yearly)
+}
+
+test "an even bend isn't acceptable beside an end or a gap" {
+  outcome = run_dense(distance => 0.0015 * distance * distance)
+  for (start, end) in [(0.0, 1.0), (17.0, 33.0), (49.0, 50.0)] {
+    expect not outcome.verdicts_between(start, end).has(:acceptable)
+  }
+}
+
+test "a tilt is unknown for only one span there" {
+  expect run_dense(distance => 0.002 * distance - 0.05).outline()
+    == "unknown 0-0.25, acceptable 0.25-17.75, unknown 17.75-32.25, acceptable 32.25-49.75, unknown 49.75-50"
+}
