@@ -1,3 +1,4 @@
+import math { pi }
 import random
 import ./plain
 import ./samples { Sample, elbow, hills, level, marked, misread_pair, ragged_pair, sag, surveyed }
@@ -831,4 +832,35 @@ test "an even bend isn't acceptable beside an end or a gap" {
 test "a tilt is unknown for only one span there" {
   expect run_dense(distance => 0.002 * distance - 0.05).outline()
     == "unknown 0-0.25, acceptable 0.25-17.75, unknown 17.75-32.25, acceptable 32.25-49.75, unknown 49.75-50"
+}
+
+test "an even bend is acceptable nowhere, whatever the spacing and each year's ends and gaps" (
+  seed: Int,
+) {
+  var rng = random.new(seed)
+  spacing = 0.1 + 0.9 * rng.float()
+  line = marked(1001, spacing, hills)
+  years = List.filled_by(2, year => {
+    gap = 25.0 + 35.0 * F64(year) + 5.0 * rng.float()
+    line.between(5.0 * rng.float(), 100.0 - 5.0 * rng.float()).without(gap, gap + 11.0)
+  })
+
+  // This noise zigzags, so it stiffens the curve without putting bends of its own into it.
+  (bend, noise) = ([-1.0, 1.0][rng.below(2)] * (0.003 + 0.005 * rng.float()), 0.005 * rng.float())
+  after = years[1].moved(it => bend * it * it / 2.0 + noise * (pi * it / spacing).cos())
+  expect not run(years[0], after, yearly).verdicts().has(:acceptable)
+}
+
+test "whatever the noise, an even bend is seldom acceptable beside an end" {
+  var rng = random.new(1), missed = 0
+  for _ in 0..500 {
+    line = marked(201, 0.1 + 0.9 * rng.float(), level)
+    years = List.filled_by(2, _ => line.noisy(1 + rng.below(2_000_000_000)))
+    outcome = run(years[0], years[1].moved(distance => 0.0015 * distance * distance), yearly)
+    known = outcome.verdicts().filter(verdict => verdict != :unknown)
+    if known[0] == :acceptable or known[known.size - 1] == :acceptable { missed += 1 }
+  }
+
+  // Noise can put any change below the limit, and does so at an end in about one trial in 500.
+  expect missed <= 4
 }
