@@ -12,7 +12,6 @@
 
   And a sharp new bend makes the curve follow noise elsewhere. On 300 m, with marks 3 m apart, errors of 3 mm and a limit of 0.0015, a new sag of twice the limit brought stray flags in 8 of 200 trials, and one of eight times the limit in all 200.
 - **Is the rule for added marks good enough?** README.md gives it, and its limits. On the same line, unmoved, with an old bend of six degrees, 200 trials each gave false flags in none when the earlier survey missed two marks on the bend, in 3 when the years shared no distance, and in about half when the later survey added a mark between every two. With two added between every two, it was 188. On gentle hills with no sharp bend, those last two counts were 18 and 9, and on a level pipe none.
-- **Should more be unknown beside a gap or an end?** Only one span is, but a spline straightens over the whole length that it smooths. With errors of 3 mm, a pipe that was bent all along by 0.002, against a limit of 0.0015, was **acceptable for about its first 3 m**, whether the marks were 1 m or 0.1 m apart.
 - **Should noise alone ever raise a flag?** Now and then it looks like a shape, and cross-validation follows it. On the same line, unmoved, 20,000 trials flagged a level pipe 3 to 8 times. With an old bend of six degrees, they flagged it 4 to 9 times when a few marks were missed, and 20 times when the bend was in a gap of the earlier survey, or 75 for one four times as sharp.
 
   Short surveys do much worse: a level pipe was flagged in 7% of trials with 4 or 13 marks, 2% with 30, and 0.8% with 50. So do errors that aren't independent. With a correlation of 0.8 between neighbors, 101 marks were flagged in 9 of 200 trials when 3 m apart, and in 193 when 1 m apart.

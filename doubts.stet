@@ -1,8 +1,8 @@
 // Withholds the changes that the heights don't bear out. A curve that's too stiff for a bend
 // understates it, so in a doubtful place a change above the limit stands, and any other is unknown.
 
-import ./movement { Bending }
-import ./stations { is_increasing }
+import ./movement { Bending, Margin }
+import ./stations { find_between, is_increasing }
 
 // Whether a station is from the point before a later point to the point after it.
 pub spec fn surrounds(station: F64, later: [F64], point: Int) -> Bool {
@@ -10,12 +10,42 @@ pub spec fn surrounds(station: F64, later: [F64], point: Int) -> Bool {
     and later[max(point - 1, 0)] <= station <= later[min(point + 1, later.size - 1)]
 }
 
-pub spec fn is_doubtful(station: F64, bending: Bending, later: [F64]) -> Bool {
-  any point in bending.unexplained { surrounds(station, later, point) }
+spec fn is_beside(station: F64, points: [Size], later: [F64]) -> Bool {
+  any point in points { surrounds(station, later, point) }
 }
 
-pub fn unless_flagged(change: F64, limit: F64) -> F64 {
-  if change.abs() > limit { change } else { F64.nan() }
+spec fn has_flag(margin: Margin, stations: [F64], changes: [F64], limit: F64) -> Bool {
+  any k in 0..min(stations.size, changes.size) {
+    margin.start <= stations[k] <= margin.end and changes[k].abs() > limit
+  }
+}
+
+spec fn is_in_flagged(
+  station: F64,
+  margins: [Margin],
+  stations: [F64],
+  changes: [F64],
+  limit: F64,
+) -> Bool {
+  any margin in margins {
+    margin.start <= station <= margin.end and has_flag(margin, stations, changes, limit)
+  }
+}
+
+// Whether a station is in an unexplained point's surroundings, or in a margin that has a flag.
+pub spec fn is_doubtful(
+  station: F64,
+  bending: Bending,
+  stations: [F64],
+  later: [F64],
+  limit: F64,
+) -> Bool {
+  is_beside(station, bending.unexplained, later)
+    or is_in_flagged(station, bending.margins, stations, bending.changes, limit)
+}
+
+spec fn withheld_if(has_doubt: Bool, change: F64, limit: F64) -> F64 {
+  if has_doubt and not change.abs() > limit { F64.nan() } else { change }
 }
 
 // Returns the changes to report. `later` has the later survey's distances.
@@ -28,43 +58,53 @@ pub fn withhold(bending: Bending, stations: [F64], later: [F64], limit: F64) -> 
   claim every k, change in bending.changes {
     identical(
       result[k],
-      if is_doubtful(stations[k], bending, later) { unless_flagged(change, limit) } else { change },
+      withheld_if(is_doubtful(stations[k], bending, stations, later, limit), change, limit),
     )
+  }
+
+  // So nothing is withheld from a shift, which has no flag and no unexplained point (laws.stet).
+  claim if bending.unexplained.is_empty()
+      and not bending.changes.any(change => change.abs() > limit) {
+    identical(result, bending.changes)
   }
 
   var changes = copy bending.changes
   for n, point in bending.unexplained {
     invariant changes.size == stations.size
     invariant every k, change in bending.changes {
-      identical(
-        changes[k],
-        if any m in 0..n { surrounds(stations[k], later, bending.unexplained[m]) } {
-          unless_flagged(change, limit)
-        } else {
-          change
-        },
-      )
+      has_doubt = is_beside(stations[k], bending.unexplained[..n], later)
+      identical(changes[k], withheld_if(has_doubt, change, limit))
     }
 
     (start, end) = (later[max(point - 1, 0)], later[min(point + 1, later.size - 1)])
-    withhold_between(edit changes, stations, start, end, limit)
+    (first, past) = find_between(stations, start, end)
+    keep_only_flags(edit changes[first..past], limit)
+  }
+
+  // A flag in a margin may be part of a bend that runs right to the end, where the curve is
+  // straight.
+  for n, margin in bending.margins {
+    invariant changes.size == stations.size
+    invariant every k, change in bending.changes {
+      has_doubt = is_beside(stations[k], bending.unexplained, later)
+        or is_in_flagged(stations[k], bending.margins[..n], stations, bending.changes, limit)
+
+      identical(changes[k], withheld_if(has_doubt, change, limit))
+    }
+
+    (first, past) = find_between(stations, margin.start, margin.end)
+    is_flagged = bending.changes[first..past].any(change => change.abs() > limit)
+    prove is_flagged == has_flag(margin, stations, bending.changes, limit)
+    if is_flagged { keep_only_flags(edit changes[first..past], limit) }
   }
 
   changes
 }
 
-fn withhold_between(edit changes: [F64], stations: [F64], start: F64, end: F64, limit: F64) {
-  proved require changes.size == stations.size, is_increasing(stations)
+fn keep_only_flags(edit changes: [F64], limit: F64) {
+  claim every k, change in old changes { identical(changes[k], withheld_if(true, change, limit)) }
 
-  claim every k, change in old changes {
-    identical(
-      changes[k],
-      if start <= stations[k] <= end { unless_flagged(change, limit) } else { change },
-    )
-  }
-
-  first = stations.partition_point(station => not start <= station)
-  for k in first..stations.partition_point(station => station <= end) {
-    changes[k] = unless_flagged(changes[k], limit)
+  for edit change in changes {
+    if not change.abs() > limit { change = F64.nan() }
   }
 }

@@ -19,7 +19,12 @@ pub data Bending {
   smoothness: F64?,
   // The index in the later survey of each point that a curve leaves unexplained.
   unexplained: List<Size> = [],
+  // The two margins of each overlap.
+  margins: List<Margin> = [],
 }
+
+// A length at one end of an overlap, over which the curve straightens and so understates a bend.
+pub data Margin { start: F64, end: F64 }
 
 // A point is unexplained if the curve misses its rise by more than this many times its error.
 const max_miss = 5.0
@@ -57,6 +62,35 @@ fn Movement.interpolate(self, curvatures: [F64], station: F64) -> F64 {
 
   (i, along) = locate(@distances, station)
   curvatures[i] + along * (curvatures[i + 1] - curvatures[i])
+}
+
+// Each margin reaches in to the first point where the curve would show all of an even bend. A stiff
+// curve may have no such point, and then both are the whole overlap.
+fn Movement.margins(self, overlap: Overlap, chosen: F64) -> (Margin, Margin) {
+  claim never panics
+  claim identical(result.0.start, overlap.start) and identical(result.1.end, overlap.end)
+
+  shares = spline.shares_shown(@distances, @errors, chosen)
+  first = shares.find_where(share => share >= 1.0) else (shares.size - 1)
+  last = shares.find_last_where(share => share >= 1.0) else 0
+  (
+    Margin { start: overlap.start, end: min(@distances[first], overlap.end) },
+    Margin { start: max(@distances[last], overlap.start), end: overlap.end },
+  )
+}
+
+// Whether the margins are those of each movement in turn.
+spec fn are_margins(
+  margins: [Margin],
+  overlaps: [Overlap],
+  movements: [Movement],
+  chosen: F64,
+) -> Bool {
+  margins.size == 2 * overlaps.size
+    and movements.size == overlaps.size
+    and every n, overlap in overlaps {
+      identical((margins[2 * n], margins[2 * n + 1]), movements[n].margins(overlap, chosen))
+    }
 }
 
 // Whether a change is the curvature of a movement whose overlap covers the station.
@@ -127,6 +161,10 @@ pub fn bending(before: Survey, after: Survey, max_gap: F64, stations: [F64]) -> 
     }
   }
 
+  claim if shared.size > 0 and result.smoothness is some(chosen) {
+    are_margins(result.margins, shared, measure(before, after, max_gap, shared), chosen)
+  }
+
   // The heights only reach the answer by way of the movements.
   claim if shared.size > 0 {
     measure(before, after, max_gap, shared) returns _
@@ -190,6 +228,7 @@ fn fit_curves(
 
   claim result.smoothness is some(chosen)
     and identical(result.unexplained, find_unexplained(movements, after, chosen))
+    and are_margins(result.margins, overlaps, movements, chosen)
 
   parts = List.filled_by(overlaps.size, n => {
     Section { start, end } = overlaps[n].earlier
@@ -209,7 +248,31 @@ fn fit_curves(
     }
   }
 
-  Bending { changes, smoothness: chosen, unexplained: find_unexplained(movements, after, chosen) }
+  unexplained = find_unexplained(movements, after, chosen)
+  Bending {
+    changes,
+    smoothness: chosen,
+    unexplained,
+    margins: find_margins(movements, overlaps, chosen),
+  }
+}
+
+fn find_margins(movements: [Movement], overlaps: [Overlap], chosen: F64) -> List<Margin> {
+  proved require movements.size == overlaps.size
+
+  claim never panics
+  claim are_margins(result, overlaps, movements, chosen)
+
+  var margins = List<Margin>()
+  for n, overlap in overlaps {
+    invariant are_margins(margins, overlaps[..n], movements[..n], chosen)
+
+    (leading, trailing) = movements[n].margins(overlap, chosen)
+    margins.push(leading)
+    margins.push(trailing)
+  }
+
+  margins
 }
 
 // A point beside a gap of the earlier survey can be in two movements, and either may miss it.

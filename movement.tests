@@ -33,3 +33,10 @@ test "each section is fitted as if it were alone" {
     expect if i is 0 | 19 | 20 | 49 { change.is_nan() } else { (change - wanted[i]).abs() <= 1e-13 }
   }
 }
+
+test "a curve that's too stiff to show all of an even bend anywhere is all margin" {
+  sample = surveyed(1, 20, level)
+  x = sample.distances
+  whole = Margin { start: x[1], end: x[18] }
+  expect bending(sample.survey(), sample.survey(), 10.0, x).margins == [whole, whole]
+}

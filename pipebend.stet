@@ -88,9 +88,10 @@ export fn compare(
   // The changes are those of `bending`, whose claims say where it has one. But a doubtful change is
   // unknown unless it's above the limit.
   claim if succeeds {
-    fitted = bending(before, after, limits.max_gap, stations[..result.station_count])
+    filled = stations[..result.station_count]
+    fitted = bending(before, after, limits.max_gap, filled)
     identical(result.smoothness, fitted.smoothness) and every k, change in fitted.changes {
-      if is_doubtful(stations[k], fitted, after.distances)
+      if is_doubtful(filled[k], fitted, filled, after.distances, limits.max_change)
           and not change.abs() > limits.max_change {
         changes[k].is_nan()
       } else {

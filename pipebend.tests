@@ -204,7 +204,9 @@ test "each change is the plain model's, whatever each year's gaps, ends and mark
 
   for piece in pieces {
     chosen = outcome.report.smoothness else panic("a piece is known")
-    for (start, end) in piece.surroundings(after, chosen) {
+    flags = outcome.stations.filter(station => outcome.change_at(station).abs() > usual.max_change)
+    margins = piece.margins(chosen).filter(((start, end)) => flags.any(at => start <= at <= end))
+    for (start, end) in piece.surroundings(after, chosen) + margins {
       for k, station in outcome.stations {
         if start <= station <= end and wanted[k].abs() <= usual.max_change { wanted[k] = F64.nan() }
       }
@@ -863,4 +865,9 @@ test "whatever the noise, an even bend is seldom acceptable beside an end" {
 
   // Noise can put any change below the limit, and does so at an end in about one trial in 500.
   expect missed <= 4
+}
+
+test "a sag that's clear of the margins makes nothing more unknown" {
+  after = level_line(2).moved(distance => sag(distance, 60.0, 6.0, 0.108))
+  expect run(level_line(1), after, yearly).changes.count(change => change.is_nan()) == 2
 }

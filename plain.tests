@@ -94,3 +94,14 @@ pub fn Piece.surroundings(self, after: Sample, chosen: F64) -> List<(F64, F64)> 
 
   found
 }
+
+// Returns the ends of a piece's two margins, where its curve would understate an even bend.
+pub fn Piece.margins(self, chosen: F64) -> List<(F64, F64)> {
+  curve = textbook.fit(@movement.exactly(at => at * at), chosen)
+  var first = @end, last = @start
+  for i, at in curve.distances {
+    if curve.curvatures[i] >= 2.0 { (first, last) = (min(first, at), max(last, at)) }
+  }
+
+  [(@start, first), (last, @end)]
+}

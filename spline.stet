@@ -11,7 +11,7 @@
 // are only ever added, multiplied and divided, and never subtracted.
 
 import ./stations { is_increasing, locate, spacing_at }
-import ./survey { Survey }
+import ./survey { Survey, min_points }
 
 // What's left of some points' equations once they've been eliminated, as seen from one point. If
 // the curve passes that point at an offset y above its measured height, with a slope s, they cost
@@ -132,6 +132,17 @@ pub fn curvatures(survey: Survey, smoothness: F64) -> List<F64> {
   })
 
   found
+}
+
+// Returns the share of an even bend that the spline would show at each point.
+pub fn shares_shown(distances: [F64], errors: [F64], smoothness: F64) -> List<F64> {
+  proved require distances.size >= min_points, errors.size == distances.size
+
+  claim never panics
+  claim result.size == distances.size
+
+  heights = distances.map(distance => (distance - distances[0]).powi(2) / 2.0)
+  curvatures(Survey { distances, heights, errors }, smoothness)
 }
 
 // Returns the spline's height above each point.

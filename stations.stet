@@ -47,6 +47,17 @@ pub fn locate(distances: [F64], distance: F64) -> (Size, F64) {
   (i, (distance - distances[i]) / (distances[i + 1] - distances[i]))
 }
 
+// Returns the range of the stations that are from one distance to another, both included.
+pub fn find_between(stations: [F64], start: F64, end: F64) -> (Size, Size) {
+  proved require is_increasing(stations)
+
+  claim result.0 <= result.1 <= stations.size
+  claim every k, station in stations { (result.0 <= k < result.1) == (start <= station <= end) }
+
+  first = stations.partition_point(station => not start <= station)
+  (first, max(first, stations.partition_point(station => station <= end)))
+}
+
 // Returns the distance from a point to its nearest neighbor.
 pub fn spacing_at(distances: [F64], i: Size) -> F64 {
   behind = if i > 0 { distances[i] - distances[i - 1] } else { F64.infinity() }
