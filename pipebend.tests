@@ -106,11 +106,27 @@ test "wild heights that are marked as uncertain raise no flag, in either year" {
   var wild = surveyed(2, 100, hills)
   for i in 50..50 + count { wild.heights[i] += 1.0 }
 
-  // Two bear each other out. One alone predicts nothing, so cross-validation takes it for noise.
-  if count == 2 { expect run(tame, wild).verdicts().has(:flagged) }
+  // Two bear each other out. One alone predicts nothing, so the curve leaves it unexplained.
+  trusted = run(tame, wild)
+  if count == 2 { expect trusted.verdicts().has(:flagged) }
+  expect not trusted.verdicts_between(wild.distances[49], wild.distances[51]).has(:acceptable)
   for i in 50..50 + count { wild.errors[i] = 1.0 }
   outcome = if is_earlier { run(wild, tame) } else { run(tame, wild) }
   expect not outcome.verdicts().has(:flagged)
+}
+
+test "a lone wild height with a small error is never acceptable, in either year" (seed: Int) {
+  var rng = random.new(seed)
+  tame = surveyed(seed, 100, hills)
+  var wild =
+    Sample { ..surveyed(rng.below(1_000_000), 100, level), distances: tame.distances }.moved(hills)
+
+  i = rng.below(100)
+  wild.heights[i] += [-1.0, 1.0][rng.below(2)] * 0.1 * F64(1000).pow(rng.float())
+  (mark, slip) = (tame.distances[i], each(0.0, 0.02))
+  wild = wild.rechained(_ => slip)
+  outcome = if each(false, true) { run(wild, tame) } else { run(tame, wild) }
+  expect not outcome.verdicts_between(mark - 0.01, mark + 0.03).has(:acceptable)
 }
 
 test "on the same marks, swapping the years reverses each change" {
