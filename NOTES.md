@@ -1,23 +1,8 @@
 # Notes
 
 ## Open questions
-- **Is a smoothness that varies along the line worth building?** The owner allows one, but today one smoothness serves the whole call, which does two kinds of harm.
-
-  A long quiet line outvotes a short sag, which is smoothed away and **can be reported as acceptable**. These are the shares of a lone sag's true curvature that were found, as the median and range of nine trials, with the same marks in both years, a meter apart, and errors of 1 to 3 mm. The terrain makes no difference to them.
-
-  | Sag | 300 points | 3,000 | 30,000 | 300,000 |
-  |-|-|-|-|-|
-  | 300 mm deep and about 40 m long | 96% (89-110) | 93% (89-99) | 82% (80-85) | 60% (58-63) |
-  | 27 mm deep and about 12 m long | 54% (40-82) | 15% (1-21) | 0% | 0% |
-
-  And a sharp new bend makes the curve follow noise elsewhere. On 300 m, with marks 3 m apart, errors of 3 mm and a limit of 0.0015, a new sag of twice the limit brought stray flags in 8 of 200 trials, and one of eight times the limit in all 200.
-- **Is the rule for added marks good enough?** README.md gives it, and its limits. On the same line, unmoved, with an old bend of six degrees, 200 trials each gave false flags in none when the earlier survey missed two marks on the bend, in 3 when the years shared no distance, and in about half when the later survey added a mark between every two. With two added between every two, it was 188. On gentle hills with no sharp bend, those last two counts were 18 and 9, and on a level pipe none.
-- **Should noise alone ever raise a flag?** Now and then it looks like a shape, and cross-validation follows it. On the same line, unmoved, 20,000 trials flagged a level pipe 3 to 8 times. With an old bend of six degrees, they flagged it 4 to 9 times when a few marks were missed, and 20 times when the bend was in a gap of the earlier survey, or 75 for one four times as sharp.
-
-  Short surveys do much worse: a level pipe was flagged in 7% of trials with 4 or 13 marks, 2% with 30, and 0.8% with 50. So do errors that aren't independent. With a correlation of 0.8 between neighbors, 101 marks were flagged in 9 of 200 trials when 3 m apart, and in 193 when 1 m apart.
-- **Will one survey mix instruments whose errors differ thirtyfold?** The rule for benchmarks, below, suits a few of them. If 40 of 101 marks in a row were 100 times as precise as the rest, a sag of twice the limit among the rest was **missed** in 115 of 400 trials, or in 12 at 30 times, and none at 10. With one mark of 3 mm to every four of 100 mm, it was missed in 10 of 200.
-- **Is it worth trying every smoothness?** That would take about ten times as long. The search skips those that look worse, so rule 5 can fail at a very narrow dip in the prediction error. But none was over 0.1% worse than the best, of 200,000 short surveys with errors of 1 to 20 mm, and 200,000 with errors of 0.1 mm to 1 m.
-- **What if two very different smoothnesses predict equally well?** Whatever picks the best has to jump from one to the other somewhere. Within a rounding error of that place, rounding decides, and so rule 2 can fail. No drawn survey has landed there.
+- **Should a wild earlier height count if the later survey didn't level that mark again?** Today it doesn't. It gives no rise, and can't be told from an old shape, so the pipe there **can be acceptable**, and added marks beside it just count for less. That was so in all of 100 trials with a height 1 m out, marks 3 m apart, and the later ones 0.6 m farther along. On a mark of both years, or any later mark, it was acceptable in none.
+- **Should a stray flag in a margin make the rest of it unknown?** Today it does, since the heights can't tell it from a bend. So noise that breaks rule 8 with a flag can also make a little more unknown. On a tilted line of 50 m with a gap, marks 0.25 m apart and errors of 3 mm, noise raised a flag in 63 of 2,000 trials, and made more unknown in 52.
 
 ## Rules that must always hold
 1. A pipe that only shifts or tilts shows no new bending beyond rounding, whatever the errors, and whichever marks the later survey missed.
@@ -44,3 +29,24 @@
 - Smoothnesses are tied if their prediction errors differ by less than 0.2% of an average point's, and the stiffest wins.
 - A distance that's listed twice is refused, since its copy would predict it. Average such points first.
 - Distances and heights have to be within ±1e20, errors from 1e-20 to 1e20, and points at least 1e-20 apart, so that nothing overflows.
+
+### Limits that the owner has accepted
+- **One smoothness serves the whole call.** One that varies along the line is to be built later. Until then, there are two kinds of harm.
+
+  A long quiet line outvotes a short sag, which is smoothed away. It's unknown if it leaves a point unexplained, and otherwise **can be reported as acceptable**. On 1,001 marks 3 m apart, with errors of 3 mm, a sag 48 mm deep and of twice the limit was unknown in 176 of 200 trials, and acceptable in 24. These are the shares of a lone sag's true curvature that the curve showed, as the median and range of nine trials, with the same marks in both years, a meter apart, and errors of 1 to 3 mm. The terrain makes no difference to them.
+
+  | Sag | 300 points | 3,000 | 30,000 | 300,000 |
+  |-|-|-|-|-|
+  | 300 mm deep and about 40 m long | 96% (89-110) | 93% (89-99) | 82% (80-85) | 60% (58-63) |
+  | 27 mm deep and about 12 m long | 54% (40-82) | 15% (1-21) | 0% | 0% |
+
+  And a sharp new bend makes the curve follow noise elsewhere. On 300 m, with marks 3 m apart, errors of 3 mm and a limit of 0.0015, a new sag of twice the limit brought stray flags in 8 of 200 trials, and one of eight times the limit in all 200.
+- **Added marks can raise false flags.** README.md gives their rule. On the same line, unmoved, with an old bend of six degrees, 200 trials each gave false flags in none when the earlier survey missed two marks on the bend, in 3 when the years shared no distance, and in about half when the later survey added a mark between every two. With two added between every two, it was 188. On gentle hills with no sharp bend, those last two counts were 18 and 9, and on a level pipe none. Added marks can make an unmoved pipe unknown in places too: with that bend, in 50 of 200 trials with one between every two, and in 89 with two.
+- **Noise alone occasionally raises a flag,** which errs on the safe side. Now and then it looks like a shape, and cross-validation follows it. On the same line, unmoved, 20,000 trials flagged a level pipe 3 to 8 times. With an old bend of six degrees, they flagged it 4 to 9 times when a few marks were missed, and 20 times when the bend was in a gap of the earlier survey, or 75 for one four times as sharp.
+
+  Short surveys do much worse: a level pipe was flagged in 7% of trials with 4 or 13 marks, 2% with 30, and 0.8% with 50. So do errors that aren't independent. With a correlation of 0.8 between neighbors, 101 marks were flagged in 9 of 200 trials when 3 m apart, and in 193 when 1 m apart.
+- **Mixing instruments whose errors differ thirtyfold can hide a sag, or raise a false flag.** That waits for a smoothness that varies, since the rule for benchmarks only suits a few of them. If 40 of 101 marks in a row were 100 times as precise as the rest, a sag of twice the limit among the rest was **acceptable** in 32 of 400 trials, and unknown in 97. At 30 times those were 2 and 3, and at 10 times none. With one mark of 3 mm to every four of 100 mm, and the precise ones 3 m apart, it was acceptable in about 8 of 200. README.md has that mixture's false flags.
+- **Not every smoothness is tried,** since that would take about ten times as long. The search skips those that look worse, so rule 5 can fail at a very narrow dip in the prediction error. But none was over 0.1% worse than the best, of 200,000 short surveys with errors of 1 to 20 mm, and 200,000 with errors of 0.1 mm to 1 m.
+- **A tie between very different smoothnesses may fall either way.** Whatever picks the best has to jump from one to the other somewhere. Within a rounding error of that place, rounding decides, and so rule 2 can fail. No drawn survey has landed there.
+- **Bending that raises no flag in a margin can be acceptable there.** With marks 0.25 m apart and errors of 3 mm, an even bend of twice the limit was acceptable at an end in 1 of 200 trials on a line of 50 m, in 6 on one of 6 m, and in 94 on one of 3 m. On 50 m, a bend of 0.002 was in 9. One of twice the limit was acceptable 0.9 m from the end in 42 if it took up only the last 4 m, and in 196 if only the last 2 m.
+- **Errors are taken to be independent and honestly stated.** Understating them makes more of the line unknown. On 101 unmoved marks, that was 3% of the stations when the true errors were twice those stated, 23% at three times, and 65% at five. Honest normal errors leave about one point in two million unexplained.
