@@ -70,7 +70,6 @@ pub fn withhold(bending: Bending, stations: [F64], later: [F64], limit: F64) -> 
 
   var changes = copy bending.changes
   for n, point in bending.unexplained {
-    invariant changes.size == stations.size
     invariant every k, change in bending.changes {
       has_doubt = is_beside(stations[k], bending.unexplained[..n], later)
       identical(changes[k], withheld_if(has_doubt, change, limit))
@@ -84,7 +83,6 @@ pub fn withhold(bending: Bending, stations: [F64], later: [F64], limit: F64) -> 
   // A flag in a margin may be part of a bend that runs right to the end, where the curve is
   // straight.
   for n, margin in bending.margins {
-    invariant changes.size == stations.size
     invariant every k, change in bending.changes {
       has_doubt = is_beside(stations[k], bending.unexplained, later)
         or is_in_flagged(stations[k], bending.margins[..n], stations, bending.changes, limit)
@@ -94,7 +92,6 @@ pub fn withhold(bending: Bending, stations: [F64], later: [F64], limit: F64) -> 
 
     (first, past) = find_between(stations, margin.start, margin.end)
     is_flagged = bending.changes[first..past].any(change => change.abs() > limit)
-    prove is_flagged == has_flag(margin, stations, bending.changes, limit)
     if is_flagged { keep_only_flags(edit changes[first..past], limit) }
   }
 

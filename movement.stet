@@ -265,8 +265,6 @@ fn find_margins(movements: [Movement], overlaps: [Overlap], chosen: F64) -> List
 
   var margins = List<Margin>()
   for n, overlap in overlaps {
-    invariant are_margins(margins, overlaps[..n], movements[..n], chosen)
-
     (leading, trailing) = movements[n].margins(overlap, chosen)
     margins.push(leading)
     margins.push(trailing)
@@ -288,11 +286,7 @@ fn find_unexplained(movements: [Movement], after: [F64], chosen: F64) -> List<Si
   }
 
   var points = List<Size>()
-  for n, movement in movements {
-    invariant every point in 0..after.size {
-      points.has(point) == any m in 0..n { movements[m].misses(point, after, chosen) }
-    }
-
+  for movement in movements {
     spec found = points
     for i, offset in spline.offsets(movement.survey(), chosen) {
       invariant every point in 0..after.size {

@@ -170,13 +170,6 @@ export fn compare(
       if stretch.verdict == :acceptable { avoids(stretch, after.distances, point) }
     }
   } by {
-    prove every k in stretch.first_station..stretch.last_station + 1 {
-      found[k].abs() <= limits.max_change
-    } by {
-      span = min(k, stretch.last_station - 1)
-      prove stretches.judge(found[span], found[span + 1], limits.max_change) == :acceptable
-    }
-
     rules.stays_away(stretch, merged, after.distances, point)
   }
 

@@ -124,6 +124,7 @@ pub proof fn stays_away(stretch: Stretch, stations: [F64], distances: [F64], poi
 
   claim avoids(stretch, distances, point)
 
+  // If they shared any station, they would share the later of their two first ones.
   if stations.find(distances[max(point - 1, 0)]) is some(edge) {
     k = max(edge, stretch.first_station)
     prove k > stretch.last_station or not surrounds(stations[k], distances, point)

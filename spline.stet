@@ -157,10 +157,6 @@ pub fn offsets(survey: Survey, smoothness: F64) -> List<F64> {
 
   var found = List.filled(survey.size(), 0.0)
   eliminate(survey, smoothness, (i, before, after) => {
-    invariant if survey.is_level() {
-      every offset in found { is_zero_or_nan(offset) }
-    }
-
     found[i] = before.plus(Trend { weight: survey.weight(i) }).plus(after).offset()
   })
 
