@@ -809,6 +809,10 @@ test "rounding leaves no point unexplained, however small the errors" {
   // The marks are 3 apart, so a miss counts from 3e-9.
   expect not run(before, after.lowered(150.0, 2.9e-9), yearly).change_at(150.0).is_nan()
   expect run(before, after.lowered(150.0, 3.2e-9), yearly).change_at(150.0).is_nan()
+
+  // It's the nearer neighbor that counts.
+  uneven = after.lowered(150.0, 3.2e-9).missing(each(147.0, 153.0))
+  expect run(before, uneven, yearly).change_at(150.0).is_nan()
 }
 
 test "a shift, a tilt or an old shape makes nothing flagged or unknown" (
