@@ -1,18 +1,20 @@
 # Notes
 
 ## Open questions
-- **Should a wild earlier height count if the later survey didn't level that mark again?** Today it doesn't. It gives no rise, and can't be told from an old shape, so the pipe there **can be acceptable**, and added marks beside it just count for less. That was so in all of 100 trials with a height 1 m out, marks 3 m apart, and the later ones 0.6 m farther along. On a mark of both years, or any later mark, it was acceptable in none.
-- **Should a stray flag in a margin make the rest of it unknown?** Today it does, since the heights can't tell it from a bend. So noise that breaks rule 8 with a flag can also make a little more unknown. On a tilted line of 50 m with a gap, marks 0.25 m apart and errors of 3 mm, noise raised a flag in 63 of 2,000 trials, and made more unknown in 52.
+None.
 
 ## Rules that must always hold
+These hold with or without pieces, wherever the boundaries fall.
 1. A pipe that only shifts or tilts shows no new bending beyond rounding, whatever the errors, and whichever marks the later survey missed.
 2. On the same marks, a shape that the pipe had in both years has no effect on the answer.
 3. A stretch where either survey's points are too far apart is reported as unknown, and never as acceptable.
 4. Flagged stretches are in order and separate, and cover every station above the limit.
 5. Each curve is a weighted smoothing spline, at the smoothness that best predicts omitted points.
 6. Bad input is refused with a reason, and leaves the caller's arrays as they were.
-7. Wherever the curve leaves a point unexplained, the pipe from the later point before it to the one after it is never acceptable.
-8. A shift, a tilt, or an old shape on the same marks makes nothing flagged or unknown.
+7. Each unexplained point is listed, and the pipe from the later point before it to the one after it is never acceptable.
+8. A shift, a tilt, or an old shape on the same marks makes nothing flagged or unknown. That doesn't cover what noise adds.
+9. With pieces, points more than two pieces from a station's own have no effect on its change.
+10. A boundary between pieces by itself makes nothing unknown.
 
 ## Other rules
 - Curvature is the second derivative of height, which no tilt changes. On a slope of 10%, that's 1.5% more than the pipe's true curvature.
@@ -24,6 +26,11 @@
 - A mark that the later survey missed is still a station, but has no movement of its own to fit.
 - Later points past an end or inside a gap of the earlier survey have no say in the smoothness, unless that would leave their section with fewer than four.
 - Only a point that a curve is fitted to can be unexplained, and one beside a gap of the earlier survey may have two curves. Its neighbors are those of the whole later survey, so its surroundings can reach across that gap.
+- A piece length of zero means no pieces. Any other has to be finite and at least three times `max_gap`, as doubles, and is checked after the other limits.
+- A point or station is in piece k if its distance over the piece length, as a double, rounds down to k. Each station takes its change from its own piece's comparison, which is of just the points of that piece and the one on each side. Its cut ends count as ends, and have margins. If either year has fewer than four points there, the piece's changes are unknown, and it has no smoothness.
+- With pieces, a point is unexplained if the comparison of any piece with a station in its surroundings finds it so. The surroundings are those of the whole later survey, so they reach across boundaries.
+- With pieces, a change is borderline, and unknown, if its size is above two thirds of the limit but not above the limit, and the same movement at a tenth of the smoothness is above the limit in size there.
+- An unexplained point is listed once. If several curves make it so, its miss is the one that's largest in size, or on a tie that of the curve that's earlier along the line.
 - Swapping the years reverses each change exactly only when both have the same distances.
 - A miss is measured in its point's error. So that a few benchmarks can't choose the smoothness, that error counts as at least a third of each neighbor's, a ninth of the next one's, and so on. No neighbor counts as worse than the error that a quarter of the points do better than. The curve itself uses the errors as they're stated.
 - Smoothnesses are tied if their prediction errors differ by less than 0.2% of an average point's, and the stiffest wins.
@@ -31,7 +38,9 @@
 - Distances and heights have to be within ±1e20, errors from 1e-20 to 1e20, and points at least 1e-20 apart, so that nothing overflows.
 
 ### Limits that the owner has accepted
-- **One smoothness serves the whole call.** One that varies along the line is to be built later. Until then, there are two kinds of harm.
+- **A wild earlier height doesn't count if the later survey didn't level that mark again.** It gives no rise, and can't be told from an old shape, so the pipe there **can be acceptable**, and added marks beside it just count for less. That was so in all of 100 trials with a height 1 m out, marks 3 m apart, and the later ones 0.6 m farther along. On a mark of both years, or any later mark, it was acceptable in none.
+- **A stray flag in a margin counts like any other,** since the heights can't tell it from a bend. On a tilted line of 50 m with a gap, marks 0.25 m apart and errors of 3 mm, noise raised a flag in 63 of 2,000 trials, and made more unknown in 52.
+- **One smoothness serves a whole comparison,** which without pieces is the whole line. That does two kinds of harm.
 
   A long quiet line outvotes a short sag, which is smoothed away. It's unknown if it leaves a point unexplained, and otherwise **can be reported as acceptable**. On 1,001 marks 3 m apart, with errors of 3 mm, a sag 48 mm deep and of twice the limit was unknown in 176 of 200 trials, and acceptable in 24. These are the shares of a lone sag's true curvature that the curve showed, as the median and range of nine trials, with the same marks in both years, a meter apart, and errors of 1 to 3 mm. The terrain makes no difference to them.
 
@@ -45,7 +54,7 @@
 - **Noise alone occasionally raises a flag,** which errs on the safe side. Now and then it looks like a shape, and cross-validation follows it. On the same line, unmoved, 20,000 trials flagged a level pipe 3 to 8 times. With an old bend of six degrees, they flagged it 4 to 9 times when a few marks were missed, and 20 times when the bend was in a gap of the earlier survey, or 75 for one four times as sharp.
 
   Short surveys do much worse: a level pipe was flagged in 7% of trials with 4 or 13 marks, 2% with 30, and 0.8% with 50. So do errors that aren't independent. With a correlation of 0.8 between neighbors, 101 marks were flagged in 9 of 200 trials when 3 m apart, and in 193 when 1 m apart.
-- **Mixing instruments whose errors differ thirtyfold can hide a sag, or raise a false flag.** That waits for a smoothness that varies, since the rule for benchmarks only suits a few of them. If 40 of 101 marks in a row were 100 times as precise as the rest, a sag of twice the limit among the rest was **acceptable** in 32 of 400 trials, and unknown in 97. At 30 times those were 2 and 3, and at 10 times none. With one mark of 3 mm to every four of 100 mm, and the precise ones 3 m apart, it was acceptable in about 8 of 200. README.md has that mixture's false flags.
+- **Mixing instruments whose errors differ thirtyfold can hide a sag, or raise a false flag.** The rule for benchmarks only suits a few of them. If 40 of 101 marks in a row were 100 times as precise as the rest, a sag of twice the limit among the rest was **acceptable** in 32 of 400 trials, and unknown in 97. At 30 times those were 2 and 3, and at 10 times none. With one mark of 3 mm to every four of 100 mm, and the precise ones 3 m apart, it was acceptable in about 8 of 200. README.md has that mixture's false flags.
 - **Not every smoothness is tried,** since that would take about ten times as long. The search skips those that look worse, so rule 5 can fail at a very narrow dip in the prediction error. But none was over 0.1% worse than the best, of 200,000 short surveys with errors of 1 to 20 mm, and 200,000 with errors of 0.1 mm to 1 m.
 - **A tie between very different smoothnesses may fall either way.** Whatever picks the best has to jump from one to the other somewhere. Within a rounding error of that place, rounding decides, and so rule 2 can fail. No drawn survey has landed there.
 - **Bending that raises no flag in a margin can be acceptable there.** With marks 0.25 m apart and errors of 3 mm, an even bend of twice the limit was acceptable at an end in 1 of 200 trials on a line of 50 m, in 6 on one of 6 m, and in 94 on one of 3 m. On 50 m, a bend of 0.002 was in 9. One of twice the limit was acceptable 0.9 m from the end in 42 if it took up only the last 4 m, and in 196 if only the last 2 m.
