@@ -209,20 +209,21 @@ test "each change is the plain model's, whatever each year's gaps, ends and mark
   // Marks are 1 to 3 apart, so some of these slips are too large for the same mark.
   slip = each(0.0, 0.25)
   after = exact.rechained(distance => slip * distance.sin())
-  (outcome, pieces) = (run(before, after), plain.pieces(before, after, usual.max_gap))
+  (outcome, overlaps) = (run(before, after), plain.overlaps(before, after, usual.max_gap))
   var wanted = outcome.stations.map(_ => F64.nan())
-  for piece in pieces {
-    curve = textbook.fit(piece.movement, outcome.report.smoothness else panic("a piece is known"))
+  for overlap in overlaps {
+    curve =
+      textbook.fit(overlap.movement, outcome.report.smoothness else panic("an overlap is known"))
     for k, station in outcome.stations {
-      if piece.start <= station <= piece.end { wanted[k] = curve.curvature_at(station) }
+      if overlap.start <= station <= overlap.end { wanted[k] = curve.curvature_at(station) }
     }
   }
 
-  for piece in pieces {
-    chosen = outcome.report.smoothness else panic("a piece is known")
+  for overlap in overlaps {
+    chosen = outcome.report.smoothness else panic("an overlap is known")
     flags = outcome.stations.filter(station => outcome.change_at(station).abs() > usual.max_change)
-    margins = piece.margins(chosen).filter(((start, end)) => flags.any(at => start <= at <= end))
-    for (start, end) in piece.surroundings(after, chosen) + margins {
+    margins = overlap.margins(chosen).filter(((start, end)) => flags.any(at => start <= at <= end))
+    for (start, end) in overlap.surroundings(after, chosen) + margins {
       for k, station in outcome.stations {
         if start <= station <= end and wanted[k].abs() <= usual.max_change { wanted[k] = F64.nan() }
       }
@@ -245,7 +246,7 @@ fn prediction_error(voters: [Sample], says: [List<F64>], smoothness: F64) -> F64
 
 test "no smoothness predicts the movement better than the one that's reported" (seed: Int) {
   (before, after) = ragged_pair(seed)
-  voters = plain.pieces(before, after, usual.max_gap).map(piece => piece.voters)
+  voters = plain.overlaps(before, after, usual.max_gap).map(overlap => overlap.voters)
   says = voters.map(sample => textbook.says(sample, voters))
   chosen = run(before, after).report.smoothness else panic("the surveys share four marks")
   found = prediction_error(voters, says, chosen)
@@ -756,8 +757,8 @@ test "the pipe around a point that the textbook's curve misses is never acceptab
   (before, after) = misread_pair(seed)
   outcome = run(before, after)
   chosen = outcome.report.smoothness else panic("the surveys share four marks")
-  for piece in plain.pieces(before, after, usual.max_gap) {
-    for (start, end) in piece.surroundings(after, chosen) {
+  for overlap in plain.overlaps(before, after, usual.max_gap) {
+    for (start, end) in overlap.surroundings(after, chosen) {
       expect not outcome.verdicts_between(start, end).has(:acceptable)
     }
   }

@@ -7,7 +7,7 @@ import ./textbook
 
 // A length whose bending is known, the movement around it, and the points of that movement that
 // have a say in the smoothness.
-pub data Piece { start: F64, end: F64, movement: Sample, voters: Sample }
+pub data Overlap { start: F64, end: F64, movement: Sample, voters: Sample }
 
 // Returns the runs of four or more points that have no gap.
 fn runs(sample: Sample, max_gap: F64) -> List<Sample> {
@@ -51,12 +51,12 @@ fn reading(earlier: Sample, chosen: F64, later: Sample, at: F64) -> (F64, F64) {
   (height, (stated * stated + doubt * doubt).sqrt())
 }
 
-fn piece(earlier: Sample, later: Sample, chosen: F64) -> Piece? {
+fn overlap(earlier: Sample, later: Sample, chosen: F64) -> Overlap? {
   (then, now) = (earlier.distances, later.distances)
   (start, end) = (max(then[1], now[1]), min(then[then.size - 2], now[now.size - 2]))
   if start > end { return none }
 
-  // These are the later points that span the piece, and one more at each end, or at least four.
+  // These are the later points that span the overlap, and one more at each end, or at least four.
   first = min(now.count(distance => distance <= start) - 2, now.size - 4)
   last = max(now.count(distance => distance < end) + 1, first + 3)
   var movement = later.between(now[first], now[last])
@@ -67,20 +67,25 @@ fn piece(earlier: Sample, later: Sample, chosen: F64) -> Piece? {
   }
 
   inside = movement.between(then[0], then[then.size - 1])
-  Piece { start, end, movement, voters: if inside.distances.size < 4 { movement } else { inside } }
+  Overlap {
+    start,
+    end,
+    movement,
+    voters: if inside.distances.size < 4 { movement } else { inside },
+  }
 }
 
-pub fn pieces(before: Sample, after: Sample, max_gap: F64) -> List<Piece> {
+pub fn overlaps(before: Sample, after: Sample, max_gap: F64) -> List<Overlap> {
   sections = runs(before, max_gap)
   if sections.is_empty() { return [] }
   chosen = smoothness.choose(sections.map(section => section.survey()))
   sections.flat_map(
-    earlier => runs(after, max_gap).filter_map(later => piece(earlier, later, chosen))
+    earlier => runs(after, max_gap).filter_map(later => overlap(earlier, later, chosen))
   )
 }
 
-// Returns the ends of the surroundings of each point that a piece's curve leaves unexplained.
-pub fn Piece.surroundings(self, after: Sample, chosen: F64) -> List<(F64, F64)> {
+// Returns the ends of the surroundings of each point that an overlap's curve leaves unexplained.
+pub fn Overlap.surroundings(self, after: Sample, chosen: F64) -> List<(F64, F64)> {
   curve = textbook.fit(@movement, chosen)
   var found = List<(F64, F64)>()
   for i, at in @movement.distances {
@@ -95,8 +100,8 @@ pub fn Piece.surroundings(self, after: Sample, chosen: F64) -> List<(F64, F64)> 
   found
 }
 
-// Returns the ends of a piece's two margins, where its curve would understate an even bend.
-pub fn Piece.margins(self, chosen: F64) -> List<(F64, F64)> {
+// Returns the ends of an overlap's two margins, where its curve would understate an even bend.
+pub fn Overlap.margins(self, chosen: F64) -> List<(F64, F64)> {
   curve = textbook.fit(@movement.exactly(at => at * at), chosen)
   var first = @end, last = @start
   for i, at in curve.distances {
