@@ -1,7 +1,7 @@
 // Withholds the changes that the heights don't bear out. A curve that's too stiff for a bend
 // understates it, so in a doubtful place a change above the limit stands, and any other is unknown.
 
-import ./movement { Bending, Margin }
+import ./movement { Bending, Margin, Miss }
 import ./stations { find_between, is_increasing }
 
 // Whether a station is from the point before a later point to the point after it.
@@ -10,8 +10,8 @@ pub spec fn surrounds(station: F64, later: [F64], point: Int) -> Bool {
     and later[max(point - 1, 0)] <= station <= later[min(point + 1, later.size - 1)]
 }
 
-spec fn is_beside(station: F64, points: [Size], later: [F64]) -> Bool {
-  any point in points { surrounds(station, later, point) }
+spec fn is_beside(station: F64, misses: [Miss], later: [F64]) -> Bool {
+  any miss in misses { surrounds(station, later, miss.point) }
 }
 
 spec fn has_flag(margin: Margin, stations: [F64], changes: [F64], limit: F64) -> Bool {
@@ -51,7 +51,7 @@ spec fn withheld_if(has_doubt: Bool, change: F64, limit: F64) -> F64 {
 // Returns the changes to report. `later` has the later survey's distances.
 pub fn withhold(bending: Bending, stations: [F64], later: [F64], limit: F64) -> List<F64> {
   proved require bending.changes.size == stations.size, is_increasing(stations)
-  proved require every point in bending.unexplained { point < later.size }
+  proved require every miss in bending.unexplained { miss.point < later.size }
 
   claim never panics
   claim result.size == stations.size
@@ -69,13 +69,13 @@ pub fn withhold(bending: Bending, stations: [F64], later: [F64], limit: F64) -> 
   }
 
   var changes = copy bending.changes
-  for n, point in bending.unexplained {
+  for n, miss in bending.unexplained {
     invariant every k, change in bending.changes {
       has_doubt = is_beside(stations[k], bending.unexplained[..n], later)
       identical(changes[k], withheld_if(has_doubt, change, limit))
     }
 
-    (start, end) = (later[max(point - 1, 0)], later[min(point + 1, later.size - 1)])
+    (start, end) = (later[max(miss.point - 1, 0)], later[min(miss.point + 1, later.size - 1)])
     (first, past) = find_between(stations, start, end)
     keep_only_flags(edit changes[first..past], limit)
   }

@@ -124,9 +124,9 @@ pub proof fn shift_is_not_bending(
     }
 
     fitted = bending(before, after, max_gap, stations)
-    if fitted.unexplained.first() is some(point) and fitted.smoothness is some(chosen) {
-      prove every movement in movements { not movement.misses(point, after.distances, chosen) }
-      prove not fitted.unexplained.has(point)
+    if fitted.unexplained.first() is some(miss) and fitted.smoothness is some(chosen) {
+      prove every movement in movements { not movement.misses(miss.point, after.distances, chosen) }
+      prove not has_point(fitted.unexplained, miss.point)
     }
   }
 }

@@ -17,10 +17,17 @@ pub data Bending {
   // The curve's change in curvature at each station, or NaN where the surveys don't both show it.
   changes: List<F64>,
   smoothness: F64?,
-  // The index in the later survey of each point that a curve leaves unexplained.
-  unexplained: List<Size> = [],
+  // The points that each curve in turn leaves unexplained.
+  unexplained: List<Miss> = [],
   // The two margins of each overlap.
   margins: List<Margin> = [],
+}
+
+// A point's index in the later survey, and its rise minus a curve's.
+pub data Miss { point: Size, amount: F64 }
+
+pub spec fn has_point(misses: [Miss], point: Int) -> Bool {
+  any miss in misses { miss.point == point }
 }
 
 // A length at one end of an overlap, over which the curve straightens and so understates a bend.
@@ -152,12 +159,13 @@ pub fn bending(before: Survey, after: Survey, max_gap: F64, stations: [F64]) -> 
   }
 
   // The unexplained points are just those that a curve misses.
-  claim every point in result.unexplained { point < after.size() }
+  claim every miss in result.unexplained { miss.point < after.size() }
   claim if shared.size > 0 and result.smoothness is some(chosen) {
     every point in 0..after.size() {
-      result.unexplained.has(point) == any movement in measure(before, after, max_gap, shared) {
-        movement.misses(point, after.distances, chosen)
-      }
+      has_point(result.unexplained, point)
+        == any movement in measure(before, after, max_gap, shared) {
+          movement.misses(point, after.distances, chosen)
+        }
     }
   }
 
@@ -274,35 +282,35 @@ fn find_margins(movements: [Movement], overlaps: [Overlap], chosen: F64) -> List
 }
 
 // A point beside a gap of the earlier survey can be in two movements, and either may miss it.
-fn find_unexplained(movements: [Movement], after: [F64], chosen: F64) -> List<Size> {
+fn find_unexplained(movements: [Movement], after: [F64], chosen: F64) -> List<Miss> {
   proved require every movement in movements {
     movement.first + movement.distances.size <= after.size
   }
 
   claim never panics
-  claim every point in result { point < after.size }
+  claim every miss in result { miss.point < after.size }
   claim every point in 0..after.size {
-    result.has(point) == any movement in movements { movement.misses(point, after, chosen) }
+    has_point(result, point) == any movement in movements { movement.misses(point, after, chosen) }
   }
 
-  var points = List<Size>()
+  var misses = List<Miss>()
   for movement in movements {
-    spec found = points
+    spec found = misses
     for i, offset in spline.offsets(movement.survey(), chosen) {
       invariant every point in 0..after.size {
-        points.has(point)
-          == (found.has(point)
+        has_point(misses, point)
+          == (has_point(found, point)
             or (point < movement.first + i and movement.misses(point, after, chosen)))
       }
 
       (point, miss) = (movement.first + i, offset.abs())
       if miss > max_miss * movement.errors[i] and miss > rounding * spacing_at(after, point) {
-        points.push(point)
+        misses.push(Miss { point, amount: -offset })
       }
     }
   }
 
-  points
+  misses
 }
 
 // Returns the movement around each overlap. Only the later survey's points are used, since a guess

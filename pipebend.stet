@@ -7,6 +7,7 @@ import ./smoothness { overflowed }
 import ./stations { is_increasing, merge }
 import ./stretches { Stretch, divides }
 import ./survey { Flaw, Survey }
+import ./unexplained { Unexplained }
 
 // What the engineers will accept. Both have to be above zero.
 pub data Limits {
@@ -23,6 +24,8 @@ pub data Report {
   stretches: List<Stretch>,
   // What cross-validation chose for the movement's curve, or none if no change is known.
   smoothness: F64?,
+  // The points to level again, in order.
+  unexplained: List<Unexplained>,
 }
 
 // `no_room` holds the size that each array needs.
@@ -104,8 +107,8 @@ export fn compare(
   claim if succeeds {
     fitted = bending(before, after, limits.max_gap, stations[..result.station_count])
     every stretch in result.stretches {
-      every point in fitted.unexplained {
-        if stretch.verdict == :acceptable { avoids(stretch, after.distances, point) }
+      every miss in fitted.unexplained {
+        if stretch.verdict == :acceptable { avoids(stretch, after.distances, miss.point) }
       }
     }
   }
@@ -166,14 +169,19 @@ export fn compare(
   }
 
   prove every stretch in listed {
-    every point in fitted.unexplained {
-      if stretch.verdict == :acceptable { avoids(stretch, after.distances, point) }
+    every miss in fitted.unexplained {
+      if stretch.verdict == :acceptable { avoids(stretch, after.distances, miss.point) }
     }
   } by {
-    rules.stays_away(stretch, merged, after.distances, point)
+    rules.stays_away(stretch, merged, after.distances, miss.point)
   }
 
   stations[..count].copy_from(merged)
   changes[..count].copy_from(found)
-  Report { station_count: count, stretches: listed, smoothness: fitted.smoothness }
+  Report {
+    station_count: count,
+    stretches: listed,
+    smoothness: fitted.smoothness,
+    unexplained: unexplained.list(fitted.unexplained, after.distances),
+  }
 }

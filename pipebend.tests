@@ -764,6 +764,37 @@ test "the pipe around a point that the textbook's curve misses is never acceptab
   }
 }
 
+// Whether the unexplained points are at just these distances, with about these misses.
+fn Outcome.lists(self, wanted: [(F64, F64)], tolerance: F64) -> Bool {
+  points = @report.unexplained
+  if points.map(point => point.distance) != wanted.map(point => point.0) { return false }
+  for i, point in points {
+    if not (point.miss - wanted[i].1).abs() <= tolerance { return false }
+  }
+
+  true
+}
+
+test "the points that are listed, and their misses, are the plain model's" (seed: Int) {
+  (before, after) = misread_pair(seed)
+  outcome = run(before, after)
+  chosen = outcome.report.smoothness else panic("the surveys share four marks")
+  misses = plain.overlaps(before, after, usual.max_gap).flat_map(it => it.misses(after, chosen))
+  expect outcome.lists(plain.listed(after, misses), 1e-9)
+}
+
+test "the points of a sag that a line of 30 km outvotes are listed" {
+  line = marked(10_001, 3.0, level)
+  outcome = run(line.noisy(1), line.noisy(2).moved(it => sag(it, 15000.0, 6.0, 0.108)), yearly)
+  expect outcome.outline()
+    == "unknown 0-3, acceptable 3-14979, unknown 14979-15009, acceptable 15009-29997, unknown 29997-30000"
+
+  expect outcome.lists(
+    [(14985.0, 0.025), (14988.0, 0.022), (14997.0, -0.035), (15000.0, -0.044), (15003.0, -0.036)],
+    0.0005,
+  )
+}
+
 test "a deep sag is never acceptable, however narrow, on any line and with any misreading" (
   seed: Int,
 ) {

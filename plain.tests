@@ -84,20 +84,37 @@ pub fn overlaps(before: Sample, after: Sample, max_gap: F64) -> List<Overlap> {
   )
 }
 
-// Returns the ends of the surroundings of each point that an overlap's curve leaves unexplained.
-pub fn Overlap.surroundings(self, after: Sample, chosen: F64) -> List<(F64, F64)> {
+// Returns the distance and the miss of each point that an overlap's curve leaves unexplained.
+pub fn Overlap.misses(self, after: Sample, chosen: F64) -> List<(F64, F64)> {
   curve = textbook.fit(@movement, chosen)
   var found = List<(F64, F64)>()
   for i, at in @movement.distances {
-    miss = (curve.heights[i] - @movement.heights[i]).abs()
+    miss = @movement.heights[i] - curve.heights[i]
     others = after.distances.filter(other => other != at)
-    if miss > 5.0 * @movement.errors[i] and others.any(other => miss > (other - at).abs() / 1e9) {
-      (behind, ahead) = (others.last_where(it => it < at), others.first_where(it => it > at))
-      found.push((behind else at, ahead else at))
-    }
+    is_rounding = others.all(other => miss.abs() <= (other - at).abs() / 1e9)
+    if miss.abs() > 5.0 * @movement.errors[i] and not is_rounding { found.push((at, miss)) }
   }
 
   found
+}
+
+// Returns the later points before and after a point.
+pub fn around(after: Sample, at: F64) -> (F64, F64) {
+  x = after.distances
+  (x.last_where(it => it < at) else at, x.first_where(it => it > at) else at)
+}
+
+// Returns the ends of the surroundings of each point that an overlap's curve leaves unexplained.
+pub fn Overlap.surroundings(self, after: Sample, chosen: F64) -> List<(F64, F64)> {
+  @misses(after, chosen).map(((at, _)) => around(after, at))
+}
+
+// Returns what the report lists, given the misses of each curve in turn.
+pub fn listed(after: Sample, misses: [(F64, F64)]) -> List<(F64, F64)> {
+  after.distances.filter_map(at => {
+    own = misses.filter(miss => miss.0 == at)
+    own.first_where(miss => own.all(other => other.1.abs() <= miss.1.abs()))
+  })
 }
 
 // Returns the ends of an overlap's two margins, where its curve would understate an even bend.

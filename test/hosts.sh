@@ -79,5 +79,26 @@ expect 0 dist/level.txt dist/loose.txt 0.0015 10 <<END
       2.00 to       3.00  unknown
 END
 
+# Prints a level line's marks, 3 apart up to 900, with noise from a seed. One may be 0.025 lower.
+noisy() {
+  awk -v s="$1" -v low="${2:--1}" 'BEGIN {
+    for (x = 0; x <= 900; x += 3) {
+      s = s * 16807 % 2147483647
+      print x, (s % 11 - 5 - (x == low ? 25 : 0)) / 1000, 0.003
+    }
+  }'
+}
+
+noisy 1 >dist/earlier.txt
+noisy 2 399 >dist/later.txt
+expect 0 dist/earlier.txt dist/later.txt 0.0015 10 <<END
+      0.00 to       3.00  unknown
+      3.00 to     393.00  acceptable  largest change -1.99e-12 at 324.00
+    393.00 to     405.00  unknown
+    405.00 to     897.00  acceptable  largest change -1.30e-12 at 516.00
+    897.00 to     900.00  unknown
+    399.00  unexplained  miss -2.40e-02
+END
+
 compile full_size
 dist/full_size

@@ -1,4 +1,5 @@
-// A small caller. It reads two surveys, and prints the verdict on each stretch of the line.
+// A small caller. It reads two surveys, and prints the verdict on each stretch of the line,
+// and then the points that are unexplained.
 // Each line of a survey file has a distance, a height and an error between blanks, or starts with #.
 #include <ctype.h>
 #include <math.h>
@@ -132,6 +133,10 @@ int main(int argc, char **argv) {
   if (result.kind == pipebend_ReportOrProblem_ok) {
     for (size_t i = 0; i < result.ok.stretches.size; i++) {
       print_stretch(&result.ok.stretches.data[i], stations.data, changes.data);
+    }
+    for (size_t i = 0; i < result.ok.unexplained.size; i++) {
+      pipebend_Unexplained point = result.ok.unexplained.data[i];
+      printf("%10.2f  unexplained  miss %+.2e\n", point.distance, point.miss);
     }
     pipebend_drop_Report(&result.ok);
   } else {
