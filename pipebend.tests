@@ -1,35 +1,12 @@
 import math { pi }
 import random
+import ./outcomes { Outcome, run, shows, usual, yearly }
 import ./plain
 import ./samples { Sample, elbow, hills, level, marked, misread_pair, ragged_pair, sag, surveyed }
 import ./spline
-import ./stretches { Verdict }
 import ./textbook
 
 type Points = Int where 4 <= it <= 60
-type Outcome { stations: List<F64>, changes: List<F64>, report: Report }
-
-const usual = Limits { max_change: 0.001, max_gap: 5.0 }
-
-fn run(before: Sample, after: Sample, limits: Limits = usual) -> Outcome {
-  room = before.distances.size + after.distances.size
-  var stations = List.filled(room, 0.0), changes = List.filled(room, 0.0)
-  report = compare(before.survey(), after.survey(), limits, edit stations, edit changes)
-  stations.truncate(report.station_count)
-  changes.truncate(report.station_count)
-  Outcome { stations, changes, report }
-}
-
-fn Outcome.verdicts(self) -> List<Verdict> { @report.stretches.map(stretch => stretch.verdict) }
-
-fn Outcome.flagged(self) -> List<Stretch> {
-  @report.stretches.filter(stretch => stretch.verdict == :flagged)
-}
-
-fn Outcome.largest_change(self) -> F64 {
-  known = @changes.filter(change => not change.is_nan())
-  known.map(change => change.abs()).max() else panic("nothing is known")
-}
 
 fn sagging(distance: F64) -> F64 { hills(distance) + sag(distance, 300.0, 10.0, 0.4) }
 
@@ -163,17 +140,6 @@ type Steps = List<Step> where 4 <= it.size <= 20
 fn stepped(steps: [Step]) -> Sample {
   distances = List.filled_by(steps.size, i => F64(steps[..=i].sum(step => Int(step))))
   Sample { distances, heights: distances.map(hills), errors: distances.map(_ => 0.002) }
-}
-
-// A plain reading of the rule: a station needs four points in a row around it, with no gap.
-fn shows(sample: Sample, station: F64, max_gap: F64 = usual.max_gap) -> Bool {
-  x = sample.distances
-  for i in 0..x.size - 3 {
-    has_gap = [i, i + 1, i + 2].any(j => x[j + 1] - x[j] > max_gap)
-    if not has_gap and x[i + 1] <= station <= x[i + 2] { return true }
-  }
-
-  false
 }
 
 test "a change is known exactly where both surveys show it" (first: Steps, second: Steps) {
@@ -340,28 +306,9 @@ test describe {
 
 // Pipes that were built with a bend, and are leveled at the same marks each year.
 
-const yearly = Limits { max_change: 0.0015, max_gap: 10.0 }
-
-fn Outcome.outline(self) -> Text {
-  @report.stretches.map(it => "{it.verdict} {it.start}-{it.end}").join(", ")
-}
-
-fn Outcome.change_at(self, station: F64) -> F64 {
-  @changes[@stations.find(station) else panic("no such station")]
-}
-
 fn Outcome.is_flagged_only_around(self, center: F64) -> Bool {
   @flagged().any(it => it.start < center < it.end)
     and @flagged().all(it => center - 21.0 <= it.start and it.end <= center + 21.0)
-}
-
-fn Outcome.agrees_with(self, other: Outcome) -> Bool {
-  for k, change in @changes {
-    if change.is_nan() and other.changes[k].is_nan() { continue }
-    if not (change - other.changes[k]).abs() <= 1e-12 { return false }
-  }
-
-  @outline() == other.outline()
 }
 
 fn short_line() -> Sample {
@@ -637,10 +584,6 @@ test "a length that's leveled precisely shows its sag on a line that's otherwise
 
 // The later crew levels the same marks, but their distances come out a little differently.
 
-fn Sample.rechained(self, slip: fn(F64) -> F64) -> Sample {
-  Sample { ..self, distances: @distances.map(distance => distance + slip(distance)) }
-}
-
 test "a sag is found beside an old step when the distances differ by rounding, or a millimeter" {
   (built, slip) =
     (marked(13, 3.0, distance => if distance > 13.0 { 0.15 } else { 0.0 }), each(1e-12, 0.001))
@@ -687,15 +630,6 @@ test "a pipe's old roughness never hides a plain sag, with distances up to 2 cm 
 // Cross-validation takes each of these movements for noise, so the curve passes them by.
 
 fn level_line(seed: Int) -> Sample { marked(101, 3.0, level).noisy(seed) }
-
-fn Sample.lowered(self, mark: F64, drop: F64) -> Sample {
-  @moved(distance => if distance == mark { -drop } else { 0.0 })
-}
-
-// Returns the verdicts of the stretches that reach in between two distances.
-fn Outcome.verdicts_between(self, start: F64, end: F64) -> List<Verdict> {
-  @report.stretches.filter(it => start < it.end and it.start < end).map(it => it.verdict)
-}
 
 test "a deep, narrow sag is unknown" {
   line = marked(31, 8.0, level)
@@ -762,17 +696,6 @@ test "the pipe around a point that the textbook's curve misses is never acceptab
       expect not outcome.verdicts_between(start, end).has(:acceptable)
     }
   }
-}
-
-// Whether the unexplained points are at just these distances, with about these misses.
-fn Outcome.lists(self, wanted: [(F64, F64)], tolerance: F64) -> Bool {
-  points = @report.unexplained
-  if points.map(point => point.distance) != wanted.map(point => point.0) { return false }
-  for i, point in points {
-    if not (point.miss - wanted[i].1).abs() <= tolerance { return false }
-  }
-
-  true
 }
 
 test "the points that are listed, and their misses, are the plain model's" (seed: Int) {

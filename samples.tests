@@ -138,3 +138,11 @@ pub fn misread_pair(seed: Int) -> (Sample, Sample) {
   (before, after) = ragged_pair(seed)
   (before.misread(edit rng), after.misread(edit rng))
 }
+
+pub fn Sample.rechained(self, slip: fn(F64) -> F64) -> Sample {
+  Sample { ..self, distances: @distances.map(distance => distance + slip(distance)) }
+}
+
+pub fn Sample.lowered(self, mark: F64, drop: F64) -> Sample {
+  @moved(distance => if distance == mark { -drop } else { 0.0 })
+}

@@ -1,0 +1,74 @@
+// Calls the library for the tests, and reads its answers.
+
+import ./pipebend { Limits, Report, compare }
+import ./samples { Sample }
+import ./stretches { Stretch, Verdict }
+
+pub data Outcome { stations: List<F64>, changes: List<F64>, report: Report }
+
+pub const usual = Limits { max_change: 0.001, max_gap: 5.0 }
+pub const yearly = Limits { max_change: 0.0015, max_gap: 10.0 }
+
+pub fn run(before: Sample, after: Sample, limits: Limits = usual) -> Outcome {
+  room = before.distances.size + after.distances.size
+  var stations = List.filled(room, 0.0), changes = List.filled(room, 0.0)
+  report = compare(before.survey(), after.survey(), limits, edit stations, edit changes)
+  stations.truncate(report.station_count)
+  changes.truncate(report.station_count)
+  Outcome { stations, changes, report }
+}
+
+pub fn Outcome.verdicts(self) -> List<Verdict> { @report.stretches.map(stretch => stretch.verdict) }
+
+pub fn Outcome.flagged(self) -> List<Stretch> {
+  @report.stretches.filter(stretch => stretch.verdict == :flagged)
+}
+
+pub fn Outcome.largest_change(self) -> F64 {
+  known = @changes.filter(change => not change.is_nan())
+  known.map(change => change.abs()).max() else panic("nothing is known")
+}
+
+pub fn Outcome.outline(self) -> Text {
+  @report.stretches.map(it => "{it.verdict} {it.start}-{it.end}").join(", ")
+}
+
+pub fn Outcome.change_at(self, station: F64) -> F64 {
+  @changes[@stations.find(station) else panic("no such station")]
+}
+
+pub fn Outcome.agrees_with(self, other: Outcome) -> Bool {
+  for k, change in @changes {
+    if change.is_nan() and other.changes[k].is_nan() { continue }
+    if not (change - other.changes[k]).abs() <= 1e-12 { return false }
+  }
+
+  @outline() == other.outline()
+}
+
+// Returns the verdicts of the stretches that reach in between two distances.
+pub fn Outcome.verdicts_between(self, start: F64, end: F64) -> List<Verdict> {
+  @report.stretches.filter(it => start < it.end and it.start < end).map(it => it.verdict)
+}
+
+// Whether the unexplained points are at just these distances, with about these misses.
+pub fn Outcome.lists(self, wanted: [(F64, F64)], tolerance: F64) -> Bool {
+  points = @report.unexplained
+  if points.map(point => point.distance) != wanted.map(point => point.0) { return false }
+  for i, point in points {
+    if not (point.miss - wanted[i].1).abs() <= tolerance { return false }
+  }
+
+  true
+}
+
+// A plain reading of the rule: a station needs four points in a row around it, with no gap.
+pub fn shows(sample: Sample, station: F64, max_gap: F64 = usual.max_gap) -> Bool {
+  x = sample.distances
+  for i in 0..x.size - 3 {
+    has_gap = [i, i + 1, i + 2].any(j => x[j + 1] - x[j] > max_gap)
+    if not has_gap and x[i + 1] <= station <= x[i + 2] { return true }
+  }
+
+  false
+}
