@@ -1,6 +1,7 @@
 // Calls the library for the tests, and reads its answers.
 
-import ./pipebend { Limits, Report, compare }
+import ./limits { Limits }
+import ./pipebend { Report, compare }
 import ./samples { Sample }
 import ./stretches { Stretch, Verdict }
 

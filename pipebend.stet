@@ -1,7 +1,10 @@
 // Finds where a pipe has bent between two elevation surveys.
 
 import ./doubts { is_doubtful }
+import ./findings
+import ./limits { Limits }
 import ./movement { bending }
+import ./pieces { Piece }
 import ./rules { avoids, flags_are_separate, is_clear, is_flagged, is_justified, is_surveyed }
 import ./smoothness { overflowed }
 import ./stations { is_increasing, merge }
@@ -9,27 +12,28 @@ import ./stretches { Stretch, divides }
 import ./survey { Flaw, Survey }
 import ./unexplained { Unexplained }
 
-// What the engineers will accept. Both have to be above zero.
-pub data Limits {
-  // The largest change in curvature, up or down, in one over the unit of length.
-  max_change: F64,
-  // The farthest apart that two neighboring points of a survey may be.
-  max_gap: F64,
-}
-
 pub data Report {
   // How many items of each array were filled.
   station_count: Size,
   // The whole line in order, from the first station to the last.
   stretches: List<Stretch>,
-  // What cross-validation chose for the movement's curve, or none if no change is known.
+  // What cross-validation chose for the movement's curve, or none if no change is known. With
+  // pieces it's none, and each has its own.
   smoothness: F64?,
+  // The pieces that have a station, in order. Without pieces it's empty.
+  pieces: List<Piece>,
   // The points to level again, in order.
   unexplained: List<Unexplained>,
 }
 
 // `no_room` holds the size that each array needs.
-pub type Problem = bad_before(Flaw) | bad_after(Flaw) | bad_max_change | bad_max_gap | no_room(Size)
+pub type Problem =
+  | bad_before(Flaw)
+  | bad_after(Flaw)
+  | bad_max_change
+  | bad_max_gap
+  | no_room(Size)
+  | bad_piece_length
 
 // Returns a message for a person, which counts points from 1. Free it when you've finished with it.
 export fn describe(problem: Problem) -> Text {
@@ -39,6 +43,7 @@ export fn describe(problem: Problem) -> Text {
     :bad_max_change => "the limit on the change in curvature has to be above zero"
     :bad_max_gap => "the limit on the distance between points has to be above zero"
     :no_room(needed) => "each output array needs room for {needed} stations"
+    :bad_piece_length => "the piece length has to be zero, or finite and at least three times the limit on the distance between points"
   }
 }
 
@@ -59,8 +64,11 @@ export fn compare(
   claim terminates
 
   // Good input is never refused, bad input always is, and a refusal writes nothing.
-  spec is_usable =
-    before.is_usable() and after.is_usable() and limits.max_change > 0.0 and limits.max_gap > 0.0
+  spec is_usable = before.is_usable()
+    and after.is_usable()
+    and limits.max_change > 0.0
+    and limits.max_gap > 0.0
+    and (limits.piece_length == 0.0 or 3.0 * limits.max_gap <= limits.piece_length < F64.infinity())
 
   claim if not is_usable { fails }
   claim if is_usable and min(stations.size, changes.size) >= before.size() + after.size() {
@@ -88,9 +96,9 @@ export fn compare(
 
   claim if succeeds { divides(result.stretches, stations[..result.station_count]) }
 
-  // The changes are those of `bending`, whose claims say where it has one. But a doubtful change is
-  // unknown unless it's above the limit.
-  claim if succeeds {
+  // Without pieces, the changes are those of `bending`, whose claims say where it has one. But a
+  // doubtful change is unknown unless it's above the limit.
+  claim if succeeds and limits.piece_length == 0.0 {
     filled = stations[..result.station_count]
     fitted = bending(before, after, limits.max_gap, filled)
     identical(result.smoothness, fitted.smoothness) and every k, change in fitted.changes {
@@ -104,7 +112,7 @@ export fn compare(
   }
 
   // Nothing is acceptable from the point before an unexplained one to the point after it.
-  claim if succeeds {
+  claim if succeeds and limits.piece_length == 0.0 {
     fitted = bending(before, after, limits.max_gap, stations[..result.station_count])
     every stretch in result.stretches {
       every miss in fitted.unexplained {
@@ -139,6 +147,10 @@ export fn compare(
   if after.flaw() is some(flaw) { fail :bad_after(flaw) }
   if not limits.max_change > 0.0 { fail :bad_max_change }
   if not limits.max_gap > 0.0 { fail :bad_max_gap }
+  is_long_enough = limits.piece_length >= 3.0 * limits.max_gap
+  if limits.has_pieces() and not (is_long_enough and limits.piece_length.is_finite()) {
+    fail :bad_piece_length
+  }
 
   proof rules.distances_increase(before)
   proof rules.distances_increase(after)  // Merging relies on the order of both.
@@ -147,15 +159,19 @@ export fn compare(
   if stations.size < count or changes.size < count { fail :no_room(count) }
 
   gap = limits.max_gap
-  fitted = bending(before, after, gap, merged)
-  found = doubts.withhold(fitted, merged, after.distances, limits.max_change)
-  listed = stretches.list(merged, found, limits.max_change)
+  (found, judged) = if limits.has_pieces() {
+    pieces.judge(before, after, limits, merged)
+  } else {
+    (findings.find(before, after, limits, merged), List<Piece>())
+  }
+
+  listed = stretches.list(merged, found.changes, limits.max_change)
 
   proof rules.separates_flags(listed, merged)
 
   // A change is only known away from both surveys' gaps and ends, which keeps verdicts out of them.
   prove every k in 0..count {
-    found[k].is_nan()
+    found.changes[k].is_nan()
       or (is_clear(merged[k], before.distances, gap) and is_clear(merged[k], after.distances, gap))
   }
 
@@ -169,7 +185,7 @@ export fn compare(
   }
 
   prove every stretch in listed {
-    every miss in fitted.unexplained {
+    every miss in found.misses {
       if stretch.verdict == :acceptable { avoids(stretch, after.distances, miss.point) }
     }
   } by {
@@ -177,11 +193,12 @@ export fn compare(
   }
 
   stations[..count].copy_from(merged)
-  changes[..count].copy_from(found)
+  changes[..count].copy_from(found.changes)
   Report {
     station_count: count,
     stretches: listed,
-    smoothness: fitted.smoothness,
-    unexplained: unexplained.list(fitted.unexplained, after.distances),
+    smoothness: found.smoothness,
+    pieces: judged,
+    unexplained: unexplained.list(found.misses, after.distances),
   }
 }

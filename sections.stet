@@ -7,6 +7,8 @@ import ./survey { Survey, min_points }
 // The points start..end of a survey.
 pub data Section { start: Size, end: Size }
 
+pub fn Section.size(self) -> Int { @end - @start }
+
 // Whether point i and the next are too far apart.
 pub spec fn is_gap(distances: [F64], i: Int, max_gap: F64) -> Bool {
   0 <= i < distances.size - 1 and distances[i + 1] - distances[i] > max_gap

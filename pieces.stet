@@ -1,0 +1,93 @@
+// Judges a line piece by piece, so that its quiet part can't choose the smoothness for a sag. Each
+// piece is compared together with the one on each side, which keeps the curve's straight ends away
+// from its own stations.
+
+import ./findings { Findings }
+import ./limits { Limits }
+import ./sections { Section, part }
+import ./survey { Survey, min_points }
+
+// A piece of the line that has a station.
+pub data Piece {
+  // The distances of its first and last stations.
+  start: F64,
+  end: F64,
+  // Their indexes, in the arrays of stations and changes.
+  first_station: Size,
+  last_station: Size,
+  // What cross-validation chose in its comparison, or none if that knew no change.
+  smoothness: F64?,
+}
+
+// Returns the number of the piece that a distance is in. It can be far too large for an Int.
+fn number_at(distance: F64, length: F64) -> F64 { (distance / length).floor() }
+
+// Returns the stations of each piece that has any. No time is spent on the empty ones.
+fn divide(stations: [F64], length: F64) -> List<Section> {
+  var runs = List<Section>(), start = 0
+  for end in 1..stations.size + 1 {
+    if end == stations.size
+        or number_at(stations[end], length) != number_at(stations[start], length) {
+      runs.push(Section { start, end })
+      start = end
+    }
+  }
+
+  runs
+}
+
+// Returns the points of a piece and of the one on each side. The numbers are subtracted, since
+// adding one to a huge number could round it up by two.
+fn find_nearby(distances: [F64], number: F64, length: F64) -> Section {
+  Section {
+    start: distances.partition_point(distance => number - number_at(distance, length) > 1.0),
+    end: distances.partition_point(distance => not number_at(distance, length) - number > 1.0),
+  }
+}
+
+// Returns what its comparison finds at a piece's own stations.
+fn judge_piece(
+  before: Survey,
+  after: Survey,
+  limits: Limits,
+  stations: [F64],
+  own: Section,
+) -> Findings {
+  number = number_at(stations[own.start], limits.piece_length)
+  earlier = find_nearby(before.distances, number, limits.piece_length)
+  later = find_nearby(after.distances, number, limits.piece_length)
+  if min(earlier.size(), later.size()) < min_points {
+    return Findings { changes: List.filled(own.size(), F64.nan()), smoothness: none, misses: [] }
+  }
+
+  Section { start, end } = find_nearby(stations, number, limits.piece_length)
+  found = findings.find(part(before, earlier), part(after, later), limits, stations[start..end])
+  Findings {
+    changes: copy found.changes[own.start - start..own.end - start],
+    smoothness: found.smoothness,
+    misses: [],
+  }
+}
+
+// Returns what's found on the whole line, and its pieces.
+pub fn judge(
+  before: Survey,
+  after: Survey,
+  limits: Limits,
+  stations: [F64],
+) -> (Findings, List<Piece>) {
+  var changes = List<F64>(), pieces = List<Piece>()
+  for own in divide(stations, limits.piece_length) {
+    found = judge_piece(before, after, limits, stations, own)
+    changes.extend(found.changes)
+    pieces.push(Piece {
+      start: stations[own.start],
+      end: stations[own.end - 1],
+      first_station: own.start,
+      last_station: own.end - 1,
+      smoothness: found.smoothness,
+    })
+  }
+
+  (Findings { changes, smoothness: none, misses: [] }, pieces)
+}
