@@ -69,16 +69,7 @@ pub fn withhold(bending: Bending, stations: [F64], later: [F64], limit: F64) -> 
   }
 
   var changes = copy bending.changes
-  for n, miss in bending.unexplained {
-    invariant every k, change in bending.changes {
-      has_doubt = is_beside(stations[k], bending.unexplained[..n], later)
-      identical(changes[k], withheld_if(has_doubt, change, limit))
-    }
-
-    (start, end) = (later[max(miss.point - 1, 0)], later[min(miss.point + 1, later.size - 1)])
-    (first, past) = find_between(stations, start, end)
-    keep_only_flags(edit changes[first..past], limit)
-  }
+  withhold_around(edit changes, bending.unexplained, stations, later, limit)
 
   // A flag in a margin may be part of a bend that runs right to the end, where the curve is
   // straight.
@@ -96,6 +87,40 @@ pub fn withhold(bending: Bending, stations: [F64], later: [F64], limit: F64) -> 
   }
 
   changes
+}
+
+// Returns the ends of a later point's surroundings.
+pub fn surroundings(later: [F64], point: Size) -> (F64, F64) {
+  require point < later.size
+
+  (later[max(point - 1, 0)], later[min(point + 1, later.size - 1)])
+}
+
+// Makes each change in the surroundings of a missed point unknown, unless it's above the limit.
+pub fn withhold_around(
+  edit changes: [F64],
+  misses: [Miss],
+  stations: [F64],
+  later: [F64],
+  limit: F64,
+) {
+  proved require changes.size == stations.size, is_increasing(stations)
+  proved require every miss in misses { miss.point < later.size }
+
+  claim never panics
+  claim every k, change in old changes {
+    identical(changes[k], withheld_if(is_beside(stations[k], misses, later), change, limit))
+  }
+
+  for n, miss in misses {
+    invariant every k, change in old changes {
+      identical(changes[k], withheld_if(is_beside(stations[k], misses[..n], later), change, limit))
+    }
+
+    (start, end) = surroundings(later, miss.point)
+    (first, past) = find_between(stations, start, end)
+    keep_only_flags(edit changes[first..past], limit)
+  }
 }
 
 fn keep_only_flags(edit changes: [F64], limit: F64) {

@@ -2,9 +2,12 @@
 // piece is compared together with the one on each side, which keeps the curve's straight ends away
 // from its own stations.
 
+import ./doubts
 import ./findings { Findings }
 import ./limits { Limits }
+import ./movement { Miss }
 import ./sections { Section, part }
+import ./stations { find_between }
 import ./survey { Survey, min_points }
 
 // A piece of the line that has a station.
@@ -45,6 +48,16 @@ fn find_nearby(distances: [F64], number: F64, length: F64) -> Section {
   }
 }
 
+// Returns the misses that have one of a piece's own stations in their surroundings. Those were
+// found among the later points from `offset` on, and are returned as points of the whole survey.
+fn keep_near(misses: [Miss], offset: Size, later: [F64], own: [F64]) -> List<Miss> {
+  misses.map(miss => Miss { ..miss, point: offset + miss.point }).filter(miss => {
+    (start, end) = doubts.surroundings(later, miss.point)
+    (first, past) = find_between(own, start, end)
+    first < past
+  })
+}
+
 // Returns what its comparison finds at a piece's own stations.
 fn judge_piece(
   before: Survey,
@@ -65,7 +78,7 @@ fn judge_piece(
   Findings {
     changes: copy found.changes[own.start - start..own.end - start],
     smoothness: found.smoothness,
-    misses: [],
+    misses: keep_near(found.misses, later.start, after.distances, stations[own.start..own.end]),
   }
 }
 
@@ -76,10 +89,11 @@ pub fn judge(
   limits: Limits,
   stations: [F64],
 ) -> (Findings, List<Piece>) {
-  var changes = List<F64>(), pieces = List<Piece>()
+  var changes = List<F64>(), misses = List<Miss>(), pieces = List<Piece>()
   for own in divide(stations, limits.piece_length) {
     found = judge_piece(before, after, limits, stations, own)
     changes.extend(found.changes)
+    misses.extend(found.misses)
     pieces.push(Piece {
       start: stations[own.start],
       end: stations[own.end - 1],
@@ -89,5 +103,7 @@ pub fn judge(
     })
   }
 
-  (Findings { changes, smoothness: none, misses: [] }, pieces)
+  // A point's surroundings can reach into a piece whose own curve doesn't miss it.
+  doubts.withhold_around(edit changes, misses, stations, after.distances, limits.max_change)
+  (Findings { changes, smoothness: none, misses }, pieces)
 }

@@ -1,13 +1,47 @@
 import random
 import ./outcomes { Outcome, run, shows, yearly }
 import ./pipebend
-import ./samples { Sample, level, marked, misread_pair, ragged_pair }
+import ./plain
+import ./samples { Sample, level, marked, misread_pair, ragged_pair, sag }
 
 const hundreds = Limits { ..yearly, piece_length: 100.0 }
 const all_acceptable = "unknown 0-3, acceptable 3-897, unknown 897-900"
 
 // A level line of 900, with marks 3 apart.
 fn line(seed: Int) -> Sample { marked(301, 3.0, level).noisy(seed) }
+
+test "a misread rod doesn't hide a sag in another piece" {
+  honest = line(2).moved(distance => sag(distance, 60.0, 6.0, 0.108))
+  misread = honest.lowered(450.0, -0.3048)
+  outcome = run(line(1), misread, hundreds)
+  expect outcome.flagged().map(it => (it.start, it.end))
+    == [(48.0, 54.0), (57.0, 66.0), (69.0, 75.0)]
+  expect (outcome.change_at(60.0) - 0.0031).abs() <= 0.00005
+  expect outcome.lists([(450.0, 0.298)], 0.0005) and outcome.outline().contains("unknown 444-456")
+  expect outcome.changes[..100].map(change => change.bits())
+    == run(line(1), honest, hundreds).changes[..100].map(change => change.bits())
+
+  expect run(line(1), misread, yearly).flagged().is_empty()
+}
+
+test "a point that only the next piece's curve misses is unknown on both sides of the boundary" {
+  after = line(2).lowered(399.0, 0.025)
+  own = run(line(1).between(200.0, 499.0), after.between(200.0, 499.0), yearly)
+  expect own.report.unexplained.is_empty()
+
+  outcome = run(line(1), after, hundreds)
+  expect outcome.lists([(399.0, -0.0236)], 0.00005)
+  for station in [396.0, 399.0, 402.0] { expect outcome.change_at(station).is_nan() }
+  expect outcome.outline()
+    == "unknown 0-3, acceptable 3-393, unknown 393-405, acceptable 405-897, unknown 897-900"
+}
+
+test "that curve has no say once its piece has no station in the point's surroundings" {
+  moved = [line(1), line(2).lowered(399.0, 0.025)].map(year => year.rechained(_ => -2.5))
+  next = run(moved[0].between(300.0, 599.9), moved[1].between(300.0, 599.9), yearly)
+  expect next.report.unexplained.map(point => point.distance) == [396.5]
+  expect run(moved[0], moved[1], hundreds).report.unexplained.is_empty()
+}
 
 test "a piece with too few points is unknown, and isn't refused" {
   before = line(1).rechained(_ => -300.0)
@@ -82,11 +116,11 @@ test "a piece length of zero means no pieces" {
 // A slow model of the ticket's rules. Each comparison is a call without pieces, which has a model
 // of its own.
 
-type Model { changes: List<F64>, pieces: List<Piece> }
+type Model { changes: List<F64>, pieces: List<Piece>, unexplained: List<(F64, F64)> }
 
 fn model(before: Sample, after: Sample, limits: Limits) -> Model {
   stations = run(before, after, Limits { ..limits, piece_length: 0.0 }).stations
-  var changes = stations.map(_ => F64.nan()), pieces = List<Piece>()
+  var changes = stations.map(_ => F64.nan()), pieces = List<Piece>(), misses = List<(F64, F64)>()
   for k in -20..20 {
     (low, high) = (F64(k), F64(k + 1))
     own = stations.filter(at => low <= at / limits.piece_length < high)
@@ -100,6 +134,10 @@ fn model(before: Sample, after: Sample, limits: Limits) -> Model {
       outcome = run(earlier, later, Limits { ..limits, piece_length: 0.0 })
       smoothness = outcome.report.smoothness
       for i, at in own { changes[first_station + i] = outcome.change_at(at) }
+      for point in outcome.report.unexplained {
+        (start, end) = plain.around(after, point.distance)
+        if own.any(at => start <= at <= end) { misses.push((point.distance, point.miss)) }
+      }
     }
 
     last_station = first_station + own.size - 1
@@ -112,7 +150,14 @@ fn model(before: Sample, after: Sample, limits: Limits) -> Model {
     })
   }
 
-  Model { changes, pieces }
+  for (distance, _) in misses {
+    (start, end) = plain.around(after, distance)
+    for k, at in stations {
+      if start <= at <= end and changes[k].abs() <= limits.max_change { changes[k] = F64.nan() }
+    }
+  }
+
+  Model { changes, pieces, unexplained: plain.listed(after, misses) }
 }
 
 // Draws two ragged surveys of about 70, on both sides of zero, and limits with short pieces.
@@ -129,10 +174,10 @@ fn drawn(seed: Int, is_misread: Bool) -> (Sample, Sample, Limits) {
   (before.rechained(_ => -origin), after.rechained(_ => -origin), limits)
 }
 
-test "the changes and the pieces are the model's" (seed: Int) {
+test "the changes and both lists are the model's" (seed: Int) {
   (before, after, limits) = drawn(seed, each(false, true))
   (outcome, wanted) = (run(before, after, limits), model(before, after, limits))
-  expect outcome.report.pieces == wanted.pieces
+  expect outcome.report.pieces == wanted.pieces and outcome.lists(wanted.unexplained, 0.0)
   for k, change in outcome.changes {
     expect if wanted.changes[k].is_nan() { change.is_nan() } else { change == wanted.changes[k] }
   }
@@ -145,5 +190,44 @@ test "a change is known just where both surveys show it, wherever the boundaries
   for k, station in outcome.stations {
     expect outcome.changes[k].is_finite()
       == (shows(before, station, limits.max_gap) and shows(after, station, limits.max_gap))
+  }
+}
+
+test "nothing is acceptable around a listed point, wherever the boundaries fall" (seed: Int) {
+  (before, after, limits) = drawn(seed, true)
+  outcome = run(before, after, limits)
+  for point in outcome.report.unexplained {
+    (start, end) = plain.around(after, point.distance)
+    expect not outcome.verdicts_between(start, end).has(:acceptable)
+  }
+}
+
+test "points more than two pieces from a station's own have no effect on its change" (seed: Int) {
+  var rng = random.new(seed)
+  length = 30.0 + 30.0 * rng.float()
+  limits = Limits { ..yearly, piece_length: length }
+  (start, end) = (2.0 * length, 7.0 * length)
+  years = List.filled_by(2, _ => {
+    var year = line(1 + rng.below(2_000_000_000)).between(0.0, 9.0 * length)
+    for _ in 0..rng.below(4) {
+      gap = 9.0 * length * rng.float()
+      year = year.misread(edit rng).misread(edit rng).without(gap, gap + length * rng.float())
+    }
+
+    year
+  })
+
+  // The fifth piece is read with the rest of the line as it is, and with it cut off or wild.
+  outcome = run(years[0], years[1], limits)
+  is_cut = each(false, true)
+  others = years.map(year => {
+    year
+      .moved(at => if start <= at < end { 0.0 } else { rng.normal() })
+      .only(at => start <= at < end or not is_cut)
+  })
+
+  other = run(others[0], others[1], limits)
+  for at in outcome.stations.filter(at => 4.0 <= at / length < 5.0) {
+    expect outcome.change_at(at).bits() == other.change_at(at).bits()
   }
 }
