@@ -44,6 +44,13 @@ pub spec fn is_doubtful(
     or is_in_flagged(station, bending.margins, stations, bending.changes, limit)
 }
 
+// Whether a change is near the limit, and a looser curve puts it above.
+pub spec fn is_borderline(k: Int, bending: Bending, limit: F64) -> Bool {
+  0 <= k < min(bending.changes.size, bending.looser.size)
+    and bending.changes[k].abs() > 2.0 * limit / 3.0
+    and bending.looser[k].abs() > limit
+}
+
 spec fn withheld_if(has_doubt: Bool, change: F64, limit: F64) -> F64 {
   if has_doubt and not change.abs() > limit { F64.nan() } else { change }
 }
@@ -51,31 +58,43 @@ spec fn withheld_if(has_doubt: Bool, change: F64, limit: F64) -> F64 {
 // Returns the changes to report. `later` has the later survey's distances.
 pub fn withhold(bending: Bending, stations: [F64], later: [F64], limit: F64) -> List<F64> {
   proved require bending.changes.size == stations.size, is_increasing(stations)
+  proved require bending.looser.size <= stations.size
   proved require every miss in bending.unexplained { miss.point < later.size }
 
   claim never panics
   claim result.size == stations.size
   claim every k, change in bending.changes {
-    identical(
-      result[k],
-      withheld_if(is_doubtful(stations[k], bending, stations, later, limit), change, limit),
-    )
+    has_doubt =
+      is_borderline(k, bending, limit) or is_doubtful(stations[k], bending, stations, later, limit)
+    identical(result[k], withheld_if(has_doubt, change, limit))
   }
 
   // So nothing is withheld from a shift, which has no flag and no unexplained point (laws.stet).
   claim if bending.unexplained.is_empty()
-      and not bending.changes.any(change => change.abs() > limit) {
+      and not bending.changes.any(change => change.abs() > limit)
+      and not bending.looser.any(change => change.abs() > limit) {
     identical(result, bending.changes)
   }
 
   var changes = copy bending.changes
+
+  // A curve that half follows a sag understates it, yet misses no point.
+  for k, looser in bending.looser {
+    invariant every j, change in bending.changes {
+      identical(changes[j], withheld_if(j < k and is_borderline(j, bending, limit), change, limit))
+    }
+
+    if 2.0 * limit / 3.0 < changes[k].abs() <= limit < looser.abs() { changes[k] = F64.nan() }
+  }
+
   withhold_around(edit changes, bending.unexplained, stations, later, limit)
 
   // A flag in a margin may be part of a bend that runs right to the end, where the curve is
   // straight.
   for n, margin in bending.margins {
     invariant every k, change in bending.changes {
-      has_doubt = is_beside(stations[k], bending.unexplained, later)
+      has_doubt = is_borderline(k, bending, limit)
+        or is_beside(stations[k], bending.unexplained, later)
         or is_in_flagged(stations[k], bending.margins[..n], stations, bending.changes, limit)
 
       identical(changes[k], withheld_if(has_doubt, change, limit))

@@ -19,7 +19,7 @@ pub fn find(before: Survey, after: Survey, limits: Limits, stations: [F64]) -> F
   proved require is_increasing(before.distances), is_increasing(after.distances)
   proved require is_increasing(stations)
 
-  fitted = bending(before, after, limits.max_gap, stations)
+  fitted = bending(before, after, limits.max_gap, stations, wants_looser: limits.has_pieces())
   changes = doubts.withhold(fitted, stations, after.distances, limits.max_change)
   Findings { changes, smoothness: fitted.smoothness, misses: fitted.unexplained }
 }

@@ -17,6 +17,9 @@ pub data Bending {
   // The curve's change in curvature at each station, or NaN where the surveys don't both show it.
   changes: List<F64>,
   smoothness: F64?,
+  // The same changes at a tenth of the smoothness. It's empty unless there's a curve, and this was
+  // asked for.
+  looser: List<F64> = [],
   // The points that each curve in turn leaves unexplained.
   unexplained: List<Miss> = [],
   // The two margins of each overlap.
@@ -35,6 +38,9 @@ pub data Margin { start: F64, end: F64 }
 
 // A point is unexplained if the curve misses its rise by more than this many times its error.
 const max_miss = 5.0
+
+// The looser curve's smoothness is this many times less.
+const loosening = 10.0
 
 // A miss is only rounding unless it's more than this share of the point's spacing.
 const rounding = 1e-9
@@ -117,6 +123,23 @@ spec fn is_fitted(
   }
 }
 
+// Whether the changes are fitted at each station that an overlap covers, and NaN at the others.
+spec fn are_read(
+  changes: [F64],
+  stations: [F64],
+  overlaps: [Overlap],
+  movements: [Movement],
+  chosen: F64,
+) -> Bool {
+  changes.size == stations.size and every k, station in stations {
+    if is_covered(station, overlaps) {
+      is_fitted(changes[k], station, overlaps, movements, chosen)
+    } else {
+      changes[k].is_nan()
+    }
+  }
+}
+
 // Whether a movement's curve leaves one of the later survey's points unexplained.
 spec fn Movement.misses(self, point: Int, after: [F64], chosen: F64) -> Bool {
   i = point - @first
@@ -125,13 +148,21 @@ spec fn Movement.misses(self, point: Int, after: [F64], chosen: F64) -> Bool {
   miss > 5.0 * @errors[i] and miss > 1e-9 * spacing_at(after, point)
 }
 
-pub fn bending(before: Survey, after: Survey, max_gap: F64, stations: [F64]) -> Bending {
+pub fn bending(
+  before: Survey,
+  after: Survey,
+  max_gap: F64,
+  stations: [F64],
+  wants_looser: Bool = false,
+) -> Bending {
   proved require before.is_complete(), after.is_complete()
   proved require is_increasing(before.distances), is_increasing(after.distances)
   proved require is_increasing(stations)
 
   claim never panics except [smoothness.overflowed]
   claim result.changes.size == stations.size
+  claim result.looser.size
+    == if wants_looser and result.smoothness is not none { stations.size } else { 0 }
   claim every k in 0..stations.size {
     result.changes[k].is_nan()
       or (is_clear(stations[k], before.distances, max_gap)
@@ -156,6 +187,16 @@ pub fn bending(before: Survey, after: Survey, max_gap: F64, stations: [F64]) -> 
     } else {
       result.changes[k].is_nan()
     }
+  }
+
+  claim if wants_looser and shared.size > 0 and result.smoothness is some(chosen) {
+    are_read(
+      result.looser,
+      stations,
+      shared,
+      measure(before, after, max_gap, shared),
+      chosen / 10.0,
+    )
   }
 
   // The unexplained points are just those that a curve misses.
@@ -184,6 +225,7 @@ pub fn bending(before: Survey, after: Survey, max_gap: F64, stations: [F64]) -> 
           before.distances,
           after.distances,
           stations,
+          wants_looser,
         ),
       )
   } else {
@@ -204,7 +246,7 @@ pub fn bending(before: Survey, after: Survey, max_gap: F64, stations: [F64]) -> 
   }
 
   movements = measure(before, after, max_gap, overlaps)
-  fit_curves(movements, overlaps, before.distances, after.distances, stations)
+  fit_curves(movements, overlaps, before.distances, after.distances, stations, wants_looser)
 }
 
 // This isn't given either survey's heights, so only the movements can affect it.
@@ -214,6 +256,7 @@ fn fit_curves(
   before: [F64],
   after: [F64],
   stations: [F64],
+  wants_looser: Bool,
 ) -> Bending {
   proved require 0 < overlaps.size, movements.size == overlaps.size, is_increasing(stations)
   proved require every movement in movements {
@@ -226,13 +269,13 @@ fn fit_curves(
 
   claim never panics except [smoothness.overflowed]
   claim result.changes.size == stations.size
-  claim result.smoothness is some(chosen) and every k, station in stations {
-    if is_covered(station, overlaps) {
-      is_fitted(result.changes[k], station, overlaps, movements, chosen)
+  claim result.smoothness is some(chosen)
+    and are_read(result.changes, stations, overlaps, movements, chosen)
+    and if wants_looser {
+      are_read(result.looser, stations, overlaps, movements, chosen / 10.0)
     } else {
-      result.changes[k].is_nan()
+      result.looser.is_empty()
     }
-  }
 
   claim result.smoothness is some(chosen)
     and identical(result.unexplained, find_unexplained(movements, after, chosen))
@@ -244,6 +287,36 @@ fn fit_curves(
   })
 
   chosen = smoothness.choose(parts)
+  changes = read_curves(movements, overlaps, stations, chosen)
+  looser = if wants_looser {
+    read_curves(movements, overlaps, stations, chosen / loosening)
+  } else {
+    List<F64>()
+  }
+
+  unexplained = find_unexplained(movements, after, chosen)
+  Bending {
+    changes,
+    smoothness: chosen,
+    looser,
+    unexplained,
+    margins: find_margins(movements, overlaps, chosen),
+  }
+}
+
+// Returns the curvature at each station that an overlap covers, and NaN at the others.
+fn read_curves(
+  movements: [Movement],
+  overlaps: [Overlap],
+  stations: [F64],
+  chosen: F64,
+) -> List<F64> {
+  proved require movements.size == overlaps.size, is_increasing(stations)
+  proved require every overlap in overlaps { overlap.start <= overlap.end }
+
+  claim never panics
+  claim are_read(result, stations, overlaps, movements, chosen)
+
   var changes = List.filled(stations.size, F64.nan())
   for n, overlap in overlaps {
     invariant changes.size == stations.size
@@ -256,13 +329,7 @@ fn fit_curves(
     }
   }
 
-  unexplained = find_unexplained(movements, after, chosen)
-  Bending {
-    changes,
-    smoothness: chosen,
-    unexplained,
-    margins: find_margins(movements, overlaps, chosen),
-  }
+  changes
 }
 
 fn find_margins(movements: [Movement], overlaps: [Overlap], chosen: F64) -> List<Margin> {

@@ -3,12 +3,38 @@ import ./outcomes { Outcome, run, shows, yearly }
 import ./pipebend
 import ./plain
 import ./samples { Sample, level, marked, misread_pair, ragged_pair, sag }
+import ./textbook
 
 const hundreds = Limits { ..yearly, piece_length: 100.0 }
 const all_acceptable = "unknown 0-3, acceptable 3-897, unknown 897-900"
 
 // A level line of 900, with marks 3 apart.
 fn line(seed: Int) -> Sample { marked(301, 3.0, level).noisy(seed) }
+
+test "a sag that a line of 30 km would outvote is flagged" {
+  marks = marked(10_001, 3.0, level)
+  outcome = run(marks.noisy(1), marks.noisy(2).moved(at => sag(at, 15000.0, 6.0, 0.108)), hundreds)
+  expect outcome.outline()
+    == "unknown 0-3, acceptable 3-14982, unknown 14982-14988, acceptable 14988-14994, flagged 14994-15006, acceptable 15006-29997, unknown 29997-30000"
+
+  expect (outcome.change_at(15000.0) - 0.00205).abs() <= 0.000005
+  expect outcome.report.pieces.size == 301 and outcome.report.unexplained.is_empty()
+}
+
+test "a sag that the curve half follows is borderline, but only with pieces" {
+  marks = marked(1001, 3.0, level)
+  (before, after) = (marks.noisy(1), marks.noisy(2).moved(at => sag(at, 399.0, 4.0, 0.048)))
+  outcome = run(before, after, hundreds)
+  expect outcome.outline()
+    == "unknown 0-3, acceptable 3-396, unknown 396-402, acceptable 402-2997, unknown 2997-3000"
+
+  expect outcome.report.unexplained.is_empty()
+  expect run(before, after, yearly).outline() == "unknown 0-3, acceptable 3-2997, unknown 2997-3000"
+
+  // The same curve is within the limit there when its points are judged whole.
+  alone = run(before.between(200.0, 499.0), after.between(200.0, 499.0), yearly)
+  expect (alone.change_at(399.0) - 0.0013).abs() <= 0.00005
+}
 
 test "a misread rod doesn't hide a sag in another piece" {
   honest = line(2).moved(distance => sag(distance, 60.0, 6.0, 0.108))
@@ -118,6 +144,12 @@ test "a piece length of zero means no pieces" {
 
 type Model { changes: List<F64>, pieces: List<Piece>, unexplained: List<(F64, F64)> }
 
+// Returns the change at a station by the textbook's curve, or NaN if it isn't known.
+fn change_by(overlaps: [plain.Overlap], smoothness: F64, at: F64) -> F64 {
+  overlap = overlaps.first_where(it => it.start <= at <= it.end) else return F64.nan()
+  textbook.fit(overlap.movement, smoothness).curvature_at(at)
+}
+
 fn model(before: Sample, after: Sample, limits: Limits) -> Model {
   stations = run(before, after, Limits { ..limits, piece_length: 0.0 }).stations
   var changes = stations.map(_ => F64.nan()), pieces = List<Piece>(), misses = List<(F64, F64)>()
@@ -133,7 +165,16 @@ fn model(before: Sample, after: Sample, limits: Limits) -> Model {
     if earlier.distances.size >= 4 and later.distances.size >= 4 {
       outcome = run(earlier, later, Limits { ..limits, piece_length: 0.0 })
       smoothness = outcome.report.smoothness
-      for i, at in own { changes[first_station + i] = outcome.change_at(at) }
+      overlaps = plain.overlaps(earlier, later, limits.max_gap)
+      for i, at in own {
+        change = outcome.change_at(at)
+        is_borderline = smoothness is some(chosen)
+          and 2.0 / 3.0 < change.abs() / limits.max_change <= 1.0
+          and change_by(overlaps, 0.1 * chosen, at).abs() > limits.max_change
+
+        if not is_borderline { changes[first_station + i] = change }
+      }
+
       for point in outcome.report.unexplained {
         (start, end) = plain.around(after, point.distance)
         if own.any(at => start <= at <= end) { misses.push((point.distance, point.miss)) }
