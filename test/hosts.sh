@@ -91,13 +91,38 @@ noisy() {
 
 noisy 1 >dist/earlier.txt
 noisy 2 399 >dist/later.txt
-expect 0 dist/earlier.txt dist/later.txt 0.0015 10 <<END
+for no_pieces in '' 0; do
+  expect 0 dist/earlier.txt dist/later.txt 0.0015 10 $no_pieces <<END
       0.00 to       3.00  unknown
       3.00 to     393.00  acceptable  largest change -1.99e-12 at 324.00
     393.00 to     405.00  unknown
     405.00 to     897.00  acceptable  largest change -1.30e-12 at 516.00
     897.00 to     900.00  unknown
     399.00  unexplained  miss -2.40e-02
+END
+done
+
+expect 0 dist/earlier.txt dist/later.txt 0.0015 10 100 <<END
+      0.00 to       3.00  unknown
+      3.00 to     393.00  acceptable  largest change -1.55e-05 at 375.00
+    393.00 to     405.00  unknown
+    405.00 to     897.00  acceptable  largest change +5.95e-07 at 405.00
+    897.00 to     900.00  unknown
+    399.00  unexplained  miss -2.36e-02
+END
+
+for length in 29.9 -100 nan inf; do
+  expect 1 dist/earlier.txt dist/later.txt 0.0015 10 "$length" <<END
+the piece length has to be zero, or finite and at least three times the limit on the distance between points
+END
+done
+
+expect 1 dist/earlier.txt dist/later.txt 0.0015 10 100m <<END
+100m isn't a number
+END
+
+expect 1 dist/earlier.txt dist/later.txt 0.0015 10 100 1 <<END
+usage: bends BEFORE AFTER MAX_CHANGE MAX_GAP [PIECE_LENGTH]
 END
 
 compile full_size

@@ -116,12 +116,13 @@ static void print_stretch(const pipebend_Stretch *stretch, const double *station
 }
 
 int main(int argc, char **argv) {
-  if (argc != 5) {
-    fputs("usage: bends BEFORE AFTER MAX_CHANGE MAX_GAP\n", stderr);
+  if (argc != 5 && argc != 6) {
+    fputs("usage: bends BEFORE AFTER MAX_CHANGE MAX_GAP [PIECE_LENGTH]\n", stderr);
     return EXIT_FAILURE;
   }
 
   pipebend_Limits limits = {.max_change = read_number(argv[3]), .max_gap = read_number(argv[4])};
+  if (argc == 6) limits.piece_length = read_number(argv[5]);
   Points earlier = read_points(argv[1]), later = read_points(argv[2]);
   pipebend_Survey before = as_survey(&earlier), after = as_survey(&later);
 
