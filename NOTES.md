@@ -1,7 +1,9 @@
 # Notes
 
 ## Open questions
-None.
+- **Should a cut end keep a mark's two points together?** A mark's later distance can fall just inside a piece's comparison, and its earlier one just outside. By the rule for pieces it's then an added mark, and the pipe's old shape there looks like movement, which breaks rules 1 and 8. So if the two differ only by rounding (a billionth of `max_gap`), that later point is left out of that comparison.
+  - A larger slip is left as the rule for pieces has it, and can make a little more unknown. On a tilted line of 600 m, with marks 3 m apart, errors of 3 mm, an old bend of six degrees at a boundary, and distances 2 cm off, pieces of 30 m made something unknown in 104 of 400 trials when the boundaries split marks, and in 90 when they didn't. The flags hardly changed, and with pieces of 100 m nothing did.
+  - It's the one exception to rule 9. That earlier distance may be three pieces from a station, and leaving its partner out could tip whether the next piece finds a point unexplained.
 
 ## Rules that must always hold
 These hold with or without pieces, wherever the boundaries fall.

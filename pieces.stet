@@ -22,6 +22,9 @@ pub data Piece {
   smoothness: F64?,
 }
 
+// Two years' distances differ only by rounding if they're within this share of the largest gap.
+const rounding = 1e-9
+
 // Returns the number of the piece that a distance is in. It can be far too large for an Int.
 fn number_at(distance: F64, length: F64) -> F64 { (distance / length).floor() }
 
@@ -48,6 +51,26 @@ fn find_nearby(distances: [F64], number: F64, length: F64) -> Section {
   }
 }
 
+// Returns the points of each year that a piece's comparison is of. Rounding can put a mark's later
+// distance just inside a cut end, and its earlier one just outside. That later point is left out,
+// since it would pass for an added mark, and the pipe's old shape there for movement.
+fn find_compared(before: [F64], after: [F64], limits: Limits, number: F64) -> (Section, Section) {
+  earlier = find_nearby(before, number, limits.piece_length)
+  var later = find_nearby(after, number, limits.piece_length)
+  if min(earlier.size(), later.size()) < min_points { return (earlier, later) }
+
+  slip = rounding * limits.max_gap
+  if earlier.start > 0 and after[later.start] - before[earlier.start - 1] <= slip {
+    later.start += 1
+  }
+
+  if earlier.end < before.size and before[earlier.end] - after[later.end - 1] <= slip {
+    later.end -= 1
+  }
+
+  (earlier, later)
+}
+
 // Returns the misses that have one of a piece's own stations in their surroundings. Those were
 // found among the later points from `offset` on, and are returned as points of the whole survey.
 fn keep_near(misses: [Miss], offset: Size, later: [F64], own: [F64]) -> List<Miss> {
@@ -67,8 +90,7 @@ fn judge_piece(
   own: Section,
 ) -> Findings {
   number = number_at(stations[own.start], limits.piece_length)
-  earlier = find_nearby(before.distances, number, limits.piece_length)
-  later = find_nearby(after.distances, number, limits.piece_length)
+  (earlier, later) = find_compared(before.distances, after.distances, limits, number)
   if min(earlier.size(), later.size()) < min_points {
     return Findings { changes: List.filled(own.size(), F64.nan()), smoothness: none, misses: [] }
   }

@@ -92,6 +92,26 @@ test "an old bend on a boundary shows nothing when the pipe tilts" {
   expect outcome.largest_change() <= 1e-12 and outcome.report.unexplained.is_empty()
 }
 
+test "nor does it when rounding puts its mark in one piece one year, and in the next the other" {
+  built = line(1).moved(distance => 0.105 * max(distance - 300.0, 0.0))
+  (earlier, later) = each((0.0, -1e-13), (-1e-13, 0.0))
+  after = built.moved(distance => 0.002 * distance - 0.05).rechained(_ => later)
+  outcome =
+    run(built.rechained(_ => earlier), after, Limits { ..yearly, piece_length: each(100.0, 30.0) })
+
+  expect outcome.verdicts() == [:unknown, :acceptable, :unknown]
+  expect outcome.largest_change() <= 1e-12 and outcome.report.unexplained.is_empty()
+}
+
+test "a mark that's split by more than rounding is compared as the boundary falls" {
+  (earlier, later, piece) = each((0.0, -1e-7, 1.0), (-1e-7, 0.0, 4.0))
+  (before, after) = (line(1).rechained(_ => earlier), line(2).rechained(_ => later))
+  nearby = [before, after].map(year => year.only(at => piece - 1.0 <= at / 100.0 < piece + 2.0))
+  station = 100.0 * piece + 50.0
+  expect run(before, after, hundreds).change_at(station)
+    == run(nearby[0], nearby[1], yearly).change_at(station)
+}
+
 test "empty pieces take no time, however many there are" {
   marks = marked(202, 3.0, level).rechained(at => if at > 300.0 { 1e12 - 303.0 } else { 0.0 })
   outcome = run(marks.noisy(1), marks.noisy(2), hundreds)

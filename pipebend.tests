@@ -403,6 +403,9 @@ fn unmoved(marks: [Mark]) -> (Sample, Sample) {
   )
 }
 
+// The pieces are as short as they may be, and their boundaries often fall on a mark.
+const in_pieces = Limits { ..yearly, piece_length: 30.0 }
+
 fn Sample.settled(self, marks: [Mark]) -> Sample {
   heights = List.filled_by(marks.size, i => @heights[i] + F64(marks[i].movement) / 1000.0)
   Sample { ..self, heights }
@@ -417,25 +420,27 @@ test "a shift or a tilt shows no bending, whatever the errors and the marks miss
   (before, same) = unmoved(marks)
   var after = same.moved(distance => F64(shift) / 100.0 + F64(tilt) / 1000.0 * distance)
   for i in missed { after = after.missing(before.distances[Int(i) % marks.size]) }
-  expect run(before, after, yearly).changes.all(change => change.is_nan() or change.abs() < 1e-12)
+  outcome = run(before, after, each(yearly, in_pieces))
+  expect outcome.changes.all(change => change.is_nan() or change.abs() < 1e-12)
 }
 
-fn ignores_built_shape(marks: [Mark]) -> Bool {
+fn ignores_built_shape(marks: [Mark], limits: Limits) -> Bool {
   (before, after) = unmoved(marks)
-  run(before, after.settled(marks), yearly)
-    .agrees_with(run(before.exactly(level), after.exactly(level).settled(marks), yearly))
+  run(before, after.settled(marks), limits)
+    .agrees_with(run(before.exactly(level), after.exactly(level).settled(marks), limits))
 }
 
 test "on the same marks, the shape that the pipe was built with has no effect" (marks: Marks) {
-  expect ignores_built_shape(marks)
+  expect ignores_built_shape(marks, each(yearly, in_pieces))
 }
 
 test "nor has it any when the later survey misses marks, whatever the noise" (seed: Int) {
   var rng = random.new(seed)
   (before, after) =
     (resurveyed(level, edit rng), resurveyed(level, edit rng).missing_near_bend(3, edit rng))
-  expect run(before.moved(elbow), after.moved(elbow), yearly)
-    .agrees_with(run(before, after, yearly))
+  limits = each(yearly, in_pieces)
+  expect run(before.moved(elbow), after.moved(elbow), limits)
+    .agrees_with(run(before, after, limits))
 }
 
 test "nor has it any when all smoothnesses predict almost equally well" {
@@ -448,7 +453,7 @@ test "nor has it any when all smoothnesses predict almost equally well" {
   })
 
   marks[7].built = 999
-  expect ignores_built_shape(marks)
+  expect ignores_built_shape(marks, each(yearly, in_pieces))
 }
 
 // These keep the noise that raises no flag on a level pipe, and vary the marks that are missed.
@@ -611,7 +616,8 @@ test "a shift or a tilt shows no bending, however the distances were rounded" (
     .rechained(distance => distance * F64.epsilon() * F64(rng.below(3) - 1))
 
   // A distance is off by up to 1e-13, where the earlier curve may be as steep as 100 to 1.
-  expect run(before, after, yearly).changes.all(change => change.is_nan() or change.abs() < 1e-10)
+  outcome = run(before, after, each(yearly, in_pieces))
+  expect outcome.changes.all(change => change.is_nan() or change.abs() < 1e-10)
 }
 
 test "a pipe's old roughness never hides a plain sag, with distances up to 2 cm off" (seed: Int) {
@@ -784,7 +790,7 @@ test "a shift, a tilt or an old shape makes nothing flagged or unknown" (
   )
 
   for i in missed { after = after.missing(before.distances[Int(i) % marks.size]) }
-  outcome = run(before, after, yearly)
+  outcome = run(before, after, each(yearly, in_pieces))
   for k, station in outcome.stations {
     expect (outcome.changes[k].abs() <= yearly.max_change)
       == (shows(before, station, yearly.max_gap) and shows(after, station, yearly.max_gap))
