@@ -15,6 +15,7 @@ typedef struct {
 
 static Points before, after;
 static double stations[2 * MAX_POINTS], changes[2 * MAX_POINTS];
+static double seconds;  // How long the latest comparison took.
 
 static void expect(bool is_true, const char *what) {
   if (is_true) return;
@@ -39,13 +40,14 @@ static pipebend_Survey as_survey(const Points *points) {
   return (pipebend_Survey){{points->distances, size}, {points->heights, size}, {points->errors, size}};
 }
 
-static pipebend_Report compare(double max_change) {
+static pipebend_Report compare(double max_change, double piece_length) {
   pipebend_Survey earlier = as_survey(&before), later = as_survey(&after);
-  pipebend_Limits limits = {.max_change = max_change, .max_gap = 10};
+  pipebend_Limits limits = {.max_change = max_change, .max_gap = 10, .piece_length = piece_length};
   clock_t start = clock();
   pipebend_ReportOrProblem result = pipebend_compare(&earlier, &later, &limits,
     (pipebend_MutableF64Slice){stations, 2 * MAX_POINTS}, (pipebend_MutableF64Slice){changes, 2 * MAX_POINTS});
-  printf("%zu and %zu points took %.2f s\n", before.size, after.size, (double)(clock() - start) / CLOCKS_PER_SEC);
+  seconds = (double)(clock() - start) / CLOCKS_PER_SEC;
+  printf("%zu and %zu points, with a piece length of %g, took %.2f s\n", before.size, after.size, piece_length, seconds);
   expect(result.kind == pipebend_ReportOrProblem_ok, "the surveys are accepted");
   return result.ok;
 }
@@ -61,7 +63,7 @@ static double settled(double x) {
 static void test_sags_on_the_whole_line(void) {
   survey(&before, MAX_POINTS, terrain);
   survey(&after, MAX_POINTS, settled);
-  pipebend_Report report = compare(0.0015);
+  pipebend_Report report = compare(0.0015, 0);
 
   int found = 0;
   for (size_t i = 0; i < report.stretches.size; i++) {
@@ -75,11 +77,29 @@ static void test_sags_on_the_whole_line(void) {
   pipebend_drop_Report(&report);
 }
 
+// This takes the surveys, and the time to compare with, from the test above.
+static void test_the_whole_line_in_pieces(void) {
+  double whole_seconds = seconds;
+  pipebend_Report report = compare(0.0015, 100);
+  expect(seconds <= 4 * whole_seconds, "pieces take at most four times as long");
+  expect(report.pieces.size == 13000, "every piece is listed");
+
+  // Short pieces raise stray flags too, so only the sags' own are counted.
+  int found = 0;
+  for (size_t i = 0; i < report.stretches.size; i++) {
+    pipebend_Stretch stretch = report.stretches.data[i];
+    double center = 50000 + 100000.0 * found;
+    if (stretch.verdict == pipebend_Verdict_flagged && stretch.start < center && center < stretch.end) found++;
+  }
+  expect(found == 13, "every sag is flagged");
+  pipebend_drop_Report(&report);
+}
+
 static void test_tilt_of_the_whole_line(void) {
   survey(&before, MAX_POINTS, settled);
   after = before;
   for (size_t i = 0; i < after.size; i++) after.heights[i] += 0.001 * after.distances[i] - 3.7;
-  pipebend_Report report = compare(1e-13);
+  pipebend_Report report = compare(1e-13, 0);
   expect(report.stretches.size == 3 && report.stretches.data[1].verdict == pipebend_Verdict_acceptable,
     "a tilt shows no bending beyond rounding");
   pipebend_drop_Report(&report);
@@ -136,7 +156,7 @@ static void test_precision_of_a_stiff_curve(void) {
   before = after;
   for (size_t i = 0; i < before.size; i++) before.heights[i] = 0;
 
-  pipebend_Report report = compare(1);
+  pipebend_Report report = compare(1, 0);
   expect(report.smoothness.value > 1e18, "the curve is stiff");
   // Two years' errors give each point half the weight of one.
   Quad *wanted = reference_curvatures(&after, 2 * report.smoothness.value);
@@ -153,4 +173,5 @@ int main(void) {
   test_precision_of_a_stiff_curve();
   test_tilt_of_the_whole_line();
   test_sags_on_the_whole_line();
+  test_the_whole_line_in_pieces();
 }
