@@ -10,7 +10,7 @@ pub spec fn surrounds(station: F64, later: [F64], point: Int) -> Bool {
     and later[max(point - 1, 0)] <= station <= later[min(point + 1, later.size - 1)]
 }
 
-spec fn is_beside(station: F64, misses: [Miss], later: [F64]) -> Bool {
+pub spec fn is_beside(station: F64, misses: [Miss], later: [F64]) -> Bool {
   any miss in misses { surrounds(station, later, miss.point) }
 }
 
@@ -51,7 +51,7 @@ pub spec fn is_borderline(k: Int, bending: Bending, limit: F64) -> Bool {
     and bending.looser[k].abs() > limit
 }
 
-spec fn withheld_if(has_doubt: Bool, change: F64, limit: F64) -> F64 {
+pub spec fn withheld_if(has_doubt: Bool, change: F64, limit: F64) -> F64 {
   if has_doubt and not change.abs() > limit { F64.nan() } else { change }
 }
 

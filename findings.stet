@@ -1,8 +1,10 @@
 // Compares two surveys with one smoothness. That's done for the whole line, or for each piece.
 
-import ./doubts
+import ./doubts { is_beside, is_borderline, is_doubtful, withheld_if }
 import ./limits { Limits }
 import ./movement { Miss, bending }
+import ./rules { are_clear }
+import ./smoothness { overflowed }
 import ./stations { is_increasing }
 import ./survey { Survey }
 
@@ -14,10 +16,37 @@ pub data Findings {
   misses: List<Miss>,
 }
 
+// Whether no change is within the limit in the surroundings of a missed point.
+pub spec fn Findings.is_wary(self, stations: [F64], later: [F64], limit: F64) -> Bool {
+  @changes.size == stations.size
+    and (every miss in @misses { miss.point < later.size })
+    and every k, station in stations {
+      if is_beside(station, @misses, later) { not @changes[k].abs() <= limit }
+    }
+}
+
 pub fn find(before: Survey, after: Survey, limits: Limits, stations: [F64]) -> Findings {
   proved require before.is_complete(), after.is_complete()
   proved require is_increasing(before.distances), is_increasing(after.distances)
   proved require is_increasing(stations)
+
+  claim never panics except [overflowed]
+  claim are_clear(result.changes, stations, before.distances, after.distances, limits.max_gap)
+  claim result.is_wary(stations, after.distances, limits.max_change)
+
+  // The changes are those of `bending`, whose claims say where it has one. But one that's doubtful
+  // or borderline is unknown unless it's above the limit.
+  spec curves = bending(before, after, limits.max_gap, stations, limits.piece_length != 0.0)
+
+  claim bending(before, after, limits.max_gap, stations, limits.piece_length != 0.0) returns _
+  claim identical(result.smoothness, curves.smoothness)
+    and identical(result.misses, curves.unexplained)
+  claim every k, change in curves.changes {
+    has_doubt = is_borderline(k, curves, limits.max_change)
+      or is_doubtful(stations[k], curves, stations, after.distances, limits.max_change)
+
+    identical(result.changes[k], withheld_if(has_doubt, change, limits.max_change))
+  }
 
   fitted = bending(before, after, limits.max_gap, stations, wants_looser: limits.has_pieces())
   changes = doubts.withhold(fitted, stations, after.distances, limits.max_change)

@@ -3,7 +3,7 @@
 
 part of movement
 
-spec fn adds_no_marks(before: [F64], after: [F64]) -> Bool {
+pub spec fn adds_no_marks(before: [F64], after: [F64]) -> Bool {
   every distance in after { before.has(distance) }
 }
 
@@ -16,7 +16,7 @@ spec fn is_alike(one: Survey, other: Survey) -> Bool {
 }
 
 // Whether each mark of one pipe rose by as much as that mark of another.
-spec fn rise_alike(
+pub spec fn rise_alike(
   before: Survey,
   after: Survey,
   other_before: Survey,
@@ -44,16 +44,17 @@ pub proof fn old_shape_is_ignored(
   other_after: Survey,
   max_gap: F64,
   stations: [F64],
+  wants_looser: Bool,
 ) {
   require rise_alike(before, after, other_before, other_after)
   require adds_no_marks(before.distances, after.distances)
   require is_increasing(before.distances), is_increasing(after.distances), is_increasing(stations)
-  require bending(before, after, max_gap, stations) returns _
-  require bending(other_before, other_after, max_gap, stations) returns _
+  require bending(before, after, max_gap, stations, wants_looser) returns _
+  require bending(other_before, other_after, max_gap, stations, wants_looser) returns _
 
   claim identical(
-    bending(before, after, max_gap, stations),
-    bending(other_before, other_after, max_gap, stations),
+    bending(before, after, max_gap, stations, wants_looser),
+    bending(other_before, other_after, max_gap, stations, wants_looser),
   )
 
   overlaps = find_overlaps(before.distances, after.distances, max_gap)
@@ -83,7 +84,7 @@ pub proof fn old_shape_is_ignored(
   }
 }
 
-spec fn is_shifted(before: Survey, after: Survey, shift: F64) -> Bool {
+pub spec fn is_shifted(before: Survey, after: Survey, shift: F64) -> Bool {
   before.is_usable() and after.is_usable() and every i in 0..after.distances.size {
     every j in 0..before.distances.size {
       if after.distances[i] == before.distances[j] { after.heights[i] - before.heights[j] == shift }
@@ -99,13 +100,21 @@ pub proof fn shift_is_not_bending(
   shift: F64,
   max_gap: F64,
   stations: [F64],
+  wants_looser: Bool,
 ) {
   require is_shifted(before, after, shift), adds_no_marks(before.distances, after.distances)
   require is_increasing(before.distances), is_increasing(after.distances), is_increasing(stations)
-  require bending(before, after, max_gap, stations) returns _
+  require bending(before, after, max_gap, stations, wants_looser) returns _
 
-  claim every change in bending(before, after, max_gap, stations).changes { is_zero_or_nan(change) }
-  claim bending(before, after, max_gap, stations).unexplained.is_empty()
+  claim every change in bending(before, after, max_gap, stations, wants_looser).changes {
+    is_zero_or_nan(change)
+  }
+
+  claim every change in bending(before, after, max_gap, stations, wants_looser).looser {
+    is_zero_or_nan(change)
+  }
+
+  claim bending(before, after, max_gap, stations, wants_looser).unexplained.is_empty()
 
   overlaps = find_overlaps(before.distances, after.distances, max_gap)
   if overlaps.size > 0 {
@@ -123,7 +132,7 @@ pub proof fn shift_is_not_bending(
       }
     }
 
-    fitted = bending(before, after, max_gap, stations)
+    fitted = bending(before, after, max_gap, stations, wants_looser)
     if fitted.unexplained.first() is some(miss) and fitted.smoothness is some(chosen) {
       prove every movement in movements { not movement.misses(miss.point, after.distances, chosen) }
       prove not has_point(fitted.unexplained, miss.point)

@@ -10,7 +10,7 @@ import ./smoothness { overflowed }
 import ./stations { is_increasing, merge }
 import ./stretches { Stretch, divides }
 import ./survey { Flaw, Survey }
-import ./unexplained { Unexplained }
+import ./unexplained { Unexplained, lists }
 
 pub data Report {
   // How many items of each array were filled.
@@ -121,6 +121,33 @@ export fn compare(
     }
   }
 
+  // The same goes for each point that's listed, with or without pieces.
+  claim if succeeds {
+    every stretch in result.stretches {
+      every point, distance in after.distances {
+        if stretch.verdict == :acceptable
+            and result.unexplained.any(it => it.distance == distance) {
+          avoids(stretch, after.distances, point)
+        }
+      }
+    }
+  }
+
+  // Without pieces, the points that are listed are those that a curve misses.
+  claim if succeeds and limits.piece_length == 0.0 {
+    fitted = bending(before, after, limits.max_gap, stations[..result.station_count])
+    result.pieces.is_empty() and lists(result.unexplained, fitted.unexplained, after.distances)
+  }
+
+  // With pieces, the answer is that of `judge`, whose claims say how it follows from each piece's.
+  claim if succeeds and limits.piece_length != 0.0 {
+    (whole, parts) = pieces.judge(before, after, limits, stations[..result.station_count])
+    identical(changes[..result.station_count], whole.changes)
+      and identical(result.pieces, parts)
+      and result.smoothness is none
+      and lists(result.unexplained, whole.misses, after.distances)
+  }
+
   // Flagged stretches are ordered, separate, and cover every station above the limit.
   claim if succeeds { flags_are_separate(result.stretches) }
   claim if succeeds {
@@ -165,6 +192,7 @@ export fn compare(
     (findings.find(before, after, limits, merged), List<Piece>())
   }
 
+  prove found.is_wary(merged, after.distances, limits.max_change)
   listed = stretches.list(merged, found.changes, limits.max_change)
 
   proof rules.separates_flags(listed, merged)

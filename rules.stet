@@ -62,6 +62,20 @@ pub spec fn is_clear(station: F64, distances: [F64], max_gap: F64) -> Bool {
     }
 }
 
+// Whether a change is only known at a station that's clear of both surveys' ends and gaps.
+pub spec fn are_clear(
+  changes: [F64],
+  stations: [F64],
+  before: [F64],
+  after: [F64],
+  max_gap: F64,
+) -> Bool {
+  changes.size == stations.size and every k, station in stations {
+    changes[k].is_nan()
+      or (is_clear(station, before, max_gap) and is_clear(station, after, max_gap))
+  }
+}
+
 pub proof fn distances_increase(survey: Survey) {
   require survey.is_usable()
 
@@ -128,5 +142,18 @@ pub proof fn stays_away(stretch: Stretch, stations: [F64], distances: [F64], poi
   if stations.find(distances[max(point - 1, 0)]) is some(edge) {
     k = max(edge, stretch.first_station)
     prove k > stretch.last_station or not surrounds(stations[k], distances, point)
+  }
+}
+
+// The gaps that a run of points leaves out are all beyond its ends.
+pub proof fn stays_clear(station: F64, distances: [F64], start: Int, end: Int, max_gap: F64) {
+  require is_increasing(distances), 0 <= start <= end <= distances.size
+
+  claim if is_clear(station, distances[start..end], max_gap) {
+    is_clear(station, distances, max_gap)
+  }
+
+  prove every i in start..end - 1 {
+    is_gap(distances, i, max_gap) == is_gap(distances[start..end], i - start, max_gap)
   }
 }
