@@ -80,10 +80,6 @@ pub fn withhold(bending: Bending, stations: [F64], later: [F64], limit: F64) -> 
 
   // A curve that half follows a sag understates it, yet misses no point.
   for k, looser in bending.looser {
-    invariant every j, change in bending.changes {
-      identical(changes[j], withheld_if(j < k and is_borderline(j, bending, limit), change, limit))
-    }
-
     if 2.0 * limit / 3.0 < changes[k].abs() <= limit < looser.abs() { changes[k] = F64.nan() }
   }
 

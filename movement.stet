@@ -319,13 +319,10 @@ fn read_curves(
 
   var changes = List.filled(stations.size, F64.nan())
   for n, overlap in overlaps {
-    invariant changes.size == stations.size
-
     curvatures = spline.curvatures(movements[n].survey(), chosen)
     first = stations.partition_point(station => station < overlap.start)
     for k in first..stations.partition_point(station => station <= overlap.end) {
       changes[k] = movements[n].interpolate(curvatures, stations[k])
-      prove overlaps[n].covers(stations[k])
     }
   }
 

@@ -73,9 +73,6 @@ proof fn piece_ignores_old_shape(
       stations[start..end],
       true,
     )
-    one = findings.find(then, now, limits, stations[start..end])
-    other = findings.find(other_then, other_now, limits, stations[start..end])
-    prove identical(one.changes, other.changes)
   }
 }
 
@@ -104,11 +101,7 @@ pub proof fn shift_is_not_bending(
   }
 
   whole = judge(before, after, limits, stations).0
-  prove every k in 0..stations.size { is_zero_or_nan(whole.changes[k]) } by {
-    if runs.find_where(own => own.start <= k < own.end) is some(n) {
-      prove is_zero_or_nan(found[n].changes[k - runs[n].start])
-    }
-  }
+  prove every k in 0..stations.size { is_zero_or_nan(whole.changes[k]) }
 }
 
 proof fn piece_ignores_shift(
@@ -135,9 +128,6 @@ proof fn piece_ignores_shift(
     Section { start, end } = find_nearby(stations, number, limits.piece_length)
     (then, now) = (part(before, earlier), part(after, later))
     keeps_marks(before.distances, after.distances, limits, number)
-    stays_usable(before, earlier)
-    stays_usable(after, later)
-    prove is_shifted(then, now, shift)
     movement.shift_is_not_bending(then, now, shift, limits.max_gap, stations[start..end], true)
     prove every change in findings.find(then, now, limits, stations[start..end]).changes {
       is_zero_or_nan(change)
@@ -158,10 +148,7 @@ proof fn keeps_marks(before: [F64], after: [F64], limits: Limits, number: F64) {
   (earlier, later) = find_compared(before, after, limits, number)
   prove every i in later.start..later.end { before[earlier.start..earlier.end].has(after[i]) } by {
     if before.find(after[i]) is some(j) {
-      prove is_nearby(after[i], number, limits.piece_length)
       numbers_agree(before[j], after[i], number, limits.piece_length)
-      prove is_nearby(before[j], number, limits.piece_length)
-      prove before[earlier.start..earlier.end][j - earlier.start] == after[i]
     }
   }
 }

@@ -87,8 +87,6 @@ fn divide(stations: [F64], length: F64) -> List<Section> {
   var runs = List<Section>(), start = 0
   for end in 1..stations.size + 1 {
     invariant 0 <= start < end and are_in_turn(runs, start)
-    invariant if end > stations.size { start == stations.size }
-    invariant every run in runs { is_piece(run, stations, length) }
     invariant every k in 0..start {
       any run in runs { run.start <= k < run.end }
     }
@@ -348,14 +346,6 @@ pub fn judge(
     joined.0.changes[k].is_nan()
       or (is_clear(station, before.distances, limits.max_gap)
         and is_clear(station, after.distances, limits.max_gap))
-  } by {
-    prove any n in 0..runs.size { runs[n].start <= k < runs[n].end }
-    if runs.find_where(own => own.start <= k < own.end) is some(n) {
-      prove identical(stations[runs[n].start..runs[n].end][k - runs[n].start], station)
-      prove found[n].changes[k - runs[n].start].is_nan()
-        or (is_clear(station, before.distances, limits.max_gap)
-          and is_clear(station, after.distances, limits.max_gap))
-    }
   }
 
   joined

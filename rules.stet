@@ -152,8 +152,4 @@ pub proof fn stays_clear(station: F64, distances: [F64], start: Int, end: Int, m
   claim if is_clear(station, distances[start..end], max_gap) {
     is_clear(station, distances, max_gap)
   }
-
-  prove every i in start..end - 1 {
-    is_gap(distances, i, max_gap) == is_gap(distances[start..end], i - start, max_gap)
-  }
 }

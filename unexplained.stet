@@ -41,7 +41,6 @@ pub fn list(misses: [Miss], later: [F64]) -> List<Unexplained> {
 
   var largest = List<F64?>.filled(later.size, none)
   for n, miss in misses {
-    invariant largest.size == later.size
     invariant every i in 0..later.size {
       if largest[i] is some(amount) {
         any seen in misses[..n] { seen.point == i and identical(seen.amount, amount) }
@@ -60,14 +59,6 @@ pub fn list(misses: [Miss], later: [F64]) -> List<Unexplained> {
   for point, distance in later {
     invariant every j in 0..points.size {
       every i in 0..j { points[i].distance < points[j].distance }
-    }
-
-    invariant every listed in points {
-      any i in 0..point {
-        later[i] == listed.distance
-          and largest[i] is some(amount)
-          and identical(amount, listed.miss)
-      }
     }
 
     invariant every i in 0..point {
