@@ -21,6 +21,22 @@ test "a sag that a line of 30 km would outvote is flagged" {
   expect outcome.report.pieces.size == 301 and outcome.report.unexplained.is_empty()
 }
 
+test "such sags are flagged wherever they fall, and stray flags are few" {
+  var rng = random.new(each(1..=2))
+  marks = marked(10_001, 3.0, level)
+  [before, quiet] =
+    List.filled_by(2, _ => marks.moved(_ => 0.003 * rng.normal())) else panic("there are two")
+  centers = List.filled_by(50, n => 600.0 * F64(n) + 250.0 + 100.0 * rng.float())
+  after = quiet.moved(at => centers.sum(center => sag(at, center, 6.0, 0.108)))
+  outcome = run(before, after, hundreds)
+  for center in centers {
+    expect outcome.verdicts_between(center, center) == [:flagged]
+  }
+
+  // On a pipe that hasn't moved, there's about one to 100 km.
+  expect run(before, quiet, hundreds).flagged().size <= 2
+}
+
 test "a sag that the curve half follows is borderline, but only with pieces" {
   marks = marked(1001, 3.0, level)
   (before, after) = (marks.noisy(1), marks.noisy(2).moved(at => sag(at, 399.0, 4.0, 0.048)))

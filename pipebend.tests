@@ -296,6 +296,14 @@ test "nor do numbers of any size, when the years' gaps and ends differ too" (see
   for k, station in outcome.stations {
     expect outcome.changes[k].is_finite() == years.all(year => shows(year, station, max_gap))
   }
+
+  // Nor do pieces of any length stop the call, or the looser curve overflow.
+  piece_length = 3.0 * max_gap + [0.0, any_length(edit rng)][rng.below(2)]
+  expect run(years[0], years[1], Limits { ..usual, max_gap, piece_length }).stations
+    == outcome.stations
+  fitted =
+    bending(years[0].survey(), years[1].survey(), max_gap, outcome.stations, wants_looser: true)
+  for k, looser in fitted.looser { expect looser.is_finite() == outcome.changes[k].is_finite() }
 }
 
 test describe {
