@@ -1,6 +1,7 @@
 # Notes
 
 ## Open questions
+- **Should pieces also list the points that the whole line's curve leaves unexplained?** Today they don't, since rule 9 forbids it. So **pieces call the narrowest sags acceptable more often** than a call without them does. Of 360 sags 12 m long and of twice the limit, 280 were acceptable with pieces of 100 m, and 23 without pieces. README.md has the table, and advises making both calls.
 - **Should a cut end keep a mark's two points together?** A mark's later distance can fall just inside a piece's comparison, and its earlier one just outside. By the rule for pieces it's then an added mark, and the pipe's old shape there looks like movement, which breaks rules 1 and 8. So if the two differ only by rounding (a billionth of `max_gap`), that later point is left out of that comparison.
   - A larger slip is left as the rule for pieces has it, and can make a little more unknown. On a tilted line of 600 m, with marks 3 m apart, errors of 3 mm, an old bend of six degrees at a boundary, and distances 2 cm off, pieces of 30 m made something unknown in 104 of 400 trials when the boundaries split marks, and in 90 when they didn't. The flags hardly changed, and with pieces of 100 m nothing did.
   - It's the one exception to rule 9. That earlier distance may be three pieces from a station, and leaving its partner out could tip whether the next piece finds a point unexplained.
@@ -40,6 +41,7 @@ These hold with or without pieces, wherever the boundaries fall.
 - Distances and heights have to be within ±1e20, errors from 1e-20 to 1e20, and points at least 1e-20 apart, so that nothing overflows.
 
 ### Limits that the owner has accepted
+These figures are without pieces. README.md has those with them.
 - **A wild earlier height doesn't count if the later survey didn't level that mark again.** It gives no rise, and can't be told from an old shape, so the pipe there **can be acceptable**, and added marks beside it just count for less. That was so in all of 100 trials with a height 1 m out, marks 3 m apart, and the later ones 0.6 m farther along. On a mark of both years, or any later mark, it was acceptable in none.
 - **A stray flag in a margin counts like any other,** since the heights can't tell it from a bend. On a tilted line of 50 m with a gap, marks 0.25 m apart and errors of 3 mm, noise raised a flag in 63 of 2,000 trials, and made more unknown in 52.
 - **One smoothness serves a whole comparison,** which without pieces is the whole line. That does two kinds of harm.
