@@ -144,10 +144,20 @@ fn stepped(steps: [Step]) -> Sample {
 
 test "a change is known exactly where both surveys show it" (first: Steps, second: Steps) {
   (before, after) = (stepped(first), stepped(second))
-  outcome = run(before, after)
+  (outcome, fitted) = (run(before, after), unwithheld(before, after, usual.max_gap))
+  has_doubt = outcome.verdicts().has(:flagged) or not outcome.report.unexplained.is_empty()
   for k, station in outcome.stations {
-    expect outcome.changes[k].is_finite() == (shows(before, station) and shows(after, station))
+    is_shown = shows(before, station) and shows(after, station)
+    expect fitted.changes[k].is_finite() == is_shown
+    if not (is_shown and has_doubt) { expect outcome.changes[k].is_finite() == is_shown }
   }
+}
+
+test "unless it's withheld, as it is beside a flag in a margin" {
+  (before, after) = (stepped([1, 6, 1, 3, 3, 5, 1]), stepped([2, 2, 1, 1, 2, 1, 1, 7, 1, 1, 5]))
+  outcome = run(before, after)
+  expect outcome.change_at(18.0).is_nan() and outcome.change_at(19.0).abs() > usual.max_change
+  expect unwithheld(before, after, usual.max_gap).change_at(18.0).abs() <= usual.max_change
 }
 
 // Returns the marks from 0 to 7 whose bits are set.
@@ -155,7 +165,7 @@ fn chosen_marks(bits: Int) -> Sample {
   marked(8, 1.0, hills).only(distance => ((bits >> distance.to_int_clamped(0, 7)) & 1) == 1)
 }
 
-test "that's so for every two choices among eight marks" {
+test "a change is known just where it's shown, for every two choices among eight marks" {
   max_gap = each(1.0, 2.0)
   usable = List.filled_by(256, chosen_marks).filter(sample => sample.distances.size >= 4)
   for before in usable {
