@@ -1,13 +1,10 @@
 # Notes
 
 ## Open questions
-- **Should pieces also list the points that the whole line's curve leaves unexplained?** Today they don't, since rule 9 forbids it. So **pieces call the narrowest sags acceptable more often** than a call without them does. Of 360 sags 12 m long and of twice the limit, 280 were acceptable with pieces of 100 m, and 23 without pieces. README.md has the table, and advises making both calls.
-- **Should a cut end keep a mark's two points together?** A mark's later distance can fall just inside a piece's comparison, and its earlier one just outside. By the rule for pieces it's then an added mark, and the pipe's old shape there looks like movement, which breaks rules 1 and 8. So if the two differ only by rounding (a billionth of `max_gap`), that later point is left out of that comparison.
-  - A larger slip is left as the rule for pieces has it, and can make a little more unknown. On a tilted line of 600 m, with marks 3 m apart, errors of 3 mm, an old bend of six degrees at a boundary, and distances 2 cm off, pieces of 30 m made something unknown in 104 of 400 trials when the boundaries split marks, and in 90 when they didn't. The flags hardly changed, and with pieces of 100 m nothing did.
-  - It's the one exception to rule 9. That earlier distance may be three pieces from a station, and leaving its partner out could tip whether the next piece finds a point unexplained.
+- **Should two flags be joined across a gap?** The ticket for joining makes no exception for one. But a joined stretch takes in the pipe between its flags, so the gap would be reported as flagged, and SPEC.md and rule 3 say that it's unknown. So **flags with a gap of either survey between them aren't joined,** whatever the joining distance, and a sag with a gap in it can still come back as two flags. Joining them would take a change to rule 3.
 
 ## Rules that must always hold
-These hold with or without pieces, wherever the boundaries fall.
+These hold with or without pieces, wherever the boundaries fall, and at any joining distance.
 1. A pipe that only shifts or tilts shows no new bending beyond rounding, whatever the errors, and whichever marks the later survey missed.
 2. On the same marks, a shape that the pipe had in both years has no effect on the answer.
 3. A stretch where either survey's points are too far apart is reported as unknown, and never as acceptable.
@@ -16,8 +13,11 @@ These hold with or without pieces, wherever the boundaries fall.
 6. Bad input is refused with a reason, and leaves the caller's arrays as they were.
 7. Each unexplained point is listed, and the pipe from the later point before it to the one after it is never acceptable.
 8. A shift, a tilt, or an old shape on the same marks makes nothing flagged or unknown. That doesn't cover what noise adds.
-9. With pieces, points more than two pieces from a station's own have no effect on its change.
+9. With pieces, points more than two pieces from a station's own have no effect on its change. The one exception is a mark that rounding splits at a cut end, which is among the limits below.
 10. A boundary between pieces by itself makes nothing unknown.
+11. Joining alters no station, change, smoothness, piece or unexplained point.
+12. Whatever is flagged without joining is flagged with it, and joining makes nothing acceptable.
+13. A joined stretch starts where a flag started, and ends where a flag ended.
 
 ## Other rules
 - Curvature is the second derivative of height, which no tilt changes. On a slope of 10%, that's 1.5% more than the pipe's true curvature.
@@ -33,6 +33,8 @@ These hold with or without pieces, wherever the boundaries fall.
 - A point or station is in piece k if its distance over the piece length, as a double, rounds down to k. Each station takes its change from its own piece's comparison, which is of just the points of that piece and the one on each side. Its cut ends count as ends, and have margins. If either year has fewer than four points there, the piece's changes are unknown, and it has no smoothness.
 - With pieces, a point is unexplained if the comparison of any piece with a station in its surroundings finds it so. The surroundings are those of the whole later survey, so they reach across boundaries.
 - With pieces, a change is borderline, and unknown, if its size is above two thirds of the limit but not above the limit, and the same movement at a tenth of the smoothness is above the limit in size there.
+- A joining distance has to be finite and not negative, and is checked after the piece length and before the arrays' room. Zero, of either sign, joins nothing.
+- Two flags are joined if the later one's start minus the earlier one's end, as a double, is at most the joining distance, and neither survey has a gap between them. Joins chain, and take in whatever is between, whether it was acceptable or unknown.
 - An unexplained point is listed once. If several curves make it so, its miss is the one that's largest in size, or on a tie that of the curve that's earlier along the line.
 - Swapping the years reverses each change exactly only when both have the same distances.
 - A miss is measured in its point's error. So that a few benchmarks can't choose the smoothness, that error counts as at least a third of each neighbor's, a ninth of the next one's, and so on. No neighbor counts as worse than the error that a quarter of the points do better than. The curve itself uses the errors as they're stated.
@@ -41,7 +43,11 @@ These hold with or without pieces, wherever the boundaries fall.
 - Distances and heights have to be within ±1e20, errors from 1e-20 to 1e20, and points at least 1e-20 apart, so that nothing overflows.
 
 ### Limits that the owner has accepted
-These figures are without pieces. README.md has those with them.
+The first two are about pieces. The other figures are without pieces, and README.md has those with them.
+- **Pieces don't list the points that only the whole line's curve leaves unexplained,** since rule 9 forbids it. So **pieces call the narrowest sags acceptable more often** than a call without them does. Of 360 sags 12 m long and of twice the limit, 280 were acceptable with pieces of 100 m, and 23 without pieces. README.md has the table, and advises making both calls.
+- **A cut end can split a mark.** Its later distance can fall just inside a piece's comparison, and its earlier one just outside. It would then pass for an added mark, and the pipe's old shape there for movement, which breaks rules 1 and 8. So if the two differ only by rounding (a billionth of `max_gap`), that later point is left out of that comparison.
+  - A larger slip is compared as the boundary falls, and can make a little more unknown. On a tilted line of 600 m, with marks 3 m apart, errors of 3 mm, an old bend of six degrees at a boundary, and distances 2 cm off, pieces of 30 m made something unknown in 104 of 400 trials when the boundaries split marks, and in 90 when they didn't. The flags hardly changed, and with pieces of 100 m nothing did.
+  - It's the one exception to rule 9. That earlier distance may be three pieces from a station, and leaving its partner out could tip whether the next piece finds a point unexplained.
 - **A wild earlier height doesn't count if the later survey didn't level that mark again.** It gives no rise, and can't be told from an old shape, so the pipe there **can be acceptable**, and added marks beside it just count for less. That was so in all of 100 trials with a height 1 m out, marks 3 m apart, and the later ones 0.6 m farther along. On a mark of both years, or any later mark, it was acceptable in none.
 - **A stray flag in a margin counts like any other,** since the heights can't tell it from a bend. On a tilted line of 50 m with a gap, marks 0.25 m apart and errors of 3 mm, noise raised a flag in 63 of 2,000 trials, and made more unknown in 52.
 - **One smoothness serves a whole comparison,** which without pieces is the whole line. That does two kinds of harm.
