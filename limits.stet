@@ -1,4 +1,4 @@
-// What the engineers will accept, and how much of the line is judged at once.
+// What the engineers will accept, how much of the line is judged at once, and which flags are one.
 
 // The first two have to be above zero.
 pub data Limits {
@@ -9,6 +9,9 @@ pub data Limits {
   // The length of the pieces that each get their own smoothness, or zero to judge the line whole.
   // Any other has to be finite, and at least three times `max_gap`.
   piece_length: F64 = 0.0,
+  // The farthest apart that two flagged stretches may be and still be reported as one, or zero to
+  // join none. It has to be finite, and not negative. Flags are never joined across a gap.
+  joining_distance: F64 = 0.0,
 }
 
 pub fn Limits.has_pieces(self) -> Bool { @piece_length != 0.0 }

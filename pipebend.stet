@@ -2,6 +2,7 @@
 
 import ./doubts { is_doubtful }
 import ./findings
+import ./joining
 import ./limits { Limits }
 import ./movement { bending }
 import ./pieces { Piece }
@@ -34,6 +35,7 @@ pub type Problem =
   | bad_max_gap
   | no_room(Size)
   | bad_piece_length
+  | bad_joining_distance
 
 // Returns a message for a person, which counts points from 1. Free it when you've finished with it.
 export fn describe(problem: Problem) -> Text {
@@ -44,6 +46,7 @@ export fn describe(problem: Problem) -> Text {
     :bad_max_gap => "the limit on the distance between points has to be above zero"
     :no_room(needed) => "each output array needs room for {needed} stations"
     :bad_piece_length => "the piece length has to be zero, or finite and at least three times the limit on the distance between points"
+    :bad_joining_distance => "the joining distance has to be finite, and not negative"
   }
 }
 
@@ -69,6 +72,7 @@ export fn compare(
     and limits.max_change > 0.0
     and limits.max_gap > 0.0
     and (limits.piece_length == 0.0 or 3.0 * limits.max_gap <= limits.piece_length < F64.infinity())
+    and 0.0 <= limits.joining_distance < F64.infinity()
 
   claim if not is_usable { fails }
   claim if is_usable and min(stations.size, changes.size) >= before.size() + after.size() {
@@ -179,6 +183,8 @@ export fn compare(
     fail :bad_piece_length
   }
 
+  if not 0.0 <= limits.joining_distance < F64.infinity() { fail :bad_joining_distance }
+
   proof rules.distances_increase(before)
   proof rules.distances_increase(after)  // Merging relies on the order of both.
   merged = merge(before.distances, after.distances)
@@ -224,7 +230,7 @@ export fn compare(
   changes[..count].copy_from(found.changes)
   Report {
     station_count: count,
-    stretches: listed,
+    stretches: joining.join(listed, before.distances, after.distances, limits),
     smoothness: found.smoothness,
     pieces: judged,
     unexplained: unexplained.list(found.misses, after.distances),

@@ -1,0 +1,123 @@
+import ./outcomes { Outcome, run, yearly }
+import ./pipebend
+import ./samples { Sample, level, marked, sag }
+
+// A level line with marks 3 apart.
+fn line(length: Size, seed: Int) -> Sample { marked(length / 3 + 1, 3.0, level).noisy(seed) }
+
+fn Sample.sagged(self, center: F64) -> Sample { @moved(at => sag(at, center, 6.0, 0.108)) }
+
+fn within(joining_distance: F64, piece_length: F64 = 0.0) -> Limits {
+  Limits { ..yearly, piece_length, joining_distance }
+}
+
+fn Outcome.flags(self) -> Text { @flagged().map(it => "{it.start}-{it.end}").join(", ") }
+
+fn Outcome.bits(self) -> List<u64> { @changes.map(change => change.bits()) }
+
+fn two_sags(joining_distance: F64) -> Outcome {
+  run(line(300, 1), line(300, 2).sagged(60.0).sagged(120.0), within(joining_distance))
+}
+
+test "flags that are farther apart than the joining distance stay apart" {
+  outcome = two_sags(each(0.0, -0.0, 2.9))
+  expect outcome.flags() == "48-54, 57-66, 69-75, 114-123"
+  expect outcome.report == run(line(300, 1), line(300, 2).sagged(60.0).sagged(120.0), yearly).report
+}
+
+test "a sag and its shoulders are joined" {
+  expect two_sags(each(3.0, 38.9)).outline()
+    == "unknown 0-3, acceptable 3-48, flagged 48-75, acceptable 75-114, flagged 114-123, acceptable 123-297, unknown 297-300"
+}
+
+test "so are two sags that are just the joining distance apart" {
+  expect two_sags(39.0).flags() == "48-123"
+}
+
+test "the changes are the same at any joining distance" {
+  expect two_sags(each(2.9, 3.0, 38.9, 39.0)).bits() == two_sags(0.0).bits()
+}
+
+test "a joined stretch takes in an unexplained point, which is still listed" {
+  (before, after) = (line(300, 1), line(300, 2).sagged(60.0).lowered(60.0, 0.05))
+  expect run(before, after, yearly)
+    .outline()
+    .contains("flagged 48-54, unknown 54-57, flagged 57-66")
+
+  outcome = run(before, after, within(3.0))
+  expect outcome.outline()
+    == "unknown 0-3, acceptable 3-48, flagged 48-66, acceptable 66-297, unknown 297-300"
+
+  expect outcome.lists([(60.0, -0.0346)], 0.00005)
+}
+
+test "joins run through boundaries, and over borderline changes, which stay NaN" {
+  (before, after) = (line(900, 1), line(900, 2).moved(at => sag(at, 294.0, 10.0, 0.3)))
+  expect run(before, after, within(0.0, 100.0)).flags() == "120-126, 276-282, 285-300, 309-315"
+  expect run(before, after, within(9.0, 100.0)).flags() == "120-126, 276-315"
+
+  outcome = run(before, after, within(150.0, 100.0))
+  expect outcome.outline()
+    == "unknown 0-3, acceptable 3-117, unknown 117-120, flagged 120-315, acceptable 315-897, unknown 897-900"
+
+  expect outcome.change_at(138.0).is_nan() and outcome.change_at(153.0).is_nan()
+}
+
+test "a flag isn't joined to an unknown stretch" {
+  after = line(900, 2).sagged(60.0).lowered(450.0, -0.3048)
+  expect run(line(900, 1), after, within(1000.0, 100.0)).outline()
+    == "unknown 0-9, acceptable 9-48, flagged 48-75, acceptable 75-444, unknown 444-456, acceptable 456-897, unknown 897-900"
+}
+
+test "a tilt has nothing to join" {
+  after = line(300, 2).moved(distance => 0.002 * distance - 0.05)
+  expect run(line(300, 1), after, within(1000.0)).outline()
+    == "unknown 0-3, acceptable 3-297, unknown 297-300"
+}
+
+// Surveys an even bend that's above the limit, with no points between two distances in one year or
+// both. Every span with a known change at one end is flagged.
+fn holed_bend(start: F64, end: F64, limits: Limits) -> Outcome {
+  (flat, bent) = (marked(101, 3.0, level), marked(101, 3.0, at => 0.002 * at * at))
+  (earlier, later) = (flat.without(start, end), bent.without(start, end))
+  (before, after) = each((earlier, bent), (flat, later), (earlier, later))
+  run(before, after, limits)
+}
+
+test "a gap in either year stays unknown, even between flags that touch it" {
+  limits = within(each(0.0, 12.0, F64.max_value()), each(0.0, 100.0))
+  expect holed_bend(96.0, 108.0, limits).outline()
+    == "flagged 0-96, unknown 96-108, flagged 108-300"
+}
+
+test "the flags on each side of a gap are still joined among themselves" {
+  (whole, sagged) = (line(300, 1), line(300, 2).sagged(60.0).sagged(120.0).sagged(240.0))
+  (before, after) =
+    each((whole.without(180.0, 192.0), sagged), (whole, sagged.without(180.0, 192.0)))
+
+  expect run(before, after, yearly).flagged().size > 2
+  expect run(before, after, within(1000.0)).outline()
+    == "unknown 0-3, acceptable 3-48, flagged 48-123, acceptable 123-177, unknown 177-195, acceptable 195-234, flagged 234-252, acceptable 252-297, unknown 297-300"
+}
+
+test "a spacing that equals the largest gap doesn't keep flags apart" {
+  limits = Limits { ..within(39.0), max_gap: 3.0 }
+  expect run(line(300, 1), line(300, 2).sagged(60.0).sagged(120.0), limits).flags() == "48-123"
+}
+
+test "a bad joining distance is refused, after the piece length, and nothing is written" {
+  (before, after) = (line(300, 1), line(300, 2))
+  bad = within(each(-1.0, -5e-324, F64.nan(), F64.infinity()))
+  room = each(101, 100)
+  var stations = List.filled(room, 7.0), changes = List.filled(room, 7.0)
+  expect pipebend.compare(
+    before.survey(),
+    after.survey(),
+    bad,
+    edit stations,
+    edit changes,
+  ) fails :bad_joining_distance
+
+  expect (stations + changes).all(number => number == 7.0)
+  expect run(before, after, Limits { ..bad, piece_length: 29.9 }) fails :bad_piece_length
+}
