@@ -1,6 +1,8 @@
-import ./outcomes { Outcome, run, yearly }
-import ./pipebend
-import ./samples { Sample, level, marked, sag }
+import random
+import ./outcomes { Outcome, run, usual, yearly }
+import ./pipebend { Report }
+import ./samples { Sample, level, marked, sag, surveyed }
+import ./stretches { Verdict }
 
 // A level line with marks 3 apart.
 fn line(length: Size, seed: Int) -> Sample { marked(length / 3 + 1, 3.0, level).noisy(seed) }
@@ -120,4 +122,84 @@ test "a bad joining distance is refused, after the piece length, and nothing is 
 
   expect (stations + changes).all(number => number == 7.0)
   expect run(before, after, Limits { ..bad, piece_length: 29.9 }) fails :bad_piece_length
+}
+
+// A slow model of the rule, which looks at every two flags and doesn't chain them.
+
+// Returns the verdict on each span.
+fn Outcome.spans(self) -> List<Verdict> {
+  @report.stretches.flat_map(it => List.filled(it.last_station - it.first_station, it.verdict))
+}
+
+fn Sample.gaps(self, max_gap: F64) -> List<(F64, F64)> {
+  List
+    .filled_by(@distances.size - 1, i => (@distances[i], @distances[i + 1]))
+    .filter(((start, end)) => end - start > max_gap)
+}
+
+fn model(apart: Outcome, gaps: [(F64, F64)], joining_distance: F64) -> List<Verdict> {
+  var spans = apart.spans()
+  for earlier in apart.flagged() {
+    for later in apart.flagged() {
+      if not 0.0 < later.start - earlier.end <= joining_distance { continue }
+      if gaps.any(((start, end)) => earlier.end < end and start < later.start) { continue }
+      for k in earlier.last_station..later.first_station { spans[k] = :flagged }
+    }
+  }
+
+  spans
+}
+
+// Draws two surveys of waves that are flagged again and again, with gaps, missed marks and misread
+// heights. The joining distance is often exactly that between two flags, or the next double down.
+fn drawn(seed: Int) -> (Sample, Sample, Limits) {
+  var rng = random.new(seed)
+  marks = surveyed(seed, 100, level)
+  [before, unmoved] = List.filled_by(2, _ => {
+    hole = 200.0 * rng.float()
+    marks.only(_ => rng.chance(0.95)).without(hole, hole + 8.0 * rng.float()).misread(edit rng)
+  }) else panic("there are two")
+
+  after = unmoved.moved(at => 0.05 * (at / 4.0).sin() * (at / 25.0).sin())
+  limits = Limits { ..usual, piece_length: [0.0, 15.0, 50.0][rng.below(3)] }
+  flags = run(before, after, limits).flagged()
+  var choices: List<F64> = [30.0 * rng.float(), F64.max_value()]
+  for n in 1..flags.size {
+    between = flags[n].start - flags[n - 1].end
+    choices.extend([between, F64.from_bits(between.bits() - 1)])
+  }
+
+  (before, after, Limits { ..limits, joining_distance: choices[rng.below(choices.size)] })
+}
+
+test "the stretches are the model's, and joining alters nothing else" (seed: Int) {
+  (before, after, limits) = drawn(seed)
+  outcome = run(before, after, limits)
+  apart = run(before, after, Limits { ..limits, joining_distance: 0.0 })
+  gaps = before.gaps(limits.max_gap) + after.gaps(limits.max_gap)
+  expect outcome.spans() == model(apart, gaps, limits.joining_distance)
+  expect outcome.stations == apart.stations and outcome.bits() == apart.bits()
+  expect outcome.report == Report { ..apart.report, stretches: outcome.report.stretches }
+}
+
+test "joining loses no flag, makes nothing acceptable, and leaves each gap unknown" (seed: Int) {
+  (before, after, limits) = drawn(seed)
+  outcome = run(before, after, limits)
+  apart = run(before, after, Limits { ..limits, joining_distance: 0.0 })
+  for flag in apart.flagged() {
+    expect outcome.verdicts_between(flag.start, flag.end) == [:flagged]
+  }
+
+  for stretch in outcome.report.stretches {
+    if stretch.verdict == :flagged {
+      expect apart.flagged().any(flag => flag.start == stretch.start)
+      expect apart.flagged().any(flag => flag.end == stretch.end)
+    } else {
+      expect apart.report.stretches.has(stretch)
+    }
+  }
+
+  for (start, end) in before.gaps(limits.max_gap) + after.gaps(limits.max_gap) {
+    expect outcome.verdicts_between(start, end) == [:unknown]
+  }
 }
