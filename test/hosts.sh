@@ -30,6 +30,17 @@ expect 0 samples/before.txt samples/after.txt 0.0015 10 <<END
     292.30 to     299.60  unknown
 END
 
+# A lower limit flags its shoulders too, and they're joined to it.
+expect 0 samples/before.txt samples/after.txt 0.001 10 0 10 <<END
+      0.00 to       4.50  unknown
+      4.50 to      74.10  acceptable  largest change -7.70e-04 at 55.40
+     74.10 to     125.10  FLAGGED     largest change +2.21e-03 at 99.90
+    125.10 to     195.90  acceptable  largest change -9.88e-04 at 125.10
+    195.90 to     248.20  unknown
+    248.20 to     292.30  acceptable  largest change -6.65e-04 at 277.00
+    292.30 to     299.60  unknown
+END
+
 expect 0 samples/before.txt samples/after.txt 0.0015 1 <<END
       0.00 to     299.60  unknown
 END
@@ -121,8 +132,62 @@ expect 1 dist/earlier.txt dist/later.txt 0.0015 10 100m <<END
 100m isn't a number
 END
 
-expect 1 dist/earlier.txt dist/later.txt 0.0015 10 100 1 <<END
-usage: bends BEFORE AFTER MAX_CHANGE MAX_GAP [PIECE_LENGTH]
+# The first 300 of that line, with new sags at 60 and 120.
+noisy 1 | head -n 101 >dist/earlier.txt
+noisy 2 | head -n 101 | awk '{
+  printf "%s %.17g %s\n", $1, $2 - 0.108 * (exp(-($1 - 60)^2 / 72) + exp(-($1 - 120)^2 / 72)), $3
+}' >dist/later.txt
+
+for no_joining in '' 0; do
+  expect 0 dist/earlier.txt dist/later.txt 0.0015 10 0 $no_joining <<END
+      0.00 to       3.00  unknown
+      3.00 to      48.00  acceptable  largest change -1.28e-03 at 48.00
+     48.00 to      54.00  FLAGGED     largest change -1.65e-03 at 51.00
+     54.00 to      57.00  acceptable  largest change +1.36e-03 at 57.00
+     57.00 to      66.00  FLAGGED     largest change +3.19e-03 at 60.00
+     66.00 to      69.00  acceptable  largest change -1.20e-03 at 69.00
+     69.00 to      75.00  FLAGGED     largest change -1.60e-03 at 72.00
+     75.00 to     114.00  acceptable  largest change -1.23e-03 at 108.00
+    114.00 to     123.00  FLAGGED     largest change +3.24e-03 at 120.00
+    123.00 to     297.00  acceptable  largest change -1.11e-03 at 132.00
+    297.00 to     300.00  unknown
+END
+done
+
+expect 0 dist/earlier.txt dist/later.txt 0.0015 10 0 3 <<END
+      0.00 to       3.00  unknown
+      3.00 to      48.00  acceptable  largest change -1.28e-03 at 48.00
+     48.00 to      75.00  FLAGGED     largest change +3.19e-03 at 60.00
+     75.00 to     114.00  acceptable  largest change -1.23e-03 at 108.00
+    114.00 to     123.00  FLAGGED     largest change +3.24e-03 at 120.00
+    123.00 to     297.00  acceptable  largest change -1.11e-03 at 132.00
+    297.00 to     300.00  unknown
+END
+
+expect 0 dist/earlier.txt dist/later.txt 0.0015 10 0 39 <<END
+      0.00 to       3.00  unknown
+      3.00 to      48.00  acceptable  largest change -1.28e-03 at 48.00
+     48.00 to     123.00  FLAGGED     largest change +3.24e-03 at 120.00
+    123.00 to     297.00  acceptable  largest change -1.11e-03 at 132.00
+    297.00 to     300.00  unknown
+END
+
+for distance in -1 nan inf; do
+  expect 1 dist/earlier.txt dist/later.txt 0.0015 10 0 "$distance" <<END
+the joining distance has to be finite, and not negative
+END
+done
+
+expect 1 dist/earlier.txt dist/later.txt 0.0015 10 29.9 -1 <<END
+the piece length has to be zero, or finite and at least three times the limit on the distance between points
+END
+
+expect 1 dist/earlier.txt dist/later.txt 0.0015 10 0 3m <<END
+3m isn't a number
+END
+
+expect 1 dist/earlier.txt dist/later.txt 0.0015 10 100 1 1 <<END
+usage: bends BEFORE AFTER MAX_CHANGE MAX_GAP [PIECE_LENGTH [JOINING_DISTANCE]]
 END
 
 compile full_size

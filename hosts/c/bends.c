@@ -106,7 +106,7 @@ static void print_stretch(const pipebend_Stretch *stretch, const double *station
     return;
   }
 
-  // A flagged stretch may begin or end at a station whose change is NaN.
+  // A flagged stretch may have stations whose change is NaN.
   int64_t peak = stretch->first_station;
   for (int64_t k = peak; k <= stretch->last_station; k++) {
     if (isnan(changes[peak]) || fabs(changes[k]) > fabs(changes[peak])) peak = k;
@@ -116,13 +116,14 @@ static void print_stretch(const pipebend_Stretch *stretch, const double *station
 }
 
 int main(int argc, char **argv) {
-  if (argc != 5 && argc != 6) {
-    fputs("usage: bends BEFORE AFTER MAX_CHANGE MAX_GAP [PIECE_LENGTH]\n", stderr);
+  if (argc < 5 || argc > 7) {
+    fputs("usage: bends BEFORE AFTER MAX_CHANGE MAX_GAP [PIECE_LENGTH [JOINING_DISTANCE]]\n", stderr);
     return EXIT_FAILURE;
   }
 
   pipebend_Limits limits = {.max_change = read_number(argv[3]), .max_gap = read_number(argv[4])};
-  if (argc == 6) limits.piece_length = read_number(argv[5]);
+  if (argc > 5) limits.piece_length = read_number(argv[5]);
+  if (argc > 6) limits.joining_distance = read_number(argv[6]);
   Points earlier = read_points(argv[1]), later = read_points(argv[2]);
   pipebend_Survey before = as_survey(&earlier), after = as_survey(&later);
 
