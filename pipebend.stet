@@ -2,11 +2,13 @@
 
 import ./doubts { is_doubtful }
 import ./findings
-import ./joining
+import ./joining { joins_just_near_flags, only_extends_flags }
 import ./limits { Limits }
 import ./movement { bending }
 import ./pieces { Piece }
-import ./rules { avoids, flags_are_separate, is_clear, is_flagged, is_justified, is_surveyed }
+import ./rules {
+  avoids, flags_are_separate, has_flagged_ends, is_clear, is_flagged, is_justified, is_surveyed,
+}
 import ./smoothness { overflowed }
 import ./stations { is_increasing, merge }
 import ./stretches { Stretch, divides }
@@ -160,9 +162,26 @@ export fn compare(
     }
   }
 
-  // A stretch is only flagged for a reason, and only acceptable if all of it is known to be.
+  // A stretch is only flagged for a reason, and only acceptable if all of it is known to be. One
+  // that's joined needs that reason in its first and last spans.
   claim if succeeds {
-    every stretch in result.stretches { is_justified(stretch, changes, limits.max_change) }
+    every stretch in result.stretches {
+      if stretch.verdict == :flagged and limits.joining_distance != 0.0 {
+        has_flagged_ends(stretch, changes, limits.max_change)
+      } else {
+        is_justified(stretch, changes, limits.max_change)
+      }
+    }
+  }
+
+  // Flags are joined just when they're near and have no gap between them, and nothing else about
+  // the stretches is altered.
+  claim if succeeds {
+    count = result.station_count
+    apart = stretches.list(stations[..count], changes[..count], limits.max_change)
+    only_extends_flags(result.stretches, apart)
+      and joins_just_near_flags(result.stretches, apart, before.distances, after.distances, limits)
+      and if limits.joining_distance == 0.0 { identical(result.stretches, apart) }
   }
 
   // A stretch that reaches into a gap in either survey, or past an end, is unknown.
@@ -201,8 +220,6 @@ export fn compare(
   prove found.is_wary(merged, after.distances, limits.max_change)
   listed = stretches.list(merged, found.changes, limits.max_change)
 
-  proof rules.separates_flags(listed, merged)
-
   // A change is only known away from both surveys' gaps and ends, which keeps verdicts out of them.
   prove every k in 0..count {
     found.changes[k].is_nan()
@@ -226,11 +243,14 @@ export fn compare(
     rules.stays_away(stretch, merged, after.distances, miss.point)
   }
 
+  joined = joining.join(listed, before.distances, after.distances, limits, proof_only(merged))
+  proof rules.separates_flags(joined, merged)
+
   stations[..count].copy_from(merged)
   changes[..count].copy_from(found.changes)
   Report {
     station_count: count,
-    stretches: joining.join(listed, before.distances, after.distances, limits),
+    stretches: joined,
     smoothness: found.smoothness,
     pieces: judged,
     unexplained: unexplained.list(found.misses, after.distances),

@@ -34,6 +34,14 @@ pub spec fn is_justified(stretch: Stretch, changes: [F64], limit: F64) -> Bool {
   }
 }
 
+// Whether a stretch's first span has a station that's above the limit, and its last span too.
+pub spec fn has_flagged_ends(stretch: Stretch, changes: [F64], limit: F64) -> Bool {
+  (first, last) = (stretch.first_station, stretch.last_station)
+  first < last < changes.size
+    and (changes[first].abs() > limit or changes[first + 1].abs() > limit)
+    and (changes[last - 1].abs() > limit or changes[last].abs() > limit)
+}
+
 // Whether a stretch is between a survey's ends, and reaches into none of its gaps.
 pub spec fn is_surveyed(stretch: Stretch, distances: [F64], max_gap: F64) -> Bool {
   distances.size > 0
