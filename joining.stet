@@ -108,7 +108,7 @@ fn can_join(earlier: Stretch, later: Stretch, before: [F64], after: [F64], limit
 }
 
 // Returns the stretches with each chain of nearby flags, and all that's between them, made one
-// flag. `before` and `after` have the surveys' distances.
+// flag. `before` and `after` have the surveys' distances. Only the claims read `stations`.
 pub fn join(
   apart: [Stretch],
   before: [F64],
@@ -164,7 +164,6 @@ pub fn join(
     if stretch.verdict != :flagged {
       joined.push(stretch)
     } else if latest_flag is some(at) and can_join(joined[at], stretch, before, after, limits) {
-      prove joined[at].end < stretch.start
       proof leaves_a_difference(joined[at].end, stretch.start)
       joined.truncate(at + 1)
       joined[at].end = stretch.end

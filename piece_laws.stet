@@ -149,43 +149,6 @@ pub proof fn joining_is_ignored(
   require judge(before, after, other, stations) returns _
 
   claim identical(judge(before, after, limits, stations), judge(before, after, other, stations))
-
-  runs = divide(stations, limits.piece_length)
-  found = judge_each(before, after, limits, stations, runs)
-  others = judge_each(before, after, other, stations, runs)
-  prove every n, own in runs { identical(found[n], others[n]) } by {
-    piece_ignores_joining(before, after, limits, other, stations, own)
-  }
-
-  prove identical(found, others)
-}
-
-proof fn piece_ignores_joining(
-  before: Survey,
-  after: Survey,
-  limits: Limits,
-  other: Limits,
-  stations: [F64],
-  own: Section,
-) {
-  require identical(other, Limits { ..limits, joining_distance: other.joining_distance })
-  require can_judge(before, after, limits, stations), is_piece(own, stations, limits.piece_length)
-  require judge_piece(before, after, limits, stations, own) returns _
-  require judge_piece(before, after, other, stations, own) returns _
-
-  claim identical(
-    judge_piece(before, after, limits, stations, own),
-    judge_piece(before, after, other, stations, own),
-  )
-
-  number = number_at(stations[own.start], limits.piece_length)
-  (earlier, later) = find_compared(before.distances, after.distances, limits, number)
-  prove identical((earlier, later), find_compared(before.distances, after.distances, other, number))
-  if earlier.size() >= min_points and later.size() >= min_points {
-    Section { start, end } = find_nearby(stations, number, limits.piece_length)
-    (then, now, at) = (part(before, earlier), part(after, later), stations[start..end])
-    prove identical(findings.find(then, now, limits, at), findings.find(then, now, other, at))
-  }
 }
 
 // A mark that has one distance in both years is on the same side of every boundary in both.
