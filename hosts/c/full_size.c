@@ -3,6 +3,7 @@
 #include <math.h>
 #include <stdio.h>
 #include <stdlib.h>
+#include <string.h>
 #include <time.h>
 #include "pipebend.h"
 
@@ -168,10 +169,11 @@ static void test_precision_of_a_stiff_curve(void) {
   pipebend_drop_Report(&report);
 }
 
-int main(void) {
+// With the argument `pieces`, this also runs the slowest test.
+int main(int argc, char **argv) {
   srand48(1);
   test_precision_of_a_stiff_curve();
   test_tilt_of_the_whole_line();
   test_sags_on_the_whole_line();
-  test_the_whole_line_in_pieces();
+  if (argc > 1 && strcmp(argv[1], "pieces") == 0) test_the_whole_line_in_pieces();
 }
