@@ -53,3 +53,91 @@ All of it ran the released library from C, and showed nothing wrong.
 - Marks in close pairs, dense and sparse lengths, old sags that deepen, and old hills across the boundaries between pieces.
 - Times on 200,000 points, with ties, exact data, extreme errors, many gaps and long joins. They were from 0.5 to 14 s.
 - The small caller, with an empty file, one that's cut short, doubled or has CR LF, a folder, one survey for both years, and odd limits.
+
+## 2027-01-08, of 0f161bc
+This second review found three more bugs. The units, limits and errors are as above, and pieces are of 100 m unless it says otherwise. The first two bugs use these surveys, of a hill about 400 m above the datum.
+
+```sh
+hill() {  # seed, spacing, slip, the sag's depth, center and width, a bad mark, "zero" or "low"
+  awk -v s=$1 -v step=$2 -v slip=$3 -v d=$4 -v c=$5 -v w=$6 -v at=$7 -v how=$8 'BEGIN {
+    for (mark = 0; mark <= 300; mark += step) {
+      s = s * 16807 % 2147483647
+      x = mark + slip
+      h = 400 + 10 * sin(x / 100) + (s % 11 - 5) / 1000
+      if (d && (x - c) ^ 2 < 1e4) h -= d * exp(-(x - c) ^ 2 / (2 * w * w))
+      if (how && mark == at) h = how == "zero" ? 0 : h - 100
+      printf "%.2f %.4f 0.003\n", x, h
+    } }'
+}
+both() { out/bends a b 0.0015 10; out/bends a b 0.0015 10 100; }
+```
+
+### Bug: one wild earlier height hides a sag far from it, if the years' distances differ
+A sag at 90 is 108 mm deep, and twice the limit. The earlier height at 156, which is 22 marks away, was entered as 0.
+
+```sh
+hill 1 3 0 0 0 0 156 zero >a
+hill 2 3 0.02 0.108 90 6 >b; both
+hill 2 3 1.5 0.108 90 6 >b; both
+```
+
+The sag should be flagged or unknown. README.md says that such a sag is never acceptable without pieces, and that pieces flag it. It only lets added marks miss one within two or three spans of an old bend. All four calls flag it if that height is right.
+
+1. With the later distances 2 cm farther along, `3.02 to 153.00` is acceptable, **both with and without pieces.** Only the point at 156.02 is listed.
+2. With them 1.5 m along and no pieces, `4.50 to 297.00` is acceptable, and **nothing is flagged or listed.**
+
+This isn't the first review's bug, since pieces don't cure it, and it doesn't happen on equal distances. With normal errors, and the sag and the bad mark at drawn places over 50 m apart, this many of 200 were acceptable at the bottom:
+
+| The earlier height | Later distances | Without pieces | With | Both ways |
+|-|-|-|-|-|
+| Entered as 0 | Equal | 0 | 0 | 0 |
+| Entered as 0 | 2 cm along | 124 | 72 | 65 |
+| Entered as 0 | 1.5 m along | 84 | 6 | 6 |
+| 100 m too low | 2 cm along | 15 | 0 | 0 |
+| 100 m too low | 1.5 m along | 37 | 2 | 2 |
+| 10 m too low | 2 cm along | 5 | 0 | 0 |
+| Right | Any of those | 0 | 0 | 0 |
+
+### Bug: one wild later height can make the bottom of a half-meter sag acceptable
+The marks are the same in both years, and 1 m apart. A sag at 160 is 500 mm deep, with a curvature of 0.005, which is over three times the limit. The later height at 210 was entered 100 m too low.
+
+```sh
+hill 1 1 0 >a; hill 2 1 0 0.5 160 10 210 low >b; both
+```
+
+The bottom should be flagged or unknown, by the same rule of README.md, which puts its known bug at sags of up to 150 mm. It prints `157.00 to 162.00  acceptable  largest change +2.47e-05`, and with pieces `157.00 to 161.00  acceptable`. If that height is right, 152 to 168 is flagged.
+
+It was rare, at 3 or 4 of 100 drawn places for a sag of 300 mm. Most of the line is unknown too, so a user would see that something is wrong.
+
+### Bug: rounding in the distances gets a pipe that only shifted flagged
+The marks are 10 ft apart, and the pipe has risen by 50 mm all along, with no noise. It has an old bend of six degrees at 131.064, after which the earlier survey missed five marks. The earlier distances were converted from feet, and the later are written to the millimeter, so they differ by under 1e-13.
+
+```sh
+marks() {  # the distances' format, the rise, how many marks are missed
+  awk -v f=$1 -v up=$2 -v gap=$3 'BEGIN {
+    for (i = 0; i <= 100; i++) if (i <= 43 || i > 43 + gap)
+      printf f " %.4f 0.003\n", i * 10 * 0.3048, up + (i > 43) * (i - 43) * 0.3048 }'
+}
+marks %.17g 0 5 >a; marks %.3f 0.05 0 >b; both
+```
+
+Nothing should be flagged or listed, by SPEC.md, and README.md says that a shift shows no change however the marks' distances were rounded. It does warn that an old bend inside a gap can be taken as new. But here rounding alone decides it: with either format for both years, every change is under 1e-16, and no point is listed.
+
+It prints `124.97 to 131.06  FLAGGED  largest change +7.21e-03`, which is almost five times the limit, and lists two sound points as unexplained. Pieces give the same flag. If the earlier survey ends at the bend (`marks %.17g 0 99`), six sound points are listed, and the unknown end starts at 112.78 and not 128.02.
+
+With the bend and the gap at each of 50 marks in turn, 14 were flagged, and none on equal distances. With normal errors and no pieces, 14 had points listed but no flag. The false flag came back in 14 once the line also had a real sag at 60.
+
+### For the owner to decide
+- **README.md's advice of about 30 marks to a piece doesn't suit close marks.** On 30 km that hadn't moved, with a largest gap of three spacings, it gave 445 stray flags with marks 0.25 m apart, 7 with them 1 m apart, and none at 3 m. Pieces of 100 m gave none at any of those.
+- **A sudden step of 40 to 60 mm can be acceptable,** with or without pieces, as where one side of a thaw boundary drops. Across a span of 3 m, the heights' own second difference is three to over four times the limit. On 300 m, everything within 15 m of a step of 40 mm was acceptable in 85 of 100 trials, or 77 with pieces. For 60 mm, those were 30 and 13. README.md only warns of narrow sags.
+- **With errors of 20 mm, a line of 3 km is long enough to hide a deep sag.** On 1,001 marks 3 m apart, one 300 mm deep and of twice the limit was acceptable in 85 of 100 trials. With pieces it was in none.
+- **A pipe that droops between its supports is always flagged if the later survey is much denser.** An unmoved pipe of height 0.03 × cos(2πx / 18), with earlier marks 6 to 10 m apart and later ones about 1 m apart, was flagged in all of 100 trials, with or without pieces. README.md calls such flags occasional, unless there's a sharp old bend.
+
+### What else was tried
+All of it ran the released library through C, and showed nothing wrong.
+- Eight threads at once, on stacks of 128 KB, and a host that rounds upward, flushes to zero or traps on invalid operations. The changes were the same, bit for bit, and valgrind found no error or leak.
+- Failing each of a call's 590 allocations in turn, inside `pipebend_TRY`. Nothing leaked, and the next call was right. One of those failures comes after the arrays are filled.
+- Output arrays that are null, one short, and exactly large enough and adjacent. README.md's example, as C and as C++.
+- 1,000 drawn pairs of surveys, mirrored, moved across distance zero, and moved 1,300 km along, without pieces. The verdicts came in the same order, and no change moved by over 2e-10. In feet, millimeters or kilometers, about 2% got other verdicts somewhere. The smoothnesses that are tried depend on the unit, which typically moved a change by 1% of the limit, and at worst by two thirds of it.
+- 14,400 lone wild heights of 0.1 to 1 m, in either year, on uneven and slipped marks. None was acceptable at its own mark.
+- Years that share no mark, with one up to eight times as dense, on level pipe and hills. Old steps and ramps of 3 m far from a sag, and new kinks and heaves. None of those new bends went unreported.
