@@ -1,7 +1,7 @@
 # Notes
 
 ## Open questions
-- **Should two flags be joined across a gap?** The ticket for joining makes no exception for one. But a joined stretch takes in the pipe between its flags, so the gap would be reported as flagged, and SPEC.md and rule 3 say that it's unknown. So **flags with a gap of either survey between them aren't joined,** whatever the joining distance, and a sag with a gap in it can still come back as two flags. Joining them would take a change to rule 3.
+None.
 
 ## Rules that must always hold
 These hold with or without pieces, wherever the boundaries fall, and at any joining distance.
@@ -18,6 +18,7 @@ These hold with or without pieces, wherever the boundaries fall, and at any join
 11. Joining alters no station, change, smoothness, piece or unexplained point.
 12. Whatever is flagged without joining is flagged with it, and joining makes nothing acceptable.
 13. A joined stretch starts where a flag started, and ends where a flag ended.
+14. Flags aren't joined across a gap in either survey, whatever the joining distance.
 
 ## Other rules
 - Curvature is the second derivative of height, which no tilt changes. On a slope of 10%, that's 1.5% more than the pipe's true curvature.
