@@ -9,6 +9,7 @@ pub data Outcome { stations: List<F64>, changes: List<F64>, report: Report }
 
 pub const usual = Limits { max_change: 0.001, max_gap: 5.0 }
 pub const yearly = Limits { max_change: 0.0015, max_gap: 10.0 }
+pub const hundreds = Limits { ..yearly, piece_length: 100.0 }
 
 pub fn run(before: Sample, after: Sample, limits: Limits = usual) -> Outcome {
   room = before.distances.size + after.distances.size
@@ -51,6 +52,13 @@ pub fn Outcome.agrees_with(self, other: Outcome) -> Bool {
 pub fn Outcome.verdicts_between(self, start: F64, end: F64) -> List<Verdict> {
   @report.stretches.filter(it => start < it.end and it.start < end).map(it => it.verdict)
 }
+
+// Whether an acceptable stretch includes a distance, even at one of its ends.
+pub fn Outcome.accepts(self, distance: F64) -> Bool {
+  @report.stretches.any(it => it.verdict == :acceptable and it.start <= distance <= it.end)
+}
+
+pub fn Outcome.listed(self) -> List<F64> { @report.unexplained.map(point => point.distance) }
 
 // Whether the unexplained points are at just these distances, with about these misses.
 pub fn Outcome.lists(self, wanted: [(F64, F64)], tolerance: F64) -> Bool {

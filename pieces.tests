@@ -1,11 +1,10 @@
 import random
-import ./outcomes { Outcome, run, shows, yearly }
+import ./outcomes { Outcome, hundreds, run, shows, yearly }
 import ./pipebend
 import ./plain
 import ./samples { Sample, level, marked, misread_pair, ragged_pair, sag }
 import ./textbook
 
-const hundreds = Limits { ..yearly, piece_length: 100.0 }
 const all_acceptable = "unknown 0-3, acceptable 3-897, unknown 897-900"
 
 // A level line of 900, with marks 3 apart.

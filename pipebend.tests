@@ -1,6 +1,6 @@
 import math { pi }
 import random
-import ./outcomes { Outcome, run, shows, usual, yearly }
+import ./outcomes { Outcome, hundreds, run, shows, usual, yearly }
 import ./plain
 import ./samples { Sample, elbow, hills, level, marked, misread_pair, ragged_pair, sag, surveyed }
 import ./spline
@@ -813,6 +813,23 @@ test "a shift, a tilt or an old shape makes nothing flagged or unknown" (
     expect (outcome.changes[k].abs() <= yearly.max_change)
       == (shows(before, station, yearly.max_gap) and shows(after, station, yearly.max_gap))
   }
+}
+
+// A curve that half follows a sag understates it, yet misses no point.
+
+test "a sag that 1,001 marks half outvote isn't acceptable" {
+  (line, limits) = (marked(1001, 4.0, level), each(yearly, hundreds))
+  after = line.noisy(2).moved(distance => sag(distance, 1140.0, 6.0, 0.108))
+  expect not run(line.noisy(1), after, limits).accepts(1140.0)
+  expect run(line.noisy(1), line.noisy(2), limits).outline()
+    == "unknown 0-4, acceptable 4-3996, unknown 3996-4000"
+}
+
+test "nor is one that a distant misread rod half hides" {
+  after = level_line(2).moved(distance => sag(distance, 81.0, 6.0, 0.108)).lowered(240.0, -0.15)
+  outcome = run(level_line(1), after, each(yearly, hundreds))
+  expect not outcome.accepts(81.0)
+  expect not outcome.accepts(240.0) and outcome.listed().has(240.0)
 }
 
 // A curve ends straight, so it understates the bending beside an end or a gap.
