@@ -832,6 +832,22 @@ test "nor is one that a distant misread rod half hides" {
   expect not outcome.accepts(240.0) and outcome.listed().has(240.0)
 }
 
+test "whatever stiffens the curve, under 1 in 100 of the shallowest such sags are acceptable" {
+  (size, spacing, misreading) =
+    each((1001, 4.0, 0.0), (701, 3.0, 0.0), (301, 3.0, 0.1), (101, 3.0, 0.15), (101, 4.0, -0.12))
+
+  var rng = random.new(1), missed = 0
+  line = marked(size, spacing, level)
+  for _ in 0..300 {
+    bottom = 10 + rng.below(size - 20)
+    (center, far) = (line.distances[bottom], line.distances[(bottom + size / 2) % size])
+    after = line.leveled(edit rng).moved(it => sag(it, center, 6.0, 0.108)).lowered(far, misreading)
+    if run(line.leveled(edit rng), after, yearly).accepts(center) { missed += 1 }
+  }
+
+  expect missed < 3
+}
+
 // A curve ends straight, so it understates the bending beside an end or a gap.
 
 // Compares two surveys of a line of 50 with marks 0.25 apart. The later has a gap from 18 to 32.

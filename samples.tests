@@ -82,6 +82,9 @@ pub fn Sample.noisy(self, seed: Int) -> Sample {
   })
 }
 
+// Adds normal noise of 0.003 to each height.
+pub fn Sample.leveled(self, edit rng: random.Rng) -> Sample { @moved(_ => 0.003 * rng.normal()) }
+
 pub fn Sample.missing(self, mark: F64) -> Sample { @without(mark - 0.1, mark + 0.1) }
 
 // A level pipe that was built to turn up by six degrees at 150.
