@@ -33,7 +33,7 @@ These hold with or without pieces, wherever the boundaries fall, and at any join
 - A piece length of zero means no pieces. Any other has to be finite and at least three times `max_gap`, as doubles, and is checked after the other limits.
 - A point or station is in piece k if its distance over the piece length, as a double, rounds down to k. Each station takes its change from its own piece's comparison, which is of just the points of that piece and the one on each side. Its cut ends count as ends, and have margins. If either year has fewer than four points there, the piece's changes are unknown, and it has no smoothness.
 - With pieces, a point is unexplained if the comparison of any piece with a station in its surroundings finds it so. The surroundings are those of the whole later survey, so they reach across boundaries.
-- With pieces, a change is borderline, and unknown, if its size is above two thirds of the limit but not above the limit, and the same movement at a tenth of the smoothness is above the limit in size there.
+- Whether a change is borderline goes by its size and that of the looser curve's, whatever their signs.
 - A joining distance has to be finite and not negative, and is checked after the piece length and before the arrays' room. Zero, of either sign, joins nothing.
 - Two flags are joined if the later one's start minus the earlier one's end, as a double, is at most the joining distance, and neither survey has a gap between them. Joins chain, and take in whatever is between, whether it was acceptable or unknown.
 - An unexplained point is listed once. If several curves make it so, its miss is the one that's largest in size, or on a tie that of the curve that's earlier along the line.

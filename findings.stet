@@ -36,9 +36,9 @@ pub fn find(before: Survey, after: Survey, limits: Limits, stations: [F64]) -> F
 
   // The changes are those of `bending`, whose claims say where it has one. But one that's doubtful
   // or borderline is unknown unless it's above the limit.
-  spec curves = bending(before, after, limits.max_gap, stations, limits.piece_length != 0.0)
+  spec curves = bending(before, after, limits.max_gap, stations)
 
-  claim bending(before, after, limits.max_gap, stations, limits.piece_length != 0.0) returns _
+  claim bending(before, after, limits.max_gap, stations) returns _
   claim identical(result.smoothness, curves.smoothness)
     and identical(result.misses, curves.unexplained)
   claim every k, change in curves.changes {
@@ -48,7 +48,7 @@ pub fn find(before: Survey, after: Survey, limits: Limits, stations: [F64]) -> F
     identical(result.changes[k], withheld_if(has_doubt, change, limits.max_change))
   }
 
-  fitted = bending(before, after, limits.max_gap, stations, wants_looser: limits.has_pieces())
+  fitted = bending(before, after, limits.max_gap, stations)
   changes = doubts.withhold(fitted, stations, after.distances, limits.max_change)
   Findings { changes, smoothness: fitted.smoothness, misses: fitted.unexplained }
 }

@@ -29,7 +29,7 @@ test "flags that are farther apart than the joining distance stay apart" {
 
 test "a sag and its shoulders are joined" {
   expect two_sags(each(3.0, 38.9)).outline()
-    == "unknown 0-3, acceptable 3-48, flagged 48-75, acceptable 75-114, flagged 114-123, acceptable 123-297, unknown 297-300"
+    == "unknown 0-9, acceptable 9-48, flagged 48-75, acceptable 75-114, flagged 114-123, acceptable 123-126, unknown 126-132, acceptable 132-276, unknown 276-282, acceptable 282-297, unknown 297-300"
 }
 
 test "so are two sags that are just the joining distance apart" {
@@ -48,7 +48,7 @@ test "a joined stretch takes in an unexplained point, which is still listed" {
 
   outcome = run(before, after, within(3.0))
   expect outcome.outline()
-    == "unknown 0-3, acceptable 3-48, flagged 48-66, acceptable 66-297, unknown 297-300"
+    == "unknown 0-3, acceptable 3-48, flagged 48-66, acceptable 66-69, unknown 69-75, acceptable 75-297, unknown 297-300"
 
   expect outcome.lists([(60.0, -0.0346)], 0.00005)
 }
@@ -99,7 +99,7 @@ test "the flags on each side of a gap are still joined among themselves" {
 
   expect run(before, after, yearly).flagged().size > 2
   expect run(before, after, within(1000.0)).outline()
-    == "unknown 0-3, acceptable 3-48, flagged 48-123, acceptable 123-177, unknown 177-195, acceptable 195-234, flagged 234-252, acceptable 252-297, unknown 297-300"
+    == "unknown 0-9, acceptable 9-18, unknown 18-24, acceptable 24-36, unknown 36-42, acceptable 42-48, flagged 48-123, acceptable 123-126, unknown 126-132, acceptable 132-135, unknown 135-141, acceptable 141-177, unknown 177-195, acceptable 195-234, flagged 234-252, acceptable 252-276, unknown 276-282, acceptable 282-297, unknown 297-300"
 }
 
 test "a spacing that equals the largest gap doesn't keep flags apart" {

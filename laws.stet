@@ -44,17 +44,16 @@ pub proof fn old_shape_is_ignored(
   other_after: Survey,
   max_gap: F64,
   stations: [F64],
-  wants_looser: Bool,
 ) {
   require rise_alike(before, after, other_before, other_after)
   require adds_no_marks(before.distances, after.distances)
   require is_increasing(before.distances), is_increasing(after.distances), is_increasing(stations)
-  require bending(before, after, max_gap, stations, wants_looser) returns _
-  require bending(other_before, other_after, max_gap, stations, wants_looser) returns _
+  require bending(before, after, max_gap, stations) returns _
+  require bending(other_before, other_after, max_gap, stations) returns _
 
   claim identical(
-    bending(before, after, max_gap, stations, wants_looser),
-    bending(other_before, other_after, max_gap, stations, wants_looser),
+    bending(before, after, max_gap, stations),
+    bending(other_before, other_after, max_gap, stations),
   )
 
   overlaps = find_overlaps(before.distances, after.distances, max_gap)
@@ -100,21 +99,16 @@ pub proof fn shift_is_not_bending(
   shift: F64,
   max_gap: F64,
   stations: [F64],
-  wants_looser: Bool,
 ) {
   require is_shifted(before, after, shift), adds_no_marks(before.distances, after.distances)
   require is_increasing(before.distances), is_increasing(after.distances), is_increasing(stations)
-  require bending(before, after, max_gap, stations, wants_looser) returns _
+  require bending(before, after, max_gap, stations) returns _
 
-  claim every change in bending(before, after, max_gap, stations, wants_looser).changes {
-    is_zero_or_nan(change)
-  }
+  claim every change in bending(before, after, max_gap, stations).changes { is_zero_or_nan(change) }
 
-  claim every change in bending(before, after, max_gap, stations, wants_looser).looser {
-    is_zero_or_nan(change)
-  }
+  claim every change in bending(before, after, max_gap, stations).looser { is_zero_or_nan(change) }
 
-  claim bending(before, after, max_gap, stations, wants_looser).unexplained.is_empty()
+  claim bending(before, after, max_gap, stations).unexplained.is_empty()
 
   overlaps = find_overlaps(before.distances, after.distances, max_gap)
   if overlaps.size > 0 {
@@ -132,7 +126,7 @@ pub proof fn shift_is_not_bending(
       }
     }
 
-    fitted = bending(before, after, max_gap, stations, wants_looser)
+    fitted = bending(before, after, max_gap, stations)
     if fitted.unexplained.first() is some(miss) and fitted.smoothness is some(chosen) {
       prove every movement in movements { not movement.misses(miss.point, after.distances, chosen) }
       prove not has_point(fitted.unexplained, miss.point)

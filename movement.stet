@@ -17,8 +17,7 @@ pub data Bending {
   // The curve's change in curvature at each station, or NaN where the surveys don't both show it.
   changes: List<F64>,
   smoothness: F64?,
-  // The same changes at a tenth of the smoothness. It's empty unless there's a curve, and this was
-  // asked for.
+  // The same changes at a tenth of the smoothness. It's empty unless there's a curve.
   looser: List<F64> = [],
   // The points that each curve in turn leaves unexplained.
   unexplained: List<Miss> = [],
@@ -148,21 +147,14 @@ spec fn Movement.misses(self, point: Int, after: [F64], chosen: F64) -> Bool {
   miss > 5.0 * @errors[i] and miss > 1e-9 * spacing_at(after, point)
 }
 
-pub fn bending(
-  before: Survey,
-  after: Survey,
-  max_gap: F64,
-  stations: [F64],
-  wants_looser: Bool = false,
-) -> Bending {
+pub fn bending(before: Survey, after: Survey, max_gap: F64, stations: [F64]) -> Bending {
   proved require before.is_complete(), after.is_complete()
   proved require is_increasing(before.distances), is_increasing(after.distances)
   proved require is_increasing(stations)
 
   claim never panics except [smoothness.overflowed]
   claim result.changes.size == stations.size
-  claim result.looser.size
-    == if wants_looser and result.smoothness is not none { stations.size } else { 0 }
+  claim result.looser.size == if result.smoothness is not none { stations.size } else { 0 }
   claim every k in 0..stations.size {
     result.changes[k].is_nan()
       or (is_clear(stations[k], before.distances, max_gap)
@@ -189,7 +181,7 @@ pub fn bending(
     }
   }
 
-  claim if wants_looser and shared.size > 0 and result.smoothness is some(chosen) {
+  claim if shared.size > 0 and result.smoothness is some(chosen) {
     are_read(
       result.looser,
       stations,
@@ -225,7 +217,6 @@ pub fn bending(
           before.distances,
           after.distances,
           stations,
-          wants_looser,
         ),
       )
   } else {
@@ -246,7 +237,7 @@ pub fn bending(
   }
 
   movements = measure(before, after, max_gap, overlaps)
-  fit_curves(movements, overlaps, before.distances, after.distances, stations, wants_looser)
+  fit_curves(movements, overlaps, before.distances, after.distances, stations)
 }
 
 // This isn't given either survey's heights, so only the movements can affect it.
@@ -256,7 +247,6 @@ fn fit_curves(
   before: [F64],
   after: [F64],
   stations: [F64],
-  wants_looser: Bool,
 ) -> Bending {
   proved require 0 < overlaps.size, movements.size == overlaps.size, is_increasing(stations)
   proved require every movement in movements {
@@ -271,11 +261,7 @@ fn fit_curves(
   claim result.changes.size == stations.size
   claim result.smoothness is some(chosen)
     and are_read(result.changes, stations, overlaps, movements, chosen)
-    and if wants_looser {
-      are_read(result.looser, stations, overlaps, movements, chosen / 10.0)
-    } else {
-      result.looser.is_empty()
-    }
+    and are_read(result.looser, stations, overlaps, movements, chosen / 10.0)
 
   claim result.smoothness is some(chosen)
     and identical(result.unexplained, find_unexplained(movements, after, chosen))
@@ -288,12 +274,7 @@ fn fit_curves(
 
   chosen = smoothness.choose(parts)
   changes = read_curves(movements, overlaps, stations, chosen)
-  looser = if wants_looser {
-    read_curves(movements, overlaps, stations, chosen / loosening)
-  } else {
-    List<F64>()
-  }
-
+  looser = read_curves(movements, overlaps, stations, chosen / loosening)
   unexplained = find_unexplained(movements, after, chosen)
   Bending {
     changes,

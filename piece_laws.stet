@@ -71,7 +71,6 @@ proof fn piece_ignores_old_shape(
       other_now,
       limits.max_gap,
       stations[start..end],
-      true,
     )
   }
 }
@@ -128,7 +127,7 @@ proof fn piece_ignores_shift(
     Section { start, end } = find_nearby(stations, number, limits.piece_length)
     (then, now) = (part(before, earlier), part(after, later))
     keeps_marks(before.distances, after.distances, limits, number)
-    movement.shift_is_not_bending(then, now, shift, limits.max_gap, stations[start..end], true)
+    movement.shift_is_not_bending(then, now, shift, limits.max_gap, stations[start..end])
     prove every change in findings.find(then, now, limits, stations[start..end]).changes {
       is_zero_or_nan(change)
     }

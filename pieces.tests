@@ -3,7 +3,6 @@ import ./outcomes { Outcome, hundreds, run, shows, yearly }
 import ./pipebend
 import ./plain
 import ./samples { Sample, level, marked, misread_pair, ragged_pair, sag }
-import ./textbook
 
 const all_acceptable = "unknown 0-3, acceptable 3-897, unknown 897-900"
 
@@ -36,7 +35,7 @@ test "such sags are flagged wherever they fall, and stray flags are few" {
   expect run(before, quiet, hundreds).flagged().size <= 2
 }
 
-test "a sag that the curve half follows is borderline, but only with pieces" {
+test "a sag that the curve half follows is borderline" {
   marks = marked(1001, 3.0, level)
   (before, after) = (marks.noisy(1), marks.noisy(2).moved(at => sag(at, 399.0, 4.0, 0.048)))
   outcome = run(before, after, hundreds)
@@ -46,9 +45,11 @@ test "a sag that the curve half follows is borderline, but only with pieces" {
   expect outcome.report.unexplained.is_empty()
   expect run(before, after, yearly).outline() == "unknown 0-3, acceptable 3-2997, unknown 2997-3000"
 
-  // The same curve is within the limit there when its points are judged whole.
-  alone = run(before.between(200.0, 499.0), after.between(200.0, 499.0), yearly)
-  expect (alone.change_at(399.0) - 0.0013).abs() <= 0.00005
+  // The curve is within the limit there, and is as borderline when its points are judged whole.
+  (earlier, later) = (before.between(200.0, 499.0), after.between(200.0, 499.0))
+  fitted = movement.bending(earlier.survey(), later.survey(), yearly.max_gap, [399.0])
+  expect (fitted.changes[0] - 0.0013).abs() <= 0.00005
+  expect run(earlier, later, yearly).change_at(399.0).is_nan()
 }
 
 test "a misread rod doesn't hide a sag in another piece" {
@@ -179,12 +180,6 @@ test "a piece length of zero means no pieces" {
 
 type Model { changes: List<F64>, pieces: List<Piece>, unexplained: List<(F64, F64)> }
 
-// Returns the change at a station by the textbook's curve, or NaN if it isn't known.
-fn change_by(overlaps: [plain.Overlap], smoothness: F64, at: F64) -> F64 {
-  overlap = overlaps.first_where(it => it.start <= at <= it.end) else return F64.nan()
-  textbook.fit(overlap.movement, smoothness).curvature_at(at)
-}
-
 fn model(before: Sample, after: Sample, limits: Limits) -> Model {
   stations = run(before, after, Limits { ..limits, piece_length: 0.0 }).stations
   var changes = stations.map(_ => F64.nan()), pieces = List<Piece>(), misses = List<(F64, F64)>()
@@ -200,15 +195,7 @@ fn model(before: Sample, after: Sample, limits: Limits) -> Model {
     if earlier.distances.size >= 4 and later.distances.size >= 4 {
       outcome = run(earlier, later, Limits { ..limits, piece_length: 0.0 })
       smoothness = outcome.report.smoothness
-      overlaps = plain.overlaps(earlier, later, limits.max_gap)
-      for i, at in own {
-        change = outcome.change_at(at)
-        is_borderline = smoothness is some(chosen)
-          and 2.0 / 3.0 < change.abs() / limits.max_change <= 1.0
-          and change_by(overlaps, 0.1 * chosen, at).abs() > limits.max_change
-
-        if not is_borderline { changes[first_station + i] = change }
-      }
+      for i, at in own { changes[first_station + i] = outcome.change_at(at) }
 
       for point in outcome.report.unexplained {
         (start, end) = plain.around(after, point.distance)

@@ -188,10 +188,16 @@ test "each change is the plain model's, whatever each year's gaps, ends and mark
   (outcome, overlaps) = (run(before, after), plain.overlaps(before, after, usual.max_gap))
   var wanted = outcome.stations.map(_ => F64.nan())
   for overlap in overlaps {
-    curve =
-      textbook.fit(overlap.movement, outcome.report.smoothness else panic("an overlap is known"))
+    chosen = outcome.report.smoothness else panic("an overlap is known")
+    curve = textbook.fit(overlap.movement, chosen)
+    looser = textbook.fit(overlap.movement, 0.1 * chosen)
     for k, station in outcome.stations {
-      if overlap.start <= station <= overlap.end { wanted[k] = curve.curvature_at(station) }
+      if not overlap.start <= station <= overlap.end { continue }
+      change = curve.curvature_at(station)
+      is_borderline = 2.0 / 3.0 < change.abs() / usual.max_change <= 1.0
+        and looser.curvature_at(station).abs() > usual.max_change
+
+      if not is_borderline { wanted[k] = change }
     }
   }
 
@@ -311,8 +317,7 @@ test "nor do numbers of any size, when the years' gaps and ends differ too" (see
   piece_length = 3.0 * max_gap + [0.0, any_length(edit rng)][rng.below(2)]
   expect run(years[0], years[1], Limits { ..usual, max_gap, piece_length }).stations
     == outcome.stations
-  fitted =
-    bending(years[0].survey(), years[1].survey(), max_gap, outcome.stations, wants_looser: true)
+  fitted = bending(years[0].survey(), years[1].survey(), max_gap, outcome.stations)
   for k, looser in fitted.looser { expect looser.is_finite() == outcome.changes[k].is_finite() }
 }
 
@@ -899,7 +904,8 @@ test "whatever the noise, an even bend is seldom acceptable beside an end" {
   expect missed <= 4
 }
 
-test "a sag that's clear of the margins makes nothing more unknown" {
+test "a sag that's clear of the margins makes only its borderline shoulders unknown" {
   after = level_line(2).moved(distance => sag(distance, 60.0, 6.0, 0.108))
-  expect run(level_line(1), after, yearly).changes.count(change => change.is_nan()) == 2
+  outcome = run(level_line(1), after, yearly)
+  expect outcome.stations.filter(at => outcome.change_at(at).is_nan()) == [0.0, 51.0, 72.0, 300.0]
 }

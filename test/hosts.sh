@@ -33,9 +33,14 @@ END
 # A lower limit flags its shoulders too, and they're joined to it.
 expect 0 samples/before.txt samples/after.txt 0.001 10 0 10 <<END
       0.00 to       4.50  unknown
-      4.50 to      74.10  acceptable  largest change -7.70e-04 at 55.40
+      4.50 to      52.10  acceptable  largest change +2.60e-04 at 48.80
+     52.10 to      59.50  unknown
+     59.50 to      74.10  acceptable  largest change -7.44e-04 at 74.10
      74.10 to     125.10  FLAGGED     largest change +2.21e-03 at 99.90
-    125.10 to     195.90  acceptable  largest change -9.88e-04 at 125.10
+    125.10 to     130.30  unknown
+    130.30 to     159.60  acceptable  largest change -7.09e-04 at 130.30
+    159.60 to     164.60  unknown
+    164.60 to     195.90  acceptable  largest change -3.38e-04 at 164.60
     195.90 to     248.20  unknown
     248.20 to     292.30  acceptable  largest change -6.65e-04 at 277.00
     292.30 to     299.60  unknown
@@ -140,8 +145,8 @@ noisy 2 | head -n 101 | awk '{
 
 for no_joining in '' 0; do
   expect 0 dist/earlier.txt dist/later.txt 0.0015 10 0 $no_joining <<END
-      0.00 to       3.00  unknown
-      3.00 to      48.00  acceptable  largest change -1.28e-03 at 48.00
+      0.00 to       9.00  unknown
+      9.00 to      48.00  acceptable  largest change -1.28e-03 at 48.00
      48.00 to      54.00  FLAGGED     largest change -1.65e-03 at 51.00
      54.00 to      57.00  acceptable  largest change +1.36e-03 at 57.00
      57.00 to      66.00  FLAGGED     largest change +3.19e-03 at 60.00
@@ -149,26 +154,38 @@ for no_joining in '' 0; do
      69.00 to      75.00  FLAGGED     largest change -1.60e-03 at 72.00
      75.00 to     114.00  acceptable  largest change -1.23e-03 at 108.00
     114.00 to     123.00  FLAGGED     largest change +3.24e-03 at 120.00
-    123.00 to     297.00  acceptable  largest change -1.11e-03 at 132.00
+    123.00 to     126.00  acceptable  largest change +7.93e-04 at 123.00
+    126.00 to     132.00  unknown
+    132.00 to     276.00  acceptable  largest change -1.11e-03 at 132.00
+    276.00 to     282.00  unknown
+    282.00 to     297.00  acceptable  largest change +5.57e-04 at 282.00
     297.00 to     300.00  unknown
 END
 done
 
 expect 0 dist/earlier.txt dist/later.txt 0.0015 10 0 3 <<END
-      0.00 to       3.00  unknown
-      3.00 to      48.00  acceptable  largest change -1.28e-03 at 48.00
+      0.00 to       9.00  unknown
+      9.00 to      48.00  acceptable  largest change -1.28e-03 at 48.00
      48.00 to      75.00  FLAGGED     largest change +3.19e-03 at 60.00
      75.00 to     114.00  acceptable  largest change -1.23e-03 at 108.00
     114.00 to     123.00  FLAGGED     largest change +3.24e-03 at 120.00
-    123.00 to     297.00  acceptable  largest change -1.11e-03 at 132.00
+    123.00 to     126.00  acceptable  largest change +7.93e-04 at 123.00
+    126.00 to     132.00  unknown
+    132.00 to     276.00  acceptable  largest change -1.11e-03 at 132.00
+    276.00 to     282.00  unknown
+    282.00 to     297.00  acceptable  largest change +5.57e-04 at 282.00
     297.00 to     300.00  unknown
 END
 
 expect 0 dist/earlier.txt dist/later.txt 0.0015 10 0 39 <<END
-      0.00 to       3.00  unknown
-      3.00 to      48.00  acceptable  largest change -1.28e-03 at 48.00
+      0.00 to       9.00  unknown
+      9.00 to      48.00  acceptable  largest change -1.28e-03 at 48.00
      48.00 to     123.00  FLAGGED     largest change +3.24e-03 at 120.00
-    123.00 to     297.00  acceptable  largest change -1.11e-03 at 132.00
+    123.00 to     126.00  acceptable  largest change +7.93e-04 at 123.00
+    126.00 to     132.00  unknown
+    132.00 to     276.00  acceptable  largest change -1.11e-03 at 132.00
+    276.00 to     282.00  unknown
+    282.00 to     297.00  acceptable  largest change +5.57e-04 at 282.00
     297.00 to     300.00  unknown
 END
 
