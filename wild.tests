@@ -1,5 +1,6 @@
+import random
 import ./outcomes { hundreds, run, yearly }
-import ./samples { Sample, marked, sag }
+import ./samples { Sample, hills, level, marked, sag }
 
 // A hill far above the datum, so that a height that's entered as 0 is wild.
 fn hill(distance: F64) -> F64 { 400.0 + 10.0 * (distance / 100.0).sin() }
@@ -12,4 +13,45 @@ test "a wild later height doesn't drag the curve through the bottom of a sag unn
   outcome = run(line.noisy(1), after.lowered(210.0, 100.0), limits)
   expect not outcome.accepts(160.0)
   expect not outcome.accepts(210.0) and outcome.listed().has(210.0)
+}
+
+// Draws a line, and a sag on it that's at least 0.3 deep and twice the limit. Returns both years'
+// surveys, the sag's center, and a mark that's well away from it. The later marks are farther along
+// by a share of the spacing.
+fn drawn(slip: F64, edit rng: random.Rng) -> (Sample, Sample, F64, Size) {
+  (spacing, terrain) = (1.0 + 4.0 * rng.float().powi(2), rng.below(3))
+  size = (200.0 / spacing).to_int() else panic("the spacing is from 1 to 5")
+  years = [0.0, slip * spacing].map(along => {
+    marked(size, spacing, level)
+      .rechained(_ => along)
+      .exactly(at => [level(at), hill(at), hills(at)][terrain])
+      .leveled(edit rng)
+  })
+
+  (center, depth) = (20.0 + 150.0 * rng.float(), 0.3 + rng.float().powi(4))
+  width = (1.0 - 0.8 * rng.float().powi(4)) * (depth / 0.003).sqrt()
+  far = List.filled_by(size, i => i).filter(i => (F64(i) * spacing - center).abs() > 20.0)
+  mark = [far[0], far[far.size - 1], far[rng.below(far.size)]][min(rng.below(8), 2)]
+  (years[0], years[1].moved(at => sag(at, center, width, depth)), center, mark)
+}
+
+// The harm takes a misreading of just the right size, so these go up by half from 0.05 to over 500.
+// The last two are of any size.
+fn misreadings(edit rng: random.Rng) -> List<F64> {
+  least = 0.05 + 0.025 * rng.float()
+  sizes = List.filled_by(24, n => least * F64(1.5).powi(n))
+    + List.filled_by(2, _ => F64(10).pow(20.0 * rng.float()))
+
+  sizes + sizes.map(size => -size)
+}
+
+test "one wild height of any size, in either year, never makes a deep sag acceptable" (seed: Int) {
+  var rng = random.new(seed)
+  (before, after, center, mark) = drawn(0.0, edit rng)
+  (year, limits) = (rng.below(2), [yearly, hundreds][rng.below(2)])
+  for misreading in misreadings(edit rng) {
+    var years = [copy before, copy after]
+    years[year].heights[mark] += misreading
+    expect not run(years[0], years[1], limits).accepts(center)
+  }
 }
