@@ -19,6 +19,7 @@ These hold with or without pieces, wherever the boundaries fall, and at any join
 12. Whatever is flagged without joining is flagged with it, and joining makes nothing acceptable.
 13. A joined stretch starts where a flag started, and ends where a flag ended.
 14. Flags aren't joined across a gap in either survey, whatever the joining distance.
+15. With errors of 3 mm, one wild height elsewhere, of any size and in either year, never makes the bottom of a sag acceptable that's at least 300 mm deep and twice the limit.
 
 ## Other rules
 - Curvature is the second derivative of height, which no tilt changes. On a slope of 10%, that's 1.5% more than the pipe's true curvature.
@@ -34,6 +35,7 @@ These hold with or without pieces, wherever the boundaries fall, and at any join
 - A point or station is in piece k if its distance over the piece length, as a double, rounds down to k. Each station takes its change from its own piece's comparison, which is of just the points of that piece and the one on each side. Its cut ends count as ends, and have margins. If either year has fewer than four points there, the piece's changes are unknown, and it has no smoothness.
 - With pieces, a point is unexplained if the comparison of any piece with a station in its surroundings finds it so. The surroundings are those of the whole later survey, so they reach across boundaries.
 - Whether a change is borderline goes by its size and that of the looser curve's, whatever their signs.
+- A point's kink is its distance from the straight line between its neighbors, and an end takes that of the point next to it. It's wild if that's more than ten times the largest error of those three points, plus five times the largest kink among its four nearest neighbors in the section once it's left out. A wild point is given its kink for an error, and is put on that line unless it's an end. Two in a row bear each other out, and aren't wild.
 - A joining distance has to be finite and not negative, and is checked after the piece length and before the arrays' room. Zero, of either sign, joins nothing.
 - Two flags are joined if the later one's start minus the earlier one's end, as a double, is at most the joining distance, and neither survey has a gap between them. Joins chain, and take in whatever is between, whether it was acceptable or unknown.
 - An unexplained point is listed once. If several curves make it so, its miss is the one that's largest in size, or on a tie that of the curve that's earlier along the line.

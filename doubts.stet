@@ -33,7 +33,7 @@ spec fn is_in_flagged(
 }
 
 // Whether a station is in an unexplained point's surroundings, or in a margin that has a flag.
-pub spec fn is_doubtful(
+spec fn is_doubtful(
   station: F64,
   bending: Bending,
   stations: [F64],
@@ -45,10 +45,31 @@ pub spec fn is_doubtful(
 }
 
 // Whether a change is near the limit, and a looser curve puts it above.
-pub spec fn is_borderline(k: Int, bending: Bending, limit: F64) -> Bool {
+spec fn is_borderline(k: Int, bending: Bending, limit: F64) -> Bool {
   0 <= k < min(bending.changes.size, bending.looser.size)
     and bending.changes[k].abs() > 2.0 * limit / 3.0
     and bending.looser[k].abs() > limit
+}
+
+// Whether a station would be well above the limit, or doubtful, if it weren't for the wild rises.
+spec fn is_disputed(k: Int, bending: Bending, stations: [F64], later: [F64], limit: F64) -> Bool {
+  bending.tamed is some(tamed)
+    and 0 <= k < min(stations.size, tamed.changes.size)
+    and (tamed.changes[k].abs() > 4.0 * limit / 3.0
+      or is_doubtful(stations[k], tamed, stations, later, limit))
+}
+
+pub spec fn is_in_doubt(
+  k: Int,
+  bending: Bending,
+  stations: [F64],
+  later: [F64],
+  limit: F64,
+) -> Bool {
+  0 <= k < stations.size
+    and (is_borderline(k, bending, limit)
+      or is_doubtful(stations[k], bending, stations, later, limit)
+      or is_disputed(k, bending, stations, later, limit))
 }
 
 pub spec fn withheld_if(has_doubt: Bool, change: F64, limit: F64) -> F64 {
@@ -57,20 +78,21 @@ pub spec fn withheld_if(has_doubt: Bool, change: F64, limit: F64) -> F64 {
 
 // Returns the changes to report. `later` has the later survey's distances.
 pub fn withhold(bending: Bending, stations: [F64], later: [F64], limit: F64) -> List<F64> {
-  proved require bending.changes.size == stations.size, is_increasing(stations)
+  proved require bending.suits(stations, later), is_increasing(stations)
   proved require bending.looser.size <= stations.size
-  proved require every miss in bending.unexplained { miss.point < later.size }
+  proved require if bending.tamed is some(tamed) { tamed.suits(stations, later) }
 
   claim never panics
   claim result.size == stations.size
   claim every k, change in bending.changes {
-    has_doubt =
-      is_borderline(k, bending, limit) or is_doubtful(stations[k], bending, stations, later, limit)
+    has_doubt = is_in_doubt(k, bending, stations, later, limit)
     identical(result[k], withheld_if(has_doubt, change, limit))
   }
 
-  // So nothing is withheld from a shift, which has no flag and no unexplained point (laws.stet).
+  // So nothing is withheld from a shift, which has no flag, unexplained point or wild rise
+  // (laws.stet).
   claim if bending.unexplained.is_empty()
+      and bending.tamed is none
       and not bending.changes.any(change => change.abs() > limit)
       and not bending.looser.any(change => change.abs() > limit) {
     identical(result, bending.changes)
@@ -83,14 +105,47 @@ pub fn withhold(bending: Bending, stations: [F64], later: [F64], limit: F64) -> 
     if 2.0 * limit / 3.0 < changes[k].abs() <= limit < looser.abs() { changes[k] = F64.nan() }
   }
 
+  withhold_doubtful(edit changes, bending, stations, later, limit)
+
+  // A wild rise can drag the curve right through the bottom of a sag, so that it misses no point
+  // there. A change that's only just above the limit without it is left, as that's often noise.
+  if bending.tamed is some(tamed) {
+    for k, change in tamed.changes {
+      if change.abs() > 4.0 * limit / 3.0 and not changes[k].abs() > limit {
+        changes[k] = F64.nan()
+      }
+    }
+
+    withhold_doubtful(edit changes, tamed, stations, later, limit)
+  }
+
+  changes
+}
+
+// Makes each change that's doubtful by a bending's curves unknown, unless it's above the limit.
+fn withhold_doubtful(
+  edit changes: [F64],
+  bending: Bending,
+  stations: [F64],
+  later: [F64],
+  limit: F64,
+) {
+  proved require bending.suits(stations, later), is_increasing(stations)
+  proved require changes.size == stations.size
+
+  claim never panics
+  claim every k, change in old changes {
+    has_doubt = is_doubtful(stations[k], bending, stations, later, limit)
+    identical(changes[k], withheld_if(has_doubt, change, limit))
+  }
+
   withhold_around(edit changes, bending.unexplained, stations, later, limit)
 
   // A flag in a margin may be part of a bend that runs right to the end, where the curve is
   // straight.
   for n, margin in bending.margins {
-    invariant every k, change in bending.changes {
-      has_doubt = is_borderline(k, bending, limit)
-        or is_beside(stations[k], bending.unexplained, later)
+    invariant every k, change in old changes {
+      has_doubt = is_beside(stations[k], bending.unexplained, later)
         or is_in_flagged(stations[k], bending.margins[..n], stations, bending.changes, limit)
 
       identical(changes[k], withheld_if(has_doubt, change, limit))
@@ -100,8 +155,6 @@ pub fn withhold(bending: Bending, stations: [F64], later: [F64], limit: F64) -> 
     is_flagged = bending.changes[first..past].any(change => change.abs() > limit)
     if is_flagged { keep_only_flags(edit changes[first..past], limit) }
   }
-
-  changes
 }
 
 // Returns the ends of a later point's surroundings.

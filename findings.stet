@@ -1,6 +1,6 @@
 // Compares two surveys with one smoothness. That's done for the whole line, or for each piece.
 
-import ./doubts { is_beside, is_borderline, is_doubtful, withheld_if }
+import ./doubts { is_beside, is_in_doubt, withheld_if }
 import ./limits { Limits }
 import ./movement { Miss, bending }
 import ./rules { are_clear }
@@ -34,16 +34,15 @@ pub fn find(before: Survey, after: Survey, limits: Limits, stations: [F64]) -> F
   claim are_clear(result.changes, stations, before.distances, after.distances, limits.max_gap)
   claim result.is_wary(stations, after.distances, limits.max_change)
 
-  // The changes are those of `bending`, whose claims say where it has one. But one that's doubtful
-  // or borderline is unknown unless it's above the limit.
+  // The changes are those of `bending`, whose claims say where it has one. But one that's in doubt
+  // is unknown unless it's above the limit.
   spec curves = bending(before, after, limits.max_gap, stations)
 
   claim bending(before, after, limits.max_gap, stations) returns _
   claim identical(result.smoothness, curves.smoothness)
     and identical(result.misses, curves.unexplained)
   claim every k, change in curves.changes {
-    has_doubt = is_borderline(k, curves, limits.max_change)
-      or is_doubtful(stations[k], curves, stations, after.distances, limits.max_change)
+    has_doubt = is_in_doubt(k, curves, stations, after.distances, limits.max_change)
 
     identical(result.changes[k], withheld_if(has_doubt, change, limits.max_change))
   }

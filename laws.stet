@@ -109,6 +109,7 @@ pub proof fn shift_is_not_bending(
   claim every change in bending(before, after, max_gap, stations).looser { is_zero_or_nan(change) }
 
   claim bending(before, after, max_gap, stations).unexplained.is_empty()
+  claim bending(before, after, max_gap, stations).tamed is none
 
   overlaps = find_overlaps(before.distances, after.distances, max_gap)
   if overlaps.size > 0 {

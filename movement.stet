@@ -12,6 +12,7 @@ import ./smoothness
 import ./spline { Spline, is_zero_or_nan }
 import ./stations { is_increasing, locate, merge, spacing_at }
 import ./survey { Survey, max_length, min_points }
+import ./wild { has_wild_height, tame }
 
 pub data Bending {
   // The curve's change in curvature at each station, or NaN where the surveys don't both show it.
@@ -23,6 +24,13 @@ pub data Bending {
   unexplained: List<Miss> = [],
   // The two margins of each overlap.
   margins: List<Margin> = [],
+  // If any rise is wild, what's found once those are tamed, with a smoothness of its own.
+  tamed: Box<Bending>? = none,
+}
+
+// Whether it has a change for each station, and only misses points of the later survey.
+pub spec fn Bending.suits(self, stations: [F64], later: [F64]) -> Bool {
+  @changes.size == stations.size and every miss in @unexplained { miss.point < later.size }
 }
 
 // A point's index in the later survey, and its rise minus a curve's.
@@ -51,6 +59,14 @@ type Movement { first: Size, distances: [F64], rises: List<F64>, errors: List<F6
 
 fn Movement.survey(self) -> Survey {
   Survey { distances: @distances, heights: @rises, errors: @errors }
+}
+
+fn Movement.tamed(self) -> Movement {
+  claim never panics
+  claim result.first == @first and identical(result.distances, @distances)
+
+  tamed = tame(@survey())
+  Movement { first: @first, distances: @distances, rises: tamed.heights, errors: tamed.errors }
 }
 
 // Returns the points that have a say in the smoothness. An old bend may lie unseen past the ends of
@@ -206,12 +222,14 @@ pub fn bending(before: Survey, after: Survey, max_gap: F64, stations: [F64]) -> 
     are_margins(result.margins, shared, measure(before, after, max_gap, shared), chosen)
   }
 
+  claim if result.tamed is some(tamed) { tamed.suits(stations, after.distances) }
+
   // The heights only reach the answer by way of the movements.
   claim if shared.size > 0 {
     measure(before, after, max_gap, shared) returns _
       and identical(
         result,
-        fit_curves(
+        fit_both_ways(
           measure(before, after, max_gap, shared),
           shared,
           before.distances,
@@ -237,10 +255,48 @@ pub fn bending(before: Survey, after: Survey, max_gap: F64, stations: [F64]) -> 
   }
 
   movements = measure(before, after, max_gap, overlaps)
-  fit_curves(movements, overlaps, before.distances, after.distances, stations)
+  fit_both_ways(movements, overlaps, before.distances, after.distances, stations)
 }
 
-// This isn't given either survey's heights, so only the movements can affect it.
+spec fn can_fit(movements: [Movement], overlaps: [Overlap], before: [F64], after: [F64]) -> Bool {
+  0 < overlaps.size
+    and movements.size == overlaps.size
+    and (every movement in movements { movement.first + movement.distances.size <= after.size })
+    and every overlap in overlaps {
+      overlap.earlier.start < overlap.earlier.end <= before.size and overlap.start <= overlap.end
+    }
+}
+
+// Fits the movements as they are, and again with any wild rises tamed. This isn't given either
+// survey's heights, so only the movements can affect it.
+fn fit_both_ways(
+  movements: [Movement],
+  overlaps: [Overlap],
+  before: [F64],
+  after: [F64],
+  stations: [F64],
+) -> Bending {
+  proved require can_fit(movements, overlaps, before, after), is_increasing(stations)
+
+  claim never panics except [smoothness.overflowed]
+  claim fit_curves(movements, overlaps, before, after, stations) returns _
+    and identical(result, Bending {
+      ..fit_curves(movements, overlaps, before, after, stations),
+      tamed: result.tamed,
+    })
+
+  claim (result.tamed is not none) == movements.any(it => has_wild_height(it.survey()))
+  claim if result.tamed is some(tamed) { tamed.suits(stations, after) }
+
+  var fitted = fit_curves(movements, overlaps, before, after, stations)
+  if movements.any(it => has_wild_height(it.survey())) {
+    tamed = movements.map(it => it.tamed())
+    fitted.tamed = Box.of(fit_curves(tamed, overlaps, before, after, stations))
+  }
+
+  fitted
+}
+
 fn fit_curves(
   movements: [Movement],
   overlaps: [Overlap],
@@ -248,17 +304,10 @@ fn fit_curves(
   after: [F64],
   stations: [F64],
 ) -> Bending {
-  proved require 0 < overlaps.size, movements.size == overlaps.size, is_increasing(stations)
-  proved require every movement in movements {
-    movement.first + movement.distances.size <= after.size
-  }
-
-  proved require every overlap in overlaps {
-    overlap.earlier.start < overlap.earlier.end <= before.size and overlap.start <= overlap.end
-  }
+  proved require can_fit(movements, overlaps, before, after), is_increasing(stations)
 
   claim never panics except [smoothness.overflowed]
-  claim result.changes.size == stations.size
+  claim result.suits(stations, after) and result.tamed is none
   claim result.smoothness is some(chosen)
     and are_read(result.changes, stations, overlaps, movements, chosen)
     and are_read(result.looser, stations, overlaps, movements, chosen / 10.0)

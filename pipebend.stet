@@ -1,6 +1,6 @@
 // Finds where a pipe has bent between two elevation surveys.
 
-import ./doubts { is_borderline, is_doubtful, withheld_if }
+import ./doubts { is_in_doubt, withheld_if }
 import ./findings
 import ./joining { joins_just_near_flags, only_extends_flags }
 import ./limits { Limits }
@@ -103,13 +103,12 @@ export fn compare(
   claim if succeeds { divides(result.stretches, stations[..result.station_count]) }
 
   // Without pieces, the changes are those of `bending`, whose claims say where it has one. But one
-  // that's doubtful or borderline is unknown unless it's above the limit.
+  // that's in doubt is unknown unless it's above the limit.
   claim if succeeds and limits.piece_length == 0.0 {
     filled = stations[..result.station_count]
     fitted = bending(before, after, limits.max_gap, filled)
     identical(result.smoothness, fitted.smoothness) and every k, change in fitted.changes {
-      has_doubt = is_borderline(k, fitted, limits.max_change)
-        or is_doubtful(filled[k], fitted, filled, after.distances, limits.max_change)
+      has_doubt = is_in_doubt(k, fitted, filled, after.distances, limits.max_change)
 
       identical(changes[k], withheld_if(has_doubt, change, limits.max_change))
     }

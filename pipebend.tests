@@ -186,32 +186,8 @@ test "each change is the plain model's, whatever each year's gaps, ends and mark
   slip = each(0.0, 0.25)
   after = exact.rechained(distance => slip * distance.sin())
   (outcome, overlaps) = (run(before, after), plain.overlaps(before, after, usual.max_gap))
-  var wanted = outcome.stations.map(_ => F64.nan())
-  for overlap in overlaps {
-    chosen = outcome.report.smoothness else panic("an overlap is known")
-    curve = textbook.fit(overlap.movement, chosen)
-    looser = textbook.fit(overlap.movement, 0.1 * chosen)
-    for k, station in outcome.stations {
-      if not overlap.start <= station <= overlap.end { continue }
-      change = curve.curvature_at(station)
-      is_borderline = 2.0 / 3.0 < change.abs() / usual.max_change <= 1.0
-        and looser.curvature_at(station).abs() > usual.max_change
-
-      if not is_borderline { wanted[k] = change }
-    }
-  }
-
-  for overlap in overlaps {
-    chosen = outcome.report.smoothness else panic("an overlap is known")
-    flags = outcome.stations.filter(station => outcome.change_at(station).abs() > usual.max_change)
-    margins = overlap.margins(chosen).filter(((start, end)) => flags.any(at => start <= at <= end))
-    for (start, end) in overlap.surroundings(after, chosen) + margins {
-      for k, station in outcome.stations {
-        if start <= station <= end and wanted[k].abs() <= usual.max_change { wanted[k] = F64.nan() }
-      }
-    }
-  }
-
+  chosen = outcome.report.smoothness else panic("the surveys share four marks")
+  wanted = plain.changes(overlaps, chosen, after, outcome.stations, usual.max_change)
   for k, change in outcome.changes {
     expect if wanted[k].is_nan() { change.is_nan() } else { (change - wanted[k]).abs() <= 1e-10 }
   }

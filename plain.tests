@@ -26,6 +26,37 @@ fn is_one_mark(earlier: Sample, then: F64, later: Sample, now: F64) -> Bool {
     and later.distances.all(other => other == now or (other - now).abs() >= reach)
 }
 
+// Returns how far the middle one of three points in a row is from the line through the other two.
+fn kink(sample: Sample, middle: Size) -> F64 {
+  (x, h) = (sample.distances[middle - 1..], sample.heights[middle - 1..])
+  (h[1] - (h[0] * (x[2] - x[1]) + h[2] * (x[1] - x[0])) / (x[2] - x[0])).abs()
+}
+
+// Returns the points with each wild one given its kink for an error, and put on its neighbors'
+// line.
+fn tamed(sample: Sample) -> Sample {
+  (x, h) = (sample.distances, sample.heights)
+  var found = copy sample
+  for i, at in x {
+    middle = i.clamp(1, x.size - 2)
+    first = min(max(i - 2, 0), max(x.size - 5, 0))
+    others = sample.between(x[first], x[min(first + 4, x.size - 1)]).only(other => other != at)
+    theirs = max(kink(others, 1), kink(others, others.distances.size - 2))
+    own = kink(sample, middle)
+    if sample.errors[middle - 1..=middle + 1].any(it => own <= 10.0 * it + 5.0 * theirs) {
+      continue
+    }
+
+    found.errors[i] = own
+    if i == middle {
+      found.heights[i] =
+        (h[i - 1] * (x[i + 1] - at) + h[i + 1] * (at - x[i - 1])) / (x[i + 1] - x[i - 1])
+    }
+  }
+
+  found
+}
+
 // Returns the earlier height at one of the later distances, and its error.
 fn reading(earlier: Sample, chosen: F64, later: Sample, at: F64) -> (F64, F64) {
   x = earlier.distances
@@ -118,7 +149,7 @@ pub fn listed(after: Sample, misses: [(F64, F64)]) -> List<(F64, F64)> {
 }
 
 // Returns the ends of an overlap's two margins, where its curve would understate an even bend.
-pub fn Overlap.margins(self, chosen: F64) -> List<(F64, F64)> {
+fn Overlap.margins(self, chosen: F64) -> List<(F64, F64)> {
   curve = textbook.fit(@movement.exactly(at => at * at), chosen)
   var first = @end, last = @start
   for i, at in curve.distances {
@@ -126,4 +157,65 @@ pub fn Overlap.margins(self, chosen: F64) -> List<(F64, F64)> {
   }
 
   [(@start, first), (last, @end)]
+}
+
+// Returns the curves' change at each station, or NaN where there's no overlap.
+fn curvatures(overlaps: [Overlap], chosen: F64, stations: [F64]) -> List<F64> {
+  curves = overlaps.map(overlap => textbook.fit(overlap.movement, chosen))
+  stations.map(at => {
+    n = overlaps.find_where(overlap => overlap.start <= at <= overlap.end) else return F64.nan()
+    curves[n].curvature_at(at)
+  })
+}
+
+// Returns the ends of each unexplained point's surroundings, and of each margin that has a flag.
+fn doubts(
+  overlaps: [Overlap],
+  chosen: F64,
+  after: Sample,
+  stations: [F64],
+  limit: F64,
+) -> List<(F64, F64)> {
+  var flags = List<F64>()
+  for k, change in curvatures(overlaps, chosen, stations) {
+    if change.abs() > limit { flags.push(stations[k]) }
+  }
+
+  overlaps.flat_map(overlap => {
+    margins = overlap.margins(chosen).filter(((start, end)) => flags.any(at => start <= at <= end))
+    overlap.surroundings(after, chosen) + margins
+  })
+}
+
+fn Overlap.with_tamed_rises(self) -> Overlap {
+  movement = tamed(@movement)
+  Overlap { ..self, movement, voters: movement.only(at => @voters.distances.has(at)) }
+}
+
+// Returns the change to report at each station.
+pub fn changes(
+  overlaps: [Overlap],
+  chosen: F64,
+  after: Sample,
+  stations: [F64],
+  limit: F64,
+) -> List<F64> {
+  // Without a wild rise, the second fit is just the first again.
+  second = overlaps.map(overlap => overlap.with_tamed_rises())
+  rechosen = smoothness.choose(second.map(overlap => overlap.voters.survey()))
+  doubted = doubts(overlaps, chosen, after, stations, limit)
+    + doubts(second, rechosen, after, stations, limit)
+  looser = curvatures(overlaps, 0.1 * chosen, stations)
+  refitted = curvatures(second, rechosen, stations)
+  var found = curvatures(overlaps, chosen, stations)
+  for k, at in stations {
+    share = found[k].abs() / limit
+    has_doubt = doubted.any(((start, end)) => start <= at <= end)
+      or (share > 2.0 / 3.0 and looser[k].abs() > limit)
+      or refitted[k].abs() / limit > 4.0 / 3.0
+
+    if has_doubt and share <= 1.0 { found[k] = F64.nan() }
+  }
+
+  found
 }

@@ -55,3 +55,21 @@ test "one wild height of any size, in either year, never makes a deep sag accept
     expect not run(years[0], years[1], limits).accepts(center)
   }
 }
+
+fn Sample.wild_marks(self) -> List<F64> {
+  errors = tame(@survey()).errors
+  List.filled_by(errors.size, i => i).filter(i => errors[i] != @errors[i]).map(i => @distances[i])
+}
+
+test "a lone height is wild wherever it is, and its neighbors aren't" {
+  (mark, drop) = (3.0 * F64(each(0..13)), each(0.3, -400.0, 1e20))
+  expect marked(13, 3.0, hill).noisy(1).lowered(mark, drop).wild_marks() == [mark]
+}
+
+test "a bend, a step and a benchmark aren't wild" {
+  var line = marked(13, 3.0, hill).noisy(1)
+  expect line.moved(distance => max(distance - 18.0, 0.0)).wild_marks().is_empty()
+  expect line.moved(distance => if distance > 18.0 { 3.0 } else { 0.0 }).wild_marks().is_empty()
+  line.errors[each(0..13)] = 1e-9
+  expect line.wild_marks().is_empty()
+}
