@@ -15,6 +15,24 @@ test "a wild later height doesn't drag the curve through the bottom of a sag unn
   expect not outcome.accepts(210.0) and outcome.listed().has(210.0)
 }
 
+test "a wild earlier height doesn't hide a distant sag when the years' distances differ" {
+  (line, limits, slip) = (marked(101, 3.0, hill), each(yearly, hundreds), each(0.02, 1.5))
+  (before, unmoved) = (line.noisy(1), line.rechained(_ => slip).exactly(hill).noisy(2))
+  quiet = run(before, unmoved, limits)
+  expect quiet.outline().contains(", acceptable {3.0 + slip}-297,") and quiet.listed().is_empty()
+
+  after = unmoved.moved(distance => sag(distance, 90.0, 6.0, 0.108))
+  expect run(before, after, limits).verdicts_between(90.0, 90.0) == [:flagged]
+
+  var misread = copy before
+  misread.heights[156 / 3] = 0.0
+  expect not run(misread, after, limits).accepts(90.0)
+
+  // Nor do two.
+  misread.heights[180 / 3] = 0.0
+  expect not run(misread, after, limits).accepts(90.0)
+}
+
 // Draws a line, and a sag on it that's at least 0.3 deep and twice the limit. Returns both years'
 // surveys, the sag's center, and a mark that's well away from it. The later marks are farther along
 // by a share of the spacing.
