@@ -34,11 +34,12 @@ test "a wild earlier height doesn't hide a distant sag when the years' distances
 }
 
 // Draws a line, and a sag on it that's at least 0.3 deep and twice the limit. Returns both years'
-// surveys, the sag's center, and a mark that's well away from it. The later marks are farther along
-// by a share of the spacing.
-fn drawn(slip: F64, edit rng: random.Rng) -> (Sample, Sample, F64, Size) {
+// surveys, the sag's center, and a mark that's well away from it. The later marks are the same, or
+// up to half a spacing farther along.
+fn drawn(edit rng: random.Rng) -> (Sample, Sample, F64, Size) {
   (spacing, terrain) = (1.0 + 4.0 * rng.float().powi(2), rng.below(3))
   size = (200.0 / spacing).to_int() else panic("the spacing is from 1 to 5")
+  slip = [0.0, 1e-9, 0.1 * rng.float(), 0.5 * rng.float()][rng.below(4)]
   years = [0.0, slip * spacing].map(along => {
     marked(size, spacing, level)
       .rechained(_ => along)
@@ -65,7 +66,7 @@ fn misreadings(edit rng: random.Rng) -> List<F64> {
 
 test "one wild height of any size, in either year, never makes a deep sag acceptable" (seed: Int) {
   var rng = random.new(seed)
-  (before, after, center, mark) = drawn(0.0, edit rng)
+  (before, after, center, mark) = drawn(edit rng)
   (year, limits) = (rng.below(2), [yearly, hundreds][rng.below(2)])
   for misreading in misreadings(edit rng) {
     var years = [copy before, copy after]
