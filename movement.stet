@@ -432,7 +432,7 @@ fn measure(before: Survey, after: Survey, max_gap: F64, overlaps: [Overlap]) -> 
 
   // The earlier curve is only read at distances that it lacks, so without any it needs no search.
   has_new_distances = merge(before.distances, after.distances).size > before.size()
-  chosen = if has_new_distances { smoothness.choose(parts) } else { 1.0 }
+  chosen = if has_new_distances { choose_when_tamed(parts) } else { 1.0 }
   var movements = List<Movement>(), section = overlaps[0].earlier
   var earlier = spline.fit(part(before, section), chosen)
   for n, overlap in overlaps {
@@ -450,6 +450,17 @@ fn measure(before: Survey, after: Survey, max_gap: F64, overlaps: [Overlap]) -> 
   }
 
   movements
+}
+
+// A wild height would choose a curve too stiff to predict any point, and so discredit every
+// reading.
+fn choose_when_tamed(parts: [Survey]) -> F64 {
+  proved require not parts.is_empty(), every survey in parts { survey.is_complete() }
+
+  claim never panics except [smoothness.overflowed]
+
+  tamed = parts.map(tame)
+  smoothness.choose(List.filled_by(tamed.size, n => tamed[n].survey()))
 }
 
 // Returns the later points that span an overlap, and one more at each end, where the curve will be

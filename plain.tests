@@ -69,10 +69,12 @@ fn reading(earlier: Sample, chosen: F64, later: Sample, at: F64) -> (F64, F64) {
   if behind < 0.0 { stated = earlier.errors[left] }
   if ahead < 0.0 { stated = earlier.errors[right] }
 
-  miss =
-    max(textbook.miss(earlier, chosen, left).abs(), textbook.miss(earlier, chosen, right).abs())
+  tame = tamed(earlier)
+  misses =
+    [left, right].map(i => textbook.miss(tame, chosen, i) + earlier.heights[i] - tame.heights[i])
+  miss = max(misses[0].abs(), misses[1].abs())
   doubt = miss * min(span, min(behind.abs(), ahead.abs())) / span
-  curve = textbook.fit(earlier, chosen)
+  curve = textbook.fit(tame, chosen)
   height = if x.find_where(mark => is_one_mark(earlier, mark, later, at)) is some(mark) {
     earlier.heights[mark] + curve.height_at(at) - curve.height_at(x[mark])
   } else {
@@ -109,7 +111,8 @@ fn overlap(earlier: Sample, later: Sample, chosen: F64) -> Overlap? {
 pub fn overlaps(before: Sample, after: Sample, max_gap: F64) -> List<Overlap> {
   sections = runs(before, max_gap)
   if sections.is_empty() { return [] }
-  chosen = smoothness.choose(sections.map(section => section.survey()))
+  tame = sections.map(tamed)
+  chosen = smoothness.choose(tame.map(section => section.survey()))
   sections.flat_map(
     earlier => runs(after, max_gap).filter_map(later => overlap(earlier, later, chosen))
   )

@@ -12,6 +12,7 @@
 
 import ./stations { is_increasing, locate, spacing_at }
 import ./survey { Survey, min_points }
+import ./wild { tame }
 
 // What's left of some points' equations once they've been eliminated, as seen from one point. If
 // the curve passes that point at an offset y above its measured height, with a slope s, they cost
@@ -188,17 +189,25 @@ pub type Spline { pub readonly survey: Survey, knots: List<Knot> }
 
 pub data Reading { height: F64, error: F64 }
 
+// The curve is that of the tamed survey, so a wild height doesn't drag it. It still misses that
+// height, which makes only the readings next to it count for less.
 pub fn fit(survey: Survey, smoothness: F64) -> Spline {
   proved require survey.is_complete()
 
   claim never panics
   claim identical(result.survey, survey)
 
+  tamed = tame(survey)
   var knots = List.filled(survey.size(), Knot {})
-  eliminate(survey, smoothness, (i, before, after) => {
+  eliminate(tamed.survey(), smoothness, (i, before, after) => {
     others = before.plus(after)
-    curve = others.plus(Trend { weight: survey.weight(i) })
-    knots[i] = Knot { offset: curve.offset(), slope: curve.slope, miss: others.offset() }
+    curve = others.plus(Trend { weight: tamed.survey().weight(i) })
+    moved = tamed.heights[i] - survey.heights[i]
+    knots[i] = Knot {
+      offset: moved + curve.offset(),
+      slope: curve.slope,
+      miss: moved + others.offset(),
+    }
   })
 
   Spline { survey, knots }
