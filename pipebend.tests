@@ -619,6 +619,25 @@ test "a shift or a tilt shows no bending, however the distances were rounded" (
   expect outcome.changes.all(change => change.is_nan() or change.abs() < 1e-10)
 }
 
+test "an old bend at a gap or an end shows nothing when the distances were converted from feet" {
+  marks = marked(101, 1.0, i => 0.3048 * max(i - 43.0, 0.0))
+  (resumed, wanted) = each(
+    (
+      49.0,
+      "unknown 3.048, acceptable 128.016, unknown 152.400, acceptable 301.752, unknown 304.800",
+    ),
+    (101.0, "unknown 3.048, acceptable 128.016, unknown 304.800"),
+  )
+
+  var before = marks.without(43.0, resumed), after = marks.moved(_ => 0.05)
+  before.distances = before.distances.map(i => i * 10.0 * 0.3048)
+  after.distances = after.distances.map(i => i * 3048.0 / 1000.0)
+  outcome = run(before, after, each(yearly, hundreds))
+  expect outcome.report.stretches.map(it => "{it.verdict} {it.end.to_fixed(3)}").join(", ")
+    == wanted
+  expect outcome.listed().is_empty() and outcome.largest_change() < 1e-9
+}
+
 test "a pipe's old roughness never hides a plain sag, with distances up to 2 cm off" (seed: Int) {
   var rng = random.new(seed)
   (roughness, slip) = (0.1 * rng.float(), 0.02 * rng.float().powi(4))
