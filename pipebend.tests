@@ -638,6 +638,51 @@ test "an old bend at a gap or an end shows nothing when the distances were conve
   expect outcome.listed().is_empty() and outcome.largest_change() < 1e-9
 }
 
+// Returns the survey with its distances rounded afresh, in their last bits or by up to half a
+// millimeter.
+fn Sample.rounded(self, is_coarse: Bool, edit rng: random.Rng) -> Sample {
+  @rechained(at => F64(rng.below(3) - 1) * if is_coarse { 0.0005 } else { at * F64.epsilon() })
+}
+
+test "rounding gets nothing flagged or listed, whatever the earlier survey's gaps and ends" (
+  seed: Int,
+) {
+  var rng = random.new(seed)
+  built = marked(60, 3.048, _ => 0.1 * rng.normal()).rechained(_ => 1.0)
+  var before = built.between(20.0 * rng.float(), 160.0 + 30.0 * rng.float())
+  for _ in 0..rng.below(4) {
+    gap = 180.0 * rng.float()
+    before = before.without(gap, gap + 10.0 + 20.0 * rng.float())
+  }
+
+  (after, is_coarse) = (built.moved(at => 0.05 - 0.002 * at), each(false, true))
+  outcome = run(
+    before.rounded(is_coarse, edit rng),
+    after.rounded(is_coarse, edit rng),
+    each(yearly, in_pieces),
+  )
+  expect outcome.flagged().is_empty() and outcome.listed().is_empty()
+}
+
+test "nor does it when it decides what's a gap, or which piece a mark is in" (seed: Int) {
+  var rng = random.new(seed)
+  before = marked(40, 5.0, _ => 0.1 * rng.normal()).only(_ => rng.chance(0.8))
+  after = before.moved(at => 0.05 - 0.002 * at).only(_ => rng.chance(0.85))
+  outcome =
+    run(before.rounded(false, edit rng), after.rounded(false, edit rng), each(yearly, in_pieces))
+  expect outcome.flagged().is_empty() and outcome.listed().is_empty()
+}
+
+test "nor does it alter the smoothness of a pipe that has sagged" (seed: Int) {
+  var rng = random.new(seed)
+  (before, after) = ragged_pair(seed)
+  [exact, rounded] = [copy after, after.rounded(false, edit rng)].map(later => {
+    run(before, later).report.smoothness else panic("the surveys share four marks")
+  }) else panic("there are two")
+
+  expect (rounded / exact - 1.0).abs() <= 1e-3
+}
+
 test "a pipe's old roughness never hides a plain sag, with distances up to 2 cm off" (seed: Int) {
   var rng = random.new(seed)
   (roughness, slip) = (0.1 * rng.float(), 0.02 * rng.float().powi(4))
