@@ -20,6 +20,7 @@ These hold with or without pieces, wherever the boundaries fall, and at any join
 13. A joined stretch starts where a flag started, and ends where a flag ended.
 14. Flags aren't joined across a gap in either survey, whatever the joining distance.
 15. With errors of 3 mm, one wild height elsewhere, of any size and in either year, never makes the bottom of a sag acceptable that's at least 300 mm deep and twice the limit.
+16. Rounding in the distances gets nothing flagged or listed on a pipe that only shifted or tilted.
 
 ## Other rules
 - Curvature is the second derivative of height, which no tilt changes. On a slope of 10%, that's 1.5% more than the pipe's true curvature.
@@ -29,7 +30,8 @@ These hold with or without pieces, wherever the boundaries fall, and at any join
 - The limit is compared with the best estimate, with no margin for noise.
 - A mark whose two distances differ is two stations. Its distances are believed, so on a slope, a wrong one looks like a rise or a drop.
 - A mark that the later survey missed is still a station, but has no movement of its own to fit.
-- Later points past an end or inside a gap of the earlier survey have no say in the smoothness, unless that would leave their section with fewer than four.
+- Later points past an end or inside a gap of the earlier survey have no say in the smoothness, unless that would leave their section with fewer than four. A point isn't past an earlier one that's the same mark, whichever way their distances differ.
+- If a span is a gap in just the earlier year, the mark across it still keeps its own earlier height.
 - Only a point that a curve is fitted to can be unexplained, and one beside a gap of the earlier survey may have two curves. Its neighbors are those of the whole later survey, so its surroundings can reach across that gap.
 - A piece length of zero means no pieces. Any other has to be finite and at least three times `max_gap`, as doubles, and is checked after the other limits.
 - A point or station is in piece k if its distance over the piece length, as a double, rounds down to k. Each station takes its change from its own piece's comparison, which is of just the points of that piece and the one on each side. Its cut ends count as ends, and have margins. If either year has fewer than four points there, the piece's changes are unknown, and it has no smoothness.

@@ -61,7 +61,7 @@ pub proof fn old_shape_is_ignored(
     movements = measure(before, after, max_gap, overlaps)
     others = measure(other_before, other_after, max_gap, overlaps)
     prove every n, overlap in overlaps { identical(movements[n], others[n]) } by {
-      around = points_around(overlap, after.distances)
+      around = points_around(overlap, before.distances, after.distances)
       (earlier, later) = (part(before, overlap.earlier), part(after, around))
       (other_earlier, other_later) =
         (part(other_before, overlap.earlier), part(other_after, around))
@@ -115,7 +115,7 @@ pub proof fn shift_is_not_bending(
   if overlaps.size > 0 {
     movements = measure(before, after, max_gap, overlaps)
     prove every n, overlap in overlaps { movements[n].survey().is_level() } by {
-      around = points_around(overlap, after.distances)
+      around = points_around(overlap, before.distances, after.distances)
       (earlier, later) = (part(before, overlap.earlier), part(after, around))
       shares_marks(overlap, around, before.distances, after.distances, max_gap)
       prove movements[n].is_difference(later, earlier)

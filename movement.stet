@@ -9,8 +9,8 @@ import ./sections {
   Overlap, Section, find_overlaps, find_sections, is_covered, is_gap, is_section, is_shown, part,
 }
 import ./smoothness
-import ./spline { Spline, is_zero_or_nan }
-import ./stations { is_increasing, locate, merge, spacing_at }
+import ./spline { Reading, Spline, is_zero_or_nan }
+import ./stations { find_partner, is_increasing, later_distance, locate, merge, spacing_at }
 import ./survey { Survey, max_length, min_points }
 import ./wild { has_wild_height, tame }
 
@@ -71,12 +71,15 @@ fn Movement.tamed(self) -> Movement {
 
 // Returns the points that have a say in the smoothness. An old bend may lie unseen past the ends of
 // the earlier section, so points there have none, unless too few would be left.
-fn Movement.within(self, earlier_start: F64, earlier_end: F64) -> Survey {
+fn Movement.within(self, earlier: [F64]) -> Survey {
   from self
+  proved require not earlier.is_empty()
 
   claim never panics
   claim result.is_complete()
 
+  earlier_start = later_distance(earlier, 0, @distances)
+  earlier_end = later_distance(earlier, earlier.size - 1, @distances)
   start = @distances.partition_point(distance => distance < earlier_start)
   end = @distances.partition_point(distance => distance <= earlier_end)
   if end - start < min_points { @survey() } else { part(@survey(), Section { start, end }) }
@@ -318,7 +321,7 @@ fn fit_curves(
 
   parts = List.filled_by(overlaps.size, n => {
     Section { start, end } = overlaps[n].earlier
-    movements[n].within(before[start], before[end - 1])
+    movements[n].within(before[start..end])
   })
 
   chosen = smoothness.choose(parts)
@@ -421,9 +424,9 @@ fn measure(before: Survey, after: Survey, max_gap: F64, overlaps: [Overlap]) -> 
   claim never panics except [smoothness.overflowed]
   claim result.size == overlaps.size
   claim every n, overlap in overlaps {
-    result[n].first == points_around(overlap, after.distances).start
+    result[n].first == points_around(overlap, before.distances, after.distances).start
       and result[n].is_difference(
-        part(after, points_around(overlap, after.distances)),
+        part(after, points_around(overlap, before.distances, after.distances)),
         part(before, overlap.earlier),
       )
   }
@@ -446,7 +449,9 @@ fn measure(before: Survey, after: Survey, max_gap: F64, overlaps: [Overlap]) -> 
       earlier = spline.fit(part(before, section), chosen)
     }
 
-    movements.push(subtract(after, points_around(overlap, after.distances), earlier))
+    movements.push(
+      subtract(before, after, points_around(overlap, before.distances, after.distances), earlier)
+    )
   }
 
   movements
@@ -465,18 +470,19 @@ fn choose_when_tamed(parts: [Survey]) -> F64 {
 
 // Returns the later points that span an overlap, and one more at each end, where the curve will be
 // straight. Any more would reach farther into pipe that the earlier survey doesn't show.
-fn points_around(overlap: Overlap, after: [F64]) -> Section {
-  proved require is_increasing(after)
+fn points_around(overlap: Overlap, before: [F64], after: [F64]) -> Section {
+  proved require overlap.earlier.start + min_points <= overlap.earlier.end <= before.size
   proved require overlap.later.start + min_points <= overlap.later.end <= after.size
-  proved require overlap.end <= after[overlap.later.end - 2]
 
   claim overlap.later.start <= result.start
   claim result.start + min_points <= result.end <= overlap.later.end
 
   offset = overlap.later.start
+  earlier = before[overlap.earlier.start..overlap.earlier.end]
   later = after[offset..overlap.later.end]
-  (start, _) = locate(later[1..later.size - 1], overlap.start)
-  last = later.partition_point(distance => distance < overlap.end) + 1
+  (start, _) = locate(later[1..later.size - 1], later_distance(earlier, 1, later))
+  end = later_distance(earlier, earlier.size - 2, later)
+  last = later[..later.size - 2].partition_point(distance => distance < end) + 1
   Section { start: offset + start, end: offset + max(last + 1, start + min_points) }
 }
 
@@ -495,21 +501,49 @@ spec fn Movement.is_difference(self, later: Survey, earlier: Survey) -> Bool {
     }
 }
 
-fn subtract(after: Survey, points: Section, earlier: Spline) -> Movement {
+fn subtract(before: Survey, after: Survey, points: Section, earlier: Spline) -> Movement {
   from after
   proved require after.is_complete(), points.start + min_points <= points.end <= after.size()
-  proved require is_increasing(earlier.survey.distances)
+  proved require before.is_complete(), is_increasing(earlier.survey.distances)
 
   claim never panics
   claim result.first == points.start and result.is_difference(part(after, points), earlier.survey)
 
   later = part(after, points)
   var rises = copy later.heights, errors = copy later.errors
-  for i, distance in later.distances {
-    reading = earlier.reading_at(distance, spacing_at(later.distances, i))
+  for i in 0..later.size() {
+    reading = read_earlier(before, earlier, later.distances, i)
     rises[i] -= reading.height
     errors[i] = errors[i].hypot(reading.error)
   }
 
   Movement { first: points.start, distances: later.distances, rises, errors }
+}
+
+// Returns the earlier height at later point i, by the curve of one section of the earlier survey.
+fn read_earlier(before: Survey, earlier: Spline, later: [F64], i: Size) -> Reading {
+  proved require before.is_complete(), is_increasing(earlier.survey.distances), i < later.size
+
+  claim never panics
+  claim every j, distance in earlier.survey.distances {
+    if distance == later[i] {
+      identical(result, Reading {
+        height: earlier.survey.heights[j],
+        error: earlier.survey.errors[j],
+      })
+    }
+  }
+
+  (section, spacing) = (earlier.survey.distances, spacing_at(later, i))
+  reading = earlier.reading_at(later[i], spacing)
+  (start, end) = (section[0], section[section.size - 1])
+  if start <= later[i] <= end { return reading }
+
+  // Rounding can make a span a gap in just the earlier year. The mark across it keeps its own
+  // height.
+  mark = find_partner(later, i, before.distances) else return reading
+  if start <= before.distances[mark] <= end { return reading }
+
+  carried = reading.height - earlier.reading_at(before.distances[mark], spacing).height
+  Reading { height: before.heights[mark] + carried, error: before.errors[mark] }
 }

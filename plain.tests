@@ -26,6 +26,11 @@ fn is_one_mark(earlier: Sample, then: F64, later: Sample, now: F64) -> Bool {
     and later.distances.all(other => other == now or (other - now).abs() >= reach)
 }
 
+// Returns the distance that the later survey gives an earlier mark, if it has that mark.
+fn as_later(earlier: Sample, then: F64, later: Sample) -> F64 {
+  later.distances.first_where(now => is_one_mark(earlier, then, later, now)) else then
+}
+
 // Returns how far the middle one of three points in a row is from the line through the other two.
 fn kink(sample: Sample, middle: Size) -> F64 {
   (x, h) = (sample.distances[middle - 1..], sample.heights[middle - 1..])
@@ -58,7 +63,7 @@ fn tamed(sample: Sample) -> Sample {
 }
 
 // Returns the earlier height at one of the later distances, and its error.
-fn reading(earlier: Sample, chosen: F64, later: Sample, at: F64) -> (F64, F64) {
+fn reading(before: Sample, earlier: Sample, chosen: F64, later: Sample, at: F64) -> (F64, F64) {
   x = earlier.distances
   if x.find(at) is some(mark) { return (earlier.heights[mark], earlier.errors[mark]) }
 
@@ -75,6 +80,12 @@ fn reading(earlier: Sample, chosen: F64, later: Sample, at: F64) -> (F64, F64) {
   miss = max(misses[0].abs(), misses[1].abs())
   doubt = miss * min(span, min(behind.abs(), ahead.abs())) / span
   curve = textbook.fit(tame, chosen)
+  if before.distances.find_where(mark => not x.has(mark) and is_one_mark(before, mark, later, at))
+      is some(across) {
+    carried = curve.height_at(at) - curve.height_at(before.distances[across])
+    return (before.heights[across] + carried, before.errors[across])
+  }
+
   height = if x.find_where(mark => is_one_mark(earlier, mark, later, at)) is some(mark) {
     earlier.heights[mark] + curve.height_at(at) - curve.height_at(x[mark])
   } else {
@@ -84,22 +95,27 @@ fn reading(earlier: Sample, chosen: F64, later: Sample, at: F64) -> (F64, F64) {
   (height, (stated * stated + doubt * doubt).sqrt())
 }
 
-fn overlap(earlier: Sample, later: Sample, chosen: F64) -> Overlap? {
+fn overlap(before: Sample, earlier: Sample, later: Sample, chosen: F64) -> Overlap? {
   (then, now) = (earlier.distances, later.distances)
   (start, end) = (max(then[1], now[1]), min(then[then.size - 2], now[now.size - 2]))
   if start > end { return none }
 
   // These are the later points that span the overlap, and one more at each end, or at least four.
-  first = min(now.count(distance => distance <= start) - 2, now.size - 4)
-  last = max(now.count(distance => distance < end) + 1, first + 3)
+  low = max(as_later(earlier, then[1], later), now[1])
+  high = min(as_later(earlier, then[then.size - 2], later), now[now.size - 2])
+  first = min(now.count(distance => distance <= low) - 2, now.size - 4)
+  last = max(now.count(distance => distance < high) + 1, first + 3)
   var movement = later.between(now[first], now[last])
   for i in 0..movement.distances.size {
-    (height, error) = reading(earlier, chosen, movement, movement.distances[i])
+    (height, error) = reading(before, earlier, chosen, movement, movement.distances[i])
     movement.heights[i] -= height
     movement.errors[i] = (movement.errors[i].powi(2) + error.powi(2)).sqrt()
   }
 
-  inside = movement.between(then[0], then[then.size - 1])
+  inside = movement.between(
+    as_later(earlier, then[0], movement),
+    as_later(earlier, then[then.size - 1], movement),
+  )
   Overlap {
     start,
     end,
@@ -114,7 +130,7 @@ pub fn overlaps(before: Sample, after: Sample, max_gap: F64) -> List<Overlap> {
   tame = sections.map(tamed)
   chosen = smoothness.choose(tame.map(section => section.survey()))
   sections.flat_map(
-    earlier => runs(after, max_gap).filter_map(later => overlap(earlier, later, chosen))
+    earlier => runs(after, max_gap).filter_map(later => overlap(before, earlier, later, chosen))
   )
 }
 

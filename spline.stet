@@ -10,7 +10,7 @@
 // where two points almost coincide. This one keeps each block factored, as a Trend, so that weights
 // are only ever added, multiplied and divided, and never subtracted.
 
-import ./stations { is_increasing, locate, spacing_at }
+import ./stations { is_increasing, is_same_mark, locate }
 import ./survey { Survey, min_points }
 import ./wild { tame }
 
@@ -213,10 +213,6 @@ pub fn fit(survey: Survey, smoothness: F64) -> Spline {
   Spline { survey, knots }
 }
 
-// Two years' points are one mark if they're within this share of its spacing in both years. So each
-// point has at most one partner.
-const max_slip = 0.1
-
 // Returns the height at a point of another survey, given that point's spacing there. It's this
 // survey's own reading if it has the same mark, and otherwise the curve's.
 pub fn Spline.reading_at(self, distance: F64, spacing: F64) -> Reading {
@@ -238,9 +234,8 @@ pub fn Spline.reading_at(self, distance: F64, spacing: F64) -> Reading {
   // A mark whose distance has slipped keeps its own height, and takes only the slope from the
   // curve. Whatever the curve rounds off there would otherwise look like movement.
   nearest = if along < 0.5 { i } else { i + 1 }
-  slip = (distance - @survey.distances[nearest]).abs()
   var height = @height(i, along)
-  if slip <= max_slip * min(spacing, spacing_at(@survey.distances, nearest)) {
+  if is_same_mark(@survey.distances, nearest, distance, spacing) {
     height -= @knots[nearest].offset
   }
 

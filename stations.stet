@@ -64,3 +64,33 @@ pub fn spacing_at(distances: [F64], i: Size) -> F64 {
   ahead = if i + 1 < distances.size { distances[i + 1] - distances[i] } else { F64.infinity() }
   min(behind, ahead)
 }
+
+// Two years' points are one mark if they're within this share of its spacing in both years. So each
+// point has at most one partner.
+const max_slip = 0.1
+
+// Whether point i is the same mark as another survey's point, given that one's distance and
+// spacing.
+pub fn is_same_mark(distances: [F64], i: Size, distance: F64, spacing: F64) -> Bool {
+  (distance - distances[i]).abs() <= max_slip * min(spacing, spacing_at(distances, i))
+}
+
+// Returns the point of another survey that's the same mark as point i of this one.
+pub fn find_partner(own: [F64], i: Size, other: [F64]) -> Size? {
+  require i < own.size, other.size >= 2
+
+  claim if result is some(partner) { partner < other.size }
+
+  (span, along) = locate(other, own[i])
+  nearest = if along < 0.5 { span } else { span + 1 }
+  if is_same_mark(other, nearest, own[i], spacing_at(own, i)) { nearest } else { none }
+}
+
+// Returns the distance that the later survey gives an earlier point's mark, or else its own. A
+// later point is before or past that mark by this distance, since its own could differ by mere
+// rounding.
+pub fn later_distance(earlier: [F64], i: Size, later: [F64]) -> F64 {
+  require i < earlier.size, later.size >= 2
+
+  if find_partner(earlier, i, later) is some(partner) { later[partner] } else { earlier[i] }
+}
