@@ -1,3 +1,4 @@
+import random
 import ./outcomes { hundreds, run, yearly }
 import ./samples { Sample, level, marked, sag }
 
@@ -28,4 +29,37 @@ test "one vague point makes no gap, and nor do errors that are all alike" {
   expect run(line(1), line(2).stated(150.0, 150.0, 1.0), limits).outline() == all_acceptable
   rough = [1, 2].map(seed => line(seed).stated(0.0, 300.0, 0.1))
   expect run(rough[0], rough[1], limits).outline() == all_acceptable
+}
+
+test "pipe that's unknown without some lost readings isn't acceptable with them" (seed: Int) {
+  var rng = random.new(seed)
+  slip = [0.0, 0.02, 1.5][rng.below(3)]
+  years = [0.0, slip].map(along => {
+    var year = marked(101, 3.0, level).rechained(_ => along)
+    for _ in 0..rng.below(3) {
+      (start, error) = (330.0 * rng.float() - 30.0, 0.1 * F64(1e21).pow(rng.float().powi(4)))
+      year = year.stated(start, start + 35.0 * rng.float(), error)
+    }
+
+    year.only(_ => rng.chance(0.97))
+  })
+
+  limits = each(yearly, hundreds)
+  kept = run(years[0], years[1], limits)
+  for stretch in run(years[0].measured(), years[1].measured(), limits).report.stretches {
+    if stretch.verdict != :unknown { continue }
+    expect not kept.verdicts_between(stretch.start, stretch.end).has(:acceptable)
+  }
+}
+
+fn Sample.measured(self) -> Sample {
+  @only(distance => @errors[@distances.count(other => other < distance)] < 0.1)
+}
+
+test "nor is pipe whose marks were each lost in one year or the other" {
+  var years = [line(1), line(2).moved(distance => sag(distance, 150.0, 6.0, 0.3))]
+  for i in 41..60 { years[i % 2].errors[i] = 1.0 }
+  slip = each(0.0, 0.02, 1.5)
+  outcome = run(years[0], years[1].rechained(_ => slip), each(yearly, hundreds))
+  expect not outcome.verdicts_between(121.0, 180.0).has(:acceptable)
 }
