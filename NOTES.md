@@ -1,7 +1,8 @@
 # Notes
 
 ## Open questions
-None.
+- **Should a very long run of lost readings be unknown with pieces?** Rule 9 forbids looking at the whole survey's errors, so each piece's comparison decides which of its own points are vague. A run that fills three quarters of one isn't, and **can be acceptable with pieces,** though it's unknown without them.
+- **Is pipe with only vague points a gap in every way?** Rule 17 only says that it's never acceptable. So a flag there stands, and flags can be joined across it.
 
 ## Rules that must always hold
 These hold with or without pieces, wherever the boundaries fall, and at any joining distance.
@@ -21,6 +22,7 @@ These hold with or without pieces, wherever the boundaries fall, and at any join
 14. Flags aren't joined across a gap in either survey, whatever the joining distance.
 15. With errors of 3 mm, one wild height elsewhere, of any size and in either year, never makes the bottom of a sag acceptable that's at least 300 mm deep and twice the limit.
 16. Rounding in the distances gets nothing flagged or listed on a pipe that only shifted or tilted.
+17. Where a survey's points that aren't vague are too far apart, the pipe between them is never acceptable.
 
 ## Other rules
 - Curvature is the second derivative of height, which no tilt changes. On a slope of 10%, that's 1.5% more than the pipe's true curvature.
@@ -38,6 +40,7 @@ These hold with or without pieces, wherever the boundaries fall, and at any join
 - With pieces, a point is unexplained if the comparison of any piece with a station in its surroundings finds it so. The surroundings are those of the whole later survey, so they reach across boundaries.
 - Whether a change is borderline goes by its size and that of the looser curve's, whatever their signs.
 - A point's kink is its distance from the straight line between its neighbors, and an end takes that of the point next to it. It's wild if that's more than ten times the largest error of those three points, plus five times the largest kink among its four nearest neighbors in the section once it's left out. A wild point is given its kink for an error, and is put on that line unless it's an end. Two in a row bear each other out, and aren't wild.
+- Vague points are still stations, and are still fitted at their stated errors. The earlier survey is vague at a later point if its stated error would be, taken as a straight line from one of its points to the next.
 - A joining distance has to be finite and not negative, and is checked after the piece length and before the arrays' room. Zero, of either sign, joins nothing.
 - Two flags are joined if the later one's start minus the earlier one's end, as a double, is at most the joining distance, and neither survey has a gap between them. Joins chain, and take in whatever is between, whether it was acceptable or unknown.
 - An unexplained point is listed once. If several curves make it so, its miss is the one that's largest in size, or on a tie that of the curve that's earlier along the line.

@@ -7,6 +7,7 @@ import ./rules { are_clear }
 import ./smoothness { overflowed }
 import ./stations { is_increasing }
 import ./survey { Survey }
+import ./vague { find_sound }
 
 pub data Findings {
   // The change to report at each station.
@@ -34,8 +35,8 @@ pub fn find(before: Survey, after: Survey, limits: Limits, stations: [F64]) -> F
   claim are_clear(result.changes, stations, before.distances, after.distances, limits.max_gap)
   claim result.is_wary(stations, after.distances, limits.max_change)
 
-  // The changes are those of `bending`, whose claims say where it has one. But one that's in doubt
-  // is unknown unless it's above the limit.
+  // The changes are those of `bending`, whose claims say where it has one. But one that's in doubt,
+  // or that the sound points don't show, is unknown unless it's above the limit.
   spec curves = bending(before, after, limits.max_gap, stations)
 
   claim bending(before, after, limits.max_gap, stations) returns _
@@ -43,11 +44,13 @@ pub fn find(before: Survey, after: Survey, limits: Limits, stations: [F64]) -> F
     and identical(result.misses, curves.unexplained)
   claim every k, change in curves.changes {
     has_doubt = is_in_doubt(k, curves, stations, after.distances, limits.max_change)
+      or not find_sound(before, after).shows(stations[k], limits.max_gap)
 
     identical(result.changes[k], withheld_if(has_doubt, change, limits.max_change))
   }
 
   fitted = bending(before, after, limits.max_gap, stations)
-  changes = doubts.withhold(fitted, stations, after.distances, limits.max_change)
+  var changes = doubts.withhold(fitted, stations, after.distances, limits.max_change)
+  find_sound(before, after).withhold_rest(edit changes, stations, limits.max_gap, limits.max_change)
   Findings { changes, smoothness: fitted.smoothness, misses: fitted.unexplained }
 }

@@ -14,6 +14,7 @@ import ./stations { is_increasing, merge }
 import ./stretches { Stretch, divides }
 import ./survey { Flaw, Survey }
 import ./unexplained { Unexplained, lists }
+import ./vague { find_sound }
 
 pub data Report {
   // How many items of each array were filled.
@@ -103,12 +104,13 @@ export fn compare(
   claim if succeeds { divides(result.stretches, stations[..result.station_count]) }
 
   // Without pieces, the changes are those of `bending`, whose claims say where it has one. But one
-  // that's in doubt is unknown unless it's above the limit.
+  // that's in doubt, or that the sound points don't show, is unknown unless it's above the limit.
   claim if succeeds and limits.piece_length == 0.0 {
     filled = stations[..result.station_count]
     fitted = bending(before, after, limits.max_gap, filled)
     identical(result.smoothness, fitted.smoothness) and every k, change in fitted.changes {
       has_doubt = is_in_doubt(k, fitted, filled, after.distances, limits.max_change)
+        or not find_sound(before, after).shows(filled[k], limits.max_gap)
 
       identical(changes[k], withheld_if(has_doubt, change, limits.max_change))
     }

@@ -405,6 +405,9 @@ fn unmoved(marks: [Mark]) -> (Sample, Sample) {
 // The pieces are as short as they may be, and their boundaries often fall on a mark.
 const in_pieces = Limits { ..yearly, piece_length: 30.0 }
 
+// A change above the limit is never withheld, so with this one, vague points can hide none.
+fn strictest(limits: Limits) -> Limits { Limits { ..limits, max_change: 1e-300 } }
+
 fn Sample.settled(self, marks: [Mark]) -> Sample {
   heights = List.filled_by(marks.size, i => @heights[i] + F64(marks[i].movement) / 1000.0)
   Sample { ..self, heights }
@@ -419,14 +422,17 @@ test "a shift or a tilt shows no bending, whatever the errors and the marks miss
   (before, same) = unmoved(marks)
   var after = same.moved(distance => F64(shift) / 100.0 + F64(tilt) / 1000.0 * distance)
   for i in missed { after = after.missing(before.distances[Int(i) % marks.size]) }
-  outcome = run(before, after, each(yearly, in_pieces))
+  outcome = run(before, after, strictest(each(yearly, in_pieces)))
   expect outcome.changes.all(change => change.is_nan() or change.abs() < 1e-12)
 }
 
 fn ignores_built_shape(marks: [Mark], limits: Limits) -> Bool {
   (before, after) = unmoved(marks)
-  run(before, after.settled(marks), limits)
-    .agrees_with(run(before.exactly(level), after.exactly(level).settled(marks), limits))
+  (settled, flat, flat_settled) =
+    (after.settled(marks), before.exactly(level), after.exactly(level).settled(marks))
+  run(before, settled, limits).agrees_with(run(flat, flat_settled, limits))
+    and unwithheld(before, settled, limits.max_gap)
+      .agrees_with(unwithheld(flat, flat_settled, limits.max_gap))
 }
 
 test "on the same marks, the shape that the pipe was built with has no effect" (marks: Marks) {
@@ -615,7 +621,7 @@ test "a shift or a tilt shows no bending, however the distances were rounded" (
     .rechained(distance => distance * F64.epsilon() * F64(rng.below(3) - 1))
 
   // A distance is off by up to 1e-13, where the earlier curve may be as steep as 100 to 1.
-  outcome = run(before, after, each(yearly, in_pieces))
+  outcome = run(before, after, strictest(each(yearly, in_pieces)))
   expect outcome.changes.all(change => change.is_nan() or change.abs() < 1e-10)
 }
 
@@ -853,10 +859,18 @@ test "a shift, a tilt or an old shape makes nothing flagged or unknown" (
   )
 
   for i in missed { after = after.missing(before.distances[Int(i) % marks.size]) }
-  outcome = run(before, after, each(yearly, in_pieces))
+  limits = each(yearly, in_pieces)
+  outcome = run(before, after, limits)
   for k, station in outcome.stations {
+    compared = [copy before, copy after].map(year => {
+      year.only(
+        at => limits == yearly or ((at / 30.0).floor() - (station / 30.0).floor()).abs() <= 1.0
+      )
+    })
+
+    (earlier, later) = plain.sound(compared[0], compared[1])
     expect (outcome.changes[k].abs() <= yearly.max_change)
-      == (shows(before, station, yearly.max_gap) and shows(after, station, yearly.max_gap))
+      == (shows(earlier, station, yearly.max_gap) and shows(later, station, yearly.max_gap))
   }
 }
 

@@ -62,6 +62,13 @@ fn tamed(sample: Sample) -> Sample {
   found
 }
 
+fn stated_error(sample: Sample, at: F64) -> F64 {
+  (x, errors) = (sample.distances, sample.errors)
+  left = x.find_last_where(distance => distance <= at) else return errors[0]
+  if left == x.size - 1 { return errors[left] }
+  errors[left] + (errors[left + 1] - errors[left]) * (at - x[left]) / (x[left + 1] - x[left])
+}
+
 // Returns the earlier height at one of the later distances, and its error.
 fn reading(before: Sample, earlier: Sample, chosen: F64, later: Sample, at: F64) -> (F64, F64) {
   x = earlier.distances
@@ -70,10 +77,7 @@ fn reading(before: Sample, earlier: Sample, chosen: F64, later: Sample, at: F64)
   right = x.count(distance => distance < at).clamp(1, x.size - 1)
   left = right - 1
   (span, behind, ahead) = (x[right] - x[left], at - x[left], x[right] - at)
-  var stated = (ahead * earlier.errors[left] + behind * earlier.errors[right]) / span
-  if behind < 0.0 { stated = earlier.errors[left] }
-  if ahead < 0.0 { stated = earlier.errors[right] }
-
+  stated = stated_error(earlier, at)
   tame = tamed(earlier)
   misses =
     [left, right].map(i => textbook.miss(tame, chosen, i) + earlier.heights[i] - tame.heights[i])
@@ -237,4 +241,20 @@ pub fn changes(
   }
 
   found
+}
+
+fn is_vague(error: F64, among: Sample) -> Bool {
+  better = among.errors.count(other => error > 25.0 * other)
+  better > 5 and 4 * better > among.errors.size
+}
+
+// Returns each year's points that can close a gap.
+pub fn sound(before: Sample, after: Sample) -> (Sample, Sample) {
+  (
+    before.only(at => not is_vague(stated_error(before, at), before)),
+    after.only(
+      at => not is_vague(stated_error(before, at), before)
+        and not is_vague(stated_error(after, at), after)
+    ),
+  )
 }

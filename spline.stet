@@ -10,7 +10,7 @@
 // where two points almost coincide. This one keeps each block factored, as a Trend, so that weights
 // are only ever added, multiplied and divided, and never subtracted.
 
-import ./stations { is_increasing, is_same_mark, locate }
+import ./stations { error_at, is_increasing, is_same_mark, locate }
 import ./survey { Survey, min_points }
 import ./wild { tame }
 
@@ -241,8 +241,7 @@ pub fn Spline.reading_at(self, distance: F64, spacing: F64) -> Reading {
 
   // A curve that can't predict the points on each side, as at a sharp bend, is doubtful between
   // them too, and more so the farther it is from both.
-  share = along.clamp(0.0, 1.0)
-  stated = (1.0 - share) * @survey.errors[i] + share * @survey.errors[i + 1]
+  stated = error_at(@survey.distances, @survey.errors, distance)
   remoteness = min(1.0, min(along.abs(), (1.0 - along).abs()))
   miss = max(@knots[i].miss.abs(), @knots[i + 1].miss.abs())
   Reading { height, error: stated.hypot(remoteness * miss) }

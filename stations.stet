@@ -47,6 +47,15 @@ pub fn locate(distances: [F64], distance: F64) -> (Size, F64) {
   (i, (distance - distances[i]) / (distances[i + 1] - distances[i]))
 }
 
+// A stated error is a straight line from one point to the next, and level beyond the ends.
+pub fn error_at(distances: [F64], errors: [F64], distance: F64) -> F64 {
+  require distances.size >= 2, errors.size == distances.size
+
+  (i, along) = locate(distances, distance)
+  share = along.clamp(0.0, 1.0)
+  (1.0 - share) * errors[i] + share * errors[i + 1]
+}
+
 // Returns the range of the stations that are from one distance to another, both included.
 pub fn find_between(stations: [F64], start: F64, end: F64) -> (Size, Size) {
   proved require is_increasing(stations)

@@ -63,3 +63,40 @@ test "nor is pipe whose marks were each lost in one year or the other" {
   outcome = run(years[0], years[1].rechained(_ => slip), each(yearly, hundreds))
   expect not outcome.verdicts_between(121.0, 180.0).has(:acceptable)
 }
+
+test "errors of 1 to 20 mm make no point vague, even among a few benchmarks" (seed: Int) {
+  var rng = random.new(seed)
+  var sample = marked(4 + rng.below(100), 3.0, level)
+  share = rng.float()
+  sample.errors = sample.errors.map(_ => if rng.chance(share) { 0.001 } else { 0.02 })
+  for _ in 0..max(5, sample.errors.size / 4) { sample.errors[rng.below(sample.errors.size)] = 1e-9 }
+  expect find_sound(sample.survey(), sample.survey())
+    == Sound { earlier: sample.distances, later: sample.distances }
+}
+
+test "it takes more than a quarter of the points, and more than five, to be 25 times as precise" {
+  (size, precise, error, is_vague) = each(
+    (40, 11, 25.1, true),
+    (40, 11, 25.0, false),
+    (40, 10, 1e20, false),
+    (7, 6, 25.1, true),
+    (7, 5, 1e20, false),
+  )
+
+  errors = List.filled_by(size, i => if i < precise { 1.0 } else { error })
+  sample = Sample { ..marked(size, 3.0, level), errors }
+  expect find_sound(sample.survey(), sample.survey()).earlier.size
+    == if is_vague { precise } else { size }
+}
+
+test "a flag among vague points stands" {
+  after = line(2).moved(distance => 0.002 * distance * distance).stated(123.0, 177.0, 1.0)
+  expect run(line(1), after, each(yearly, hundreds)).verdicts_between(120.0, 180.0) == [:flagged]
+}
+
+test "with pieces, distant errors make no point vague" {
+  marks = marked(1001, 3.0, level)
+  after = marks.stated(1000.0, 1499.0, 0.1)
+  expect run(marks, after, hundreds).accepts(1250.0)
+  expect not run(marks, after, yearly).accepts(1250.0)
+}
