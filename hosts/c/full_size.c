@@ -61,12 +61,12 @@ static double settled(double x) {
   return terrain(x) - 0.3 * exp(-z * z / 2);
 }
 
-static void test_sags_on_the_whole_line(void) {
-  survey(&before, MAX_POINTS, terrain);
-  survey(&after, MAX_POINTS, settled);
+static void test_sags_on_a_line(size_t size) {
+  survey(&before, size, terrain);
+  survey(&after, size, settled);
   pipebend_Report report = compare(0.0015, 0);
 
-  int found = 0;
+  size_t found = 0;
   for (size_t i = 0; i < report.stretches.size; i++) {
     pipebend_Stretch stretch = report.stretches.data[i];
     if (stretch.verdict != pipebend_Verdict_flagged) continue;
@@ -74,25 +74,25 @@ static void test_sags_on_the_whole_line(void) {
     expect(center - 20 < stretch.start && stretch.start < center, "a flag starts just before a sag");
     expect(center < stretch.end && stretch.end < center + 20, "a flag ends just after a sag");
   }
-  expect(found == 13, "every sag is flagged");
+  expect(found == after.size / 100000, "every sag is flagged");
   pipebend_drop_Report(&report);
 }
 
 // This takes the surveys, and the time to compare with, from the test above.
-static void test_the_whole_line_in_pieces(void) {
+static void test_the_same_line_in_pieces(void) {
   double whole_seconds = seconds;
   pipebend_Report report = compare(0.0015, 100);
   expect(seconds <= 4 * whole_seconds, "pieces take at most four times as long");
-  expect(report.pieces.size == 13000, "every piece is listed");
+  expect(report.pieces.size == after.size / 100, "every piece is listed");
 
   // Short pieces raise stray flags too, so only the sags' own are counted.
-  int found = 0;
+  size_t found = 0;
   for (size_t i = 0; i < report.stretches.size; i++) {
     pipebend_Stretch stretch = report.stretches.data[i];
     double center = 50000 + 100000.0 * found;
     if (stretch.verdict == pipebend_Verdict_flagged && stretch.start < center && center < stretch.end) found++;
   }
-  expect(found == 13, "every sag is flagged");
+  expect(found == after.size / 100000, "every sag is flagged");
   pipebend_drop_Report(&report);
 }
 
@@ -169,11 +169,13 @@ static void test_precision_of_a_stiff_curve(void) {
   pipebend_drop_Report(&report);
 }
 
-// With the argument `pieces`, this also runs the slowest test.
+// With the argument `pieces`, this also runs the longest line in pieces.
 int main(int argc, char **argv) {
   srand48(1);
   test_precision_of_a_stiff_curve();
   test_tilt_of_the_whole_line();
-  test_sags_on_the_whole_line();
-  if (argc > 1 && strcmp(argv[1], "pieces") == 0) test_the_whole_line_in_pieces();
+  test_sags_on_a_line(MAX_POINTS);
+  if (argc > 1 && strcmp(argv[1], "pieces") == 0) test_the_same_line_in_pieces();
+  test_sags_on_a_line(200000);
+  test_the_same_line_in_pieces();
 }
