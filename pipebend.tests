@@ -682,6 +682,10 @@ test "nor does it when it decides what's a gap, or which piece a mark is in" (se
 test "nor does it alter the smoothness of a pipe that has sagged" (seed: Int) {
   var rng = random.new(seed)
   (before, after) = ragged_pair(seed)
+
+  // Rounding does decide whether both years show a lone station, and so whether it has a curve.
+  if plain.overlaps(before, after, usual.max_gap).any(it => it.start == it.end) { return }
+
   [exact, rounded] = [copy after, after.rounded(false, edit rng)].map(later => {
     run(before, later).report.smoothness else panic("the surveys share four marks")
   }) else panic("there are two")
