@@ -3,6 +3,9 @@
 ## Open questions
 - **Should a very long run of lost readings be unknown with pieces?** Rule 9 forbids looking at the whole survey's errors, so each piece's comparison decides which of its own points are vague. A run that fills three quarters of one isn't, and **can be acceptable with pieces,** though it's unknown without them.
 - **Is pipe with only vague points a gap in every way?** Rule 17 only says that it's never acceptable. So a flag there stands, and flags can be joined across it.
+- **Are two rare exceptions to rules 15 and 16 tolerable?**
+  - Losing the readings beside a wild height can tip cross-validation to a curve that follows noise, and noise can put a sag's bottom under the limit between its flags. That happened in 11 of 240,000 drawn trials, all with distances that differed between the years. In 15 more, the bottom was acceptable without the wild height too.
+  - If the later survey misses a mark at the edge of an earlier gap, or adds one, its curve can rest on a guessed earlier height, and show an old bend as new even on equal distances. With exact heights all smoothnesses tie, so rounding can decide whether it does. That happened in about 1 of 1,000 drawn pairs with no noise and many missed marks.
 
 ## Rules that must always hold
 These hold with or without pieces, wherever the boundaries fall, and at any joining distance.
@@ -13,7 +16,7 @@ These hold with or without pieces, wherever the boundaries fall, and at any join
 5. Each curve is a weighted smoothing spline, at the smoothness that best predicts omitted points.
 6. Bad input is refused with a reason, and leaves the caller's arrays as they were.
 7. Each unexplained point is listed, and the pipe from the later point before it to the one after it is never acceptable.
-8. A shift, a tilt, or an old shape on the same marks makes nothing flagged or unknown. That doesn't cover what noise adds.
+8. A shift, a tilt, or an old shape on the same marks makes nothing flagged or unknown. That doesn't cover what noise adds, or what vague points leave unknown.
 9. With pieces, points more than two pieces from a station's own have no effect on its change. The one exception is a mark that rounding splits at a cut end, which is among the limits below.
 10. A boundary between pieces by itself makes nothing unknown.
 11. Joining alters no station, change, smoothness, piece or unexplained point.
@@ -57,22 +60,22 @@ The first two are about pieces. The other figures are without pieces, and README
   - A larger slip is compared as the boundary falls, and can make a little more unknown. On a tilted line of 600 m, with marks 3 m apart, errors of 3 mm, an old bend of six degrees at a boundary, and distances 2 cm off, pieces of 30 m made something unknown in 104 of 400 trials when the boundaries split marks, and in 90 when they didn't. The flags hardly changed, and with pieces of 100 m nothing did.
   - It's the one exception to rule 9. That earlier distance may be three pieces from a station, and leaving its partner out could tip whether the next piece finds a point unexplained.
 - **A wild earlier height doesn't count if the later survey didn't level that mark again.** It gives no rise, and can't be told from an old shape, so the pipe there **can be acceptable**, and added marks beside it just count for less. That was so in all of 100 trials with a height 1 m out, marks 3 m apart, and the later ones 0.6 m farther along. On a mark of both years, or any later mark, it was acceptable in none.
-- **A stray flag in a margin counts like any other,** since the heights can't tell it from a bend. On a tilted line of 50 m with a gap, marks 0.25 m apart and errors of 3 mm, noise raised a flag in 63 of 2,000 trials, and made more unknown in 52.
+- **A stray flag in a margin counts like any other,** since the heights can't tell it from a bend. On a tilted line of 50 m with a gap, marks 0.25 m apart and errors of 3 mm, noise raised a flag in 45 of 2,000 trials, and made more unknown in 73.
 - **One smoothness serves a whole comparison,** which without pieces is the whole line. That does two kinds of harm.
 
-  A long quiet line outvotes a short sag, which is smoothed away. It's unknown if it leaves a point unexplained, and otherwise **can be reported as acceptable**. On 1,001 marks 3 m apart, with errors of 3 mm, a sag 48 mm deep and of twice the limit was unknown in 176 of 200 trials, and acceptable in 24. These are the shares of a lone sag's true curvature that the curve showed, as the median and range of nine trials, with the same marks in both years, a meter apart, and errors of 1 to 3 mm. The terrain makes no difference to them.
+  A long quiet line outvotes a short sag, which is smoothed away. It's unknown if it's borderline or leaves a point unexplained, and otherwise **can be reported as acceptable**. On 1,001 marks 3 m apart, with errors of 3 mm, a sag 48 mm deep and of twice the limit was unknown in 176 of 200 trials, and acceptable in 24. These are the shares of a lone sag's true curvature that the curve showed, as the median and range of nine trials, with the same marks in both years, a meter apart, and errors of 1 to 3 mm. The terrain makes no difference to them.
 
   | Sag | 300 points | 3,000 | 30,000 | 300,000 |
   |-|-|-|-|-|
   | 300 mm deep and about 40 m long | 96% (89-110) | 93% (89-99) | 82% (80-85) | 60% (58-63) |
   | 27 mm deep and about 12 m long | 54% (40-82) | 15% (1-21) | 0% | 0% |
 
-  And a sharp new bend makes the curve follow noise elsewhere. On 300 m, with marks 3 m apart, errors of 3 mm and a limit of 0.0015, a new sag of twice the limit brought stray flags in 8 of 200 trials, and one of eight times the limit in all 200.
-- **Added marks can raise false flags.** README.md gives their rule. On the same line, unmoved, with an old bend of six degrees, 200 trials each gave false flags in none when the earlier survey missed two marks on the bend, in 3 when the years shared no distance, and in about half when the later survey added a mark between every two. With two added between every two, it was 188. On gentle hills with no sharp bend, those last two counts were 18 and 9, and on a level pipe none. Added marks can make an unmoved pipe unknown in places too: with that bend, in 50 of 200 trials with one between every two, and in 89 with two.
+  And a sharp new bend makes the curve follow noise elsewhere. On 300 m, with marks 3 m apart, errors of 3 mm and a limit of 0.0015, a new sag of twice the limit brought stray flags in 8 of 200 trials, and one of eight times the limit in all 200. The first made noise borderline somewhere else in 58.
+- **Added marks can raise false flags.** README.md gives their rule. On the same line, unmoved, with an old bend of six degrees, 200 trials each gave false flags in none when the earlier survey missed two marks on the bend, in 3 when the years shared no distance, and in about half when the later survey added a mark between every two. With two added between every two, it was 188. On gentle hills with no sharp bend, those last two counts were 18 and 9, and on a level pipe none. Added marks can make an unmoved pipe unknown in places too: with that bend, in 100 of 200 trials with one between every two, and in 195 with two.
 - **Noise alone occasionally raises a flag,** which errs on the safe side. Now and then it looks like a shape, and cross-validation follows it. On the same line, unmoved, 20,000 trials flagged a level pipe 3 to 8 times. With an old bend of six degrees, they flagged it 4 to 9 times when a few marks were missed, and 20 times when the bend was in a gap of the earlier survey, or 75 for one four times as sharp.
 
   Short surveys do much worse: a level pipe was flagged in 7% of trials with 4 or 13 marks, 2% with 30, and 0.8% with 50. So do errors that aren't independent. With a correlation of 0.8 between neighbors, 101 marks were flagged in 9 of 200 trials when 3 m apart, and in 193 when 1 m apart.
-- **Mixing instruments whose errors differ thirtyfold can hide a sag, or raise a false flag.** The rule for benchmarks only suits a few of them. If 40 of 101 marks in a row were 100 times as precise as the rest, a sag of twice the limit among the rest was **acceptable** in 32 of 400 trials, and unknown in 97. At 30 times those were 2 and 3, and at 10 times none. With one mark of 3 mm to every four of 100 mm, and the precise ones 3 m apart, it was acceptable in about 8 of 200. README.md has that mixture's false flags.
+- **Mixing instruments whose errors differ thirtyfold can hide a sag, or raise a false flag.** The rule for benchmarks only suits a few of them. If 40 of 101 marks in a row were 100 times as precise as the rest, a sag of twice the limit among the rest went unflagged in 136 of 400 trials, and at 30 times in 8. It's then unknown, since the rest are vague. With one mark of 3 mm to every four of 100 mm, and the precise ones 3 m apart, none is vague, and it was **acceptable** in 10 of 1,000. README.md has that mixture's false flags.
 - **Not every smoothness is tried,** since that would take about ten times as long. The search skips those that look worse, so rule 5 can fail at a very narrow dip in the prediction error. But none was over 0.1% worse than the best, of 200,000 short surveys with errors of 1 to 20 mm, and 200,000 with errors of 0.1 mm to 1 m.
 - **A tie between very different smoothnesses may fall either way.** Whatever picks the best has to jump from one to the other somewhere. Within a rounding error of that place, rounding decides, and so rule 2 can fail. No drawn survey has landed there.
 - **Bending that raises no flag in a margin can be acceptable there.** With marks 0.25 m apart and errors of 3 mm, an even bend of twice the limit was acceptable at an end in 1 of 200 trials on a line of 50 m, in 6 on one of 6 m, and in 94 on one of 3 m. On 50 m, a bend of 0.002 was in 9. One of twice the limit was acceptable 0.9 m from the end in 42 if it took up only the last 4 m, and in 196 if only the last 2 m.

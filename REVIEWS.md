@@ -1,5 +1,7 @@
 # Reviews
 
+Each review describes the commit that it names. The four bugs below have since been fixed, and vague points no longer close a gap.
+
 ## 2027-01-08, of 5457117
 One bug was found. Everything here is in meters, with a limit of 0.0015, a largest gap of 10 and errors of 0.003, unless it says otherwise.
 

@@ -457,8 +457,7 @@ fn measure(before: Survey, after: Survey, max_gap: F64, overlaps: [Overlap]) -> 
   movements
 }
 
-// A wild height would choose a curve too stiff to predict any point, and so discredit every
-// reading.
+// A wild height would choose a curve too stiff to predict any point, and discredit every reading.
 fn choose_when_tamed(parts: [Survey]) -> F64 {
   proved require not parts.is_empty(), every survey in parts { survey.is_complete() }
 

@@ -4,8 +4,7 @@
 import ./survey { Survey, min_points }
 
 // A height is wild if its kink is more than this many errors, plus this many times each kink that
-// its nearest four neighbors have without it. Beside an old bend, they have about as much as it
-// does.
+// its nearest four neighbors have without it. At a real bend, theirs are about as large.
 const max_errors = 10.0
 const max_kinks = 5.0
 
@@ -76,9 +75,8 @@ pub fn Tamed.survey(self) -> Survey {
   Survey { distances: @distances, heights: @heights, errors: @errors }
 }
 
-// Gives each wild point its kink for an error. One that has two neighbors is also put on their
-// line, since a curve is worked out from the steps in height, and a huge one would round the others
-// away.
+// Gives each wild point its kink for an error. Unless it's an end, it's also put on its neighbors'
+// line. A curve is worked out from the steps in height, and a huge one would round the others away.
 pub fn tame(survey: Survey) -> Tamed {
   proved require survey.is_complete()
 
