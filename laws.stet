@@ -78,8 +78,6 @@ pub proof fn old_shape_is_ignored(
         }
       }
     }
-
-    prove identical(movements, others)
   }
 }
 

@@ -147,6 +147,8 @@ pub fn find_overlaps(before: [F64], after: [F64], max_gap: F64) -> List<Overlap>
     // The section that ends first can be passed, since it ends before the other survey's next
     // begins.
     prove every n in j + 1..later_sections.size { later_end < after[later_sections[n].start + 1] }
+
+    // The same goes for the earlier section.
     prove every m in i + 1..earlier_sections.size {
       earlier_end < before[earlier_sections[m].start + 1]
     }

@@ -57,6 +57,7 @@ pub fn list(misses: [Miss], later: [F64]) -> List<Unexplained> {
 
   var points = List<Unexplained>()
   for point, distance in later {
+    // The points are listed in order.
     invariant every j in 0..points.size {
       every i in 0..j { points[i].distance < points[j].distance }
     }
