@@ -55,7 +55,7 @@ These hold with or without pieces, wherever the boundaries fall, and at any join
 
 ### Limits that the owner has accepted
 The first two are about pieces. The other figures are without pieces, and README.md has those with them.
-- **Pieces don't list the points that only the whole line's curve leaves unexplained,** since rule 9 forbids it. So **pieces call the narrowest sags acceptable more often** than a call without them does. Of 360 sags 12 m long and of twice the limit, 280 were acceptable with pieces of 100 m, and 23 without pieces. README.md has the table, and advises making both calls.
+- **Pieces don't list the points that only the whole line's curve leaves unexplained,** since rule 9 forbids it. So **pieces call the narrowest sags acceptable more often** than a call without them does. Of 360 sags 12 m long and of twice the limit, 280 were acceptable with pieces of 100 m, and 21 without pieces. README.md has the table, and advises making both calls.
 - **A cut end can split a mark.** Its later distance can fall just inside a piece's comparison, and its earlier one just outside. It would then pass for an added mark, and the pipe's old shape there for movement, which breaks rules 1 and 8. So if the two differ only by rounding (a billionth of `max_gap`), that later point is left out of that comparison.
   - A larger slip is compared as the boundary falls, and can make a little more unknown. On a tilted line of 600 m, with marks 3 m apart, errors of 3 mm, an old bend of six degrees at a boundary, and distances 2 cm off, pieces of 30 m made something unknown in 104 of 400 trials when the boundaries split marks, and in 90 when they didn't. The flags hardly changed, and with pieces of 100 m nothing did.
   - It's the one exception to rule 9. That earlier distance may be three pieces from a station, and leaving its partner out could tip whether the next piece finds a point unexplained.

@@ -144,12 +144,18 @@ fn stepped(steps: [Step]) -> Sample {
 
 test "a change is known exactly where both surveys show it" (first: Steps, second: Steps) {
   (before, after) = (stepped(first), stepped(second))
-  (outcome, fitted) = (run(before, after), unwithheld(before, after, usual.max_gap))
+  outcome = run(before, after)
+  fitted = bending(before.survey(), after.survey(), usual.max_gap, outcome.stations)
   has_doubt = outcome.verdicts().has(:flagged) or not outcome.report.unexplained.is_empty()
   for k, station in outcome.stations {
     is_shown = shows(before, station) and shows(after, station)
     expect fitted.changes[k].is_finite() == is_shown
-    if not (is_shown and has_doubt) { expect outcome.changes[k].is_finite() == is_shown }
+    is_borderline = fitted.changes[k].abs() > 2.0 * usual.max_change / 3.0
+      and fitted.looser[k].abs() > usual.max_change
+
+    if not (is_shown and (has_doubt or is_borderline)) {
+      expect outcome.changes[k].is_finite() == is_shown
+    }
   }
 }
 
@@ -158,6 +164,12 @@ test "unless it's withheld, as it is beside a flag in a margin" {
   outcome = run(before, after)
   expect outcome.change_at(18.0).is_nan() and outcome.change_at(19.0).abs() > usual.max_change
   expect unwithheld(before, after, usual.max_gap).change_at(18.0).abs() <= usual.max_change
+}
+
+test "or where it's borderline, with no flag at all" {
+  outcome = run(stepped([3, 1, 3, 1, 7, 1, 3, 1]), stepped([3, 1, 4, 3, 5, 1, 1]))
+  expect outcome.flagged().is_empty() and outcome.listed().is_empty()
+  expect outcome.change_at(16.0).is_nan()
 }
 
 // Returns the marks from 0 to 7 whose bits are set.
