@@ -1,31 +1,19 @@
 # Notes
 
-## Open questions
-- **Should a very long run of lost readings be unknown with pieces?** Rule 9 forbids looking at the whole survey's errors, so each piece's comparison decides which of its own points are vague. A run that fills three quarters of one isn't, and **can be acceptable with pieces,** though it's unknown without them.
-- **Is pipe with only vague points a gap in every way?** Rule 17 only says that it's never acceptable. So a flag there stands, and flags can be joined across it.
-- **Are two rare exceptions to rules 15 and 16 tolerable?**
-  - Losing the readings beside a wild height can tip cross-validation to a curve that follows noise, and noise can put a sag's bottom under the limit between its flags. That happened in 11 of 240,000 drawn trials, all with distances that differed between the years. In 15 more, the bottom was acceptable without the wild height too.
-  - If the later survey misses a mark at the edge of an earlier gap, or adds one, its curve can rest on a guessed earlier height, and show an old bend as new even on equal distances. With exact heights all smoothnesses tie, so rounding can decide whether it does. That happened in about 1 of 1,000 drawn pairs with no noise and many missed marks.
-
 ## Rules that must always hold
 These hold with or without pieces, wherever the boundaries fall, and at any joining distance.
-1. A pipe that only shifts or tilts shows no new bending beyond rounding, whatever the errors, and whichever marks the later survey missed.
-2. On the same marks, a shape that the pipe had in both years has no effect on the answer.
-3. A stretch where either survey's points are too far apart is reported as unknown, and never as acceptable.
-4. Flagged stretches are in order and separate, and cover every station above the limit.
-5. Each curve is a weighted smoothing spline, at the smoothness that best predicts omitted points.
-6. Bad input is refused with a reason, and leaves the caller's arrays as they were.
-7. Each unexplained point is listed, and the pipe from the later point before it to the one after it is never acceptable.
-8. A shift, a tilt, or an old shape on the same marks makes nothing flagged or unknown. That doesn't cover what noise adds, or what vague points leave unknown.
-9. With pieces, points more than two pieces from a station's own have no effect on its change. The one exception is a mark that rounding splits at a cut end, which is among the limits below.
-10. A boundary between pieces by itself makes nothing unknown.
-11. Joining alters no station, change, smoothness, piece or unexplained point.
-12. Whatever is flagged without joining is flagged with it, and joining makes nothing acceptable.
-13. A joined stretch starts where a flag started, and ends where a flag ended.
-14. Flags aren't joined across a gap in either survey, whatever the joining distance.
-15. With errors of 3 mm, one wild height elsewhere, of any size and in either year, never makes the bottom of a sag acceptable that's at least 300 mm deep and twice the limit.
-16. Rounding in the distances gets nothing flagged or listed on a pipe that only shifted or tilted.
-17. Where a survey's points that aren't vague are too far apart, the pipe between them is never acceptable.
+1. **A shift, a tilt or an old shape isn't new bending.** A pipe that only shifts or tilts shows none beyond rounding, whatever the errors and whichever marks the later survey missed, and rounding in its distances gets nothing flagged or listed. On the same marks, a shape that the pipe had in both years has no effect on the answer, and none of the three makes anything flagged or unknown, apart from what noise adds or vague points leave unknown.
+   - One exception is accepted. If the later survey misses a mark at the edge of an earlier gap, or adds one, its curve can rest on a guessed earlier height, and show an old bend as new even on equal distances. With exact heights all smoothnesses tie, so rounding can decide whether it does. That happened in about 1 of 1,000 drawn pairs with no noise and many missed marks.
+2. **Pipe that wasn't measured is never acceptable.** Where either survey's points are too far apart, it's unknown, and no flags are joined across it. Where only its points that aren't vague are too far apart, a flag stands, and flags can be joined across it.
+3. **Flagged stretches are in order and separate,** and cover every station above the limit.
+4. **Each curve is a weighted smoothing spline,** at the smoothness that best predicts omitted points.
+5. **Bad input is refused** with a reason, and leaves the caller's arrays as they were.
+6. **Each unexplained point is listed,** and the pipe from the later point before it to the one after it is never acceptable.
+7. **Pieces are local, and have no seams.** Points more than two pieces from a station's own have no effect on its change, and a boundary by itself makes nothing unknown.
+   - The one exception is a mark that rounding splits at a cut end, as below. Its earlier distance may be three pieces from a station, and leaving its partner out could tip whether the next piece finds a point unexplained.
+8. **Joining only extends flags.** Whatever was flagged still is, nothing becomes acceptable, and a joined stretch starts and ends where flags did. It alters no station, change, smoothness, piece or unexplained point.
+9. **One wild height doesn't hide a deep sag elsewhere.** With errors of 3 mm, it never makes the bottom of a sag acceptable that's at least 300 mm deep and twice the limit, whatever its size, and in either year.
+   - One exception is accepted. Losing the readings beside a wild height can tip cross-validation to a curve that follows noise, and noise can put a sag's bottom under the limit between its flags. That happened in 11 of 240,000 drawn trials, all with distances that differed between the years. In 15 more, the bottom was acceptable without the wild height too.
 
 ## Other rules
 - Curvature is the second derivative of height, which no tilt changes. On a slope of 10%, that's 1.5% more than the pipe's true curvature.
@@ -54,11 +42,11 @@ These hold with or without pieces, wherever the boundaries fall, and at any join
 - Distances and heights have to be within ±1e20, errors from 1e-20 to 1e20, and points at least 1e-20 apart, so that nothing overflows.
 
 ### Limits that the owner has accepted
-The first two are about pieces. The other figures are without pieces, and README.md has those with them.
-- **Pieces don't list the points that only the whole line's curve leaves unexplained,** since rule 9 forbids it. So **pieces call the narrowest sags acceptable more often** than a call without them does. Of 360 sags 12 m long and of twice the limit, 280 were acceptable with pieces of 100 m, and 21 without pieces. README.md has the table, and advises making both calls.
-- **A cut end can split a mark.** Its later distance can fall just inside a piece's comparison, and its earlier one just outside. It would then pass for an added mark, and the pipe's old shape there for movement, which breaks rules 1 and 8. So if the two differ only by rounding (a billionth of `max_gap`), that later point is left out of that comparison.
+The first three are about pieces. The other figures are without pieces, and README.md has those with them.
+- **Pieces don't list the points that only the whole line's curve leaves unexplained,** since rule 7 forbids it. So **pieces call the narrowest sags acceptable more often** than a call without them does. Of 360 sags 12 m long and of twice the limit, 280 were acceptable with pieces of 100 m, and 21 without pieces. README.md has the table, and advises making both calls.
+- **A very long run of lost readings can be acceptable with pieces,** though it's unknown without them. Rule 7 has each comparison decide which of its own points are vague, and a run that fills three quarters of one isn't.
+- **A cut end can split a mark.** Its later distance can fall just inside a piece's comparison, and its earlier one just outside. It would then pass for an added mark, and the pipe's old shape there for movement, which breaks rule 1. So if the two differ only by rounding (a billionth of `max_gap`), that later point is left out of that comparison.
   - A larger slip is compared as the boundary falls, and can make a little more unknown. On a tilted line of 600 m, with marks 3 m apart, errors of 3 mm, an old bend of six degrees at a boundary, and distances 2 cm off, pieces of 30 m made something unknown in 104 of 400 trials when the boundaries split marks, and in 90 when they didn't. The flags hardly changed, and with pieces of 100 m nothing did.
-  - It's the one exception to rule 9. That earlier distance may be three pieces from a station, and leaving its partner out could tip whether the next piece finds a point unexplained.
 - **A wild earlier height doesn't count if the later survey didn't level that mark again.** It gives no rise, and can't be told from an old shape, so the pipe there **can be acceptable**, and added marks beside it just count for less. That was so in all of 100 trials with a height 1 m out, marks 3 m apart, and the later ones 0.6 m farther along. On a mark of both years, or any later mark, it was acceptable in none.
 - **A stray flag in a margin counts like any other,** since the heights can't tell it from a bend. On a tilted line of 50 m with a gap, marks 0.25 m apart and errors of 3 mm, noise raised a flag in 45 of 2,000 trials, and made more unknown in 73.
 - **One smoothness serves a whole comparison,** which without pieces is the whole line. That does two kinds of harm.
@@ -76,7 +64,7 @@ The first two are about pieces. The other figures are without pieces, and README
 
   Short surveys do much worse: a level pipe was flagged in 7% of trials with 4 or 13 marks, 2% with 30, and 0.8% with 50. So do errors that aren't independent. With a correlation of 0.8 between neighbors, 101 marks were flagged in 9 of 200 trials when 3 m apart, and in 193 when 1 m apart.
 - **Mixing instruments whose errors differ thirtyfold can hide a sag, or raise a false flag.** The rule for benchmarks only suits a few of them. If 40 of 101 marks in a row were 100 times as precise as the rest, a sag of twice the limit among the rest went unflagged in 136 of 400 trials, and at 30 times in 8. It's then unknown, since the rest are vague. With one mark of 3 mm to every four of 100 mm, and the precise ones 3 m apart, none is vague, and it was **acceptable** in 10 of 1,000. README.md has that mixture's false flags.
-- **Not every smoothness is tried,** since that would take about ten times as long. The search skips those that look worse, so rule 5 can fail at a very narrow dip in the prediction error. But none was over 0.1% worse than the best, of 200,000 short surveys with errors of 1 to 20 mm, and 200,000 with errors of 0.1 mm to 1 m.
-- **A tie between very different smoothnesses may fall either way.** Whatever picks the best has to jump from one to the other somewhere. Within a rounding error of that place, rounding decides, and so rule 2 can fail. No drawn survey has landed there.
+- **Not every smoothness is tried,** since that would take about ten times as long. The search skips those that look worse, so rule 4 can fail at a very narrow dip in the prediction error. But none was over 0.1% worse than the best, of 200,000 short surveys with errors of 1 to 20 mm, and 200,000 with errors of 0.1 mm to 1 m.
+- **A tie between very different smoothnesses may fall either way.** Whatever picks the best has to jump from one to the other somewhere. Within a rounding error of that place, rounding decides, and so rule 1 can fail. No drawn survey has landed there.
 - **Bending that raises no flag in a margin can be acceptable there.** With marks 0.25 m apart and errors of 3 mm, an even bend of twice the limit was acceptable at an end in 1 of 200 trials on a line of 50 m, in 6 on one of 6 m, and in 94 on one of 3 m. On 50 m, a bend of 0.002 was in 9. One of twice the limit was acceptable 0.9 m from the end in 42 if it took up only the last 4 m, and in 196 if only the last 2 m.
 - **Errors are taken to be independent and honestly stated.** Understating them makes more of the line unknown. On 101 unmoved marks, that was 3% of the stations when the true errors were twice those stated, 23% at three times, and 65% at five. Honest normal errors leave about one point in two million unexplained.
