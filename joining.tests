@@ -13,8 +13,6 @@ fn within(joining_distance: F64, piece_length: F64 = 0.0) -> Limits {
   Limits { ..yearly, piece_length, joining_distance }
 }
 
-fn Outcome.flags(self) -> Text { @flagged().map(it => "{it.start}-{it.end}").join(", ") }
-
 fn Outcome.bits(self) -> List<u64> { @changes.map(change => change.bits()) }
 
 fn two_sags(joining_distance: F64) -> Outcome {

@@ -26,6 +26,8 @@ pub fn Outcome.flagged(self) -> List<Stretch> {
   @report.stretches.filter(stretch => stretch.verdict == :flagged)
 }
 
+pub fn Outcome.flags(self) -> Text { @flagged().map(it => "{it.start}-{it.end}").join(", ") }
+
 pub fn Outcome.largest_change(self) -> F64 {
   known = @changes.filter(change => not change.is_nan())
   known.map(change => change.abs()).max() else panic("nothing is known")

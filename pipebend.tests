@@ -122,6 +122,40 @@ test "bad input is refused" {
   expect run(good, good, Limits { ..usual, max_gap: bad }) fails :bad_max_gap
 }
 
+test "of several faults, the message gives the first, and the arrays' room comes last" {
+  (good, limits) = (marked(6, 3.0, level), Limits { max_change: 0.0, max_gap: 0.0 })
+  var before = copy good, after = marked(3, 3.0, level)
+  before.distances[2] = F64.nan()
+  before.heights[2] = F64.nan()
+  before.errors[2] = 0.0
+  expect refusal(before, after, limits)
+    == "the earlier survey can't be used: point 3's distance isn't a number between -1e20 and 1e20"
+
+  before.distances[2] = 6.0
+  expect refusal(before, after, limits)
+    == "the earlier survey can't be used: point 3's height isn't a number between -1e20 and 1e20"
+
+  after = copy good
+  after.distances[2] = 3.0
+  after.errors[2] = 0.0
+  expect refusal(good, after, limits)
+    == "the later survey can't be used: point 3's error isn't a number between 1e-20 and 1e20"
+
+  expect refusal(good, good, limits) == "the limit on the change in curvature has to be above zero"
+  expect refusal(good, good, Limits { ..limits, max_change: 0.0015 })
+    == "the limit on the distance between points has to be above zero"
+}
+
+// Returns the message for a call whose arrays have no room.
+fn refusal(before: Sample, after: Sample, limits: Limits) -> Text {
+  var stations = List<F64>(), changes = List<F64>()
+  _ = compare(before.survey(), after.survey(), limits, edit stations, edit changes) catch problem {
+    return describe(problem)
+  }
+
+  panic("a call with no room is refused")
+}
+
 test "each array needs room for the stations, and no more" {
   sample = surveyed(1, 10, hills)
   survey = sample.survey()
@@ -767,6 +801,15 @@ test "a sag is unknown when a misread rod elsewhere stiffens the curve" {
   expect run(level_line(1), after, yearly)
     .outline()
     .contains("unknown 51-69, acceptable 69-225, unknown 225-255")
+}
+
+test "an infinite limit flags nothing, and unexplained points are still unknown and listed" {
+  after = level_line(2).moved(distance => sag(distance, 60.0, 6.0, 0.108)).lowered(240.0, -0.15)
+  outcome = run(level_line(1), after, Limits { ..yearly, max_change: F64.infinity() })
+  expect outcome.outline()
+    == "unknown 0-3, acceptable 3-54, unknown 54-66, acceptable 66-231, unknown 231-249, acceptable 249-297, unknown 297-300"
+
+  expect outcome.listed() == [60.0, 237.0, 240.0, 243.0]
 }
 
 test "a change above the limit keeps its value beside an unexplained point" {

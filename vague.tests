@@ -1,4 +1,5 @@
 import random
+import ./limits { Limits }
 import ./outcomes { hundreds, run, yearly }
 import ./samples { Sample, level, marked, sag }
 
@@ -99,4 +100,22 @@ test "with pieces, distant errors make no point vague" {
   after = marks.stated(1000.0, 1499.0, 0.1)
   expect run(marks, after, hundreds).accepts(1250.0)
   expect not run(marks, after, yearly).accepts(1250.0)
+}
+
+test "flags are joined across vague points, but not across the gap that's left without them" {
+  after = line(2).moved(at => sag(at, 90.0, 6.0, 0.108) + sag(at, 210.0, 6.0, 0.108))
+  (kept, left_out) = (after.stated(123.0, 177.0, 1.0), after.without(120.0, 180.0))
+  limits = each(yearly, hundreds)
+  joining = Limits { ..limits, joining_distance: 1000.0 }
+  expect run(line(1), kept, joining).flags() == "87-216"
+  for apart in [run(line(1), kept, limits), run(line(1), left_out, joining)] {
+    expect apart.flags() == "87-96, 204-216" and apart.outline().contains("unknown 117-183,")
+  }
+}
+
+test "no point is vague once three quarters of a survey are lost" {
+  expect run(line(1), line(2).stated(78.0, 300.0, 1.0), yearly).outline()
+    == "unknown 0-3, acceptable 3-72, unknown 72-300"
+
+  expect run(line(1), line(2).stated(75.0, 300.0, 1.0), yearly).outline() == all_acceptable
 }

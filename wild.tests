@@ -33,6 +33,20 @@ test "a wild earlier height doesn't hide a distant sag when the years' distances
   expect not run(misread, after, limits).accepts(90.0)
 }
 
+test "a wild earlier height only counts if a later point is within a tenth of a spacing of it" {
+  (line, limits) = (marked(101, 3.0, level), each(yearly, hundreds))
+  before = line.noisy(1).lowered(150.0, -1.0)
+  near = run(before, line.noisy(2).rechained(_ => 0.29), limits)
+  expect near.outline()
+    == "unknown 0-3.29, acceptable 3.29-147, unknown 147-156, acceptable 156-297, unknown 297-300.29"
+
+  expect near.lists([(150.29, -1.006)], 0.0005)
+
+  far = run(before, line.noisy(2).rechained(_ => 0.31), limits)
+  expect far.outline() == "unknown 0-3.31, acceptable 3.31-297, unknown 297-300.31"
+  expect far.listed().is_empty()
+}
+
 // Draws a line, and a sag on it that's at least 0.3 deep and twice the limit. Returns both years'
 // surveys, the sag's center, and a mark that's well away from it. The later marks are the same, or
 // up to half a spacing farther along.
