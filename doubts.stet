@@ -1,8 +1,78 @@
-// Withholds the changes that the heights don't bear out. A curve that's too stiff for a bend
-// understates it, so in a doubtful place a change above the limit stands, and any other is unknown.
+// Decides which changes are unknown. There are two kinds of reason.
+//
+// A station has no change at all if a gap or an end keeps either survey from showing it
+// (`sections.is_shown`), or if its piece has too few points to compare.
+//
+// Any other has a curve's change, which the heights may not bear out. `is_in_doubt` gives every
+// reason for that. A curve that's too stiff for a bend understates it, so a doubted change stands
+// if it's above the limit, and is otherwise withheld.
 
+import ./limits { Limits }
 import ./movement { Bending, Margin, Miss }
 import ./stations { find_between, is_increasing }
+import ./vague { Sound }
+
+// A change is near the limit if it's above this many thirds of it, and well above the limit if it's
+// above this many. The spec functions write out their own numbers, so that they check these.
+const thirds_when_near = 2.0
+const thirds_when_well_above = 4.0
+
+pub spec fn is_in_doubt(
+  k: Int,
+  bending: Bending,
+  sound: Sound,
+  stations: [F64],
+  later: [F64],
+  limits: Limits,
+) -> Bool {
+  0 <= k < stations.size
+    and (rests_on_vague_points(stations[k], sound, limits.max_gap)
+      or is_borderline(k, bending, limits.max_change)
+      or is_poorly_fitted(stations[k], bending, stations, later, limits.max_change)
+      or (bending.tamed is some(tamed)
+        and is_hidden_by_wild_rise(k, tamed, stations, later, limits.max_change)))
+}
+
+// Whether the sound points wouldn't show a station by themselves.
+spec fn rests_on_vague_points(station: F64, sound: Sound, max_gap: F64) -> Bool {
+  not sound.shows(station, max_gap)
+}
+
+// Whether a change is above two thirds of the limit, and a looser curve puts it above the limit. A
+// curve that half follows a sag understates it, yet misses no point.
+spec fn is_borderline(k: Int, bending: Bending, limit: F64) -> Bool {
+  0 <= k < min(bending.changes.size, bending.looser.size)
+    and bending.changes[k].abs() > 2.0 * limit / 3.0
+    and bending.looser[k].abs() > limit
+}
+
+// Whether a station is beside a point that the curves miss, or in a margin that has a flag. That
+// flag may be part of a bend that runs right to the end, where the curve is straight.
+spec fn is_poorly_fitted(
+  station: F64,
+  fit: Bending,
+  stations: [F64],
+  later: [F64],
+  limit: F64,
+) -> Bool {
+  is_beside(station, fit.unexplained, later)
+    or is_in_flagged(station, fit.margins, stations, fit.changes, limit)
+}
+
+// Whether a station is above four thirds of the limit, or poorly fitted, once the wild rises are
+// tamed. One can drag the curve right through the bottom of a sag, so that it misses no point
+// there. A change that's only just above the limit without it doesn't count, as that's often noise.
+spec fn is_hidden_by_wild_rise(
+  k: Int,
+  tamed: Bending,
+  stations: [F64],
+  later: [F64],
+  limit: F64,
+) -> Bool {
+  0 <= k < min(stations.size, tamed.changes.size)
+    and (tamed.changes[k].abs() > 4.0 * limit / 3.0
+      or is_poorly_fitted(stations[k], tamed, stations, later, limit))
+}
 
 // Whether a station is from the point before a later point to the point after it.
 pub spec fn surrounds(station: F64, later: [F64], point: Int) -> Bool {
@@ -32,140 +102,65 @@ spec fn is_in_flagged(
   }
 }
 
-// Whether a station is in an unexplained point's surroundings, or in a margin that has a flag.
-spec fn is_doubtful(
-  station: F64,
-  bending: Bending,
-  stations: [F64],
-  later: [F64],
-  limit: F64,
-) -> Bool {
-  is_beside(station, bending.unexplained, later)
-    or is_in_flagged(station, bending.margins, stations, bending.changes, limit)
-}
-
-// Whether a change is near the limit, and a looser curve puts it above.
-spec fn is_borderline(k: Int, bending: Bending, limit: F64) -> Bool {
-  0 <= k < min(bending.changes.size, bending.looser.size)
-    and bending.changes[k].abs() > 2.0 * limit / 3.0
-    and bending.looser[k].abs() > limit
-}
-
-// Whether a station would be well above the limit, or doubtful, if it weren't for the wild rises.
-spec fn is_disputed(k: Int, bending: Bending, stations: [F64], later: [F64], limit: F64) -> Bool {
-  bending.tamed is some(tamed)
-    and 0 <= k < min(stations.size, tamed.changes.size)
-    and (tamed.changes[k].abs() > 4.0 * limit / 3.0
-      or is_doubtful(stations[k], tamed, stations, later, limit))
-}
-
-pub spec fn is_in_doubt(
-  k: Int,
-  bending: Bending,
-  stations: [F64],
-  later: [F64],
-  limit: F64,
-) -> Bool {
-  0 <= k < stations.size
-    and (is_borderline(k, bending, limit)
-      or is_doubtful(stations[k], bending, stations, later, limit)
-      or is_disputed(k, bending, stations, later, limit))
-}
-
 pub spec fn withheld_if(has_doubt: Bool, change: F64, limit: F64) -> F64 {
   if has_doubt and not change.abs() > limit { F64.nan() } else { change }
 }
 
-// Returns the changes to report. `later` has the later survey's distances.
-pub fn withhold(bending: Bending, stations: [F64], later: [F64], limit: F64) -> List<F64> {
+// Whether the changes are the curves' own, but for those that are in doubt and so withheld.
+pub spec fn withholds_just_doubts(
+  changes: [F64],
+  bending: Bending,
+  sound: Sound,
+  stations: [F64],
+  later: [F64],
+  limits: Limits,
+) -> Bool {
+  changes.size == bending.changes.size and every k, change in bending.changes {
+    has_doubt = is_in_doubt(k, bending, sound, stations, later, limits)
+    identical(changes[k], withheld_if(has_doubt, change, limits.max_change))
+  }
+}
+
+// `later` has the later survey's distances.
+pub fn changes_to_report(
+  bending: Bending,
+  sound: Sound,
+  stations: [F64],
+  later: [F64],
+  limits: Limits,
+) -> List<F64> {
   proved require bending.suits(stations, later), is_increasing(stations)
   proved require bending.looser.size <= stations.size
   proved require if bending.tamed is some(tamed) { tamed.suits(stations, later) }
+  proved require is_increasing(sound.earlier), is_increasing(sound.later)
 
   claim never panics
-  claim result.size == stations.size
-  claim every k, change in bending.changes {
-    has_doubt = is_in_doubt(k, bending, stations, later, limit)
-    identical(result[k], withheld_if(has_doubt, change, limit))
-  }
+  claim withholds_just_doubts(result, bending, sound, stations, later, limits)
 
-  // So nothing is withheld from a shift, which has no flag, unexplained point or wild rise
-  // (laws.stet).
+  // So only vague points get anything withheld from a shift, which has no flag, unexplained point
+  // or wild rise (laws.stet).
   claim if bending.unexplained.is_empty()
       and bending.tamed is none
-      and not bending.changes.any(change => change.abs() > limit)
-      and not bending.looser.any(change => change.abs() > limit) {
-    identical(result, bending.changes)
+      and not bending.changes.any(change => change.abs() > limits.max_change)
+      and not bending.looser.any(change => change.abs() > limits.max_change) {
+    every k, change in bending.changes {
+      if sound.shows(stations[k], limits.max_gap) { identical(result[k], change) }
+    }
   }
+
+  limit = limits.max_change
+  var doubted = sound.find_unshown(stations, limits.max_gap)
+  mark_borderline(edit doubted, bending, limit)
+  mark_poorly_fitted(edit doubted, bending, stations, later, limit)
+  if bending.tamed is some(tamed) { mark_hidden(edit doubted, tamed, stations, later, limit) }
 
   var changes = copy bending.changes
-
-  // A curve that half follows a sag understates it, yet misses no point.
-  for k, looser in bending.looser {
-    if 2.0 * limit / 3.0 < changes[k].abs() <= limit < looser.abs() { changes[k] = F64.nan() }
-  }
-
-  withhold_doubtful(edit changes, bending, stations, later, limit)
-
-  // A wild rise can drag the curve right through the bottom of a sag, so that it misses no point
-  // there. A change that's only just above the limit without it is left, as that's often noise.
-  if bending.tamed is some(tamed) {
-    for k, change in tamed.changes {
-      if change.abs() > 4.0 * limit / 3.0 and not changes[k].abs() > limit {
-        changes[k] = F64.nan()
-      }
-    }
-
-    withhold_doubtful(edit changes, tamed, stations, later, limit)
-  }
-
+  withhold(edit changes, doubted, limit)
   changes
 }
 
-// Makes each change that's doubtful by a bending's curves unknown, unless it's above the limit.
-fn withhold_doubtful(
-  edit changes: [F64],
-  bending: Bending,
-  stations: [F64],
-  later: [F64],
-  limit: F64,
-) {
-  proved require bending.suits(stations, later), is_increasing(stations)
-  proved require changes.size == stations.size
-
-  claim never panics
-  claim every k, change in old changes {
-    has_doubt = is_doubtful(stations[k], bending, stations, later, limit)
-    identical(changes[k], withheld_if(has_doubt, change, limit))
-  }
-
-  withhold_around(edit changes, bending.unexplained, stations, later, limit)
-
-  // A flag in a margin may be part of a bend that runs right to the end, where the curve is
-  // straight.
-  for n, margin in bending.margins {
-    invariant every k, change in old changes {
-      has_doubt = is_beside(stations[k], bending.unexplained, later)
-        or is_in_flagged(stations[k], bending.margins[..n], stations, bending.changes, limit)
-
-      identical(changes[k], withheld_if(has_doubt, change, limit))
-    }
-
-    (first, past) = find_between(stations, margin.start, margin.end)
-    is_flagged = bending.changes[first..past].any(change => change.abs() > limit)
-    if is_flagged { keep_only_flags(edit changes[first..past], limit) }
-  }
-}
-
-// Returns the ends of a later point's surroundings.
-pub fn surroundings(later: [F64], point: Size) -> (F64, F64) {
-  require point < later.size
-
-  (later[max(point - 1, 0)], later[min(point + 1, later.size - 1)])
-}
-
-// Makes each change in the surroundings of a missed point unknown, unless it's above the limit.
-pub fn withhold_around(
+// Withholds the changes beside some missed points, which another piece's curve may have found.
+pub fn withhold_beside(
   edit changes: [F64],
   misses: [Miss],
   stations: [F64],
@@ -180,21 +175,104 @@ pub fn withhold_around(
     identical(changes[k], withheld_if(is_beside(stations[k], misses, later), change, limit))
   }
 
+  var doubted = List.filled(stations.size, false)
+  mark_beside(edit doubted, misses, stations, later)
+  withhold(edit changes, doubted, limit)
+}
+
+// Makes each doubted change unknown, unless it's above the limit.
+fn withhold(edit changes: [F64], doubted: [Bool], limit: F64) {
+  proved require doubted.size == changes.size
+
+  claim never panics
+  claim every k, change in old changes {
+    identical(changes[k], withheld_if(doubted[k], change, limit))
+  }
+
+  for k, has_doubt in doubted {
+    if has_doubt and not changes[k].abs() > limit { changes[k] = F64.nan() }
+  }
+}
+
+fn mark_borderline(edit doubted: [Bool], bending: Bending, limit: F64) {
+  proved require bending.looser.size <= doubted.size, bending.changes.size == doubted.size
+
+  claim never panics
+  claim every k, was in old doubted { doubted[k] == (was or is_borderline(k, bending, limit)) }
+
+  near = thirds_when_near * limit / 3.0
+  for k, looser in bending.looser {
+    if bending.changes[k].abs() > near and looser.abs() > limit { doubted[k] = true }
+  }
+}
+
+fn mark_poorly_fitted(
+  edit doubted: [Bool],
+  fit: Bending,
+  stations: [F64],
+  later: [F64],
+  limit: F64,
+) {
+  proved require fit.suits(stations, later), is_increasing(stations), doubted.size == stations.size
+
+  claim never panics
+  claim every k, was in old doubted {
+    doubted[k] == (was or is_poorly_fitted(stations[k], fit, stations, later, limit))
+  }
+
+  mark_beside(edit doubted, fit.unexplained, stations, later)
+  for n, margin in fit.margins {
+    invariant every k, was in old doubted {
+      doubted[k]
+        == (was
+          or is_beside(stations[k], fit.unexplained, later)
+          or is_in_flagged(stations[k], fit.margins[..n], stations, fit.changes, limit))
+    }
+
+    (first, past) = find_between(stations, margin.start, margin.end)
+    is_flagged = fit.changes[first..past].any(change => change.abs() > limit)
+    if is_flagged { doubted[first..past].fill(true) }
+  }
+}
+
+fn mark_hidden(edit doubted: [Bool], tamed: Bending, stations: [F64], later: [F64], limit: F64) {
+  proved require tamed.suits(stations, later), is_increasing(stations)
+  proved require doubted.size == stations.size
+
+  claim never panics
+  claim every k, was in old doubted {
+    doubted[k] == (was or is_hidden_by_wild_rise(k, tamed, stations, later, limit))
+  }
+
+  well_above = thirds_when_well_above * limit / 3.0
+  for k, change in tamed.changes {
+    if change.abs() > well_above { doubted[k] = true }
+  }
+
+  mark_poorly_fitted(edit doubted, tamed, stations, later, limit)
+}
+
+fn mark_beside(edit doubted: [Bool], misses: [Miss], stations: [F64], later: [F64]) {
+  proved require doubted.size == stations.size, is_increasing(stations)
+  proved require every miss in misses { miss.point < later.size }
+
+  claim never panics
+  claim every k, was in old doubted { doubted[k] == (was or is_beside(stations[k], misses, later)) }
+
   for n, miss in misses {
-    invariant every k, change in old changes {
-      identical(changes[k], withheld_if(is_beside(stations[k], misses[..n], later), change, limit))
+    invariant every k, was in old doubted {
+      doubted[k] == (was or is_beside(stations[k], misses[..n], later))
     }
 
     (start, end) = surroundings(later, miss.point)
     (first, past) = find_between(stations, start, end)
-    keep_only_flags(edit changes[first..past], limit)
+    doubted[first..past].fill(true)
   }
 }
 
-fn keep_only_flags(edit changes: [F64], limit: F64) {
-  claim every k, change in old changes { identical(changes[k], withheld_if(true, change, limit)) }
+// Returns the ends of a later point's surroundings.
+pub fn surroundings(later: [F64], point: Size) -> (F64, F64) {
+  require point < later.size
 
-  for edit change in changes {
-    if not change.abs() > limit { change = F64.nan() }
-  }
+  (later[max(point - 1, 0)], later[min(point + 1, later.size - 1)])
 }

@@ -10,6 +10,9 @@ test "a borderline change is above two thirds of the limit, and above it on the 
   )
 
   bending = Bending { changes: [change], smoothness: 1.0, looser: [looser] }
-  found = withhold(bending, [0.0], [0.0], 3.0)[0]
+  marks: List<F64> = [-1.0, 0.0, 1.0, 2.0]
+  (sound, limits) =
+    (Sound { earlier: marks, later: marks }, Limits { max_change: 3.0, max_gap: 1.0 })
+  found = changes_to_report(bending, sound, [0.0], marks, limits)[0]
   expect if is_withheld { found.is_nan() } else { found == change }
 }

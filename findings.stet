@@ -1,6 +1,6 @@
 // Compares two surveys with one smoothness. That's done for the whole line, or for each piece.
 
-import ./doubts { is_beside, is_in_doubt, withheld_if }
+import ./doubts { is_beside, withholds_just_doubts }
 import ./limits { Limits }
 import ./movement { Miss, bending }
 import ./rules { are_clear }
@@ -35,22 +35,24 @@ pub fn find(before: Survey, after: Survey, limits: Limits, stations: [F64]) -> F
   claim are_clear(result.changes, stations, before.distances, after.distances, limits.max_gap)
   claim result.is_wary(stations, after.distances, limits.max_change)
 
-  // The changes are those of `bending`, whose claims say where it has one. But one that's in doubt,
-  // or that the sound points don't show, is unknown unless it's above the limit.
+  // The changes are those of `bending`, whose claims say where it has one. But one that's in doubt
+  // is unknown, unless it's above the limit.
   spec curves = bending(before, after, limits.max_gap, stations)
 
   claim bending(before, after, limits.max_gap, stations) returns _
   claim identical(result.smoothness, curves.smoothness)
     and identical(result.misses, curves.unexplained)
-  claim every k, change in curves.changes {
-    has_doubt = is_in_doubt(k, curves, stations, after.distances, limits.max_change)
-      or not find_sound(before, after).shows(stations[k], limits.max_gap)
-
-    identical(result.changes[k], withheld_if(has_doubt, change, limits.max_change))
-  }
+  claim withholds_just_doubts(
+    result.changes,
+    curves,
+    find_sound(before, after),
+    stations,
+    after.distances,
+    limits,
+  )
 
   fitted = bending(before, after, limits.max_gap, stations)
-  var changes = doubts.withhold(fitted, stations, after.distances, limits.max_change)
-  find_sound(before, after).withhold_rest(edit changes, stations, limits.max_gap, limits.max_change)
+  sound = find_sound(before, after)
+  changes = doubts.changes_to_report(fitted, sound, stations, after.distances, limits)
   Findings { changes, smoothness: fitted.smoothness, misses: fitted.unexplained }
 }

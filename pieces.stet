@@ -401,7 +401,7 @@ fn join(
 
   // A point's surroundings can reach into a piece whose own curve doesn't miss it.
   misses = found.flat_map(piece => piece.misses)
-  doubts.withhold_around(edit changes, misses, stations, later, limit)
+  doubts.withhold_beside(edit changes, misses, stations, later, limit)
   pieces = List.filled_by(runs.size, n => {
     (first_station, last_station) = (runs[n].start, runs[n].end - 1)
     (start, end) = (stations[first_station], stations[last_station])

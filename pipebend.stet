@@ -1,6 +1,6 @@
 // Finds where a pipe has bent between two elevation surveys.
 
-import ./doubts { is_in_doubt, withheld_if }
+import ./doubts { withholds_just_doubts }
 import ./findings
 import ./joining { joins_just_near_flags, only_extends_flags }
 import ./limits { Limits }
@@ -104,16 +104,13 @@ export fn compare(
   claim if succeeds { divides(result.stretches, stations[..result.station_count]) }
 
   // Without pieces, the changes are those of `bending`, whose claims say where it has one. But one
-  // that's in doubt, or that the sound points don't show, is unknown unless it's above the limit.
+  // that's in doubt is unknown, unless it's above the limit.
   claim if succeeds and limits.piece_length == 0.0 {
-    filled = stations[..result.station_count]
+    (filled, reported) = (stations[..result.station_count], changes[..result.station_count])
     fitted = bending(before, after, limits.max_gap, filled)
-    identical(result.smoothness, fitted.smoothness) and every k, change in fitted.changes {
-      has_doubt = is_in_doubt(k, fitted, filled, after.distances, limits.max_change)
-        or not find_sound(before, after).shows(filled[k], limits.max_gap)
-
-      identical(changes[k], withheld_if(has_doubt, change, limits.max_change))
-    }
+    sound = find_sound(before, after)
+    identical(result.smoothness, fitted.smoothness)
+      and withholds_just_doubts(reported, fitted, sound, filled, after.distances, limits)
   }
 
   // Nothing is acceptable from the point before an unexplained one to the point after it.

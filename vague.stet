@@ -1,7 +1,6 @@
 // Finds the pipe that was really measured. An archive may keep a lost reading by giving it a huge
 // error. Such a point says nothing of the pipe, so it mustn't close a gap.
 
-import ./doubts { withheld_if }
 import ./sections { find_overlaps, is_covered, is_shown }
 import ./stations { error_at, find_between, is_increasing }
 import ./survey { Survey }
@@ -54,30 +53,26 @@ pub spec fn Sound.shows(self, station: F64, max_gap: F64) -> Bool {
   is_shown(station, @earlier, max_gap) and is_shown(station, @later, max_gap)
 }
 
-// Makes each change that they don't show unknown, unless it's above the limit.
-pub fn Sound.withhold_rest(self, edit changes: [F64], stations: [F64], max_gap: F64, limit: F64) {
-  proved require is_increasing(@earlier), is_increasing(@later)
-  proved require is_increasing(stations), changes.size == stations.size
+// Returns whether each station is one that they don't show.
+pub fn Sound.find_unshown(self, stations: [F64], max_gap: F64) -> List<Bool> {
+  proved require is_increasing(@earlier), is_increasing(@later), is_increasing(stations)
 
   claim never panics
-  claim every k, change in old changes {
-    identical(changes[k], withheld_if(not @shows(stations[k], max_gap), change, limit))
-  }
+  claim result.size == stations.size
+  claim every k, station in stations { result[k] == not @shows(station, max_gap) }
 
   overlaps = find_overlaps(@earlier, @later, max_gap)
   prove every station in stations { is_covered(station, overlaps) == @shows(station, max_gap) } by {
     sections.covers_what_is_shown(station, @earlier, @later, max_gap)
   }
 
-  var shown = List.filled(stations.size, false)
+  var unshown = List.filled(stations.size, true)
   for n, overlap in overlaps {
-    invariant every k, station in stations { shown[k] == is_covered(station, overlaps[..n]) }
+    invariant every k, station in stations { unshown[k] == not is_covered(station, overlaps[..n]) }
 
     (first, past) = find_between(stations, overlap.start, overlap.end)
-    for k in first..past { shown[k] = true }
+    unshown[first..past].fill(false)
   }
 
-  for k in 0..stations.size {
-    if not shown[k] and not changes[k].abs() > limit { changes[k] = F64.nan() }
-  }
+  unshown
 }
