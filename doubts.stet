@@ -8,7 +8,7 @@
 // if it's above the limit, and is otherwise withheld.
 
 import ./limits { Limits }
-import ./movement { Bending, Margin, Miss }
+import ./movement { Bending, Fit, Margin, Miss }
 import ./stations { find_between, is_increasing }
 import ./vague { Sound }
 
@@ -28,7 +28,7 @@ pub spec fn is_in_doubt(
   0 <= k < stations.size
     and (rests_on_vague_points(stations[k], sound, limits.max_gap)
       or is_borderline(k, bending, limits.max_change)
-      or is_poorly_fitted(stations[k], bending, stations, later, limits.max_change)
+      or is_poorly_fitted(stations[k], bending.fit, stations, later, limits.max_change)
       or (bending.tamed is some(tamed)
         and is_hidden_by_wild_rise(k, tamed, stations, later, limits.max_change)))
 }
@@ -41,8 +41,8 @@ spec fn rests_on_vague_points(station: F64, sound: Sound, max_gap: F64) -> Bool 
 // Whether a change is above two thirds of the limit, and a looser curve puts it above the limit. A
 // curve that half follows a sag understates it, yet misses no point.
 spec fn is_borderline(k: Int, bending: Bending, limit: F64) -> Bool {
-  0 <= k < min(bending.changes.size, bending.looser.size)
-    and bending.changes[k].abs() > 2.0 * limit / 3.0
+  0 <= k < min(bending.fit.changes.size, bending.looser.size)
+    and bending.fit.changes[k].abs() > 2.0 * limit / 3.0
     and bending.looser[k].abs() > limit
 }
 
@@ -50,12 +50,12 @@ spec fn is_borderline(k: Int, bending: Bending, limit: F64) -> Bool {
 // flag may be part of a bend that runs right to the end, where the curve is straight.
 spec fn is_poorly_fitted(
   station: F64,
-  fit: Bending,
+  fit: Fit,
   stations: [F64],
   later: [F64],
   limit: F64,
 ) -> Bool {
-  is_beside(station, fit.unexplained, later)
+  is_beside(station, fit.misses, later)
     or is_in_flagged(station, fit.margins, stations, fit.changes, limit)
 }
 
@@ -64,7 +64,7 @@ spec fn is_poorly_fitted(
 // there. A change that's only just above the limit without it doesn't count, as that's often noise.
 spec fn is_hidden_by_wild_rise(
   k: Int,
-  tamed: Bending,
+  tamed: Fit,
   stations: [F64],
   later: [F64],
   limit: F64,
@@ -115,7 +115,7 @@ pub spec fn withholds_just_doubts(
   later: [F64],
   limits: Limits,
 ) -> Bool {
-  changes.size == bending.changes.size and every k, change in bending.changes {
+  changes.size == bending.fit.changes.size and every k, change in bending.fit.changes {
     has_doubt = is_in_doubt(k, bending, sound, stations, later, limits)
     identical(changes[k], withheld_if(has_doubt, change, limits.max_change))
   }
@@ -129,7 +129,7 @@ pub fn changes_to_report(
   later: [F64],
   limits: Limits,
 ) -> List<F64> {
-  proved require bending.suits(stations, later), is_increasing(stations)
+  proved require bending.fit.suits(stations, later), is_increasing(stations)
   proved require bending.looser.size <= stations.size
   proved require if bending.tamed is some(tamed) { tamed.suits(stations, later) }
   proved require is_increasing(sound.earlier), is_increasing(sound.later)
@@ -139,11 +139,11 @@ pub fn changes_to_report(
 
   // So only vague points get anything withheld from a shift, which has no flag, unexplained point
   // or wild rise (laws.stet).
-  claim if bending.unexplained.is_empty()
+  claim if bending.fit.misses.is_empty()
       and bending.tamed is none
-      and not bending.changes.any(change => change.abs() > limits.max_change)
+      and not bending.fit.changes.any(change => change.abs() > limits.max_change)
       and not bending.looser.any(change => change.abs() > limits.max_change) {
-    every k, change in bending.changes {
+    every k, change in bending.fit.changes {
       if sound.shows(stations[k], limits.max_gap) { identical(result[k], change) }
     }
   }
@@ -151,10 +151,10 @@ pub fn changes_to_report(
   limit = limits.max_change
   var doubted = sound.find_unshown(stations, limits.max_gap)
   mark_borderline(edit doubted, bending, limit)
-  mark_poorly_fitted(edit doubted, bending, stations, later, limit)
+  mark_poorly_fitted(edit doubted, bending.fit, stations, later, limit)
   if bending.tamed is some(tamed) { mark_hidden(edit doubted, tamed, stations, later, limit) }
 
-  var changes = copy bending.changes
+  var changes = copy bending.fit.changes
   withhold(edit changes, doubted, limit)
   changes
 }
@@ -195,24 +195,18 @@ fn withhold(edit changes: [F64], doubted: [Bool], limit: F64) {
 }
 
 fn mark_borderline(edit doubted: [Bool], bending: Bending, limit: F64) {
-  proved require bending.looser.size <= doubted.size, bending.changes.size == doubted.size
+  proved require bending.looser.size <= doubted.size, bending.fit.changes.size == doubted.size
 
   claim never panics
   claim every k, was in old doubted { doubted[k] == (was or is_borderline(k, bending, limit)) }
 
   near = thirds_when_near * limit / 3.0
   for k, looser in bending.looser {
-    if bending.changes[k].abs() > near and looser.abs() > limit { doubted[k] = true }
+    if bending.fit.changes[k].abs() > near and looser.abs() > limit { doubted[k] = true }
   }
 }
 
-fn mark_poorly_fitted(
-  edit doubted: [Bool],
-  fit: Bending,
-  stations: [F64],
-  later: [F64],
-  limit: F64,
-) {
+fn mark_poorly_fitted(edit doubted: [Bool], fit: Fit, stations: [F64], later: [F64], limit: F64) {
   proved require fit.suits(stations, later), is_increasing(stations), doubted.size == stations.size
 
   claim never panics
@@ -220,12 +214,12 @@ fn mark_poorly_fitted(
     doubted[k] == (was or is_poorly_fitted(stations[k], fit, stations, later, limit))
   }
 
-  mark_beside(edit doubted, fit.unexplained, stations, later)
+  mark_beside(edit doubted, fit.misses, stations, later)
   for n, margin in fit.margins {
     invariant every k, was in old doubted {
       doubted[k]
         == (was
-          or is_beside(stations[k], fit.unexplained, later)
+          or is_beside(stations[k], fit.misses, later)
           or is_in_flagged(stations[k], fit.margins[..n], stations, fit.changes, limit))
     }
 
@@ -235,7 +229,7 @@ fn mark_poorly_fitted(
   }
 }
 
-fn mark_hidden(edit doubted: [Bool], tamed: Bending, stations: [F64], later: [F64], limit: F64) {
+fn mark_hidden(edit doubted: [Bool], tamed: Fit, stations: [F64], later: [F64], limit: F64) {
   proved require tamed.suits(stations, later), is_increasing(stations)
   proved require doubted.size == stations.size
 

@@ -9,7 +9,7 @@ test "a borderline change is above two thirds of the limit, and above it on the 
     (3.001, 9.0, false),
   )
 
-  bending = Bending { changes: [change], smoothness: 1.0, looser: [looser] }
+  bending = Bending { fit: Fit { changes: [change], smoothness: 1.0 }, looser: [looser] }
   marks: List<F64> = [-1.0, 0.0, 1.0, 2.0]
   (sound, limits) =
     (Sound { earlier: marks, later: marks }, Limits { max_change: 3.0, max_gap: 1.0 })

@@ -40,8 +40,8 @@ pub fn find(before: Survey, after: Survey, limits: Limits, stations: [F64]) -> F
   spec curves = bending(before, after, limits.max_gap, stations)
 
   claim bending(before, after, limits.max_gap, stations) returns _
-  claim identical(result.smoothness, curves.smoothness)
-    and identical(result.misses, curves.unexplained)
+  claim identical(result.smoothness, curves.fit.smoothness)
+    and identical(result.misses, curves.fit.misses)
   claim withholds_just_doubts(
     result.changes,
     curves,
@@ -54,5 +54,5 @@ pub fn find(before: Survey, after: Survey, limits: Limits, stations: [F64]) -> F
   fitted = bending(before, after, limits.max_gap, stations)
   sound = find_sound(before, after)
   changes = doubts.changes_to_report(fitted, sound, stations, after.distances, limits)
-  Findings { changes, smoothness: fitted.smoothness, misses: fitted.unexplained }
+  Findings { changes, smoothness: fitted.fit.smoothness, misses: fitted.fit.misses }
 }

@@ -102,11 +102,13 @@ pub proof fn shift_is_not_bending(
   require is_increasing(before.distances), is_increasing(after.distances), is_increasing(stations)
   require bending(before, after, max_gap, stations) returns _
 
-  claim every change in bending(before, after, max_gap, stations).changes { is_zero_or_nan(change) }
+  claim every change in bending(before, after, max_gap, stations).fit.changes {
+    is_zero_or_nan(change)
+  }
 
   claim every change in bending(before, after, max_gap, stations).looser { is_zero_or_nan(change) }
 
-  claim bending(before, after, max_gap, stations).unexplained.is_empty()
+  claim bending(before, after, max_gap, stations).fit.misses.is_empty()
   claim bending(before, after, max_gap, stations).tamed is none
 
   overlaps = find_overlaps(before.distances, after.distances, max_gap)
@@ -125,10 +127,10 @@ pub proof fn shift_is_not_bending(
       }
     }
 
-    fitted = bending(before, after, max_gap, stations)
-    if fitted.unexplained.first() is some(miss) and fitted.smoothness is some(chosen) {
+    fit = bending(before, after, max_gap, stations).fit
+    if fit.misses.first() is some(miss) and fit.smoothness is some(chosen) {
       prove every movement in movements { not movement.misses(miss.point, after.distances, chosen) }
-      prove not has_point(fitted.unexplained, miss.point)
+      prove not has_point(fit.misses, miss.point)
     }
   }
 }

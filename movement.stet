@@ -14,23 +14,30 @@ import ./stations { find_partner, is_increasing, later_distance, locate, merge, 
 import ./survey { Survey, max_length, min_points }
 import ./wild { has_wild_height, tame }
 
-pub data Bending {
-  // The curve's change in curvature at each station, or NaN where the surveys don't both show it.
+// What the movements' curves show, at the one smoothness that's chosen for them all.
+pub data Fit {
+  // The change in curvature at each station, or NaN where the surveys don't both show it.
   changes: List<F64>,
+  // It's none if there's no curve.
   smoothness: F64?,
-  // The same changes at a tenth of the smoothness. It's empty unless there's a curve.
-  looser: List<F64> = [],
   // The points that each curve in turn leaves unexplained.
-  unexplained: List<Miss> = [],
+  misses: List<Miss> = [],
   // The two margins of each overlap.
   margins: List<Margin> = [],
-  // If any rise is wild, what's found once those are tamed, with a smoothness of its own.
-  tamed: Box<Bending>? = none,
+}
+
+// The fit whose changes are reported, and two second opinions that can put those in doubt.
+pub data Bending {
+  fit: Fit,
+  // The changes at a tenth of its smoothness. It's empty unless there's a curve.
+  looser: List<F64> = [],
+  // If any rise is wild, the fit once those are tamed, with a smoothness of its own.
+  tamed: Fit? = none,
 }
 
 // Whether it has a change for each station, and only misses points of the later survey.
-pub spec fn Bending.suits(self, stations: [F64], later: [F64]) -> Bool {
-  @changes.size == stations.size and every miss in @unexplained { miss.point < later.size }
+pub spec fn Fit.suits(self, stations: [F64], later: [F64]) -> Bool {
+  @changes.size == stations.size and every miss in @misses { miss.point < later.size }
 }
 
 // A point's index in the later survey, and its rise minus a curve's.
@@ -172,10 +179,10 @@ pub fn bending(before: Survey, after: Survey, max_gap: F64, stations: [F64]) -> 
   proved require is_increasing(stations)
 
   claim never panics except [smoothness.overflowed]
-  claim result.changes.size == stations.size
-  claim result.looser.size == if result.smoothness is not none { stations.size } else { 0 }
+  claim result.fit.changes.size == stations.size
+  claim result.looser.size == if result.fit.smoothness is not none { stations.size } else { 0 }
   claim every k in 0..stations.size {
-    result.changes[k].is_nan()
+    result.fit.changes[k].is_nan()
       or (is_clear(stations[k], before.distances, max_gap)
         and is_clear(stations[k], after.distances, max_gap))
   }
@@ -187,20 +194,20 @@ pub fn bending(before: Survey, after: Survey, max_gap: F64, stations: [F64]) -> 
     if is_shown(station, before.distances, max_gap)
         and is_shown(station, after.distances, max_gap) {
       shared.size > 0
-        and result.smoothness is some(chosen)
+        and result.fit.smoothness is some(chosen)
         and is_fitted(
-          result.changes[k],
+          result.fit.changes[k],
           station,
           shared,
           measure(before, after, max_gap, shared),
           chosen,
         )
     } else {
-      result.changes[k].is_nan()
+      result.fit.changes[k].is_nan()
     }
   }
 
-  claim if shared.size > 0 and result.smoothness is some(chosen) {
+  claim if shared.size > 0 and result.fit.smoothness is some(chosen) {
     are_read(
       result.looser,
       stations,
@@ -211,18 +218,18 @@ pub fn bending(before: Survey, after: Survey, max_gap: F64, stations: [F64]) -> 
   }
 
   // The unexplained points are just those that a curve misses.
-  claim every miss in result.unexplained { miss.point < after.size() }
-  claim if shared.size > 0 and result.smoothness is some(chosen) {
+  claim every miss in result.fit.misses { miss.point < after.size() }
+  claim if shared.size > 0 and result.fit.smoothness is some(chosen) {
     every point in 0..after.size() {
-      has_point(result.unexplained, point)
+      has_point(result.fit.misses, point)
         == any movement in measure(before, after, max_gap, shared) {
           movement.misses(point, after.distances, chosen)
         }
     }
   }
 
-  claim if shared.size > 0 and result.smoothness is some(chosen) {
-    are_margins(result.margins, shared, measure(before, after, max_gap, shared), chosen)
+  claim if shared.size > 0 and result.fit.smoothness is some(chosen) {
+    are_margins(result.fit.margins, shared, measure(before, after, max_gap, shared), chosen)
   }
 
   claim if result.tamed is some(tamed) { tamed.suits(stations, after.distances) }
@@ -232,7 +239,7 @@ pub fn bending(before: Survey, after: Survey, max_gap: F64, stations: [F64]) -> 
     measure(before, after, max_gap, shared) returns _
       and identical(
         result,
-        fit_both_ways(
+        fit_each_way(
           measure(before, after, max_gap, shared),
           shared,
           before.distances,
@@ -241,7 +248,9 @@ pub fn bending(before: Survey, after: Survey, max_gap: F64, stations: [F64]) -> 
         ),
       )
   } else {
-    identical(result, Bending { changes: List.filled(stations.size, F64.nan()), smoothness: none })
+    identical(result, Bending {
+      fit: Fit { changes: List.filled(stations.size, F64.nan()), smoothness: none },
+    })
   }
 
   overlaps = find_overlaps(before.distances, after.distances, max_gap)
@@ -254,11 +263,11 @@ pub fn bending(before: Survey, after: Survey, max_gap: F64, stations: [F64]) -> 
   }
 
   if overlaps.is_empty() {
-    return Bending { changes: List.filled(stations.size, F64.nan()), smoothness: none }
+    return Bending { fit: Fit { changes: List.filled(stations.size, F64.nan()), smoothness: none } }
   }
 
   movements = measure(before, after, max_gap, overlaps)
-  fit_both_ways(movements, overlaps, before.distances, after.distances, stations)
+  fit_each_way(movements, overlaps, before.distances, after.distances, stations)
 }
 
 spec fn can_fit(movements: [Movement], overlaps: [Overlap], before: [F64], after: [F64]) -> Bool {
@@ -270,9 +279,9 @@ spec fn can_fit(movements: [Movement], overlaps: [Overlap], before: [F64], after
     }
 }
 
-// Fits the movements as they are, and again with any wild rises tamed. This isn't given either
-// survey's heights, so only the movements can affect it.
-fn fit_both_ways(
+// Fits the movements as they are, more loosely, and with any wild rises tamed. This isn't given
+// either survey's heights, so only the movements can affect it.
+fn fit_each_way(
   movements: [Movement],
   overlaps: [Overlap],
   before: [F64],
@@ -283,21 +292,24 @@ fn fit_both_ways(
 
   claim never panics except [smoothness.overflowed]
   claim fit_curves(movements, overlaps, before, after, stations) returns _
-    and identical(result, Bending {
-      ..fit_curves(movements, overlaps, before, after, stations),
-      tamed: result.tamed,
-    })
+    and identical(result.fit, fit_curves(movements, overlaps, before, after, stations))
+
+  claim result.fit.smoothness is some(chosen)
+    and are_read(result.looser, stations, overlaps, movements, chosen / 10.0)
 
   claim (result.tamed is not none) == movements.any(it => has_wild_height(it.survey()))
   claim if result.tamed is some(tamed) { tamed.suits(stations, after) }
 
-  var fitted = fit_curves(movements, overlaps, before, after, stations)
-  if movements.any(it => has_wild_height(it.survey())) {
-    tamed = movements.map(it => it.tamed())
-    fitted.tamed = Box.of(fit_curves(tamed, overlaps, before, after, stations))
+  var found = Bending { fit: fit_curves(movements, overlaps, before, after, stations) }
+  if found.fit.smoothness is some(chosen) {
+    found.looser = read_curves(movements, overlaps, stations, chosen / loosening)
   }
 
-  fitted
+  if movements.any(it => has_wild_height(it.survey())) {
+    found.tamed = fit_curves(movements.map(it => it.tamed()), overlaps, before, after, stations)
+  }
+
+  found
 }
 
 fn fit_curves(
@@ -306,17 +318,14 @@ fn fit_curves(
   before: [F64],
   after: [F64],
   stations: [F64],
-) -> Bending {
+) -> Fit {
   proved require can_fit(movements, overlaps, before, after), is_increasing(stations)
 
   claim never panics except [smoothness.overflowed]
-  claim result.suits(stations, after) and result.tamed is none
+  claim result.suits(stations, after)
   claim result.smoothness is some(chosen)
     and are_read(result.changes, stations, overlaps, movements, chosen)
-    and are_read(result.looser, stations, overlaps, movements, chosen / 10.0)
-
-  claim result.smoothness is some(chosen)
-    and identical(result.unexplained, find_unexplained(movements, after, chosen))
+    and identical(result.misses, find_misses(movements, after, chosen))
     and are_margins(result.margins, overlaps, movements, chosen)
 
   parts = List.filled_by(overlaps.size, n => {
@@ -325,14 +334,10 @@ fn fit_curves(
   })
 
   chosen = smoothness.choose(parts)
-  changes = read_curves(movements, overlaps, stations, chosen)
-  looser = read_curves(movements, overlaps, stations, chosen / loosening)
-  unexplained = find_unexplained(movements, after, chosen)
-  Bending {
-    changes,
+  Fit {
+    changes: read_curves(movements, overlaps, stations, chosen),
     smoothness: chosen,
-    looser,
-    unexplained,
+    misses: find_misses(movements, after, chosen),
     margins: find_margins(movements, overlaps, chosen),
   }
 }
@@ -379,7 +384,7 @@ fn find_margins(movements: [Movement], overlaps: [Overlap], chosen: F64) -> List
 }
 
 // A point beside a gap of the earlier survey can be in two movements, and either may miss it.
-fn find_unexplained(movements: [Movement], after: [F64], chosen: F64) -> List<Miss> {
+fn find_misses(movements: [Movement], after: [F64], chosen: F64) -> List<Miss> {
   proved require every movement in movements {
     movement.first + movement.distances.size <= after.size
   }

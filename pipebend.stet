@@ -109,7 +109,7 @@ export fn compare(
     (filled, reported) = (stations[..result.station_count], changes[..result.station_count])
     fitted = bending(before, after, limits.max_gap, filled)
     sound = find_sound(before, after)
-    identical(result.smoothness, fitted.smoothness)
+    identical(result.smoothness, fitted.fit.smoothness)
       and withholds_just_doubts(reported, fitted, sound, filled, after.distances, limits)
   }
 
@@ -117,7 +117,7 @@ export fn compare(
   claim if succeeds and limits.piece_length == 0.0 {
     fitted = bending(before, after, limits.max_gap, stations[..result.station_count])
     every stretch in result.stretches {
-      every miss in fitted.unexplained {
+      every miss in fitted.fit.misses {
         if stretch.verdict == :acceptable { avoids(stretch, after.distances, miss.point) }
       }
     }
@@ -138,7 +138,7 @@ export fn compare(
   // Without pieces, the points that are listed are those that a curve misses.
   claim if succeeds and limits.piece_length == 0.0 {
     fitted = bending(before, after, limits.max_gap, stations[..result.station_count])
-    result.pieces.is_empty() and lists(result.unexplained, fitted.unexplained, after.distances)
+    result.pieces.is_empty() and lists(result.unexplained, fitted.fit.misses, after.distances)
   }
 
   // With pieces, the answer is that of `judge`, whose claims say how it follows from each piece's.

@@ -183,8 +183,8 @@ test "a change is known exactly where both surveys show it" (first: Steps, secon
   has_doubt = outcome.verdicts().has(:flagged) or not outcome.report.unexplained.is_empty()
   for k, station in outcome.stations {
     is_shown = shows(before, station) and shows(after, station)
-    expect fitted.changes[k].is_finite() == is_shown
-    is_borderline = fitted.changes[k].abs() > 2.0 * usual.max_change / 3.0
+    expect fitted.fit.changes[k].is_finite() == is_shown
+    is_borderline = fitted.fit.changes[k].abs() > 2.0 * usual.max_change / 3.0
       and fitted.looser[k].abs() > usual.max_change
 
     if not (is_shown and (has_doubt or is_borderline)) {
@@ -280,7 +280,7 @@ test "the unit of length doesn't matter" {
 // overflow's NaN can't pass for a doubt.
 fn unwithheld(before: Sample, after: Sample, max_gap: F64) -> Outcome {
   outcome = run(before, after, Limits { ..usual, max_gap })
-  changes = bending(before.survey(), after.survey(), max_gap, outcome.stations).changes
+  changes = bending(before.survey(), after.survey(), max_gap, outcome.stations).fit.changes
   Outcome { ..outcome, changes }
 }
 

@@ -17,6 +17,9 @@ expect() {
   [ "$status" = "$wanted" ] || { echo "bends $* exited with $status, not $wanted"; exit 1; }
 }
 
+# The header only gives this if nothing recurses, which freeing a type that holds itself would.
+grep -q '^// compare .* bytes of stack' dist/c/pipebend.h || { echo "compare has no stack size"; exit 1; }
+
 compile bends
 
 # The sample's sag has a true curvature of 0.3 / 12^2 = 2.08e-03, at 100.
