@@ -20,7 +20,7 @@ These hold with or without pieces, wherever the boundaries fall, and at any join
 - A change that equals the limit is acceptable, and a spacing that equals `max_gap` isn't a gap. Both are compared as doubles, so leave `max_gap` a little above a regular spacing.
 - A flagged stretch runs out to the next station on each side, to cover where the change crosses the limit. That may take in part of the span next to a gap, but never the gap.
 - Each section between gaps is fitted by itself. One of fewer than four points is unknown.
-- The limit is compared with the best estimate, with no margin for noise.
+- The limit is compared with the best estimate, with no allowance for noise.
 - A mark whose two distances differ is two stations. Its distances are believed, so on a slope, a wrong one looks like a rise or a drop.
 - A mark that the later survey missed is still a station, but has no movement of its own to fit.
 - Later points past an end or inside a gap of the earlier survey have no say in the smoothness, unless that would leave their section with fewer than four. A point isn't past an earlier one that's the same mark, whichever way their distances differ.

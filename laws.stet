@@ -137,13 +137,7 @@ pub proof fn shift_is_not_bending(
 
 // A gap of the earlier survey is one of the later too, so a later section can't reach out of the
 // earlier one that it overlaps.
-proof fn shares_marks(
-  overlap: Overlap,
-  around: Section,
-  before: [F64],
-  after: [F64],
-  max_gap: F64,
-) {
+proof fn shares_marks(overlap: Overlap, around: Range, before: [F64], after: [F64], max_gap: F64) {
   require is_increasing(before), is_increasing(after), adds_no_marks(before, after)
   require overlap.is_inside(overlap.earlier, before, max_gap)
   require overlap.is_inside(overlap.later, after, max_gap)
@@ -156,7 +150,7 @@ proof fn shares_marks(
     after[around.start..around.end],
   )
 
-  Section { start, end } = overlap.earlier
+  Range { start, end } = overlap.earlier
   (first, last) = (overlap.later.start, overlap.later.end - 1)
 
   // The later section has a point on the inner side of each gap, so all of its points are there.

@@ -4,9 +4,10 @@
 
 part laws
 
+import ./ranges { Range, part }
 import ./rules { is_clear }
 import ./sections {
-  Overlap, Section, find_overlaps, find_sections, is_covered, is_gap, is_section, is_shown, part,
+  Overlap, find_overlaps, find_sections, is_covered, is_gap, is_section, is_shown,
 }
 import ./smoothness
 import ./spline { Reading, Spline, is_zero_or_nan }
@@ -57,7 +58,7 @@ const max_miss = 5.0
 const loosening = 10.0
 
 // A miss is only rounding unless it's more than this share of the point's spacing.
-const rounding = 1e-9
+const negligible_miss = 1e-9
 
 // How far the pipe has risen at a run of the later survey's points, from its point `first`.
 type Movement { first: Size, distances: [F64], rises: List<F64>, errors: List<F64> }
@@ -89,7 +90,7 @@ fn Movement.within(self, earlier: [F64]) -> Survey {
   earlier_end = later_distance(earlier, earlier.size - 1, @distances)
   start = @distances.partition_point(distance => distance < earlier_start)
   end = @distances.partition_point(distance => distance <= earlier_end)
-  if end - start < min_points { @survey() } else { part(@survey(), Section { start, end }) }
+  if end - start < min_points { @survey() } else { part(@survey(), Range { start, end }) }
 }
 
 // A curvature is a straight line from one point to the next.
@@ -329,7 +330,7 @@ fn fit_curves(
     and are_margins(result.margins, overlaps, movements, chosen)
 
   parts = List.filled_by(overlaps.size, n => {
-    Section { start, end } = overlaps[n].earlier
+    Range { start, end } = overlaps[n].earlier
     movements[n].within(before[start..end])
   })
 
@@ -406,7 +407,8 @@ fn find_misses(movements: [Movement], after: [F64], chosen: F64) -> List<Miss> {
       }
 
       (point, miss) = (movement.first + i, offset.abs())
-      if miss > max_miss * movement.errors[i] and miss > rounding * spacing_at(after, point) {
+      if miss > max_miss * movement.errors[i]
+          and miss > negligible_miss * spacing_at(after, point) {
         misses.push(Miss { point, amount: -offset })
       }
     }
@@ -474,7 +476,7 @@ fn choose_when_tamed(parts: [Survey]) -> F64 {
 
 // Returns the later points that span an overlap, and one more at each end, where the curve will be
 // straight. Any more would reach farther into pipe that the earlier survey doesn't show.
-fn points_around(overlap: Overlap, before: [F64], after: [F64]) -> Section {
+fn points_around(overlap: Overlap, before: [F64], after: [F64]) -> Range {
   proved require overlap.earlier.start + min_points <= overlap.earlier.end <= before.size
   proved require overlap.later.start + min_points <= overlap.later.end <= after.size
 
@@ -487,7 +489,7 @@ fn points_around(overlap: Overlap, before: [F64], after: [F64]) -> Section {
   (start, _) = locate(later[1..later.size - 1], later_distance(earlier, 1, later))
   end = later_distance(earlier, earlier.size - 2, later)
   last = later[..later.size - 2].partition_point(distance => distance < end) + 1
-  Section { start: offset + start, end: offset + max(last + 1, start + min_points) }
+  Range { start: offset + start, end: offset + max(last + 1, start + min_points) }
 }
 
 // Whether a movement is at the later points, and owes nothing to a curve at a mark of both years.
@@ -505,7 +507,7 @@ spec fn Movement.is_difference(self, later: Survey, earlier: Survey) -> Bool {
     }
 }
 
-fn subtract(before: Survey, after: Survey, points: Section, earlier: Spline) -> Movement {
+fn subtract(before: Survey, after: Survey, points: Range, earlier: Spline) -> Movement {
   from after
   proved require after.is_complete(), points.start + min_points <= points.end <= after.size()
   proved require before.is_complete(), is_increasing(earlier.survey.distances)

@@ -39,7 +39,7 @@ proof fn piece_ignores_old_shape(
   other_after: Survey,
   limits: Limits,
   stations: [F64],
-  own: Section,
+  own: Range,
 ) {
   require rise_alike(before, after, other_before, other_after)
   require adds_no_marks(before.distances, after.distances)
@@ -55,7 +55,7 @@ proof fn piece_ignores_old_shape(
   number = number_at(stations[own.start], limits.piece_length)
   (earlier, later) = find_compared(before.distances, after.distances, limits, number)
   if earlier.size() >= min_points and later.size() >= min_points {
-    Section { start, end } = find_nearby(stations, number, limits.piece_length)
+    Range { start, end } = find_nearby(stations, number, limits.piece_length)
     (then, now) = (part(before, earlier), part(after, later))
     (other_then, other_now) = (part(other_before, earlier), part(other_after, later))
     keeps_marks(before.distances, after.distances, limits, number)
@@ -109,7 +109,7 @@ proof fn piece_ignores_shift(
   shift: F64,
   limits: Limits,
   stations: [F64],
-  own: Section,
+  own: Range,
 ) {
   require is_shifted(before, after, shift), adds_no_marks(before.distances, after.distances)
   require can_judge(before, after, limits, stations), is_piece(own, stations, limits.piece_length)
@@ -124,7 +124,7 @@ proof fn piece_ignores_shift(
   number = number_at(stations[own.start], limits.piece_length)
   (earlier, later) = find_compared(before.distances, after.distances, limits, number)
   if earlier.size() >= min_points and later.size() >= min_points {
-    Section { start, end } = find_nearby(stations, number, limits.piece_length)
+    Range { start, end } = find_nearby(stations, number, limits.piece_length)
     (then, now) = (part(before, earlier), part(after, later))
     keeps_marks(before.distances, after.distances, limits, number)
     movement.shift_is_not_bending(then, now, shift, limits.max_gap, stations[start..end])
@@ -179,7 +179,7 @@ proof fn numbers_agree(one: F64, other: F64, number: F64, length: F64) {
   prove number_at(other, length) <= number_at(one, length)
 }
 
-proof fn stays_usable(survey: Survey, points: Section) {
+proof fn stays_usable(survey: Survey, points: Range) {
   require survey.is_usable(), points.start + min_points <= points.end <= survey.size()
 
   claim part(survey, points).is_usable()

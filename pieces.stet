@@ -8,8 +8,8 @@ import ./doubts { is_beside, surrounds, withheld_if }
 import ./findings { Findings }
 import ./limits { Limits }
 import ./movement { Miss, adds_no_marks, is_shifted, rise_alike }
+import ./ranges { Range, part }
 import ./rules { are_clear, is_clear }
-import ./sections { Section, part }
 import ./smoothness { overflowed }
 import ./spline { is_zero_or_nan }
 import ./stations { find_between, is_increasing }
@@ -28,7 +28,7 @@ pub data Piece {
 }
 
 // Two years' distances differ only by rounding if they're within this share of the largest gap.
-const rounding = 1e-9
+const max_rounding_slip = 1e-9
 
 // Returns the number of the piece that a distance is in. It can be far too large for an Int.
 fn number_at(distance: F64, length: F64) -> F64 { (distance / length).floor() }
@@ -49,7 +49,7 @@ spec fn is_nearby(distance: F64, number: F64, length: F64) -> Bool {
 }
 
 // Whether a run is all the stations of one piece.
-spec fn is_piece(run: Section, stations: [F64], length: F64) -> Bool {
+spec fn is_piece(run: Range, stations: [F64], length: F64) -> Bool {
   run.start < run.end <= stations.size and every k, station in stations {
     (run.start <= k < run.end)
       == ((station / length).floor() == (stations[run.start] / length).floor())
@@ -57,7 +57,7 @@ spec fn is_piece(run: Section, stations: [F64], length: F64) -> Bool {
 }
 
 // Whether the runs follow each other from the first station up to `end`.
-spec fn are_in_turn(runs: [Section], end: Int) -> Bool {
+spec fn are_in_turn(runs: [Range], end: Int) -> Bool {
   end == (if runs.is_empty() { 0 } else { runs[runs.size - 1].end }) and every n, run in runs {
     run.start == if n == 0 { 0 } else { runs[n - 1].end }
   }
@@ -74,7 +74,7 @@ proof fn numbers_increase(distances: [F64], length: F64) {
 }
 
 // Returns the stations of each piece that has any. No time is spent on the empty ones.
-fn divide(stations: [F64], length: F64) -> List<Section> {
+fn divide(stations: [F64], length: F64) -> List<Range> {
   proved require is_increasing(stations), is_length(length)
 
   claim are_in_turn(result, stations.size)
@@ -84,7 +84,7 @@ fn divide(stations: [F64], length: F64) -> List<Section> {
   }
 
   proof numbers_increase(stations, length)
-  var runs = List<Section>(), start = 0
+  var runs = List<Range>(), start = 0
   for end in 1..stations.size + 1 {
     invariant 0 <= start < end and are_in_turn(runs, start)
     invariant every k in 0..start {
@@ -98,7 +98,7 @@ fn divide(stations: [F64], length: F64) -> List<Section> {
 
     if end == stations.size
         or number_at(stations[end], length) != number_at(stations[start], length) {
-      runs.push(Section { start, end })
+      runs.push(Range { start, end })
       start = end
     }
   }
@@ -108,7 +108,7 @@ fn divide(stations: [F64], length: F64) -> List<Section> {
 
 // Returns the points of a piece and of the one on each side. The numbers are subtracted, since
 // adding one to a huge number could round it up by two.
-fn find_nearby(distances: [F64], number: F64, length: F64) -> Section {
+fn find_nearby(distances: [F64], number: F64, length: F64) -> Range {
   proved require is_increasing(distances), is_length(length)
 
   claim result.start <= result.end <= distances.size
@@ -127,7 +127,7 @@ fn find_nearby(distances: [F64], number: F64, length: F64) -> Section {
     prove number_at(distances[i], length) <= number_at(distances[j], length)
   }
 
-  Section {
+  Range {
     start: distances.partition_point(distance => number - number_at(distance, length) > 1.0),
     end: distances.partition_point(distance => not number_at(distance, length) - number > 1.0),
   }
@@ -136,7 +136,7 @@ fn find_nearby(distances: [F64], number: F64, length: F64) -> Section {
 // Returns the points of each year that a piece's comparison is of. Rounding can put a mark's later
 // distance just inside a cut end, and its earlier one just outside. That later point is left out,
 // since it would pass for an added mark, and the pipe's old shape there for movement.
-fn find_compared(before: [F64], after: [F64], limits: Limits, number: F64) -> (Section, Section) {
+fn find_compared(before: [F64], after: [F64], limits: Limits, number: F64) -> (Range, Range) {
   proved require is_increasing(before), is_increasing(after), is_length(limits.piece_length)
 
   claim result.0.start <= result.0.end <= before.size
@@ -162,7 +162,7 @@ fn find_compared(before: [F64], after: [F64], limits: Limits, number: F64) -> (S
   var later = find_nearby(after, number, limits.piece_length)
   if min(earlier.size(), later.size()) < min_points { return (earlier, later) }
 
-  slip = rounding * limits.max_gap
+  slip = max_rounding_slip * limits.max_gap
   if earlier.start > 0 and after[later.start] - before[earlier.start - 1] <= slip {
     later.start += 1
   }
@@ -219,7 +219,7 @@ fn judge_piece(
   after: Survey,
   limits: Limits,
   stations: [F64],
-  own: Section,
+  own: Range,
 ) -> Findings {
   proved require can_judge(before, after, limits, stations),
     is_piece(own, stations, limits.piece_length)
@@ -266,7 +266,7 @@ fn judge_piece(
     return Findings { changes: List.filled(own.size(), F64.nan()), smoothness: none, misses: [] }
   }
 
-  Section { start, end } = find_nearby(stations, number, limits.piece_length)
+  Range { start, end } = find_nearby(stations, number, limits.piece_length)
   prove is_nearby(stations[own.start], number, limits.piece_length)
   prove number_at(stations[own.end - 1], limits.piece_length) == number
   prove is_nearby(stations[own.end - 1], number, limits.piece_length)
@@ -295,7 +295,7 @@ fn judge_each(
   after: Survey,
   limits: Limits,
   stations: [F64],
-  runs: [Section],
+  runs: [Range],
 ) -> List<Findings> {
   proved require can_judge(before, after, limits, stations)
   proved require every own in runs { is_piece(own, stations, limits.piece_length) }
@@ -330,7 +330,7 @@ pub fn judge(
   claim judge_each(before, after, limits, stations, owned) returns _
     and identical(
       result,
-      join(
+      stitch(
         judge_each(before, after, limits, stations, owned),
         owned,
         stations,
@@ -341,20 +341,20 @@ pub fn judge(
 
   runs = divide(stations, limits.piece_length)
   found = judge_each(before, after, limits, stations, runs)
-  joined = join(found, runs, stations, after.distances, limits.max_change)
+  whole = stitch(found, runs, stations, after.distances, limits.max_change)
   prove every k, station in stations {
-    joined.0.changes[k].is_nan()
+    whole.0.changes[k].is_nan()
       or (is_clear(station, before.distances, limits.max_gap)
         and is_clear(station, after.distances, limits.max_gap))
   }
 
-  joined
+  whole
 }
 
 // Puts the pieces' findings end to end. `later` has the later survey's distances.
-fn join(
+fn stitch(
   found: [Findings],
-  runs: [Section],
+  runs: [Range],
   stations: [F64],
   later: [F64],
   limit: F64,

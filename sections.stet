@@ -1,13 +1,9 @@
 // Divides surveys at their gaps. Each section between gaps gets its own spline, since a point that
 // had to be predicted from across a gap would miss by enough to decide the smoothness alone.
 
+import ./ranges { Range }
 import ./stations { is_increasing }
 import ./survey { Survey, min_points }
-
-// The points start..end of a survey.
-pub data Section { start: Size, end: Size }
-
-pub fn Section.size(self) -> Int { @end - @start }
 
 // Whether point i and the next are too far apart.
 pub spec fn is_gap(distances: [F64], i: Int, max_gap: F64) -> Bool {
@@ -30,33 +26,34 @@ pub spec fn is_shown(place: F64, distances: [F64], max_gap: F64) -> Bool {
   }
 }
 
-// Whether a section is long enough to fit, and runs from one gap or end to the next.
-pub spec fn is_section(section: Section, distances: [F64], max_gap: F64) -> Bool {
-  section.start + min_points <= section.end <= distances.size
-    and (section.start == 0 or is_gap(distances, section.start - 1, max_gap))
-    and (section.end == distances.size or is_gap(distances, section.end - 1, max_gap))
-    and every i in section.start..section.end - 1 { not is_gap(distances, i, max_gap) }
+// Whether a range is a section, which runs from one gap or end to the next and is long enough to
+// fit.
+pub spec fn is_section(points: Range, distances: [F64], max_gap: F64) -> Bool {
+  points.start + min_points <= points.end <= distances.size
+    and (points.start == 0 or is_gap(distances, points.start - 1, max_gap))
+    and (points.end == distances.size or is_gap(distances, points.end - 1, max_gap))
+    and every i in points.start..points.end - 1 { not is_gap(distances, i, max_gap) }
 }
 
-spec fn is_ordered(sections: [Section]) -> Bool {
+spec fn is_ordered(sections: [Range]) -> Bool {
   every j in 0..sections.size {
     every i in 0..j { sections[i].end <= sections[j].start }
   }
 }
 
-spec fn has_run(sections: [Section], i: Int) -> Bool {
+spec fn has_run(sections: [Range], i: Int) -> Bool {
   any section in sections { section.start <= i and i + 4 <= section.end }
 }
 
 // Returns each run of points that has no gap and is long enough to fit.
-pub fn find_sections(distances: [F64], max_gap: F64) -> List<Section> {
+pub fn find_sections(distances: [F64], max_gap: F64) -> List<Range> {
   claim every section in result { is_section(section, distances, max_gap) }
   claim is_ordered(result)
   claim every i in 0..distances.size {
     if starts_run(distances, i, max_gap) { has_run(result, i) }
   }
 
-  var sections = List<Section>(), start = 0
+  var sections = List<Range>(), start = 0
   for end in 1..distances.size + 1 {
     invariant is_ordered(sections)
     invariant every i in 0..start {
@@ -64,7 +61,7 @@ pub fn find_sections(distances: [F64], max_gap: F64) -> List<Section> {
     }
 
     if end == distances.size or distances[end] - distances[end - 1] > max_gap {
-      if end - start >= min_points { sections.push(Section { start, end }) }
+      if end - start >= min_points { sections.push(Range { start, end }) }
       start = end
     }
   }
@@ -72,21 +69,13 @@ pub fn find_sections(distances: [F64], max_gap: F64) -> List<Section> {
   sections
 }
 
-pub fn part(survey: Survey, section: Section) -> Survey {
-  Survey {
-    distances: survey.distances[section.start..section.end],
-    heights: survey.heights[section.start..section.end],
-    errors: survey.errors[section.start..section.end],
-  }
-}
-
 // A length of pipe whose bending is shown by a section of each survey, and the distances of its
 // ends. It leaves out each section's first and last spans, since a spline ends straight whatever
 // the pipe does.
-pub data Overlap { earlier: Section, later: Section, start: F64, end: F64 }
+pub data Overlap { earlier: Range, later: Range, start: F64, end: F64 }
 
 // Whether an overlap is within a section, and clear of its first and last spans.
-pub spec fn Overlap.is_inside(self, section: Section, distances: [F64], max_gap: F64) -> Bool {
+pub spec fn Overlap.is_inside(self, section: Range, distances: [F64], max_gap: F64) -> Bool {
   is_section(section, distances, max_gap)
     and distances[section.start + 1] <= @start
     and @end <= distances[section.end - 2]
@@ -95,9 +84,9 @@ pub spec fn Overlap.is_inside(self, section: Section, distances: [F64], max_gap:
 pub spec fn Overlap.covers(self, place: F64) -> Bool { @start <= place <= @end }
 
 // Whether a place is within a section, and clear of its first and last spans.
-spec fn Section.covers(self, place: F64, distances: [F64]) -> Bool {
-  @start + min_points <= @end <= distances.size
-    and distances[@start + 1] <= place <= distances[@end - 2]
+spec fn section_covers(section: Range, place: F64, distances: [F64]) -> Bool {
+  section.start + min_points <= section.end <= distances.size
+    and distances[section.start + 1] <= place <= distances[section.end - 2]
 }
 
 pub spec fn is_covered(place: F64, overlaps: [Overlap]) -> Bool {
@@ -118,7 +107,7 @@ pub fn find_overlaps(before: [F64], after: [F64], max_gap: F64) -> List<Overlap>
   claim every place: F64 {
     every earlier in find_sections(before, max_gap) {
       every later in find_sections(after, max_gap) {
-        if earlier.covers(place, before) and later.covers(place, after) {
+        if section_covers(earlier, place, before) and section_covers(later, place, after) {
           is_covered(place, result)
         }
       }
@@ -132,7 +121,9 @@ pub fn find_overlaps(before: [F64], after: [F64], max_gap: F64) -> List<Overlap>
     invariant every place: F64 {
       every m, earlier in earlier_sections {
         every n, later in later_sections {
-          if (m < i or n < j) and earlier.covers(place, before) and later.covers(place, after) {
+          if (m < i or n < j)
+              and section_covers(earlier, place, before)
+              and section_covers(later, place, after) {
             is_covered(place, overlaps)
           }
         }
@@ -168,11 +159,11 @@ pub proof fn covers_what_is_shown(place: F64, before: [F64], after: [F64], max_g
     == (is_shown(place, before, max_gap) and is_shown(place, after, max_gap))
 
   prove if is_shown(place, before, max_gap) {
-    any section in find_sections(before, max_gap) { section.covers(place, before) }
+    any section in find_sections(before, max_gap) { section_covers(section, place, before) }
   }
 
   prove if is_shown(place, after, max_gap) {
-    any section in find_sections(after, max_gap) { section.covers(place, after) }
+    any section in find_sections(after, max_gap) { section_covers(section, place, after) }
   }
 
   prove every overlap in find_overlaps(before, after, max_gap) {
@@ -185,14 +176,14 @@ pub proof fn covers_what_is_shown(place: F64, before: [F64], after: [F64], max_g
   }
 }
 
-proof fn section_shows(place: F64, section: Section, distances: [F64], max_gap: F64) {
-  require is_increasing(distances), section.covers(place, distances)
+proof fn section_shows(place: F64, section: Range, distances: [F64], max_gap: F64) {
+  require is_increasing(distances), section_covers(section, place, distances)
   require every i in section.start..section.end - 1 { not is_gap(distances, i, max_gap) }
   decreases section.end - section.start
 
   claim is_shown(place, distances, max_gap)
 
   if place > distances[section.start + 2] {
-    section_shows(place, Section { ..section, start: section.start + 1 }, distances, max_gap)
+    section_shows(place, Range { ..section, start: section.start + 1 }, distances, max_gap)
   }
 }

@@ -17,7 +17,7 @@ const passes = 5
 
 // How many times more sharply the error may curve between two trials than it's seen to at them.
 // It's a guess, so a very narrow dip could still be missed. NOTES.md has the trials.
-const margin = 4.0
+const safety_factor = 4.0
 
 // Prediction errors are a tie if they differ by less than this share of an average point's.
 const tie = 0.002
@@ -87,7 +87,7 @@ fn sharpness(trials: [Trial], i: Size) -> F64 {
 fn floor_after(trials: [Trial], i: Size) -> F64 {
   (left, right) = (trials[i], trials[i + 1])
   width = F64(left.rung - right.rung)
-  depth = margin * max(sharpness(trials, i), sharpness(trials, i + 1)) * width * width
+  depth = safety_factor * max(sharpness(trials, i), sharpness(trials, i + 1)) * width * width
   drop = (left.error - right.error).abs()
   shortfall = if drop < depth { (depth - drop).powi(2) / (4.0 * depth) } else { 0.0 }
   min(left.error, right.error) - shortfall

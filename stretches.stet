@@ -16,7 +16,7 @@ pub data Stretch {
 
 // A NaN is neither above the limit nor within it. Flagging the whole span covers the place between
 // its stations where the change crosses the limit.
-pub fn judge(left: F64, right: F64, limit: F64) -> Verdict {
+pub fn verdict_between(left: F64, right: F64, limit: F64) -> Verdict {
   if left.abs() > limit or right.abs() > limit { return :flagged }
   if left.abs() <= limit and right.abs() <= limit { :acceptable } else { :unknown }
 }
@@ -48,7 +48,7 @@ pub fn list(stations: [F64], changes: [F64], limit: F64) -> List<Stretch> {
 
   claim every stretch in result {
     every k in stretch.first_station..stretch.last_station {
-      stretch.verdict == judge(changes[k], changes[k + 1], limit)
+      stretch.verdict == verdict_between(changes[k], changes[k + 1], limit)
     }
   }
 
@@ -56,13 +56,17 @@ pub fn list(stations: [F64], changes: [F64], limit: F64) -> List<Stretch> {
   while first < stations.size - 1 {
     invariant if first == 0 { stretches.is_empty() } else { divides(stretches, stations[..=first]) }
     invariant if 0 < first < stations.size - 1 {
-      stretches[stretches.size - 1].verdict != judge(changes[first], changes[first + 1], limit)
+      stretches[stretches.size - 1].verdict
+        != verdict_between(changes[first], changes[first + 1], limit)
     }
 
-    verdict = judge(changes[first], changes[first + 1], limit)
+    verdict = verdict_between(changes[first], changes[first + 1], limit)
     var last = first + 1
-    while last < stations.size - 1 and judge(changes[last], changes[last + 1], limit) == verdict {
-      invariant every k in first..last { verdict == judge(changes[k], changes[k + 1], limit) }
+    while last < stations.size - 1
+        and verdict_between(changes[last], changes[last + 1], limit) == verdict {
+      invariant every k in first..last {
+        verdict == verdict_between(changes[k], changes[k + 1], limit)
+      }
 
       last += 1
     }
