@@ -5,7 +5,7 @@
 part laws
 
 import ./ranges { Range, part }
-import ./rules { is_clear }
+import ./rules { are_clear }
 import ./sections {
   Overlap, find_overlaps, find_sections, is_covered, is_gap, is_section, is_shown,
 }
@@ -180,13 +180,8 @@ pub fn bending(before: Survey, after: Survey, max_gap: F64, stations: [F64]) -> 
   proved require is_increasing(stations)
 
   claim never panics except [smoothness.overflowed]
-  claim result.fit.changes.size == stations.size
+  claim are_clear(result.fit.changes, stations, before.distances, after.distances, max_gap)
   claim result.looser.size == if result.fit.smoothness is not none { stations.size } else { 0 }
-  claim every k in 0..stations.size {
-    result.fit.changes[k].is_nan()
-      or (is_clear(stations[k], before.distances, max_gap)
-        and is_clear(stations[k], after.distances, max_gap))
-  }
 
   // A change is read from a curve wherever both surveys show it, and is unknown everywhere else.
   spec shared = find_overlaps(before.distances, after.distances, max_gap)

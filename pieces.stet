@@ -342,12 +342,7 @@ pub fn judge(
   runs = divide(stations, limits.piece_length)
   found = judge_each(before, after, limits, stations, runs)
   whole = stitch(found, runs, stations, after.distances, limits.max_change)
-  prove every k, station in stations {
-    whole.0.changes[k].is_nan()
-      or (is_clear(station, before.distances, limits.max_gap)
-        and is_clear(station, after.distances, limits.max_gap))
-  }
-
+  prove are_clear(whole.0.changes, stations, before.distances, after.distances, limits.max_gap)
   whole
 }
 

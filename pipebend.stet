@@ -7,7 +7,7 @@ import ./limits { Limits }
 import ./movement { bending }
 import ./pieces { Piece }
 import ./rules {
-  avoids, flags_are_separate, has_flagged_ends, is_clear, is_flagged, is_justified, is_surveyed,
+  are_clear, avoids, flags_are_separate, has_flagged_ends, is_flagged, is_justified, is_surveyed,
 }
 import ./smoothness { overflowed }
 import ./stations { is_increasing, merge }
@@ -113,17 +113,7 @@ export fn compare(
       and withholds_just_doubts(reported, fitted, sound, filled, after.distances, limits)
   }
 
-  // Nothing is acceptable from the point before an unexplained one to the point after it.
-  claim if succeeds and limits.piece_length == 0.0 {
-    fitted = bending(before, after, limits.max_gap, stations[..result.station_count])
-    every stretch in result.stretches {
-      every miss in fitted.fit.misses {
-        if stretch.verdict == :acceptable { avoids(stretch, after.distances, miss.point) }
-      }
-    }
-  }
-
-  // The same goes for each point that's listed, with or without pieces.
+  // Nothing is acceptable from the point before a listed one to the point after it.
   claim if succeeds {
     every stretch in result.stretches {
       every point, distance in after.distances {
@@ -217,11 +207,7 @@ export fn compare(
   listed = stretches.list(merged, found.changes, limits.max_change)
 
   // A change is only known away from both surveys' gaps and ends, which keeps verdicts out of them.
-  prove every k in 0..count {
-    found.changes[k].is_nan()
-      or (is_clear(merged[k], before.distances, gap) and is_clear(merged[k], after.distances, gap))
-  }
-
+  prove are_clear(found.changes, merged, before.distances, after.distances, gap)
   prove every stretch in listed {
     if stretch.verdict != :unknown {
       is_surveyed(stretch, before.distances, gap) and is_surveyed(stretch, after.distances, gap)
