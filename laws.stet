@@ -69,8 +69,8 @@ pub proof fn old_shape_is_ignored(
       prove movements[n].is_difference(later, earlier)
       prove others[n].is_difference(other_later, other_earlier)
       prove every i in 0..later.distances.size {
-        identical(movements[n].rises[i], others[n].rises[i])
-          and identical(movements[n].errors[i], others[n].errors[i])
+        identical(movements[n].rises.heights[i], others[n].rises.heights[i])
+          and identical(movements[n].rises.errors[i], others[n].rises.errors[i])
       } by {
         prove earlier.distances.has(later.distances[i])
         if earlier.distances.find(later.distances[i]) is some(j) {
@@ -114,12 +114,12 @@ pub proof fn shift_is_not_bending(
   overlaps = find_overlaps(before.distances, after.distances, max_gap)
   if overlaps.size > 0 {
     movements = measure(before, after, max_gap, overlaps)
-    prove every n, overlap in overlaps { movements[n].survey().is_level() } by {
+    prove every n, overlap in overlaps { movements[n].rises.survey().is_level() } by {
       around = points_around(overlap, before.distances, after.distances)
       (earlier, later) = (part(before, overlap.earlier), part(after, around))
       shares_marks(overlap, around, before.distances, after.distances, max_gap)
       prove movements[n].is_difference(later, earlier)
-      prove every i in 0..later.distances.size { movements[n].rises[i] == shift } by {
+      prove every i in 0..later.distances.size { movements[n].rises.heights[i] == shift } by {
         prove earlier.distances.has(later.distances[i])
         if earlier.distances.find(later.distances[i]) is some(j) {
           prove after.distances[around.start + i] == before.distances[overlap.earlier.start + j]

@@ -12,7 +12,7 @@ import ./sections {
 import ./smoothness
 import ./spline { Reading, Spline, is_zero_or_nan }
 import ./stations { find_partner, is_increasing, later_distance, locate, merge, spacing_at }
-import ./survey { Survey, max_length, min_points }
+import ./survey { Profile, Survey, max_length, min_points }
 import ./wild { has_wild_height, tame }
 
 // What the movements' curves show, at the one smoothness that's chosen for them all.
@@ -61,20 +61,13 @@ const loosening = 10.0
 const negligible_miss = 1e-9
 
 // How far the pipe has risen at a run of the later survey's points, from its point `first`.
-type Movement { first: Size, distances: [F64], rises: List<F64>, errors: List<F64> }
-  claim @rises.size == @distances.size and @errors.size == @distances.size
-  claim @distances.size >= min_points
-
-fn Movement.survey(self) -> Survey {
-  Survey { distances: @distances, heights: @rises, errors: @errors }
-}
+type Movement { first: Size, rises: Profile }
 
 fn Movement.tamed(self) -> Movement {
   claim never panics
-  claim result.first == @first and identical(result.distances, @distances)
+  claim result.first == @first and identical(result.rises.distances, @rises.distances)
 
-  tamed = tame(@survey())
-  Movement { first: @first, distances: @distances, rises: tamed.heights, errors: tamed.errors }
+  Movement { first: @first, rises: tame(@rises.survey()) }
 }
 
 // Returns the points that have a say in the smoothness. An old bend may lie unseen past the ends of
@@ -86,20 +79,24 @@ fn Movement.within(self, earlier: [F64]) -> Survey {
   claim never panics
   claim result.is_complete()
 
-  earlier_start = later_distance(earlier, 0, @distances)
-  earlier_end = later_distance(earlier, earlier.size - 1, @distances)
-  start = @distances.partition_point(distance => distance < earlier_start)
-  end = @distances.partition_point(distance => distance <= earlier_end)
-  if end - start < min_points { @survey() } else { part(@survey(), Range { start, end }) }
+  earlier_start = later_distance(earlier, 0, @rises.distances)
+  earlier_end = later_distance(earlier, earlier.size - 1, @rises.distances)
+  start = @rises.distances.partition_point(distance => distance < earlier_start)
+  end = @rises.distances.partition_point(distance => distance <= earlier_end)
+  if end - start < min_points {
+    @rises.survey()
+  } else {
+    part(@rises.survey(), Range { start, end })
+  }
 }
 
 // A curvature is a straight line from one point to the next.
 fn Movement.interpolate(self, curvatures: [F64], station: F64) -> F64 {
-  require curvatures.size == @distances.size
+  require curvatures.size == @rises.distances.size
 
   claim if every curvature in curvatures { is_zero_or_nan(curvature) } { is_zero_or_nan(result) }
 
-  (i, along) = locate(@distances, station)
+  (i, along) = locate(@rises.distances, station)
   curvatures[i] + along * (curvatures[i + 1] - curvatures[i])
 }
 
@@ -109,12 +106,12 @@ fn Movement.margins(self, overlap: Overlap, chosen: F64) -> (Margin, Margin) {
   claim never panics
   claim identical(result.0.start, overlap.start) and identical(result.1.end, overlap.end)
 
-  shares = spline.shares_shown(@distances, @errors, chosen)
+  shares = spline.shares_shown(@rises.distances, @rises.errors, chosen)
   first = shares.find_where(share => share >= 1.0) else (shares.size - 1)
   last = shares.find_last_where(share => share >= 1.0) else 0
   (
-    Margin { start: overlap.start, end: min(@distances[first], overlap.end) },
-    Margin { start: max(@distances[last], overlap.start), end: overlap.end },
+    Margin { start: overlap.start, end: min(@rises.distances[first], overlap.end) },
+    Margin { start: max(@rises.distances[last], overlap.start), end: overlap.end },
   )
 }
 
@@ -144,7 +141,7 @@ spec fn is_fitted(
     overlaps[n].covers(station)
       and identical(
         change,
-        movements[n].interpolate(spline.curvatures(movements[n].survey(), chosen), station),
+        movements[n].interpolate(spline.curvatures(movements[n].rises.survey(), chosen), station),
       )
   }
 }
@@ -169,9 +166,9 @@ spec fn are_read(
 // Whether a movement's curve leaves one of the later survey's points unexplained.
 spec fn Movement.misses(self, point: Int, after: [F64], chosen: F64) -> Bool {
   i = point - @first
-  if not (0 <= i < @distances.size and point < after.size) { return false }
-  miss = spline.offsets(@survey(), chosen)[i].abs()
-  miss > 5.0 * @errors[i] and miss > 1e-9 * spacing_at(after, point)
+  if not (0 <= i < @rises.distances.size and point < after.size) { return false }
+  miss = spline.offsets(@rises.survey(), chosen)[i].abs()
+  miss > 5.0 * @rises.errors[i] and miss > 1e-9 * spacing_at(after, point)
 }
 
 pub fn bending(before: Survey, after: Survey, max_gap: F64, stations: [F64]) -> Bending {
@@ -269,7 +266,9 @@ pub fn bending(before: Survey, after: Survey, max_gap: F64, stations: [F64]) -> 
 spec fn can_fit(movements: [Movement], overlaps: [Overlap], before: [F64], after: [F64]) -> Bool {
   0 < overlaps.size
     and movements.size == overlaps.size
-    and (every movement in movements { movement.first + movement.distances.size <= after.size })
+    and (every movement in movements {
+      movement.first + movement.rises.distances.size <= after.size
+    })
     and every overlap in overlaps {
       overlap.earlier.start < overlap.earlier.end <= before.size and overlap.start <= overlap.end
     }
@@ -293,7 +292,7 @@ fn fit_each_way(
   claim result.fit.smoothness is some(chosen)
     and are_read(result.looser, stations, overlaps, movements, chosen / 10.0)
 
-  claim (result.tamed is not none) == movements.any(it => has_wild_height(it.survey()))
+  claim (result.tamed is not none) == movements.any(it => has_wild_height(it.rises.survey()))
   claim if result.tamed is some(tamed) { tamed.suits(stations, after) }
 
   var found = Bending { fit: fit_curves(movements, overlaps, before, after, stations) }
@@ -301,7 +300,7 @@ fn fit_each_way(
     found.looser = read_curves(movements, overlaps, stations, chosen / loosening)
   }
 
-  if movements.any(it => has_wild_height(it.survey())) {
+  if movements.any(it => has_wild_height(it.rises.survey())) {
     found.tamed = fit_curves(movements.map(it => it.tamed()), overlaps, before, after, stations)
   }
 
@@ -353,7 +352,7 @@ fn read_curves(
 
   var changes = List.filled(stations.size, F64.nan())
   for n, overlap in overlaps {
-    curvatures = spline.curvatures(movements[n].survey(), chosen)
+    curvatures = spline.curvatures(movements[n].rises.survey(), chosen)
     first = stations.partition_point(station => station < overlap.start)
     for k in first..stations.partition_point(station => station <= overlap.end) {
       changes[k] = movements[n].interpolate(curvatures, stations[k])
@@ -382,7 +381,7 @@ fn find_margins(movements: [Movement], overlaps: [Overlap], chosen: F64) -> List
 // A point beside a gap of the earlier survey can be in two movements, and either may miss it.
 fn find_misses(movements: [Movement], after: [F64], chosen: F64) -> List<Miss> {
   proved require every movement in movements {
-    movement.first + movement.distances.size <= after.size
+    movement.first + movement.rises.distances.size <= after.size
   }
 
   claim never panics
@@ -394,7 +393,7 @@ fn find_misses(movements: [Movement], after: [F64], chosen: F64) -> List<Miss> {
   var misses = List<Miss>()
   for movement in movements {
     spec found = misses
-    for i, offset in spline.offsets(movement.survey(), chosen) {
+    for i, offset in spline.offsets(movement.rises.survey(), chosen) {
       invariant every point in 0..after.size {
         has_point(misses, point)
           == (has_point(found, point)
@@ -402,7 +401,7 @@ fn find_misses(movements: [Movement], after: [F64], chosen: F64) -> List<Miss> {
       }
 
       (point, miss) = (movement.first + i, offset.abs())
-      if miss > max_miss * movement.errors[i]
+      if miss > max_miss * movement.rises.errors[i]
           and miss > negligible_miss * spacing_at(after, point) {
         misses.push(Miss { point, amount: -offset })
       }
@@ -491,12 +490,12 @@ fn points_around(overlap: Overlap, before: [F64], after: [F64]) -> Range {
 spec fn Movement.is_difference(self, later: Survey, earlier: Survey) -> Bool {
   later.is_complete()
     and earlier.is_complete()
-    and identical(@distances, later.distances)
+    and identical(@rises.distances, later.distances)
     and every i in 0..later.distances.size {
       every j in 0..earlier.distances.size {
         if later.distances[i] == earlier.distances[j] {
-          identical(@rises[i], later.heights[i] - earlier.heights[j])
-            and identical(@errors[i], later.errors[i].hypot(earlier.errors[j]))
+          identical(@rises.heights[i], later.heights[i] - earlier.heights[j])
+            and identical(@rises.errors[i], later.errors[i].hypot(earlier.errors[j]))
         }
       }
     }
@@ -518,7 +517,7 @@ fn subtract(before: Survey, after: Survey, points: Range, earlier: Spline) -> Mo
     errors[i] = errors[i].hypot(reading.error)
   }
 
-  Movement { first: points.start, distances: later.distances, rises, errors }
+  Movement { first: points.start, rises: Profile(later.distances, rises, errors) }
 }
 
 // Returns the earlier height at later point i, by the curve of one section of the earlier survey.

@@ -84,3 +84,23 @@ pub fn Survey.flaw(self) -> Flaw? {
 
   none
 }
+
+// A survey's distances, with heights and errors that were worked out and not measured.
+pub type Profile {
+  pub readonly distances: [F64],
+  pub readonly heights: List<F64>,
+  pub readonly errors: List<F64>,
+}
+  claim @heights.size == @distances.size and @errors.size == @distances.size
+  claim @distances.size >= min_points
+
+pub fn Profile.new(distances: [F64], take heights: List<F64>, take errors: List<F64>) -> Profile {
+  proved require heights.size == distances.size, errors.size == distances.size
+  proved require distances.size >= min_points
+
+  Profile { distances, heights, errors }
+}
+
+pub fn Profile.survey(self) -> Survey {
+  Survey { distances: @distances, heights: @heights, errors: @errors }
+}

@@ -1,7 +1,7 @@
 // Finds lone wild heights, such as one that was entered as 0. One is enough to choose a curve's
 // smoothness, and to drag it far from all the other points. So they're found without any curve.
 
-import ./survey { Survey, min_points }
+import ./survey { Profile, Survey }
 
 // A height is wild if its kink is more than this many errors, plus this many times each kink that
 // its nearest four neighbors have without it. At a real bend, theirs are about as large.
@@ -62,22 +62,10 @@ pub fn has_wild_height(survey: Survey) -> Bool {
   false
 }
 
-// A survey whose wild heights count for next to nothing.
-pub type Tamed {
-  pub readonly distances: [F64],
-  pub readonly heights: List<F64>,
-  pub readonly errors: List<F64>,
-}
-  claim @heights.size == @distances.size and @errors.size == @distances.size
-  claim @distances.size >= min_points
-
-pub fn Tamed.survey(self) -> Survey {
-  Survey { distances: @distances, heights: @heights, errors: @errors }
-}
-
-// Gives each wild point its kink for an error. Unless it's an end, it's also put on its neighbors'
-// line. A curve is worked out from the steps in height, and a huge one would round the others away.
-pub fn tame(survey: Survey) -> Tamed {
+// Makes each wild height count for next to nothing, by giving it its kink for an error. Unless it's
+// an end, it's also put on its neighbors' line. A curve is worked out from the steps in height, and
+// a huge one would round the others away.
+pub fn tame(survey: Survey) -> Profile {
   proved require survey.is_complete()
 
   claim never panics
@@ -89,5 +77,5 @@ pub fn tame(survey: Survey) -> Tamed {
     if 0 < i < survey.size() - 1 { heights[i] = chord(survey, i - 1, i, i + 1) }
   }
 
-  Tamed { distances: survey.distances, heights, errors }
+  Profile(survey.distances, heights, errors)
 }
