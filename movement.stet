@@ -4,14 +4,15 @@
 
 part laws
 
+import ./baseline { Baseline, Curve }
 import ./ranges { Range, part }
 import ./rules { are_clear }
 import ./sections {
   Overlap, find_overlaps, find_sections, is_covered, is_gap, is_section, is_shown,
 }
 import ./smoothness
-import ./spline { Reading, Spline, is_zero_or_nan }
-import ./stations { find_partner, is_increasing, later_distance, locate, merge, spacing_at }
+import ./spline { is_zero_or_nan }
+import ./stations { is_increasing, later_distance, locate, spacing_at }
 import ./survey { Profile, Survey, max_length, min_points }
 import ./wild { has_wild_height, tame }
 
@@ -432,40 +433,19 @@ fn measure(before: Survey, after: Survey, max_gap: F64, overlaps: [Overlap]) -> 
       )
   }
 
-  parts = find_sections(before.distances, max_gap).map(section => part(before, section))
-
-  // The earlier curve is only read at distances that it lacks, so without any it needs no search.
-  has_new_distances = merge(before.distances, after.distances).size > before.size()
-  chosen = if has_new_distances { choose_when_tamed(parts) } else { 1.0 }
-  var movements = List<Movement>(), section = overlaps[0].earlier
-  var earlier = spline.fit(part(before, section), chosen)
+  earlier = Baseline(before, after.distances, max_gap)
+  var movements = List<Movement>(), curve = earlier.fit(overlaps[0].earlier)
   for n, overlap in overlaps {
-    invariant movements.size == n
-    invariant section.start <= section.end <= before.size()
-      and identical(earlier.survey, part(before, section))
+    invariant movements.size == n and identical(curve.before, before)
 
     // Many overlaps can share one section, which is only fitted once.
-    if overlap.earlier != section {
-      section = overlap.earlier
-      earlier = spline.fit(part(before, section), chosen)
-    }
-
+    if overlap.earlier != curve.section { curve = earlier.fit(overlap.earlier) }
     movements.push(
-      subtract(before, after, points_around(overlap, before.distances, after.distances), earlier)
+      subtract(after, points_around(overlap, before.distances, after.distances), curve)
     )
   }
 
   movements
-}
-
-// A wild height would choose a curve too stiff to predict any point, and discredit every reading.
-fn choose_when_tamed(parts: [Survey]) -> F64 {
-  proved require not parts.is_empty(), every survey in parts { survey.is_complete() }
-
-  claim never panics except [smoothness.overflowed]
-
-  tamed = parts.map(tame)
-  smoothness.choose(List.filled_by(tamed.size, n => tamed[n].survey()))
 }
 
 // Returns the later points that span an overlap, and one more at each end, where the curve will be
@@ -501,49 +481,22 @@ spec fn Movement.is_difference(self, later: Survey, earlier: Survey) -> Bool {
     }
 }
 
-fn subtract(before: Survey, after: Survey, points: Range, earlier: Spline) -> Movement {
+fn subtract(after: Survey, points: Range, earlier: Curve) -> Movement {
   from after
   proved require after.is_complete(), points.start + min_points <= points.end <= after.size()
-  proved require before.is_complete(), is_increasing(earlier.survey.distances)
+  proved require is_increasing(earlier.before.distances)
 
   claim never panics
-  claim result.first == points.start and result.is_difference(part(after, points), earlier.survey)
+  claim result.first == points.start
+    and result.is_difference(part(after, points), part(earlier.before, earlier.section))
 
   later = part(after, points)
   var rises = copy later.heights, errors = copy later.errors
   for i in 0..later.size() {
-    reading = read_earlier(before, earlier, later.distances, i)
+    reading = earlier.read(later.distances, i)
     rises[i] -= reading.height
     errors[i] = errors[i].hypot(reading.error)
   }
 
   Movement { first: points.start, rises: Profile(later.distances, rises, errors) }
-}
-
-// Returns the earlier height at later point i, by the curve of one section of the earlier survey.
-fn read_earlier(before: Survey, earlier: Spline, later: [F64], i: Size) -> Reading {
-  proved require before.is_complete(), is_increasing(earlier.survey.distances), i < later.size
-
-  claim never panics
-  claim every j, distance in earlier.survey.distances {
-    if distance == later[i] {
-      identical(result, Reading {
-        height: earlier.survey.heights[j],
-        error: earlier.survey.errors[j],
-      })
-    }
-  }
-
-  (section, spacing) = (earlier.survey.distances, spacing_at(later, i))
-  reading = earlier.reading_at(later[i], spacing)
-  (start, end) = (section[0], section[section.size - 1])
-  if start <= later[i] <= end { return reading }
-
-  // Rounding can make a span a gap in just the earlier year. The mark across it keeps its own
-  // height.
-  mark = find_partner(later, i, before.distances) else return reading
-  if start <= before.distances[mark] <= end { return reading }
-
-  carried = reading.height - earlier.reading_at(before.distances[mark], spacing).height
-  Reading { height: before.heights[mark] + carried, error: before.errors[mark] }
 }

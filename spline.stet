@@ -10,9 +10,7 @@
 // where two points almost coincide. This one keeps each block factored, as a Trend, so that weights
 // are only ever added, multiplied and divided, and never subtracted.
 
-import ./stations { error_at, is_increasing, is_same_mark, locate }
 import ./survey { Survey, min_points }
-import ./wild { tame }
 
 // What's left of some points' equations once they've been eliminated, as seen from one point. If
 // the curve passes that point at an offset y above its measured height, with a slope s, they cost
@@ -182,76 +180,30 @@ pub fn prediction_error(survey: Survey, says: [F64], smoothness: F64) -> F64 {
 
 // How the curve passes a point. `offset` is its height above the measured one, and `miss` is what
 // that would be if the point were left out.
-type Knot { offset: F64 = 0.0, slope: F64 = 0.0, miss: F64 = 0.0 }
+pub data Knot { offset: F64 = 0.0, slope: F64 = 0.0, miss: F64 = 0.0 }
 
-pub type Spline { pub readonly survey: Survey, knots: List<Knot> }
-  claim @survey.is_complete() and @knots.size == @survey.distances.size
-
-pub data Reading { height: F64, error: F64 }
-
-// The curve is that of the tamed survey, so a wild height doesn't drag it. It still misses that
-// height, which makes only the readings next to it count for less.
-pub fn fit(survey: Survey, smoothness: F64) -> Spline {
+pub fn fit(survey: Survey, smoothness: F64) -> List<Knot> {
   proved require survey.is_complete()
 
   claim never panics
-  claim identical(result.survey, survey)
+  claim result.size == survey.size()
 
-  tamed = tame(survey)
-  var knots = List.filled(survey.size(), Knot {})
-  eliminate(tamed.survey(), smoothness, (i, before, after) => {
+  var found = List.filled(survey.size(), Knot {})
+  eliminate(survey, smoothness, (i, before, after) => {
     others = before.plus(after)
-    curve = others.plus(Trend { weight: tamed.survey().weight(i) })
-    moved = tamed.heights[i] - survey.heights[i]
-    knots[i] = Knot {
-      offset: moved + curve.offset(),
-      slope: curve.slope,
-      miss: moved + others.offset(),
-    }
+    curve = others.plus(Trend { weight: survey.weight(i) })
+    found[i] = Knot { offset: curve.offset(), slope: curve.slope, miss: others.offset() }
   })
 
-  Spline { survey, knots }
+  found
 }
 
-// Returns the height at a point of another survey, given that point's spacing there. It's this
-// survey's own reading if it has the same mark, and otherwise the curve's.
-pub fn Spline.reading_at(self, distance: F64, spacing: F64) -> Reading {
-  proved require is_increasing(@survey.distances)
-
-  claim every j in 0..@survey.distances.size {
-    if @survey.distances[j] == distance {
-      identical(result.height, @survey.heights[j]) and identical(result.error, @survey.errors[j])
-    }
-  }
-
-  (i, along) = locate(@survey.distances, distance)
-  for j in i..=i + 1 {
-    if @survey.distances[j] == distance {
-      return Reading { height: @survey.heights[j], error: @survey.errors[j] }
-    }
-  }
-
-  // A mark whose distance has slipped keeps its own height, and takes only the slope from the
-  // curve. Whatever the curve rounds off there would otherwise look like movement.
-  nearest = if along < 0.5 { i } else { i + 1 }
-  var height = @height(i, along)
-  if is_same_mark(@survey.distances, nearest, distance, spacing) {
-    height -= @knots[nearest].offset
-  }
-
-  // A curve that can't predict the points on each side, as at a sharp bend, is doubtful between
-  // them too, and more so the farther it is from both.
-  stated = error_at(@survey.distances, @survey.errors, distance)
-  remoteness = min(1.0, min(along.abs(), (1.0 - along).abs()))
-  miss = max(@knots[i].miss.abs(), @knots[i + 1].miss.abs())
-  Reading { height, error: stated.hypot(remoteness * miss) }
-}
-
-// The curve is a cubic between two points, and a straight line beyond its ends.
-fn Spline.height(self, i: Size, along: F64) -> F64 {
-  (left, right) = (@knots[i], @knots[i + 1])
-  (start, end) = (@survey.heights[i] + left.offset, @survey.heights[i + 1] + right.offset)
-  run = @survey.distances[i + 1] - @survey.distances[i]
+// Returns the curve's height some share of the way from point i to the next. It's a cubic between
+// two points, and a straight line beyond its ends.
+pub fn height(survey: Survey, knots: [Knot], i: Size, along: F64) -> F64 {
+  (left, right) = (knots[i], knots[i + 1])
+  (start, end) = (survey.heights[i] + left.offset, survey.heights[i + 1] + right.offset)
+  run = survey.distances[i + 1] - survey.distances[i]
   rest = 1.0 - along
   if along < 0.0 { return start + along * run * left.slope }
   if rest < 0.0 { return end - rest * run * right.slope }

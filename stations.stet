@@ -47,11 +47,15 @@ pub fn locate(distances: [F64], distance: F64) -> (Size, F64) {
   (i, (distance - distances[i]) / (distances[i + 1] - distances[i]))
 }
 
-// A stated error is a straight line from one point to the next, and level beyond the ends.
 pub fn error_at(distances: [F64], errors: [F64], distance: F64) -> F64 {
   require distances.size >= 2, errors.size == distances.size
 
   (i, along) = locate(distances, distance)
+  error_along(errors, i, along)
+}
+
+// A stated error is a straight line from one point to the next, and level beyond the ends.
+pub fn error_along(errors: [F64], i: Size, along: F64) -> F64 {
   share = along.clamp(0.0, 1.0)
   (1.0 - share) * errors[i] + share * errors[i + 1]
 }
@@ -78,12 +82,6 @@ pub fn spacing_at(distances: [F64], i: Size) -> F64 {
 // point has at most one partner.
 const max_slip = 0.1
 
-// Whether point i is the same mark as another survey's point, given that one's distance and
-// spacing.
-pub fn is_same_mark(distances: [F64], i: Size, distance: F64, spacing: F64) -> Bool {
-  (distance - distances[i]).abs() <= max_slip * min(spacing, spacing_at(distances, i))
-}
-
 // Returns the point of another survey that's the same mark as point i of this one.
 pub fn find_partner(own: [F64], i: Size, other: [F64]) -> Size? {
   require i < own.size, other.size >= 2
@@ -92,7 +90,8 @@ pub fn find_partner(own: [F64], i: Size, other: [F64]) -> Size? {
 
   (span, along) = locate(other, own[i])
   nearest = if along < 0.5 { span } else { span + 1 }
-  if is_same_mark(other, nearest, own[i], spacing_at(own, i)) { nearest } else { none }
+  spacing = min(spacing_at(own, i), spacing_at(other, nearest))
+  if (own[i] - other[nearest]).abs() <= max_slip * spacing { nearest } else { none }
 }
 
 // Returns the distance that the later survey gives an earlier point's mark, or else its own. A
