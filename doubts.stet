@@ -8,8 +8,10 @@
 // if it's above the limit, and is otherwise withheld.
 
 import ./limits { Limits }
-import ./movement { Bending, Fit, Margin, Miss }
+import ./margins { Margin }
+import ./movement { Bending, Fit }
 import ./stations { find_between, is_increasing }
+import ./unexplained { Miss }
 import ./vague { Sound }
 
 // A change is near the limit if it's above this many thirds of it, and well above the limit if it's

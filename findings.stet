@@ -2,11 +2,12 @@
 
 import ./doubts { is_beside, withholds_just_doubts }
 import ./limits { Limits }
-import ./movement { Miss, bending }
+import ./movement { bending }
 import ./rules { are_clear }
 import ./smoothness { overflowed }
 import ./stations { is_increasing }
 import ./survey { Survey }
+import ./unexplained { Miss }
 import ./vague { find_sound }
 
 pub data Findings {

@@ -129,7 +129,10 @@ pub proof fn shift_is_not_bending(
 
     fit = bending(before, after, max_gap, stations).fit
     if fit.misses.first() is some(miss) and fit.smoothness is some(chosen) {
-      prove every movement in movements { not movement.misses(miss.point, after.distances, chosen) }
+      prove every movement in movements {
+        not is_missed(movement, miss.point, after.distances, chosen)
+      }
+
       prove not has_point(fit.misses, miss.point)
     }
   }

@@ -5,6 +5,7 @@
 part laws
 
 import ./baseline { Baseline, Curve }
+import ./margins { Margin, are_margins, find_margins }
 import ./ranges { Range, part }
 import ./rules { are_clear }
 import ./sections {
@@ -12,8 +13,9 @@ import ./sections {
 }
 import ./smoothness
 import ./spline { is_zero_or_nan }
-import ./stations { is_increasing, later_distance, locate, spacing_at }
+import ./stations { is_increasing, later_distance, locate }
 import ./survey { Profile, Survey, max_length, min_points }
+import ./unexplained { Miss, find_misses, has_point, is_missed }
 import ./wild { has_wild_height, tame }
 
 // What the movements' curves show, at the one smoothness that's chosen for them all.
@@ -42,27 +44,11 @@ pub spec fn Fit.suits(self, stations: [F64], later: [F64]) -> Bool {
   @changes.size == stations.size and every miss in @misses { miss.point < later.size }
 }
 
-// A point's index in the later survey, and its rise minus a curve's.
-pub data Miss { point: Size, amount: F64 }
-
-pub spec fn has_point(misses: [Miss], point: Int) -> Bool {
-  any miss in misses { miss.point == point }
-}
-
-// A length at one end of an overlap, over which the curve straightens and so understates a bend.
-pub data Margin { start: F64, end: F64 }
-
-// A point is unexplained if the curve misses its rise by more than this many times its error.
-const max_miss = 5.0
-
 // The looser curve's smoothness is this many times less.
 const loosening = 10.0
 
-// A miss is only rounding unless it's more than this share of the point's spacing.
-const negligible_miss = 1e-9
-
 // How far the pipe has risen at a run of the later survey's points, from its point `first`.
-type Movement { first: Size, rises: Profile }
+pub data Movement { first: Size, rises: Profile }
 
 fn Movement.tamed(self) -> Movement {
   claim never panics
@@ -101,35 +87,6 @@ fn Movement.interpolate(self, curvatures: [F64], station: F64) -> F64 {
   curvatures[i] + along * (curvatures[i + 1] - curvatures[i])
 }
 
-// Each margin reaches in to the first point where the curve would show all of an even bend. A stiff
-// curve may have no such point, and then both are the whole overlap.
-fn Movement.margins(self, overlap: Overlap, chosen: F64) -> (Margin, Margin) {
-  claim never panics
-  claim identical(result.0.start, overlap.start) and identical(result.1.end, overlap.end)
-
-  shares = spline.shares_shown(@rises.distances, @rises.errors, chosen)
-  first = shares.find_where(share => share >= 1.0) else (shares.size - 1)
-  last = shares.find_last_where(share => share >= 1.0) else 0
-  (
-    Margin { start: overlap.start, end: min(@rises.distances[first], overlap.end) },
-    Margin { start: max(@rises.distances[last], overlap.start), end: overlap.end },
-  )
-}
-
-// Whether the margins are those of each movement in turn.
-spec fn are_margins(
-  margins: [Margin],
-  overlaps: [Overlap],
-  movements: [Movement],
-  chosen: F64,
-) -> Bool {
-  margins.size == 2 * overlaps.size
-    and movements.size == overlaps.size
-    and every n, overlap in overlaps {
-      identical((margins[2 * n], margins[2 * n + 1]), movements[n].margins(overlap, chosen))
-    }
-}
-
 // Whether a change is the curvature of a movement whose overlap covers the station.
 spec fn is_fitted(
   change: F64,
@@ -162,14 +119,6 @@ spec fn are_read(
       changes[k].is_nan()
     }
   }
-}
-
-// Whether a movement's curve leaves one of the later survey's points unexplained.
-spec fn Movement.misses(self, point: Int, after: [F64], chosen: F64) -> Bool {
-  i = point - @first
-  if not (0 <= i < @rises.distances.size and point < after.size) { return false }
-  miss = spline.offsets(@rises.survey(), chosen)[i].abs()
-  miss > 5.0 * @rises.errors[i] and miss > 1e-9 * spacing_at(after, point)
 }
 
 pub fn bending(before: Survey, after: Survey, max_gap: F64, stations: [F64]) -> Bending {
@@ -217,7 +166,7 @@ pub fn bending(before: Survey, after: Survey, max_gap: F64, stations: [F64]) -> 
     every point in 0..after.size() {
       has_point(result.fit.misses, point)
         == any movement in measure(before, after, max_gap, shared) {
-          movement.misses(point, after.distances, chosen)
+          is_missed(movement, point, after.distances, chosen)
         }
     }
   }
@@ -361,55 +310,6 @@ fn read_curves(
   }
 
   changes
-}
-
-fn find_margins(movements: [Movement], overlaps: [Overlap], chosen: F64) -> List<Margin> {
-  proved require movements.size == overlaps.size
-
-  claim never panics
-  claim are_margins(result, overlaps, movements, chosen)
-
-  var margins = List<Margin>()
-  for n, overlap in overlaps {
-    (leading, trailing) = movements[n].margins(overlap, chosen)
-    margins.push(leading)
-    margins.push(trailing)
-  }
-
-  margins
-}
-
-// A point beside a gap of the earlier survey can be in two movements, and either may miss it.
-fn find_misses(movements: [Movement], after: [F64], chosen: F64) -> List<Miss> {
-  proved require every movement in movements {
-    movement.first + movement.rises.distances.size <= after.size
-  }
-
-  claim never panics
-  claim every miss in result { miss.point < after.size }
-  claim every point in 0..after.size {
-    has_point(result, point) == any movement in movements { movement.misses(point, after, chosen) }
-  }
-
-  var misses = List<Miss>()
-  for movement in movements {
-    spec found = misses
-    for i, offset in spline.offsets(movement.rises.survey(), chosen) {
-      invariant every point in 0..after.size {
-        has_point(misses, point)
-          == (has_point(found, point)
-            or (point < movement.first + i and movement.misses(point, after, chosen)))
-      }
-
-      (point, miss) = (movement.first + i, offset.abs())
-      if miss > max_miss * movement.rises.errors[i]
-          and miss > negligible_miss * spacing_at(after, point) {
-        misses.push(Miss { point, amount: -offset })
-      }
-    }
-  }
-
-  misses
 }
 
 // Returns the movement around each overlap. Only the later survey's points are used, since a guess

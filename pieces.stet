@@ -7,13 +7,14 @@ part piece_laws
 import ./doubts { is_beside, surrounds, withheld_if }
 import ./findings { Findings }
 import ./limits { Limits }
-import ./movement { Miss, adds_no_marks, is_shifted, rise_alike }
+import ./movement { adds_no_marks, is_shifted, rise_alike }
 import ./ranges { Range, part }
 import ./rules { are_clear, is_clear }
 import ./smoothness { overflowed }
 import ./spline { is_zero_or_nan }
 import ./stations { find_between, is_increasing }
 import ./survey { Survey, min_points }
+import ./unexplained { Miss }
 
 // A piece of the line that has a station.
 pub data Piece {
