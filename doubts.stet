@@ -7,9 +7,10 @@
 // reason for that. A curve that's too stiff for a bend understates it, so a doubted change stands
 // if it's above the limit, and is otherwise withheld.
 
+import ./bending { Bending }
+import ./curves { Fit }
 import ./limits { Limits }
 import ./margins { Margin }
-import ./movement { Bending, Fit }
 import ./stations { find_between, is_increasing }
 import ./unexplained { Miss }
 import ./vague { Sound }

@@ -1,8 +1,8 @@
 // Compares two surveys with one smoothness. That's done for the whole line, or for each piece.
 
+import ./bending { find_bending }
 import ./doubts { is_beside, withholds_just_doubts }
 import ./limits { Limits }
-import ./movement { bending }
 import ./rules { are_clear }
 import ./smoothness { overflowed }
 import ./stations { is_increasing }
@@ -36,23 +36,23 @@ pub fn find(before: Survey, after: Survey, limits: Limits, stations: [F64]) -> F
   claim are_clear(result.changes, stations, before.distances, after.distances, limits.max_gap)
   claim result.is_wary(stations, after.distances, limits.max_change)
 
-  // The changes are those of `bending`, whose claims say where it has one. But one that's in doubt
-  // is unknown, unless it's above the limit.
-  spec curves = bending(before, after, limits.max_gap, stations)
+  // The changes are those of `find_bending`, whose claims say where it has one. But one that's in
+  // doubt is unknown, unless it's above the limit.
+  spec found = find_bending(before, after, limits.max_gap, stations)
 
-  claim bending(before, after, limits.max_gap, stations) returns _
-  claim identical(result.smoothness, curves.fit.smoothness)
-    and identical(result.misses, curves.fit.misses)
+  claim find_bending(before, after, limits.max_gap, stations) returns _
+  claim identical(result.smoothness, found.fit.smoothness)
+    and identical(result.misses, found.fit.misses)
   claim withholds_just_doubts(
     result.changes,
-    curves,
+    found,
     find_sound(before, after),
     stations,
     after.distances,
     limits,
   )
 
-  fitted = bending(before, after, limits.max_gap, stations)
+  fitted = find_bending(before, after, limits.max_gap, stations)
   sound = find_sound(before, after)
   changes = doubts.changes_to_report(fitted, sound, stations, after.distances, limits)
   Findings { changes, smoothness: fitted.fit.smoothness, misses: fitted.fit.misses }

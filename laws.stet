@@ -1,7 +1,7 @@
 // What can't affect the bending that's found, when each later distance is exactly an earlier one.
 // The later survey may miss any marks. None of this runs.
 
-part of movement
+part of bending
 
 pub spec fn adds_no_marks(before: [F64], after: [F64]) -> Bool {
   every distance in after { before.has(distance) }
@@ -48,12 +48,12 @@ pub proof fn old_shape_is_ignored(
   require rise_alike(before, after, other_before, other_after)
   require adds_no_marks(before.distances, after.distances)
   require is_increasing(before.distances), is_increasing(after.distances), is_increasing(stations)
-  require bending(before, after, max_gap, stations) returns _
-  require bending(other_before, other_after, max_gap, stations) returns _
+  require find_bending(before, after, max_gap, stations) returns _
+  require find_bending(other_before, other_after, max_gap, stations) returns _
 
   claim identical(
-    bending(before, after, max_gap, stations),
-    bending(other_before, other_after, max_gap, stations),
+    find_bending(before, after, max_gap, stations),
+    find_bending(other_before, other_after, max_gap, stations),
   )
 
   overlaps = find_overlaps(before.distances, after.distances, max_gap)
@@ -100,16 +100,18 @@ pub proof fn shift_is_not_bending(
 ) {
   require is_shifted(before, after, shift), adds_no_marks(before.distances, after.distances)
   require is_increasing(before.distances), is_increasing(after.distances), is_increasing(stations)
-  require bending(before, after, max_gap, stations) returns _
+  require find_bending(before, after, max_gap, stations) returns _
 
-  claim every change in bending(before, after, max_gap, stations).fit.changes {
+  claim every change in find_bending(before, after, max_gap, stations).fit.changes {
     is_zero_or_nan(change)
   }
 
-  claim every change in bending(before, after, max_gap, stations).looser { is_zero_or_nan(change) }
+  claim every change in find_bending(before, after, max_gap, stations).looser {
+    is_zero_or_nan(change)
+  }
 
-  claim bending(before, after, max_gap, stations).fit.misses.is_empty()
-  claim bending(before, after, max_gap, stations).tamed is none
+  claim find_bending(before, after, max_gap, stations).fit.misses.is_empty()
+  claim find_bending(before, after, max_gap, stations).tamed is none
 
   overlaps = find_overlaps(before.distances, after.distances, max_gap)
   if overlaps.size > 0 {
@@ -127,7 +129,7 @@ pub proof fn shift_is_not_bending(
       }
     }
 
-    fit = bending(before, after, max_gap, stations).fit
+    fit = find_bending(before, after, max_gap, stations).fit
     if fit.misses.first() is some(miss) and fit.smoothness is some(chosen) {
       prove every movement in movements {
         not is_missed(movement, miss.point, after.distances, chosen)

@@ -64,7 +64,7 @@ proof fn piece_ignores_old_shape(
     stays_usable(other_before, earlier)
     stays_usable(other_after, later)
     prove rise_alike(then, now, other_then, other_now)
-    movement.old_shape_is_ignored(
+    bending.old_shape_is_ignored(
       then,
       now,
       other_then,
@@ -127,7 +127,7 @@ proof fn piece_ignores_shift(
     Range { start, end } = find_nearby(stations, number, limits.piece_length)
     (then, now) = (part(before, earlier), part(after, later))
     keeps_marks(before.distances, after.distances, limits, number)
-    movement.shift_is_not_bending(then, now, shift, limits.max_gap, stations[start..end])
+    bending.shift_is_not_bending(then, now, shift, limits.max_gap, stations[start..end])
     prove every change in findings.find(then, now, limits, stations[start..end]).changes {
       is_zero_or_nan(change)
     }

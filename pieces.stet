@@ -4,10 +4,10 @@
 
 part piece_laws
 
+import ./bending { adds_no_marks, is_shifted, rise_alike }
 import ./doubts { is_beside, surrounds, withheld_if }
 import ./findings { Findings }
 import ./limits { Limits }
-import ./movement { adds_no_marks, is_shifted, rise_alike }
 import ./ranges { Range, part }
 import ./rules { are_clear, is_clear }
 import ./smoothness { overflowed }

@@ -47,7 +47,7 @@ test "a sag that the curve half follows is borderline" {
 
   // The curve is within the limit there, and is as borderline when its points are judged whole.
   (earlier, later) = (before.between(200.0, 499.0), after.between(200.0, 499.0))
-  fitted = movement.bending(earlier.survey(), later.survey(), yearly.max_gap, [399.0])
+  fitted = bending.find_bending(earlier.survey(), later.survey(), yearly.max_gap, [399.0])
   expect (fitted.fit.changes[0] - 0.0013).abs() <= 0.00005
   expect run(earlier, later, yearly).change_at(399.0).is_nan()
 }

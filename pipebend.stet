@@ -1,10 +1,10 @@
 // Finds where a pipe has bent between two elevation surveys.
 
+import ./bending { find_bending }
 import ./doubts { withholds_just_doubts }
 import ./findings
 import ./joining { joins_just_near_flags, only_extends_flags }
 import ./limits { Limits }
-import ./movement { bending }
 import ./pieces { Piece }
 import ./rules {
   are_clear, avoids, flags_are_separate, has_flagged_ends, is_flagged, is_justified, is_surveyed,
@@ -103,11 +103,11 @@ export fn compare(
 
   claim if succeeds { divides(result.stretches, stations[..result.station_count]) }
 
-  // Without pieces, the changes are those of `bending`, whose claims say where it has one. But one
-  // that's in doubt is unknown, unless it's above the limit.
+  // Without pieces, the changes are those of `find_bending`, whose claims say where it has one. But
+  // one that's in doubt is unknown, unless it's above the limit.
   claim if succeeds and limits.piece_length == 0.0 {
     (filled, reported) = (stations[..result.station_count], changes[..result.station_count])
-    fitted = bending(before, after, limits.max_gap, filled)
+    fitted = find_bending(before, after, limits.max_gap, filled)
     sound = find_sound(before, after)
     identical(result.smoothness, fitted.fit.smoothness)
       and withholds_just_doubts(reported, fitted, sound, filled, after.distances, limits)
@@ -127,7 +127,7 @@ export fn compare(
 
   // Without pieces, the points that are listed are those that a curve misses.
   claim if succeeds and limits.piece_length == 0.0 {
-    fitted = bending(before, after, limits.max_gap, stations[..result.station_count])
+    fitted = find_bending(before, after, limits.max_gap, stations[..result.station_count])
     result.pieces.is_empty() and lists(result.unexplained, fitted.fit.misses, after.distances)
   }
 

@@ -179,7 +179,7 @@ fn stepped(steps: [Step]) -> Sample {
 test "a change is known exactly where both surveys show it" (first: Steps, second: Steps) {
   (before, after) = (stepped(first), stepped(second))
   outcome = run(before, after)
-  fitted = bending(before.survey(), after.survey(), usual.max_gap, outcome.stations)
+  fitted = find_bending(before.survey(), after.survey(), usual.max_gap, outcome.stations)
   has_doubt = outcome.verdicts().has(:flagged) or not outcome.report.unexplained.is_empty()
   for k, station in outcome.stations {
     is_shown = shows(before, station) and shows(after, station)
@@ -280,7 +280,7 @@ test "the unit of length doesn't matter" {
 // overflow's NaN can't pass for a doubt.
 fn unwithheld(before: Sample, after: Sample, max_gap: F64) -> Outcome {
   outcome = run(before, after, Limits { ..usual, max_gap })
-  changes = bending(before.survey(), after.survey(), max_gap, outcome.stations).fit.changes
+  changes = find_bending(before.survey(), after.survey(), max_gap, outcome.stations).fit.changes
   Outcome { ..outcome, changes }
 }
 
@@ -339,7 +339,7 @@ test "nor do numbers of any size, when the years' gaps and ends differ too" (see
   piece_length = 3.0 * max_gap + [0.0, any_length(edit rng)][rng.below(2)]
   expect run(years[0], years[1], Limits { ..usual, max_gap, piece_length }).stations
     == outcome.stations
-  fitted = bending(years[0].survey(), years[1].survey(), max_gap, outcome.stations)
+  fitted = find_bending(years[0].survey(), years[1].survey(), max_gap, outcome.stations)
   for k, looser in fitted.looser { expect looser.is_finite() == outcome.changes[k].is_finite() }
 }
 

@@ -1,3 +1,4 @@
+import ./margins { Margin }
 import ./samples { Sample, hills, level, surveyed }
 import ./textbook
 
@@ -7,7 +8,7 @@ test "the change is the textbook spline's, for the rises and both years' errors"
   after = Sample { ..moved, heights: List.filled_by(20, i => before.heights[i] + moved.heights[i]) }
   errors = List.filled_by(20, i => (before.errors[i].powi(2) + after.errors[i].powi(2)).sqrt())
   x = before.distances
-  found = bending(before.survey(), after.missing(x[9]).survey(), 10.0, x).fit
+  found = find_bending(before.survey(), after.missing(x[9]).survey(), 10.0, x).fit
   chosen = found.smoothness else panic("the surveys overlap")
 
   // At the mark that was missed, it's on the straight line between its neighbors.
@@ -24,7 +25,7 @@ test "each section is fitted as if it were alone" {
     errors: near.errors + far.errors,
   }
 
-  found = bending(both.exactly(level).survey(), both.survey(), 3.0, both.distances).fit
+  found = find_bending(both.exactly(level).survey(), both.survey(), 3.0, both.distances).fit
 
   // Two years' errors give each point half the weight of one.
   chosen = 2.0 * (found.smoothness else panic("the surveys overlap"))
@@ -38,5 +39,5 @@ test "a curve that's too stiff to show all of an even bend anywhere is all margi
   sample = surveyed(1, 20, level)
   x = sample.distances
   whole = Margin { start: x[1], end: x[18] }
-  expect bending(sample.survey(), sample.survey(), 10.0, x).fit.margins == [whole, whole]
+  expect find_bending(sample.survey(), sample.survey(), 10.0, x).fit.margins == [whole, whole]
 }
