@@ -133,6 +133,11 @@ pub proof fn shift_is_not_bending(
     if fit.misses.first() is some(miss) and fit.smoothness is some(chosen) {
       prove every movement in movements {
         not is_missed(movement, miss.point, after.distances, chosen)
+      } by {
+        prove movement.rises.survey().is_level()
+        prove every offset in spline.offsets(movement.rises.survey(), chosen) {
+          is_zero_or_nan(offset)
+        }
       }
 
       prove not has_point(fit.misses, miss.point)
