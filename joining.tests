@@ -1,11 +1,8 @@
 import random
-import ./outcomes { Outcome, run, usual, yearly }
+import ./outcomes { Outcome, all_acceptable, run, tight, yearly }
 import ./pipebend { Report }
-import ./samples { Sample, level, marked, sag, surveyed }
+import ./samples { Sample, level, level_line, marked, sag, surveyed }
 import ./stretches { Verdict }
-
-// A level line with marks 3 apart.
-fn line(length: Size, seed: Int) -> Sample { marked(length / 3 + 1, 3.0, level).noisy(seed) }
 
 fn Sample.sagged(self, center: F64) -> Sample { @moved(at => sag(at, center, 6.0, 0.108)) }
 
@@ -16,13 +13,14 @@ fn within(joining_distance: F64, piece_length: F64 = 0.0) -> Limits {
 fn Outcome.bits(self) -> List<u64> { @changes.map(change => change.bits()) }
 
 fn two_sags(joining_distance: F64) -> Outcome {
-  run(line(300, 1), line(300, 2).sagged(60.0).sagged(120.0), within(joining_distance))
+  run(level_line(1), level_line(2).sagged(60.0).sagged(120.0), within(joining_distance))
 }
 
 test "flags that are farther apart than the joining distance stay apart" {
   outcome = two_sags(each(0.0, -0.0, 2.9))
   expect outcome.flags() == "48-54, 57-66, 69-75, 114-123"
-  expect outcome.report == run(line(300, 1), line(300, 2).sagged(60.0).sagged(120.0), yearly).report
+  expect outcome.report
+    == run(level_line(1), level_line(2).sagged(60.0).sagged(120.0), yearly).report
 }
 
 test "a sag and its shoulders are joined" {
@@ -39,7 +37,7 @@ test "the changes are the same at any joining distance" {
 }
 
 test "a joined stretch takes in an unexplained point, which is still listed" {
-  (before, after) = (line(300, 1), line(300, 2).sagged(60.0).lowered(60.0, 0.05))
+  (before, after) = (level_line(1), level_line(2).sagged(60.0).lowered(60.0, 0.05))
   expect run(before, after, yearly)
     .outline()
     .contains("flagged 48-54, unknown 54-57, flagged 57-66")
@@ -52,7 +50,7 @@ test "a joined stretch takes in an unexplained point, which is still listed" {
 }
 
 test "joins run through boundaries, and over borderline changes, which stay NaN" {
-  (before, after) = (line(900, 1), line(900, 2).moved(at => sag(at, 294.0, 10.0, 0.3)))
+  (before, after) = (level_line(1, 900), level_line(2, 900).moved(at => sag(at, 294.0, 10.0, 0.3)))
   expect run(before, after, within(0.0, 100.0)).flags() == "120-126, 276-282, 285-300, 309-315"
   expect run(before, after, within(9.0, 100.0)).flags() == "120-126, 276-315"
 
@@ -64,15 +62,14 @@ test "joins run through boundaries, and over borderline changes, which stay NaN"
 }
 
 test "a flag isn't joined to an unknown stretch" {
-  after = line(900, 2).sagged(60.0).lowered(450.0, -0.3048)
-  expect run(line(900, 1), after, within(1000.0, 100.0)).outline()
+  after = level_line(2, 900).sagged(60.0).lowered(450.0, -0.3048)
+  expect run(level_line(1, 900), after, within(1000.0, 100.0)).outline()
     == "unknown 0-9, acceptable 9-48, flagged 48-75, acceptable 75-444, unknown 444-456, acceptable 456-897, unknown 897-900"
 }
 
 test "a tilt has nothing to join" {
-  after = line(300, 2).moved(distance => 0.002 * distance - 0.05)
-  expect run(line(300, 1), after, within(1000.0)).outline()
-    == "unknown 0-3, acceptable 3-297, unknown 297-300"
+  after = level_line(2).moved(distance => 0.002 * distance - 0.05)
+  expect run(level_line(1), after, within(1000.0)).outline() == all_acceptable(300)
 }
 
 // Surveys an even bend that's above the limit, with no points between two distances in one year or
@@ -91,7 +88,7 @@ test "a gap in either year stays unknown, even between flags that touch it" {
 }
 
 test "the flags on each side of a gap are still joined among themselves" {
-  (whole, sagged) = (line(300, 1), line(300, 2).sagged(60.0).sagged(120.0).sagged(240.0))
+  (whole, sagged) = (level_line(1), level_line(2).sagged(60.0).sagged(120.0).sagged(240.0))
   (before, after) =
     each((whole.without(180.0, 192.0), sagged), (whole, sagged.without(180.0, 192.0)))
 
@@ -102,11 +99,11 @@ test "the flags on each side of a gap are still joined among themselves" {
 
 test "a spacing that equals the largest gap doesn't keep flags apart" {
   limits = Limits { ..within(39.0), max_gap: 3.0 }
-  expect run(line(300, 1), line(300, 2).sagged(60.0).sagged(120.0), limits).flags() == "48-123"
+  expect run(level_line(1), level_line(2).sagged(60.0).sagged(120.0), limits).flags() == "48-123"
 }
 
 test "a bad joining distance is refused, after the piece length, and nothing is written" {
-  (before, after) = (line(300, 1), line(300, 2))
+  (before, after) = (level_line(1), level_line(2))
   bad = within(each(-1.0, -5e-324, F64.nan(), F64.infinity()))
   room = each(101, 100)
   var stations = List.filled(room, 7.0), changes = List.filled(room, 7.0)
@@ -159,7 +156,7 @@ fn drawn(seed: Int) -> (Sample, Sample, Limits) {
   }) else panic("there are two")
 
   after = unmoved.moved(at => 0.05 * (at / 4.0).sin() * (at / 25.0).sin())
-  limits = Limits { ..usual, piece_length: [0.0, 15.0, 50.0][rng.below(3)] }
+  limits = Limits { ..tight, piece_length: [0.0, 15.0, 50.0][rng.below(3)] }
   flags = run(before, after, limits).flagged()
   var choices: List<F64> = [30.0 * rng.float(), F64.max_value()]
   for n in 1..flags.size {

@@ -7,11 +7,14 @@ import ./stretches { Stretch, Verdict }
 
 pub data Outcome { stations: List<F64>, changes: List<F64>, report: Report }
 
-pub const usual = Limits { max_change: 0.001, max_gap: 5.0 }
+// Most tests use these limits, which suit marks 3 apart, with or without pieces of 100.
 pub const yearly = Limits { max_change: 0.0015, max_gap: 10.0 }
 pub const hundreds = Limits { ..yearly, piece_length: 100.0 }
 
-pub fn run(before: Sample, after: Sample, limits: Limits = usual) -> Outcome {
+// These suit the closer and more precise marks of `samples.surveyed`.
+pub const tight = Limits { max_change: 0.001, max_gap: 5.0 }
+
+pub fn run(before: Sample, after: Sample, limits: Limits) -> Outcome {
   room = before.distances.size + after.distances.size
   var stations = List.filled(room, 0.0), changes = List.filled(room, 0.0)
   report = compare(before.survey(), after.survey(), limits, edit stations, edit changes)
@@ -35,6 +38,11 @@ pub fn Outcome.largest_change(self) -> F64 {
 
 pub fn Outcome.outline(self) -> Text {
   @report.stretches.map(it => "{it.verdict} {it.start}-{it.end}").join(", ")
+}
+
+// Returns the outline of a line with marks 3 apart, on which only the two end spans are unknown.
+pub fn all_acceptable(length: Size) -> Text {
+  "unknown 0-3, acceptable 3-{length - 3}, unknown {length - 3}-{length}"
 }
 
 pub fn Outcome.change_at(self, station: F64) -> F64 {
@@ -74,7 +82,7 @@ pub fn Outcome.lists(self, wanted: [(F64, F64)], tolerance: F64) -> Bool {
 }
 
 // A plain reading of the rule: a station needs four points in a row around it, with no gap.
-pub fn shows(sample: Sample, station: F64, max_gap: F64 = usual.max_gap) -> Bool {
+pub fn shows(sample: Sample, station: F64, max_gap: F64) -> Bool {
   x = sample.distances
   for i in 0..x.size - 3 {
     has_gap = [i, i + 1, i + 2].any(j => x[j + 1] - x[j] > max_gap)

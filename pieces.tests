@@ -1,13 +1,8 @@
 import random
-import ./outcomes { Outcome, hundreds, run, shows, yearly }
+import ./outcomes { Outcome, all_acceptable, hundreds, run, shows, yearly }
 import ./pipebend
 import ./plain
-import ./samples { Sample, level, marked, misread_pair, ragged_pair, sag }
-
-const all_acceptable = "unknown 0-3, acceptable 3-897, unknown 897-900"
-
-// A level line of 900, with marks 3 apart.
-fn line(seed: Int) -> Sample { marked(301, 3.0, level).noisy(seed) }
+import ./samples { Sample, level, level_line, marked, misread_pair, ragged_pair, sag }
 
 test "a sag that a line of 30 km would outvote is flagged" {
   marks = marked(10_001, 3.0, level)
@@ -43,7 +38,7 @@ test "a sag that the curve half follows is borderline" {
     == "unknown 0-3, acceptable 3-396, unknown 396-402, acceptable 402-2997, unknown 2997-3000"
 
   expect outcome.report.unexplained.is_empty()
-  expect run(before, after, yearly).outline() == "unknown 0-3, acceptable 3-2997, unknown 2997-3000"
+  expect run(before, after, yearly).outline() == all_acceptable(3000)
 
   // The curve is within the limit there, and is as borderline when its points are judged whole.
   (earlier, later) = (before.between(200.0, 499.0), after.between(200.0, 499.0))
@@ -53,25 +48,25 @@ test "a sag that the curve half follows is borderline" {
 }
 
 test "a misread rod doesn't hide a sag in another piece" {
-  honest = line(2).moved(distance => sag(distance, 60.0, 6.0, 0.108))
+  honest = level_line(2, 900).moved(distance => sag(distance, 60.0, 6.0, 0.108))
   misread = honest.lowered(450.0, -0.3048)
-  outcome = run(line(1), misread, hundreds)
+  outcome = run(level_line(1, 900), misread, hundreds)
   expect outcome.flagged().map(it => (it.start, it.end))
     == [(48.0, 54.0), (57.0, 66.0), (69.0, 75.0)]
   expect (outcome.change_at(60.0) - 0.0031).abs() <= 0.00005
   expect outcome.lists([(450.0, 0.298)], 0.0005) and outcome.outline().contains("unknown 444-456")
   expect outcome.changes[..100].map(change => change.bits())
-    == run(line(1), honest, hundreds).changes[..100].map(change => change.bits())
+    == run(level_line(1, 900), honest, hundreds).changes[..100].map(change => change.bits())
 
-  expect run(line(1), misread, yearly).flagged().is_empty()
+  expect run(level_line(1, 900), misread, yearly).flagged().is_empty()
 }
 
 test "a point that only the next piece's curve misses is unknown on both sides of the boundary" {
-  after = line(2).lowered(399.0, 0.025)
-  own = run(line(1).between(200.0, 499.0), after.between(200.0, 499.0), yearly)
+  after = level_line(2, 900).lowered(399.0, 0.025)
+  own = run(level_line(1, 900).between(200.0, 499.0), after.between(200.0, 499.0), yearly)
   expect own.report.unexplained.is_empty()
 
-  outcome = run(line(1), after, hundreds)
+  outcome = run(level_line(1, 900), after, hundreds)
   expect outcome.lists([(399.0, -0.0236)], 0.00005)
   for station in [396.0, 399.0, 402.0] { expect outcome.change_at(station).is_nan() }
   expect outcome.outline()
@@ -79,15 +74,17 @@ test "a point that only the next piece's curve misses is unknown on both sides o
 }
 
 test "that curve has no say once its piece has no station in the point's surroundings" {
-  moved = [line(1), line(2).lowered(399.0, 0.025)].map(year => year.rechained(_ => -2.5))
+  moved = [level_line(1, 900), level_line(2, 900).lowered(399.0, 0.025)].map(
+    year => year.rechained(_ => -2.5)
+  )
   next = run(moved[0].between(300.0, 599.9), moved[1].between(300.0, 599.9), yearly)
   expect next.report.unexplained.map(point => point.distance) == [396.5]
   expect run(moved[0], moved[1], hundreds).report.unexplained.is_empty()
 }
 
 test "a piece with too few points is unknown, and isn't refused" {
-  before = line(1).rechained(_ => -300.0)
-  after = line(2).rechained(_ => -300.0).without(90.0, 249.0).without(252.0, 420.0)
+  before = level_line(1, 900).rechained(_ => -300.0)
+  after = level_line(2, 900).rechained(_ => -300.0).without(90.0, 249.0).without(252.0, 420.0)
   outcome = run(before, after, hundreds)
   expect outcome.outline()
     == "unknown -300--297, acceptable -297-87, unknown 87-423, acceptable 423-597, unknown 597-600"
@@ -101,15 +98,15 @@ test "a piece with too few points is unknown, and isn't refused" {
 }
 
 test "an old bend on a boundary shows nothing when the pipe tilts" {
-  before = line(1).moved(distance => 0.105 * max(distance - 300.0, 0.0))
+  before = level_line(1, 900).moved(distance => 0.105 * max(distance - 300.0, 0.0))
   after = before.moved(distance => 0.002 * distance - 0.05)
   outcome = run(before, after, Limits { ..yearly, piece_length: each(100.0, 30.0) })
-  expect outcome.outline() == all_acceptable
+  expect outcome.outline() == all_acceptable(900)
   expect outcome.largest_change() <= 1e-12 and outcome.report.unexplained.is_empty()
 }
 
 test "nor does it when rounding puts its mark in one piece one year, and in the next the other" {
-  built = line(1).moved(distance => 0.105 * max(distance - 300.0, 0.0))
+  built = level_line(1, 900).moved(distance => 0.105 * max(distance - 300.0, 0.0))
   (earlier, later) = each((0.0, -1e-13), (-1e-13, 0.0))
   after = built.moved(distance => 0.002 * distance - 0.05).rechained(_ => later)
   outcome =
@@ -121,7 +118,8 @@ test "nor does it when rounding puts its mark in one piece one year, and in the 
 
 test "a mark that's split by more than rounding is compared as the boundary falls" {
   (earlier, later, piece) = each((0.0, -1e-7, 1.0), (-1e-7, 0.0, 4.0))
-  (before, after) = (line(1).rechained(_ => earlier), line(2).rechained(_ => later))
+  (before, after) =
+    (level_line(1, 900).rechained(_ => earlier), level_line(2, 900).rechained(_ => later))
   nearby = [before, after].map(year => year.only(at => piece - 1.0 <= at / 100.0 < piece + 2.0))
   station = 100.0 * piece + 50.0
   expect run(before, after, hundreds).change_at(station)
@@ -145,7 +143,7 @@ test "a piece's number may be too large for an Int, or for a double" {
 }
 
 test "a bad piece length is refused, after the other limits, and nothing is written" {
-  (before, after) = (line(1), line(2))
+  (before, after) = (level_line(1, 900), level_line(2, 900))
   (piece_length, max_gap) = each(
     (29.9, 10.0),
     (-100.0, 10.0),
@@ -171,12 +169,16 @@ test "a bad piece length is refused, after the other limits, and nothing is writ
 }
 
 test "a piece length of zero means no pieces" {
-  report = run(line(1), line(2), Limits { ..yearly, piece_length: each(0.0, -0.0) }).report
+  report = run(level_line(1, 900), level_line(2, 900), Limits {
+    ..yearly,
+    piece_length: each(0.0, -0.0),
+  }).report
+
   expect report.pieces.is_empty() and report.smoothness is not none
 }
 
-// A slow model of the ticket's rules. Each comparison is a call without pieces, which has a model
-// of its own.
+// A slow model of the rules for pieces in README.md and NOTES.md. Each comparison is a call without
+// pieces, which has a model of its own.
 
 type Model { changes: List<F64>, pieces: List<Piece>, unexplained: List<(F64, F64)> }
 
@@ -271,7 +273,7 @@ test "points more than two pieces from a station's own have no effect on its cha
   limits = Limits { ..yearly, piece_length: length }
   (start, end) = (2.0 * length, 7.0 * length)
   years = List.filled_by(2, _ => {
-    var year = line(1 + rng.below(2_000_000_000)).between(0.0, 9.0 * length)
+    var year = marked(301, 3.0, level).freshly_noisy(edit rng).between(0.0, 9.0 * length)
     for _ in 0..rng.below(4) {
       gap = 9.0 * length * rng.float()
       year = year.misread(edit rng).misread(edit rng).without(gap, gap + length * rng.float())

@@ -1,8 +1,10 @@
 import math { pi }
 import random
-import ./outcomes { Outcome, hundreds, run, shows, usual, yearly }
+import ./outcomes { Outcome, all_acceptable, hundreds, run, shows, tight, yearly }
 import ./plain
-import ./samples { Sample, elbow, hills, level, marked, misread_pair, ragged_pair, sag, surveyed }
+import ./samples {
+  Sample, elbow, hills, level, level_line, marked, misread_pair, ragged_pair, sag, surveyed,
+}
 import ./spline
 import ./textbook
 
@@ -12,8 +14,11 @@ fn sagging(distance: F64) -> F64 { hills(distance) + sag(distance, 300.0, 10.0, 
 
 test "exact heights give a new sag's true curvature" {
   seed = each(1..=5)
-  outcome =
-    run(surveyed(seed, 300, level).exactly(hills), surveyed(-seed, 280, level).exactly(sagging))
+  outcome = run(
+    surveyed(seed, 300, level).exactly(hills),
+    surveyed(-seed, 280, level).exactly(sagging),
+    tight,
+  )
 
   // A cubic spline's curvature is off by about span^2 / 12 times the fourth derivative, or 1e-4.
   for k, station in outcome.stations {
@@ -31,7 +36,7 @@ test "exact heights give a new sag's true curvature" {
 test "a new sag is found among old hills, through noise" {
   // Noise alone puts about 0.0003 into each change, and up to 0.001 somewhere along the line.
   seed = each(1..=5)
-  limits = Limits { ..usual, max_change: 0.002 }
+  limits = Limits { ..tight, max_change: 0.002 }
   flagged = run(surveyed(seed, 300, hills), surveyed(-seed, 280, sagging), limits).flagged()
   expect flagged.any(stretch => stretch.start < 300.0 < stretch.end)
   expect flagged.all(stretch => 265.0 < stretch.start and stretch.end < 335.0)
@@ -39,7 +44,7 @@ test "a new sag is found among old hills, through noise" {
 
 test "a pipe that hasn't moved is acceptable between its ends" {
   seed = each(1..=5)
-  outcome = run(surveyed(seed, 300, hills), surveyed(-seed, 280, hills))
+  outcome = run(surveyed(seed, 300, hills), surveyed(-seed, 280, hills), tight)
   expect outcome.verdicts() == [:unknown, :acceptable, :unknown]
 }
 
@@ -48,19 +53,19 @@ test "a shift or a tilt shows no bending" (seed: Int, size: Points, shift: i16, 
   after = before.moved(distance => F64(shift) / 10.0 + F64(tilt) / 100.0 * distance)
 
   // Heights of up to 3,500 are rounded by up to 2.3e-13, and points are at least 1 apart.
-  expect run(before, after).largest_change() <= 3e-12
+  expect run(before, after, tight).largest_change() <= 3e-12
 }
 
 test "a straight pipe shows no bending, wherever each year's points are" (seed: i32, tilt: i8) {
   before = surveyed(seed, 30, level).exactly(distance => 800.0 - 0.03 * distance)
   after = surveyed(Int(seed) + 1, 40, level).exactly(distance => F64(tilt) / 100.0 * distance)
-  expect run(before, after).largest_change() <= 1e-12
+  expect run(before, after, tight).largest_change() <= 1e-12
 }
 
 test "a gap in either year is unknown, with the span on each side of it" {
   whole = surveyed(1, 200, hills)
   holed = whole.without(100.0, 150.0)
-  outcome = if each(true, false) { run(whole, holed) } else { run(holed, whole) }
+  outcome = if each(true, false) { run(whole, holed, tight) } else { run(holed, whole, tight) }
   edge = holed.distances.count(distance => distance <= 100.0) - 1
   [gap] = outcome.report.stretches.filter(it => it.start < 125.0 < it.end) else panic("no stretch")
   expect gap.verdict == :unknown
@@ -69,12 +74,12 @@ test "a gap in either year is unknown, with the span on each side of it" {
 
 test "surveys of different places show nothing" {
   whole = surveyed(1, 100, hills)
-  outcome = run(whole.without(-1.0, 100.0), whole.without(100.0, 999.0))
+  outcome = run(whole.without(-1.0, 100.0), whole.without(100.0, 999.0), tight)
   expect outcome.verdicts() == [:unknown] and outcome.changes.all(change => change.is_nan())
 }
 
 test "surveys that are all gaps show nothing" {
-  outcome = run(surveyed(1, 9, hills), surveyed(2, 9, hills), Limits { ..usual, max_gap: 0.5 })
+  outcome = run(surveyed(1, 9, hills), surveyed(2, 9, hills), Limits { ..tight, max_gap: 0.5 })
   expect outcome.verdicts() == [:unknown] and outcome.report.smoothness is none
 }
 
@@ -84,11 +89,11 @@ test "wild heights that are marked as uncertain raise no flag, in either year" {
   for i in 50..50 + count { wild.heights[i] += 1.0 }
 
   // Two bear each other out. One alone predicts nothing, so the curve leaves it unexplained.
-  trusted = run(tame, wild)
+  trusted = run(tame, wild, tight)
   if count == 2 { expect trusted.verdicts().has(:flagged) }
   expect not trusted.verdicts_between(wild.distances[49], wild.distances[51]).has(:acceptable)
   for i in 50..50 + count { wild.errors[i] = 1.0 }
-  outcome = if is_earlier { run(wild, tame) } else { run(tame, wild) }
+  outcome = if is_earlier { run(wild, tame, tight) } else { run(tame, wild, tight) }
   expect not outcome.verdicts().has(:flagged)
 }
 
@@ -102,24 +107,24 @@ test "a lone wild height with a small error is never acceptable, in either year"
   wild.heights[i] += [-1.0, 1.0][rng.below(2)] * 0.1 * F64(1000).pow(rng.float())
   (mark, slip) = (tame.distances[i], each(0.0, 0.02))
   wild = wild.rechained(_ => slip)
-  outcome = if each(false, true) { run(wild, tame) } else { run(tame, wild) }
+  outcome = if each(false, true) { run(wild, tame, tight) } else { run(tame, wild, tight) }
   expect not outcome.verdicts_between(mark - 0.01, mark + 0.03).has(:acceptable)
 }
 
 test "on the same marks, swapping the years reverses each change" {
   first = surveyed(1, 200, hills)
   second = Sample { ..surveyed(2, 200, level), distances: first.distances }.moved(sagging)
-  backward = run(second, first).changes.map(change => (0.0 - change).bits())
-  expect run(first, second).changes.map(change => change.bits()) == backward
+  backward = run(second, first, tight).changes.map(change => (0.0 - change).bits())
+  expect run(first, second, tight).changes.map(change => change.bits()) == backward
 }
 
 test "bad input is refused" {
   good = surveyed(1, 10, hills)
-  expect run(surveyed(1, 3, hills), good) fails :bad_before(:too_few_points)
-  expect run(good, good.moved(_ => F64.nan())) fails :bad_after(:bad_height(0))
+  expect run(surveyed(1, 3, hills), good, tight) fails :bad_before(:too_few_points)
+  expect run(good, good.moved(_ => F64.nan()), tight) fails :bad_after(:bad_height(0))
   bad = each(0.0, -1.0, F64.nan())
-  expect run(good, good, Limits { ..usual, max_change: bad }) fails :bad_max_change
-  expect run(good, good, Limits { ..usual, max_gap: bad }) fails :bad_max_gap
+  expect run(good, good, Limits { ..tight, max_change: bad }) fails :bad_max_change
+  expect run(good, good, Limits { ..tight, max_gap: bad }) fails :bad_max_gap
 }
 
 test "of several faults, the message gives the first, and the arrays' room comes last" {
@@ -160,10 +165,10 @@ test "each array needs room for the stations, and no more" {
   sample = surveyed(1, 10, hills)
   survey = sample.survey()
   var short = [7.0; 9], exact = [7.0; 10], long = [7.0; 11]
-  expect compare(survey, survey, usual, edit short, edit exact) fails :no_room(10)
-  expect compare(survey, survey, usual, edit exact, edit short) fails :no_room(10)
+  expect compare(survey, survey, tight, edit short, edit exact) fails :no_room(10)
+  expect compare(survey, survey, tight, edit exact, edit short) fails :no_room(10)
   expect short == [7.0; 9] and exact == [7.0; 10]
-  expect compare(survey, survey, usual, edit exact, edit long).station_count == 10
+  expect compare(survey, survey, tight, edit exact, edit long).station_count == 10
   expect exact[..] == sample.distances[..] and long[10] == 7.0
 }
 
@@ -178,14 +183,14 @@ fn stepped(steps: [Step]) -> Sample {
 
 test "a change is known exactly where both surveys show it" (first: Steps, second: Steps) {
   (before, after) = (stepped(first), stepped(second))
-  outcome = run(before, after)
-  fitted = find_bending(before.survey(), after.survey(), usual.max_gap, outcome.stations)
+  outcome = run(before, after, tight)
+  fitted = find_bending(before.survey(), after.survey(), tight.max_gap, outcome.stations)
   has_doubt = outcome.verdicts().has(:flagged) or not outcome.report.unexplained.is_empty()
   for k, station in outcome.stations {
-    is_shown = shows(before, station) and shows(after, station)
+    is_shown = shows(before, station, tight.max_gap) and shows(after, station, tight.max_gap)
     expect fitted.fit.changes[k].is_finite() == is_shown
-    is_borderline = fitted.fit.changes[k].abs() > 2.0 * usual.max_change / 3.0
-      and fitted.looser[k].abs() > usual.max_change
+    is_borderline = fitted.fit.changes[k].abs() > 2.0 * tight.max_change / 3.0
+      and fitted.looser[k].abs() > tight.max_change
 
     if not (is_shown and (has_doubt or is_borderline)) {
       expect outcome.changes[k].is_finite() == is_shown
@@ -195,13 +200,13 @@ test "a change is known exactly where both surveys show it" (first: Steps, secon
 
 test "unless it's withheld, as it is beside a flag in a margin" {
   (before, after) = (stepped([1, 6, 1, 3, 3, 5, 1]), stepped([2, 2, 1, 1, 2, 1, 1, 7, 1, 1, 5]))
-  outcome = run(before, after)
-  expect outcome.change_at(18.0).is_nan() and outcome.change_at(19.0).abs() > usual.max_change
-  expect unwithheld(before, after, usual.max_gap).change_at(18.0).abs() <= usual.max_change
+  outcome = run(before, after, tight)
+  expect outcome.change_at(18.0).is_nan() and outcome.change_at(19.0).abs() > tight.max_change
+  expect unwithheld(before, after, tight.max_gap).change_at(18.0).abs() <= tight.max_change
 }
 
 test "or where it's borderline, with no flag at all" {
-  outcome = run(stepped([3, 1, 3, 1, 7, 1, 3, 1]), stepped([3, 1, 4, 3, 5, 1, 1]))
+  outcome = run(stepped([3, 1, 3, 1, 7, 1, 3, 1]), stepped([3, 1, 4, 3, 5, 1, 1]), tight)
   expect outcome.flagged().is_empty() and outcome.listed().is_empty()
   expect outcome.change_at(16.0).is_nan()
 }
@@ -216,7 +221,7 @@ test "a change is known just where it's shown, for every two choices among eight
   usable = List.filled_by(256, chosen_marks).filter(sample => sample.distances.size >= 4)
   for before in usable {
     for after in usable {
-      outcome = run(before, after, Limits { ..usual, max_gap })
+      outcome = run(before, after, Limits { ..tight, max_gap })
       for k, station in outcome.stations {
         expect outcome.changes[k].is_finite()
           == (shows(before, station, max_gap) and shows(after, station, max_gap))
@@ -231,9 +236,9 @@ test "each change is the plain model's, whatever each year's gaps, ends and mark
   // Marks are 1 to 3 apart, so some of these slips are too large for the same mark.
   slip = each(0.0, 0.25)
   after = exact.rechained(distance => slip * distance.sin())
-  (outcome, overlaps) = (run(before, after), plain.overlaps(before, after, usual.max_gap))
+  (outcome, overlaps) = (run(before, after, tight), plain.overlaps(before, after, tight.max_gap))
   chosen = outcome.report.smoothness else panic("the surveys share four marks")
-  wanted = plain.changes(overlaps, chosen, after, outcome.stations, usual.max_change)
+  wanted = plain.changes(overlaps, chosen, after, outcome.stations, tight.max_change)
   for k, change in outcome.changes {
     expect if wanted[k].is_nan() { change.is_nan() } else { (change - wanted[k]).abs() <= 1e-10 }
   }
@@ -250,9 +255,9 @@ fn prediction_error(voters: [Sample], says: [List<F64>], smoothness: F64) -> F64
 
 test "no smoothness predicts the movement better than the one that's reported" (seed: Int) {
   (before, after) = ragged_pair(seed)
-  voters = plain.overlaps(before, after, usual.max_gap).map(overlap => overlap.voters)
+  voters = plain.overlaps(before, after, tight.max_gap).map(overlap => overlap.voters)
   says = voters.map(sample => textbook.says(sample, voters))
-  chosen = run(before, after).report.smoothness else panic("the surveys share four marks")
+  chosen = run(before, after, tight).report.smoothness else panic("the surveys share four marks")
   found = prediction_error(voters, says, chosen)
   for rung in -160..480 {
     expect found <= 1.001 * prediction_error(voters, says, (F64(rung) / 8.0).exp2())
@@ -268,8 +273,8 @@ test "the unit of length doesn't matter" {
     errors: sample.errors.map(x => x * unit),
   }) else panic("there are two")
 
-  scaled = run(small, large, Limits { max_change: usual.max_change / unit, max_gap: 5.0 * unit })
-  plain = run(before, after)
+  scaled = run(small, large, Limits { max_change: tight.max_change / unit, max_gap: 5.0 * unit })
+  plain = run(before, after, tight)
   expect scaled.verdicts() == plain.verdicts()
   for k, change in plain.changes {
     expect change.is_nan() or (scaled.changes[k] * unit - change).abs() <= 1e-15
@@ -279,7 +284,7 @@ test "the unit of length doesn't matter" {
 // Makes the call, but returns the changes as they were before any was withheld, so that an
 // overflow's NaN can't pass for a doubt.
 fn unwithheld(before: Sample, after: Sample, max_gap: F64) -> Outcome {
-  outcome = run(before, after, Limits { ..usual, max_gap })
+  outcome = run(before, after, Limits { ..tight, max_gap })
   changes = find_bending(before.survey(), after.survey(), max_gap, outcome.stations).fit.changes
   Outcome { ..outcome, changes }
 }
@@ -337,7 +342,7 @@ test "nor do numbers of any size, when the years' gaps and ends differ too" (see
 
   // Nor do pieces of any length stop the call, or the looser curve overflow.
   piece_length = 3.0 * max_gap + [0.0, any_length(edit rng)][rng.below(2)]
-  expect run(years[0], years[1], Limits { ..usual, max_gap, piece_length }).stations
+  expect run(years[0], years[1], Limits { ..tight, max_gap, piece_length }).stations
     == outcome.stations
   fitted = find_bending(years[0].survey(), years[1].survey(), max_gap, outcome.stations)
   for k, looser in fitted.looser { expect looser.is_finite() == outcome.changes[k].is_finite() }
@@ -356,7 +361,7 @@ fn Outcome.is_flagged_only_around(self, center: F64) -> Bool {
     and @flagged().all(it => center - 21.0 <= it.start and it.end <= center + 21.0)
 }
 
-fn short_line() -> Sample {
+fn short_bent_line() -> Sample {
   heights: List<F64> = [
     10.002, 9.997, 10.003, 9.998, 10.001, 9.999, 10.080, 10.313, 10.633, 10.942, 11.262, 11.573,
     11.892,
@@ -365,41 +370,41 @@ fn short_line() -> Sample {
   Sample { ..marked(13, 3.0, level), heights }
 }
 
-fn long_line(seed: Int) -> Sample { marked(101, 3.0, elbow).noisy(seed) }
+fn bent_line(seed: Int) -> Sample { marked(101, 3.0, elbow).noisy(seed) }
 
 test "a bent pipe that drops shows no bending when a mark is missed" {
-  outcome = run(short_line(), short_line().moved(_ => -0.05).missing(18.0), yearly)
+  outcome = run(short_bent_line(), short_bent_line().moved(_ => -0.05).missing(18.0), yearly)
   expect outcome.largest_change() < 1e-12
-  expect outcome.outline() == "unknown 0-3, acceptable 3-33, unknown 33-36"
+  expect outcome.outline() == all_acceptable(36)
 }
 
 test "a bent pipe that drops shows no bending when its errors are stated differently" {
-  var after = short_line().moved(_ => -0.05)
+  var after = short_bent_line().moved(_ => -0.05)
   for i in 5..=7 { after.errors[i] = 0.01 }
   if each(false, true) {
     after = after.moved(distance => 0.002 * distance).missing(15.0)
   }
 
-  outcome = run(short_line(), after, yearly)
+  outcome = run(short_bent_line(), after, yearly)
   expect outcome.largest_change() < 1e-12
-  expect outcome.outline() == "unknown 0-3, acceptable 3-33, unknown 33-36"
+  expect outcome.outline() == all_acceptable(36)
 }
 
 test "noise shows no more on a pipe with an old bend than on a level one" {
-  outcome = run(long_line(1), long_line(2), yearly)
-  expect outcome.outline() == "unknown 0-3, acceptable 3-297, unknown 297-300"
+  outcome = run(bent_line(1), bent_line(2), yearly)
+  expect outcome.outline() == all_acceptable(300)
   flat = marked(101, 3.0, level)
   expect outcome.agrees_with(run(flat.noisy(1), flat.noisy(2), yearly))
 }
 
 test "an old bend raises no flag when each year misses a mark" {
-  expect run(long_line(1).missing(60.0), long_line(2).missing(240.0), yearly).flagged().is_empty()
+  expect run(bent_line(1).missing(60.0), bent_line(2).missing(240.0), yearly).flagged().is_empty()
 }
 
 test "a new sag is measured, away from an old bend or on it" {
   center = each(60.0, 150.0)
-  after = long_line(2).moved(distance => sag(distance, center, 6.0, 0.108))
-  outcome = run(long_line(1), after, yearly)
+  after = bent_line(2).moved(distance => sag(distance, center, 6.0, 0.108))
+  outcome = run(bent_line(1), after, yearly)
   expect 0.0024 <= outcome.change_at(center) <= 0.0036
   expect outcome.is_flagged_only_around(center)
 }
@@ -416,8 +421,8 @@ test "a new sag is found, away from an old bend or on it, when the years share n
   center = each(61.5, 151.5)
   marks = marked(100, 3.0, level)
   after = Sample { ..marks, distances: marks.distances.map(x => x + 1.5) }.exactly(elbow).noisy(2)
-  expect run(long_line(1), after, yearly).flagged().is_empty()
-  expect run(long_line(1), after.moved(distance => sag(distance, center, 6.0, 0.108)), yearly)
+  expect run(bent_line(1), after, yearly).flagged().is_empty()
+  expect run(bent_line(1), after.moved(distance => sag(distance, center, 6.0, 0.108)), yearly)
     .is_flagged_only_around(center)
 }
 
@@ -510,7 +515,7 @@ test "nor has it any when all smoothnesses predict almost equally well" {
 // These keep the noise that raises no flag on a level pipe, and vary the marks that are missed.
 
 test "an old bend raises no flag, whichever few marks each year misses" (missed: [(u8, u8); 3]) {
-  var before = long_line(1), after = long_line(2)
+  var before = bent_line(1), after = bent_line(2)
   for (earlier, later) in missed {
     before = before.missing(3.0 * F64(earlier % 101))
     after = after.missing(3.0 * F64(later % 101))
@@ -529,15 +534,15 @@ test "an old bend raises no flag when the marks that are missed are on it" {
 
 test "an old bend raises no flag when it's in a gap of the earlier survey" {
   start = 3.0 * F64(each(46..=50))
-  after = long_line(2).missing(3.0 * F64(each(47..=53))).missing(3.0 * F64(each(47..=53)))
-  expect run(long_line(1).without(start, start + 12.0), after, yearly).flagged().is_empty()
+  after = bent_line(2).missing(3.0 * F64(each(47..=53))).missing(3.0 * F64(each(47..=53)))
+  expect run(bent_line(1).without(start, start + 12.0), after, yearly).flagged().is_empty()
 }
 
 // These draw new noise for each trial. Noise alone gets a level pipe flagged about once in 4,000
 // trials, when it happens to look like a shape, so they limit how often that happens.
 
 fn resurveyed(shape: fn(F64) -> F64, edit rng: random.Rng) -> Sample {
-  marked(101, 3.0, shape).noisy(1 + rng.below(2_000_000_000))
+  marked(101, 3.0, shape).freshly_noisy(edit rng)
 }
 
 fn Sample.missing_near_bend(self, count: Size, edit rng: random.Rng) -> Sample {
@@ -730,10 +735,10 @@ test "nor does it alter the smoothness of a pipe that has sagged" (seed: Int) {
   (before, after) = ragged_pair(seed)
 
   // Rounding does decide whether both years show a lone station, and so whether it has a curve.
-  if plain.overlaps(before, after, usual.max_gap).any(it => it.start == it.end) { return }
+  if plain.overlaps(before, after, tight.max_gap).any(it => it.start == it.end) { return }
 
   [exact, rounded] = [copy after, after.rounded(false, edit rng)].map(later => {
-    run(before, later).report.smoothness else panic("the surveys share four marks")
+    run(before, later, tight).report.smoothness else panic("the surveys share four marks")
   }) else panic("there are two")
 
   expect (rounded / exact - 1.0).abs() <= 1e-3
@@ -744,17 +749,15 @@ test "a pipe's old roughness never hides a plain sag, with distances up to 2 cm 
   (roughness, slip) = (0.1 * rng.float(), 0.02 * rng.float().powi(4))
   built = marked(101, 3.0, level).moved(_ => roughness * rng.normal())
   center = 30.0 + 240.0 * rng.float()
-  after = built.noisy(1 + rng.below(2_000_000_000))
+  after = built.freshly_noisy(edit rng)
     .moved(distance => sag(distance, center, 6.0, 0.216))
     .rechained(_ => slip * (2.0 * rng.float() - 1.0))
 
-  outcome = run(built.noisy(1 + rng.below(2_000_000_000)), after, yearly)
+  outcome = run(built.freshly_noisy(edit rng), after, yearly)
   expect outcome.flagged().any(stretch => stretch.start < center < stretch.end)
 }
 
 // Cross-validation takes each of these movements for noise, so the curve passes them by.
-
-fn level_line(seed: Int) -> Sample { marked(101, 3.0, level).noisy(seed) }
 
 test "a deep, narrow sag is unknown" {
   line = marked(31, 8.0, level)
@@ -785,8 +788,7 @@ test "its neighbors are those of the later survey" {
 test "a drop that's within the mark's error is acceptable" {
   var after = level_line(2).lowered(150.0, 0.1)
   after.errors[50] = 0.1
-  expect run(level_line(1), after, yearly).outline()
-    == "unknown 0-3, acceptable 3-297, unknown 297-300"
+  expect run(level_line(1), after, yearly).outline() == all_acceptable(300)
 }
 
 test "a short sag that a long line outvotes is unknown" {
@@ -823,9 +825,9 @@ test "a change above the limit keeps its value beside an unexplained point" {
 
 test "the pipe around a point that the textbook's curve misses is never acceptable" (seed: Int) {
   (before, after) = misread_pair(seed)
-  outcome = run(before, after)
+  outcome = run(before, after, tight)
   chosen = outcome.report.smoothness else panic("the surveys share four marks")
-  for overlap in plain.overlaps(before, after, usual.max_gap) {
+  for overlap in plain.overlaps(before, after, tight.max_gap) {
     for (start, end) in overlap.surroundings(after, chosen) {
       expect not outcome.verdicts_between(start, end).has(:acceptable)
     }
@@ -834,9 +836,9 @@ test "the pipe around a point that the textbook's curve misses is never acceptab
 
 test "the points that are listed, and their misses, are the plain model's" (seed: Int) {
   (before, after) = misread_pair(seed)
-  outcome = run(before, after)
+  outcome = run(before, after, tight)
   chosen = outcome.report.smoothness else panic("the surveys share four marks")
-  misses = plain.overlaps(before, after, usual.max_gap).flat_map(it => it.misses(after, chosen))
+  misses = plain.overlaps(before, after, tight.max_gap).flat_map(it => it.misses(after, chosen))
   expect outcome.lists(plain.listed(after, misses), 1e-9)
 }
 
@@ -861,7 +863,7 @@ test "a deep sag is never acceptable, however narrow, on any line and with any m
 
   // The widest has twice the limit at its bottom, and the narrowest lowers only one mark.
   (center, width) = (line.distances[bottom], (0.05 + 0.95 * rng.float()) * (depth / 0.003).sqrt())
-  honest = line.noisy(1 + rng.below(2_000_000_000)).moved(it => sag(it, center, width, depth))
+  honest = line.freshly_noisy(edit rng).moved(it => sag(it, center, width, depth))
   var after = honest.misread(edit rng)
 
   // A misreading within the sag could fill it in.
@@ -869,7 +871,7 @@ test "a deep sag is never acceptable, however narrow, on any line and with any m
     if (distance - center).abs() <= 10.0 + 2.0 * width { after.heights[i] = honest.heights[i] }
   }
 
-  outcome = run(line.noisy(1 + rng.below(2_000_000_000)), after, yearly)
+  outcome = run(line.freshly_noisy(edit rng), after, yearly)
   expect not outcome.verdicts_between(center, center).has(:acceptable)
 }
 
@@ -893,7 +895,7 @@ test "a point's surroundings reach across a gap of the earlier survey" {
 test "rounding leaves no point unexplained, however small the errors" {
   before = Sample { ..level_line(1).moved(_ => 800.0), errors: List.filled(101, 1e-18) }
   after = before.moved(distance => 0.002 * distance - 0.05)
-  expect run(before, after, yearly).outline() == "unknown 0-3, acceptable 3-297, unknown 297-300"
+  expect run(before, after, yearly).outline() == all_acceptable(300)
 
   // The marks are 3 apart, so a miss counts from 3e-9.
   expect not run(before, after.lowered(150.0, 2.9e-9), yearly).change_at(150.0).is_nan()
@@ -1007,7 +1009,7 @@ test "whatever the noise, an even bend is seldom acceptable beside an end" {
   var rng = random.new(1), missed = 0
   for _ in 0..500 {
     line = marked(201, 0.1 + 0.9 * rng.float(), level)
-    years = List.filled_by(2, _ => line.noisy(1 + rng.below(2_000_000_000)))
+    years = List.filled_by(2, _ => line.freshly_noisy(edit rng))
     outcome = run(years[0], years[1].moved(distance => 0.0015 * distance * distance), yearly)
     known = outcome.verdicts().filter(verdict => verdict != :unknown)
     if known[0] == :acceptable or known[known.size - 1] == :acceptable { missed += 1 }

@@ -82,6 +82,17 @@ pub fn Sample.noisy(self, seed: Int) -> Sample {
   })
 }
 
+// Adds that noise from a drawn seed. The seed has to be from 1 to 2,147,483,646, since a state of
+// zero would stay zero, and lower every height alike.
+pub fn Sample.freshly_noisy(self, edit rng: random.Rng) -> Sample {
+  @noisy(1 + rng.below(2_000_000_000))
+}
+
+// A level line with marks 3 apart, and that noise.
+pub fn level_line(seed: Int, length: Size = 300) -> Sample {
+  marked(length / 3 + 1, 3.0, level).noisy(seed)
+}
+
 // Adds normal noise of 0.003 to each height.
 pub fn Sample.leveled(self, edit rng: random.Rng) -> Sample { @moved(_ => 0.003 * rng.normal()) }
 

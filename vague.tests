@@ -1,11 +1,7 @@
 import random
 import ./limits { Limits }
-import ./outcomes { hundreds, run, yearly }
-import ./samples { Sample, level, marked, sag }
-
-const all_acceptable = "unknown 0-3, acceptable 3-297, unknown 297-300"
-
-fn line(seed: Int) -> Sample { marked(101, 3.0, level).noisy(seed) }
+import ./outcomes { all_acceptable, hundreds, run, yearly }
+import ./samples { Sample, level, level_line, marked, sag }
 
 // Returns the survey with another error stated for its points from one distance to another.
 fn Sample.stated(self, start: F64, end: F64, error: F64) -> Sample {
@@ -18,7 +14,7 @@ fn Sample.stated(self, start: F64, end: F64, error: F64) -> Sample {
 }
 
 test "vague points don't close a gap, in either year" {
-  var years = [line(1), line(2).moved(distance => sag(distance, 150.0, 6.0, 0.3))]
+  var years = [level_line(1), level_line(2).moved(distance => sag(distance, 150.0, 6.0, 0.3))]
   year = each(0, 1)
   years[year] = years[year].stated(123.0, 177.0, each(1.0, 0.1))
   expect run(years[0], years[1], each(yearly, hundreds)).verdicts_between(120.0, 180.0)
@@ -27,9 +23,10 @@ test "vague points don't close a gap, in either year" {
 
 test "one vague point makes no gap, and nor do errors that are all alike" {
   limits = each(yearly, hundreds)
-  expect run(line(1), line(2).stated(150.0, 150.0, 1.0), limits).outline() == all_acceptable
-  rough = [1, 2].map(seed => line(seed).stated(0.0, 300.0, 0.1))
-  expect run(rough[0], rough[1], limits).outline() == all_acceptable
+  expect run(level_line(1), level_line(2).stated(150.0, 150.0, 1.0), limits).outline()
+    == all_acceptable(300)
+  rough = [1, 2].map(seed => level_line(seed).stated(0.0, 300.0, 0.1))
+  expect run(rough[0], rough[1], limits).outline() == all_acceptable(300)
 }
 
 test "pipe that's unknown without some lost readings isn't acceptable with them" (seed: Int) {
@@ -58,7 +55,7 @@ fn Sample.measured(self) -> Sample {
 }
 
 test "nor is pipe whose marks were each lost in one year or the other" {
-  var years = [line(1), line(2).moved(distance => sag(distance, 150.0, 6.0, 0.3))]
+  var years = [level_line(1), level_line(2).moved(distance => sag(distance, 150.0, 6.0, 0.3))]
   for i in 41..60 { years[i % 2].errors[i] = 1.0 }
   slip = each(0.0, 0.02, 1.5)
   outcome = run(years[0], years[1].rechained(_ => slip), each(yearly, hundreds))
@@ -91,8 +88,9 @@ test "it takes more than a quarter of the points, and more than five, to be 25 t
 }
 
 test "a flag among vague points stands" {
-  after = line(2).moved(distance => 0.002 * distance * distance).stated(123.0, 177.0, 1.0)
-  expect run(line(1), after, each(yearly, hundreds)).verdicts_between(120.0, 180.0) == [:flagged]
+  after = level_line(2).moved(distance => 0.002 * distance * distance).stated(123.0, 177.0, 1.0)
+  expect run(level_line(1), after, each(yearly, hundreds)).verdicts_between(120.0, 180.0)
+    == [:flagged]
 }
 
 test "with pieces, distant errors make no point vague" {
@@ -103,19 +101,20 @@ test "with pieces, distant errors make no point vague" {
 }
 
 test "flags are joined across vague points, but not across the gap that's left without them" {
-  after = line(2).moved(at => sag(at, 90.0, 6.0, 0.108) + sag(at, 210.0, 6.0, 0.108))
+  after = level_line(2).moved(at => sag(at, 90.0, 6.0, 0.108) + sag(at, 210.0, 6.0, 0.108))
   (kept, left_out) = (after.stated(123.0, 177.0, 1.0), after.without(120.0, 180.0))
   limits = each(yearly, hundreds)
   joining = Limits { ..limits, joining_distance: 1000.0 }
-  expect run(line(1), kept, joining).flags() == "87-216"
-  for apart in [run(line(1), kept, limits), run(line(1), left_out, joining)] {
+  expect run(level_line(1), kept, joining).flags() == "87-216"
+  for apart in [run(level_line(1), kept, limits), run(level_line(1), left_out, joining)] {
     expect apart.flags() == "87-96, 204-216" and apart.outline().contains("unknown 117-183,")
   }
 }
 
 test "no point is vague once three quarters of a survey are lost" {
-  expect run(line(1), line(2).stated(78.0, 300.0, 1.0), yearly).outline()
+  expect run(level_line(1), level_line(2).stated(78.0, 300.0, 1.0), yearly).outline()
     == "unknown 0-3, acceptable 3-72, unknown 72-300"
 
-  expect run(line(1), line(2).stated(75.0, 300.0, 1.0), yearly).outline() == all_acceptable
+  expect run(level_line(1), level_line(2).stated(75.0, 300.0, 1.0), yearly).outline()
+    == all_acceptable(300)
 }

@@ -1,6 +1,6 @@
 import random
 import ./outcomes { hundreds, run, yearly }
-import ./samples { Sample, hills, level, marked, sag }
+import ./samples { Sample, hills, level, level_line, marked, sag }
 
 // A hill far above the datum, so that a height that's entered as 0 is wild.
 fn hill(distance: F64) -> F64 { 400.0 + 10.0 * (distance / 100.0).sin() }
@@ -34,15 +34,14 @@ test "a wild earlier height doesn't hide a distant sag when the years' distances
 }
 
 test "a wild earlier height only counts if a later point is within a tenth of a spacing of it" {
-  (line, limits) = (marked(101, 3.0, level), each(yearly, hundreds))
-  before = line.noisy(1).lowered(150.0, -1.0)
-  near = run(before, line.noisy(2).rechained(_ => 0.29), limits)
+  (before, limits) = (level_line(1).lowered(150.0, -1.0), each(yearly, hundreds))
+  near = run(before, level_line(2).rechained(_ => 0.29), limits)
   expect near.outline()
     == "unknown 0-3.29, acceptable 3.29-147, unknown 147-156, acceptable 156-297, unknown 297-300.29"
 
   expect near.lists([(150.29, -1.006)], 0.0005)
 
-  far = run(before, line.noisy(2).rechained(_ => 0.31), limits)
+  far = run(before, level_line(2).rechained(_ => 0.31), limits)
   expect far.outline() == "unknown 0-3.31, acceptable 3.31-297, unknown 297-300.31"
   expect far.listed().is_empty()
 }
