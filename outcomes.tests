@@ -1,5 +1,6 @@
 // Calls the library for the tests, and reads its answers.
 
+import ./bending { find_bending }
 import ./limits { Limits }
 import ./pipebend { Report, compare }
 import ./samples { Sample }
@@ -14,6 +15,12 @@ pub const hundreds = Limits { ..yearly, piece_length: 100.0 }
 // These suit the closer and more precise marks of `samples.surveyed`.
 pub const tight = Limits { max_change: 0.001, max_gap: 5.0 }
 
+// The pieces are as short as they may be, and their boundaries often fall on a mark.
+pub const in_pieces = Limits { ..yearly, piece_length: 30.0 }
+
+// A change above the limit is never withheld, so with this one, vague points can hide none.
+pub fn strictest(limits: Limits) -> Limits { Limits { ..limits, max_change: 1e-300 } }
+
 pub fn run(before: Sample, after: Sample, limits: Limits) -> Outcome {
   room = before.distances.size + after.distances.size
   var stations = List.filled(room, 0.0), changes = List.filled(room, 0.0)
@@ -23,10 +30,23 @@ pub fn run(before: Sample, after: Sample, limits: Limits) -> Outcome {
   Outcome { stations, changes, report }
 }
 
+// Makes the call, but returns the changes as they were before any was withheld, so that an
+// overflow's NaN can't pass for a doubt.
+pub fn unwithheld(before: Sample, after: Sample, max_gap: F64) -> Outcome {
+  outcome = run(before, after, Limits { ..tight, max_gap })
+  changes = find_bending(before.survey(), after.survey(), max_gap, outcome.stations).fit.changes
+  Outcome { ..outcome, changes }
+}
+
 pub fn Outcome.verdicts(self) -> List<Verdict> { @report.stretches.map(stretch => stretch.verdict) }
 
 pub fn Outcome.flagged(self) -> List<Stretch> {
   @report.stretches.filter(stretch => stretch.verdict == :flagged)
+}
+
+pub fn Outcome.is_flagged_only_around(self, center: F64) -> Bool {
+  @flagged().any(it => it.start < center < it.end)
+    and @flagged().all(it => center - 21.0 <= it.start and it.end <= center + 21.0)
 }
 
 pub fn Outcome.flags(self) -> Text { @flagged().map(it => "{it.start}-{it.end}").join(", ") }

@@ -1,9 +1,12 @@
 import math { pi }
 import random
-import ./outcomes { Outcome, all_acceptable, hundreds, run, shows, tight, yearly }
+import ./outcomes {
+  Outcome, all_acceptable, hundreds, in_pieces, run, shows, strictest, tight, unwithheld, yearly,
+}
 import ./plain
 import ./samples {
-  Sample, elbow, hills, level, level_line, marked, misread_pair, ragged_pair, sag, surveyed,
+  Grade, Mark, Marks, Sample, Step, bent_line, elbow, hills, level, level_line, marked,
+  misread_pair, ragged_pair, resurveyed, sag, stepped, surveyed, unmoved,
 }
 import ./spline
 import ./textbook
@@ -172,14 +175,7 @@ test "each array needs room for the stations, and no more" {
   expect exact[..] == sample.distances[..] and long[10] == 7.0
 }
 
-type Step = Int where 1 <= it <= 7
 type Steps = List<Step> where 4 <= it.size <= 20
-
-// Whole distances make the two years share points, and make spans of exactly the most allowed.
-fn stepped(steps: [Step]) -> Sample {
-  distances = List.filled_by(steps.size, i => F64(steps[..=i].sum(step => Int(step))))
-  Sample { distances, heights: distances.map(hills), errors: distances.map(_ => 0.002) }
-}
 
 test "a change is known exactly where both surveys show it" (first: Steps, second: Steps) {
   (before, after) = (stepped(first), stepped(second))
@@ -281,14 +277,6 @@ test "the unit of length doesn't matter" {
   }
 }
 
-// Makes the call, but returns the changes as they were before any was withheld, so that an
-// overflow's NaN can't pass for a doubt.
-fn unwithheld(before: Sample, after: Sample, max_gap: F64) -> Outcome {
-  outcome = run(before, after, Limits { ..tight, max_gap })
-  changes = find_bending(before.survey(), after.survey(), max_gap, outcome.stations).fit.changes
-  Outcome { ..outcome, changes }
-}
-
 test "the most extreme numbers that are allowed don't overflow" (seed: Int) {
   var rng = random.new(seed)
   distances: List<F64> = [-1e20, -1.0, -1e-20, 0.0, 1e-20, 2e-20, 1.0, 1e20]
@@ -356,11 +344,6 @@ test describe {
 
 // Pipes that were built with a bend, and are leveled at the same marks each year.
 
-fn Outcome.is_flagged_only_around(self, center: F64) -> Bool {
-  @flagged().any(it => it.start < center < it.end)
-    and @flagged().all(it => center - 21.0 <= it.start and it.end <= center + 21.0)
-}
-
 fn short_bent_line() -> Sample {
   heights: List<F64> = [
     10.002, 9.997, 10.003, 9.998, 10.001, 9.999, 10.080, 10.313, 10.633, 10.942, 11.262, 11.573,
@@ -369,8 +352,6 @@ fn short_bent_line() -> Sample {
 
   Sample { ..marked(13, 3.0, level), heights }
 }
-
-fn bent_line(seed: Int) -> Sample { marked(101, 3.0, elbow).noisy(seed) }
 
 test "a bent pipe that drops shows no bending when a mark is missed" {
   outcome = run(short_bent_line(), short_bent_line().moved(_ => -0.05).missing(18.0), yearly)
@@ -436,28 +417,6 @@ test "new bending is found where all of the earlier survey is between two later 
   outcome = run(before, marked(11, 9.0, distance => 0.001 * distance * distance), yearly)
   expect outcome.outline() == "unknown 0-38, flagged 38-41, unknown 41-90"
 }
-
-// Each of these draws a pipe of any shape, with gaps, and with errors from 0.1 mm to 1 m.
-
-type Grade = Int where 0 <= it <= 4
-type Mark { step: Step, built: i16, movement: i8, grades: (Grade, Grade) }
-type Marks = List<Mark> where 8 <= it.size <= 40
-
-// Returns both years' surveys of the pipe as it was built.
-fn unmoved(marks: [Mark]) -> (Sample, Sample) {
-  distances = stepped(marks.map(mark => mark.step)).distances.map(distance => 1.5 * distance)
-  heights = marks.map(mark => F64(mark.built) / 1000.0)
-  (
-    Sample { distances, heights, errors: marks.map(mark => F64(0.1).powi(mark.grades.0)) },
-    Sample { distances, heights, errors: marks.map(mark => F64(0.1).powi(mark.grades.1)) },
-  )
-}
-
-// The pieces are as short as they may be, and their boundaries often fall on a mark.
-const in_pieces = Limits { ..yearly, piece_length: 30.0 }
-
-// A change above the limit is never withheld, so with this one, vague points can hide none.
-fn strictest(limits: Limits) -> Limits { Limits { ..limits, max_change: 1e-300 } }
 
 fn Sample.settled(self, marks: [Mark]) -> Sample {
   heights = List.filled_by(marks.size, i => @heights[i] + F64(marks[i].movement) / 1000.0)
@@ -540,10 +499,6 @@ test "an old bend raises no flag when it's in a gap of the earlier survey" {
 
 // These draw new noise for each trial. Noise alone gets a level pipe flagged about once in 4,000
 // trials, when it happens to look like a shape, so they limit how often that happens.
-
-fn resurveyed(shape: fn(F64) -> F64, edit rng: random.Rng) -> Sample {
-  marked(101, 3.0, shape).freshly_noisy(edit rng)
-}
 
 fn Sample.missing_near_bend(self, count: Size, edit rng: random.Rng) -> Sample {
   missed = List.filled_by(count, _ => 141.0 + 3.0 * F64(rng.below(7)))

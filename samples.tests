@@ -160,3 +160,33 @@ pub fn Sample.rechained(self, slip: fn(F64) -> F64) -> Sample {
 pub fn Sample.lowered(self, mark: F64, drop: F64) -> Sample {
   @moved(distance => if distance == mark { -drop } else { 0.0 })
 }
+
+// The elbow, with marks 3 apart and noise.
+pub fn bent_line(seed: Int) -> Sample { marked(101, 3.0, elbow).noisy(seed) }
+
+pub fn resurveyed(shape: fn(F64) -> F64, edit rng: random.Rng) -> Sample {
+  marked(101, 3.0, shape).freshly_noisy(edit rng)
+}
+
+pub type Step = Int where 1 <= it <= 7
+
+// Whole distances make the two years share points, and make spans of exactly the most allowed.
+pub fn stepped(steps: [Step]) -> Sample {
+  distances = List.filled_by(steps.size, i => F64(steps[..=i].sum(step => Int(step))))
+  Sample { distances, heights: distances.map(hills), errors: distances.map(_ => 0.002) }
+}
+
+// Drawn marks make a pipe of any shape, with gaps, and with errors from 0.1 mm to 1 m.
+pub type Grade = Int where 0 <= it <= 4
+pub data Mark { step: Step, built: i16, movement: i8, grades: (Grade, Grade) }
+pub type Marks = List<Mark> where 8 <= it.size <= 40
+
+// Returns both years' surveys of the pipe as it was built.
+pub fn unmoved(marks: [Mark]) -> (Sample, Sample) {
+  distances = stepped(marks.map(mark => mark.step)).distances.map(distance => 1.5 * distance)
+  heights = marks.map(mark => F64(mark.built) / 1000.0)
+  (
+    Sample { distances, heights, errors: marks.map(mark => F64(0.1).powi(mark.grades.0)) },
+    Sample { distances, heights, errors: marks.map(mark => F64(0.1).powi(mark.grades.1)) },
+  )
+}
