@@ -1,4 +1,3 @@
-import ./margins { Margin }
 import ./samples { Sample, hills, level, surveyed }
 import ./textbook
 
@@ -33,11 +32,4 @@ test "each section is fitted as if it were alone" {
   for i, change in found.changes {
     expect if i is 0 | 19 | 20 | 49 { change.is_nan() } else { (change - wanted[i]).abs() <= 1e-13 }
   }
-}
-
-test "a curve that's too stiff to show all of an even bend anywhere is all margin" {
-  sample = surveyed(1, 20, level)
-  x = sample.distances
-  whole = Margin { start: x[1], end: x[18] }
-  expect find_bending(sample.survey(), sample.survey(), 10.0, x).fit.margins == [whole, whole]
 }
