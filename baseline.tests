@@ -1,4 +1,5 @@
-import ./samples { Sample, elbow, hills, level, marked, surveyed }
+import ./outcomes { run, yearly }
+import ./samples { Sample, bent_line, elbow, hills, level, marked, sag, surveyed }
 import ./textbook
 
 type Points = Int where 4 <= it <= 14
@@ -57,4 +58,34 @@ test "an estimate's error covers its miss on a sharp bend, and is as stated far 
   // An error is a standard deviation. This miss is ten times the one that was stated.
   reading = fitted.reading_at(147.0, 3.0)
   expect 0.025 < (reading.height - elbow(147.0)).abs() < 2.0 * reading.error
+}
+
+// These make the whole call, on later surveys that add marks.
+
+test "a new sag that only added marks show is found" {
+  after = marked(61, 1.5, distance => sag(distance, 40.5, 4.0, 0.048))
+  outcome = run(marked(11, 9.0, level), after, yearly)
+  expect outcome.change_at(40.5) > yearly.max_change
+  expect outcome.outline().starts_with("unknown 0-9,")
+  expect outcome.outline().ends_with("unknown 81-90")
+}
+
+test "a new sag is found, away from an old bend or on it, when the years share no distance" {
+  center = each(61.5, 151.5)
+  marks = marked(100, 3.0, level)
+  after = Sample { ..marks, distances: marks.distances.map(x => x + 1.5) }.exactly(elbow).noisy(2)
+  expect run(bent_line(1), after, yearly).flagged().is_empty()
+  expect run(bent_line(1), after.moved(distance => sag(distance, center, 6.0, 0.108)), yearly)
+    .is_flagged_only_around(center)
+}
+
+test "a new sag that only added marks show is found among old hills" {
+  after = marked(201, 1.5, distance => hills(distance) + sag(distance, 67.5, 4.0, 0.048))
+  expect run(marked(34, 9.0, hills).noisy(1), after.noisy(2), yearly).is_flagged_only_around(67.5)
+}
+
+test "new bending is found where all of the earlier survey is between two later marks" {
+  before = Sample { ..marked(4, 1.0, level), distances: [38.0, 39.0, 40.0, 41.0] }
+  outcome = run(before, marked(11, 9.0, distance => 0.001 * distance * distance), yearly)
+  expect outcome.outline() == "unknown 0-38, flagged 38-41, unknown 41-90"
 }

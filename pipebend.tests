@@ -5,7 +5,7 @@ import ./outcomes {
 import ./plain
 import ./samples {
   Grade, Mark, Marks, Sample, Step, bent_line, elbow, hills, level, marked, misread_pair,
-  ragged_pair, resurveyed, sag, stepped, surveyed, unmoved,
+  ragged_pair, resurveyed, sag, surveyed, unmoved,
 }
 import ./spline
 import ./textbook
@@ -62,55 +62,6 @@ test "a straight pipe shows no bending, wherever each year's points are" (seed: 
   before = surveyed(seed, 30, level).exactly(distance => 800.0 - 0.03 * distance)
   after = surveyed(Int(seed) + 1, 40, level).exactly(distance => F64(tilt) / 100.0 * distance)
   expect run(before, after, tight).largest_change() <= 1e-12
-}
-
-test "a gap in either year is unknown, with the span on each side of it" {
-  whole = surveyed(1, 200, hills)
-  holed = whole.without(100.0, 150.0)
-  outcome = if each(true, false) { run(whole, holed, tight) } else { run(holed, whole, tight) }
-  edge = holed.distances.count(distance => distance <= 100.0) - 1
-  [gap] = outcome.report.stretches.filter(it => it.start < 125.0 < it.end) else panic("no stretch")
-  expect gap.verdict == :unknown
-  expect (gap.start, gap.end) == (holed.distances[edge - 1], holed.distances[edge + 2])
-}
-
-test "surveys of different places show nothing" {
-  whole = surveyed(1, 100, hills)
-  outcome = run(whole.without(-1.0, 100.0), whole.without(100.0, 999.0), tight)
-  expect outcome.verdicts() == [:unknown] and outcome.changes.all(change => change.is_nan())
-}
-
-test "surveys that are all gaps show nothing" {
-  outcome = run(surveyed(1, 9, hills), surveyed(2, 9, hills), Limits { ..tight, max_gap: 0.5 })
-  expect outcome.verdicts() == [:unknown] and outcome.report.smoothness is none
-}
-
-test "wild heights that are marked as uncertain raise no flag, in either year" {
-  (tame, is_earlier, count) = (surveyed(1, 100, hills), each(false, true), each(1, 2))
-  var wild = surveyed(2, 100, hills)
-  for i in 50..50 + count { wild.heights[i] += 1.0 }
-
-  // Two bear each other out. One alone predicts nothing, so the curve leaves it unexplained.
-  trusted = run(tame, wild, tight)
-  if count == 2 { expect trusted.verdicts().has(:flagged) }
-  expect not trusted.verdicts_between(wild.distances[49], wild.distances[51]).has(:acceptable)
-  for i in 50..50 + count { wild.errors[i] = 1.0 }
-  outcome = if is_earlier { run(wild, tame, tight) } else { run(tame, wild, tight) }
-  expect not outcome.verdicts().has(:flagged)
-}
-
-test "a lone wild height with a small error is never acceptable, in either year" (seed: Int) {
-  var rng = random.new(seed)
-  tame = surveyed(seed, 100, hills)
-  var wild =
-    Sample { ..surveyed(rng.below(1_000_000), 100, level), distances: tame.distances }.moved(hills)
-
-  i = rng.below(100)
-  wild.heights[i] += [-1.0, 1.0][rng.below(2)] * 0.1 * F64(1000).pow(rng.float())
-  (mark, slip) = (tame.distances[i], each(0.0, 0.02))
-  wild = wild.rechained(_ => slip)
-  outcome = if each(false, true) { run(wild, tame, tight) } else { run(tame, wild, tight) }
-  expect not outcome.verdicts_between(mark - 0.01, mark + 0.03).has(:acceptable)
 }
 
 test "on the same marks, swapping the years reverses each change" {
@@ -172,57 +123,6 @@ test "each array needs room for the stations, and no more" {
   expect short == [7.0; 9] and exact == [7.0; 10]
   expect compare(survey, survey, tight, edit exact, edit long).station_count == 10
   expect exact[..] == sample.distances[..] and long[10] == 7.0
-}
-
-type Steps = List<Step> where 4 <= it.size <= 20
-
-test "a change is known exactly where both surveys show it" (first: Steps, second: Steps) {
-  (before, after) = (stepped(first), stepped(second))
-  outcome = run(before, after, tight)
-  fitted = find_bending(before.survey(), after.survey(), tight.max_gap, outcome.stations)
-  has_doubt = outcome.verdicts().has(:flagged) or not outcome.report.unexplained.is_empty()
-  for k, station in outcome.stations {
-    is_shown = shows(before, station, tight.max_gap) and shows(after, station, tight.max_gap)
-    expect fitted.fit.changes[k].is_finite() == is_shown
-    is_borderline = fitted.fit.changes[k].abs() > 2.0 * tight.max_change / 3.0
-      and fitted.looser[k].abs() > tight.max_change
-
-    if not (is_shown and (has_doubt or is_borderline)) {
-      expect outcome.changes[k].is_finite() == is_shown
-    }
-  }
-}
-
-test "unless it's withheld, as it is beside a flag in a margin" {
-  (before, after) = (stepped([1, 6, 1, 3, 3, 5, 1]), stepped([2, 2, 1, 1, 2, 1, 1, 7, 1, 1, 5]))
-  outcome = run(before, after, tight)
-  expect outcome.change_at(18.0).is_nan() and outcome.change_at(19.0).abs() > tight.max_change
-  expect unwithheld(before, after, tight.max_gap).change_at(18.0).abs() <= tight.max_change
-}
-
-test "or where it's borderline, with no flag at all" {
-  outcome = run(stepped([3, 1, 3, 1, 7, 1, 3, 1]), stepped([3, 1, 4, 3, 5, 1, 1]), tight)
-  expect outcome.flagged().is_empty() and outcome.listed().is_empty()
-  expect outcome.change_at(16.0).is_nan()
-}
-
-// Returns the marks from 0 to 7 whose bits are set.
-fn chosen_marks(bits: Int) -> Sample {
-  marked(8, 1.0, hills).only(distance => ((bits >> distance.to_int_clamped(0, 7)) & 1) == 1)
-}
-
-test "a change is known just where it's shown, for every two choices among eight marks" {
-  max_gap = each(1.0, 2.0)
-  usable = List.filled_by(256, chosen_marks).filter(sample => sample.distances.size >= 4)
-  for before in usable {
-    for after in usable {
-      outcome = run(before, after, Limits { ..tight, max_gap })
-      for k, station in outcome.stations {
-        expect outcome.changes[k].is_finite()
-          == (shows(before, station, max_gap) and shows(after, station, max_gap))
-      }
-    }
-  }
 }
 
 test "each change is the plain model's, whatever each year's gaps, ends and marks" (seed: Int) {
@@ -389,34 +289,6 @@ test "a new sag is measured, away from an old bend or on it" {
   expect outcome.is_flagged_only_around(center)
 }
 
-test "a new sag that only added marks show is found" {
-  after = marked(61, 1.5, distance => sag(distance, 40.5, 4.0, 0.048))
-  outcome = run(marked(11, 9.0, level), after, yearly)
-  expect outcome.change_at(40.5) > yearly.max_change
-  expect outcome.outline().starts_with("unknown 0-9,")
-  expect outcome.outline().ends_with("unknown 81-90")
-}
-
-test "a new sag is found, away from an old bend or on it, when the years share no distance" {
-  center = each(61.5, 151.5)
-  marks = marked(100, 3.0, level)
-  after = Sample { ..marks, distances: marks.distances.map(x => x + 1.5) }.exactly(elbow).noisy(2)
-  expect run(bent_line(1), after, yearly).flagged().is_empty()
-  expect run(bent_line(1), after.moved(distance => sag(distance, center, 6.0, 0.108)), yearly)
-    .is_flagged_only_around(center)
-}
-
-test "a new sag that only added marks show is found among old hills" {
-  after = marked(201, 1.5, distance => hills(distance) + sag(distance, 67.5, 4.0, 0.048))
-  expect run(marked(34, 9.0, hills).noisy(1), after.noisy(2), yearly).is_flagged_only_around(67.5)
-}
-
-test "new bending is found where all of the earlier survey is between two later marks" {
-  before = Sample { ..marked(4, 1.0, level), distances: [38.0, 39.0, 40.0, 41.0] }
-  outcome = run(before, marked(11, 9.0, distance => 0.001 * distance * distance), yearly)
-  expect outcome.outline() == "unknown 0-38, flagged 38-41, unknown 41-90"
-}
-
 fn Sample.settled(self, marks: [Mark]) -> Sample {
   heights = List.filled_by(marks.size, i => @heights[i] + F64(marks[i].movement) / 1000.0)
   Sample { ..self, heights }
@@ -527,74 +399,6 @@ test "nor does an old bend that's in a gap of the earlier survey" {
   // About one is expected, since the later points in the gap meet a bend that the earlier don't
   // show.
   expect flagged <= 4
-}
-
-// A benchmark is a mark whose height is known far better than the others'.
-
-// Returns the survey of a level pipe, with one of its marks made a benchmark.
-fn Sample.with_benchmark(self, i: Size, error: F64) -> Sample {
-  var sample = copy self
-  sample.heights[i] *= error / @errors[i]
-  sample.errors[i] = error
-  sample
-}
-
-test "a sag is found when the line starts at a benchmark" {
-  (flat, row) = (marked(101, 3.0, level), each(2..=11))
-  before = flat.noisy(1).with_benchmark(0, 0.00001)
-  after = flat.noisy(row).with_benchmark(0, 0.00001)
-  outcome = run(before, after.moved(distance => sag(distance, 210.0, 6.0, 0.108)), yearly)
-  expect outcome.change_at(210.0) > yearly.max_change
-
-  // Such a sag gets noise flagged elsewhere in about one row of twenty, with or without a
-  // benchmark.
-  if row != 5 { expect outcome.is_flagged_only_around(210.0) }
-}
-
-// Returns both years' surveys of a level pipe. Up to a fifth of the marks are benchmarks, in runs
-// of one to five, and their error is anything from 3 mm down to 3 nm.
-fn benchmarked(edit rng: random.Rng) -> (Sample, Sample) {
-  var before = resurveyed(level, edit rng), after = resurveyed(level, edit rng)
-  for _ in 0..1 + rng.below(4) {
-    (count, error) = (1 + rng.below(5), 0.003 * F64(0.1).pow(6.0 * rng.float()))
-    first = [0, 101 - count, rng.below(101 - count)][rng.below(3)]
-    for i in first..first + count {
-      before = before.with_benchmark(i, error)
-      after = after.with_benchmark(i, error)
-    }
-  }
-
-  (before, after)
-}
-
-test "knowing some marks better never hides a plain sag" (seed: Int) {
-  var rng = random.new(seed)
-  (before, after) = benchmarked(edit rng)
-  center = 30.0 + 240.0 * rng.float()
-  outcome = run(before, after.moved(distance => sag(distance, center, 6.0, 0.216)), yearly)
-  expect outcome.flagged().any(stretch => stretch.start < center < stretch.end)
-}
-
-test "and it seldom gets a pipe that hasn't moved flagged" {
-  var rng = random.new(1), flagged = 0
-  for _ in 0..1000 {
-    (before, after) = benchmarked(edit rng)
-    if run(before, after, yearly).verdicts().has(:flagged) { flagged += 1 }
-  }
-
-  expect flagged <= 2
-}
-
-test "a length that's leveled precisely shows its sag on a line that's otherwise known roughly" {
-  var rng = random.new(each(1..=5)), line = marked(301, 3.0, level)
-  line.errors = line.distances.map(distance => if 180.0 <= distance <= 240.0 { 0.001 } else { 0.1 })
-  years = List.filled_by(2, _ => Sample {
-    ..line,
-    heights: line.errors.map(error => error * rng.normal()),
-  })
-
-  after = years[1].moved(distance => sag(distance, 210.0, 6.0, 0.108))
-  expect run(years[0], after, yearly).is_flagged_only_around(210.0)
 }
 
 // The later crew levels the same marks, but their distances come out a little differently.

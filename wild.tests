@@ -1,6 +1,6 @@
 import random
-import ./outcomes { hundreds, run, yearly }
-import ./samples { Sample, hills, level, level_line, marked, sag }
+import ./outcomes { hundreds, run, tight, yearly }
+import ./samples { Sample, hills, level, level_line, marked, sag, surveyed, unmoved }
 
 // A hill far above the datum, so that a height that's entered as 0 is wild.
 fn hill(distance: F64) -> F64 { 400.0 + 10.0 * (distance / 100.0).sin() }
@@ -104,4 +104,32 @@ test "a bend, a step and a benchmark aren't wild" {
   expect line.moved(distance => if distance > 18.0 { 3.0 } else { 0.0 }).wild_marks().is_empty()
   line.errors[each(0..13)] = 1e-9
   expect line.wild_marks().is_empty()
+}
+
+test "wild heights that are marked as uncertain raise no flag, in either year" {
+  (tame, is_earlier, count) = (surveyed(1, 100, hills), each(false, true), each(1, 2))
+  var wild = surveyed(2, 100, hills)
+  for i in 50..50 + count { wild.heights[i] += 1.0 }
+
+  // Two bear each other out. One alone predicts nothing, so the curve leaves it unexplained.
+  trusted = run(tame, wild, tight)
+  if count == 2 { expect trusted.verdicts().has(:flagged) }
+  expect not trusted.verdicts_between(wild.distances[49], wild.distances[51]).has(:acceptable)
+  for i in 50..50 + count { wild.errors[i] = 1.0 }
+  outcome = if is_earlier { run(wild, tame, tight) } else { run(tame, wild, tight) }
+  expect not outcome.verdicts().has(:flagged)
+}
+
+test "a lone wild height with a small error is never acceptable, in either year" (seed: Int) {
+  var rng = random.new(seed)
+  tame = surveyed(seed, 100, hills)
+  var wild =
+    Sample { ..surveyed(rng.below(1_000_000), 100, level), distances: tame.distances }.moved(hills)
+
+  i = rng.below(100)
+  wild.heights[i] += [-1.0, 1.0][rng.below(2)] * 0.1 * F64(1000).pow(rng.float())
+  (mark, slip) = (tame.distances[i], each(0.0, 0.02))
+  wild = wild.rechained(_ => slip)
+  outcome = if each(false, true) { run(wild, tame, tight) } else { run(tame, wild, tight) }
+  expect not outcome.verdicts_between(mark - 0.01, mark + 0.03).has(:acceptable)
 }
