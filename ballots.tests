@@ -61,7 +61,7 @@ fn benchmarked(edit rng: random.Rng) -> (Sample, Sample) {
   (before, after)
 }
 
-test "knowing some marks better never hides a plain sag" (seed: Int) {
+test "benchmarks don't hide a plain sag" (seed: Int) {
   var rng = random.new(seed)
   (before, after) = benchmarked(edit rng)
   center = 30.0 + 240.0 * rng.float()
@@ -69,7 +69,7 @@ test "knowing some marks better never hides a plain sag" (seed: Int) {
   expect outcome.flagged().any(stretch => stretch.start < center < stretch.end)
 }
 
-test "and it seldom gets a pipe that hasn't moved flagged" {
+test "benchmarks seldom get a pipe that hasn't moved flagged" {
   var rng = random.new(1), flagged = 0
   for _ in 0..1000 {
     (before, after) = benchmarked(edit rng)

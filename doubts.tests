@@ -31,14 +31,14 @@ test "a sag that 1,001 marks half outvote isn't acceptable" {
     == "unknown 0-4, acceptable 4-3996, unknown 3996-4000"
 }
 
-test "nor is one that a distant misread rod half hides" {
+test "a sag that a distant misread rod half hides isn't acceptable" {
   after = level_line(2).moved(distance => sag(distance, 81.0, 6.0, 0.108)).lowered(240.0, -0.15)
   outcome = run(level_line(1), after, each(yearly, hundreds))
   expect not outcome.accepts(81.0)
   expect not outcome.accepts(240.0) and outcome.listed().has(240.0)
 }
 
-test "whatever stiffens the curve, under 1 in 100 of the shallowest such sags are acceptable" {
+test "whatever stiffens the curve, under 1 in 100 sags of 108 mm are acceptable" {
   (size, spacing, misreading) =
     each((1001, 4.0, 0.0), (701, 3.0, 0.0), (301, 3.0, 0.1), (101, 3.0, 0.15), (101, 4.0, -0.12))
 

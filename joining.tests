@@ -28,7 +28,7 @@ test "a sag and its shoulders are joined" {
     == "unknown 0-9, acceptable 9-48, flagged 48-75, acceptable 75-114, flagged 114-123, acceptable 123-126, unknown 126-132, acceptable 132-276, unknown 276-282, acceptable 282-297, unknown 297-300"
 }
 
-test "so are two sags that are just the joining distance apart" {
+test "two sags that are just the joining distance apart are joined" {
   expect two_sags(39.0).flags() == "48-123"
 }
 
@@ -167,7 +167,7 @@ fn drawn(seed: Int) -> (Sample, Sample, Limits) {
   (before, after, Limits { ..limits, joining_distance: choices[rng.below(choices.size)] })
 }
 
-test "the stretches are the model's, and joining alters nothing else" (seed: Int) {
+test "joined stretches are the model's, and joining alters nothing else" (seed: Int) {
   (before, after, limits) = drawn(seed)
   outcome = run(before, after, limits)
   apart = run(before, after, Limits { ..limits, joining_distance: 0.0 })

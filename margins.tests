@@ -19,7 +19,7 @@ test "an even bend isn't acceptable beside an end or a gap" {
   }
 }
 
-test "a tilt is unknown for only one span there" {
+test "a tilt is unknown for only one span beside an end or a gap" {
   expect run_dense(distance => 0.002 * distance - 0.05).outline()
     == "unknown 0-0.25, acceptable 0.25-17.75, unknown 17.75-32.25, acceptable 32.25-49.75, unknown 49.75-50"
 }

@@ -121,7 +121,7 @@ fn Sample.missing_near_bend(self, count: Size, edit rng: random.Rng) -> Sample {
   @only(distance => not missed.has(distance))
 }
 
-test "nor has it any when the later survey misses marks, whatever the noise" (seed: Int) {
+test "an old bend has no effect when the later survey misses marks on it" (seed: Int) {
   var rng = random.new(seed)
   (before, after) =
     (resurveyed(level, edit rng), resurveyed(level, edit rng).missing_near_bend(3, edit rng))
@@ -130,7 +130,7 @@ test "nor has it any when the later survey misses marks, whatever the noise" (se
     .agrees_with(run(before, after, limits))
 }
 
-test "nor has it any when all smoothnesses predict almost equally well" {
+test "an old shape has no effect when all smoothnesses predict almost equally well" {
   steps: List<Step> = [1, 4, 2, 1, 7, 1, 2, 2, 3, 2, 2]
   movements: List<i8> = [0, 63, 39, -101, -51, 9, 47, 44, -46, 84, 98]
   earlier: List<Grade> = [1, 4, 3, 4, 0, 2, 0, 2, 2, 0, 0]
@@ -183,7 +183,7 @@ test "whatever the noise, marks that are missed on an old bend hardly ever raise
   expect flagged <= 2
 }
 
-test "nor does an old bend that's in a gap of the earlier survey" {
+test "whatever the noise, an old bend in a gap of the earlier survey hardly ever raises a flag" {
   var rng = random.new(1), flagged = 0
   for _ in 0..1000 {
     start = 138.0 + 3.0 * F64(rng.below(5))

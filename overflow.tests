@@ -16,7 +16,7 @@ test "the most extreme numbers that are allowed don't overflow" (seed: Int) {
   expect outcome.changes[1..7].all(change => change.is_finite())
 }
 
-test "nor do they overflow when the years' distances differ" (seed: Int) {
+test "the most extreme numbers don't overflow when the years' distances differ" (seed: Int) {
   var rng = random.new(seed)
   places: List<F64> = [-1e20, -1e19, -1.0, -2e-20, -1e-20, 0.0, 1e-20, 2e-20, 1.0, 1e19, 1e20]
   years = List.filled_by(2, _ => {
@@ -39,7 +39,7 @@ fn any_length(edit rng: random.Rng) -> F64 {
   F64(10).pow(60.0 * rng.float() - 30.0).clamp(1e-20, 1e20)
 }
 
-test "nor do numbers of any size, when the years' gaps and ends differ too" (seed: Int) {
+test "numbers of any size don't overflow when the years' gaps and ends differ" (seed: Int) {
   var rng = random.new(seed)
   signs = [-1.0, 1.0]
   var places = List.filled_by(24, _ => signs[rng.below(2)] * any_length(edit rng)).sorted()

@@ -14,7 +14,7 @@ test "a sag that a line of 30 km would outvote is flagged" {
   expect outcome.report.pieces.size == 301 and outcome.report.unexplained.is_empty()
 }
 
-test "such sags are flagged wherever they fall, and stray flags are few" {
+test "pieces flag sags of 108 mm all along 30 km, and raise few stray flags" {
   var rng = random.new(each(1..=2))
   marks = marked(10_001, 3.0, level)
   [before, quiet] =
@@ -73,7 +73,7 @@ test "a point that only the next piece's curve misses is unknown on both sides o
     == "unknown 0-3, acceptable 3-393, unknown 393-405, acceptable 405-897, unknown 897-900"
 }
 
-test "that curve has no say once its piece has no station in the point's surroundings" {
+test "a piece can't list a point whose surroundings have none of its stations" {
   moved = [level_line(1, 900), level_line(2, 900).lowered(399.0, 0.025)].map(
     year => year.rechained(_ => -2.5)
   )
@@ -105,7 +105,7 @@ test "an old bend on a boundary shows nothing when the pipe tilts" {
   expect outcome.largest_change() <= 1e-12 and outcome.report.unexplained.is_empty()
 }
 
-test "nor does it when rounding puts its mark in one piece one year, and in the next the other" {
+test "an old bend on a boundary shows nothing when rounding splits its mark between two pieces" {
   built = level_line(1, 900).moved(distance => 0.105 * max(distance - 300.0, 0.0))
   (earlier, later) = each((0.0, -1e-13), (-1e-13, 0.0))
   after = built.moved(distance => 0.002 * distance - 0.05).rechained(_ => later)
@@ -239,7 +239,7 @@ fn drawn(seed: Int, is_misread: Bool) -> (Sample, Sample, Limits) {
   (before.rechained(_ => -origin), after.rechained(_ => -origin), limits)
 }
 
-test "the changes and both lists are the model's" (seed: Int) {
+test "with pieces, the changes and both lists are the model's" (seed: Int) {
   (before, after, limits) = drawn(seed, each(false, true))
   (outcome, wanted) = (run(before, after, limits), model(before, after, limits))
   expect outcome.report.pieces == wanted.pieces and outcome.lists(wanted.unexplained, 0.0)

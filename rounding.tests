@@ -81,7 +81,7 @@ test "rounding gets nothing flagged or listed, whatever the earlier survey's gap
   expect outcome.flagged().is_empty() and outcome.listed().is_empty()
 }
 
-test "nor does it when it decides what's a gap, or which piece a mark is in" (seed: Int) {
+test "rounding gets nothing flagged or listed when it decides a gap or a piece" (seed: Int) {
   var rng = random.new(seed)
   before = marked(40, 5.0, _ => 0.1 * rng.normal()).only(_ => rng.chance(0.8))
   after = before.moved(at => 0.05 - 0.002 * at).only(_ => rng.chance(0.85))
@@ -90,7 +90,7 @@ test "nor does it when it decides what's a gap, or which piece a mark is in" (se
   expect outcome.flagged().is_empty() and outcome.listed().is_empty()
 }
 
-test "nor does it alter the smoothness of a pipe that has sagged" (seed: Int) {
+test "rounding in the distances doesn't alter the smoothness of a sagged pipe" (seed: Int) {
   var rng = random.new(seed)
   (before, after) = ragged_pair(seed)
 

@@ -48,7 +48,10 @@ test "surveys that are all gaps show nothing" {
 
 type Steps = List<Step> where 4 <= it.size <= 20
 
-test "a change is known exactly where both surveys show it" (first: Steps, second: Steps) {
+test "a change is known just where both surveys show it, unless it's withheld" (
+  first: Steps,
+  second: Steps,
+) {
   (before, after) = (stepped(first), stepped(second))
   outcome = run(before, after, tight)
   fitted = find_bending(before.survey(), after.survey(), tight.max_gap, outcome.stations)
@@ -65,14 +68,14 @@ test "a change is known exactly where both surveys show it" (first: Steps, secon
   }
 }
 
-test "unless it's withheld, as it is beside a flag in a margin" {
+test "a change that both surveys show is withheld beside a flag in a margin" {
   (before, after) = (stepped([1, 6, 1, 3, 3, 5, 1]), stepped([2, 2, 1, 1, 2, 1, 1, 7, 1, 1, 5]))
   outcome = run(before, after, tight)
   expect outcome.change_at(18.0).is_nan() and outcome.change_at(19.0).abs() > tight.max_change
   expect unwithheld(before, after, tight.max_gap).change_at(18.0).abs() <= tight.max_change
 }
 
-test "or where it's borderline, with no flag at all" {
+test "a borderline change is withheld on a line with no flag at all" {
   outcome = run(stepped([3, 1, 3, 1, 7, 1, 3, 1]), stepped([3, 1, 4, 3, 5, 1, 1]), tight)
   expect outcome.flagged().is_empty() and outcome.listed().is_empty()
   expect outcome.change_at(16.0).is_nan()

@@ -27,7 +27,7 @@ fn regret(drawn: [Sample]) -> F64 {
   found / least
 }
 
-test "nor does any for several sections, with mixed errors" (seed: Int) {
+test "no rung predicts better for several sections, with mixed errors" (seed: Int) {
   expect regret(mixed_sections(seed)) <= 1.001
 }
 

@@ -54,7 +54,7 @@ fn Sample.measured(self) -> Sample {
   @only(distance => @errors[@distances.count(other => other < distance)] < 0.1)
 }
 
-test "nor is pipe whose marks were each lost in one year or the other" {
+test "pipe whose marks were each lost in one year or the other isn't acceptable" {
   var years = [level_line(1), level_line(2).moved(distance => sag(distance, 150.0, 6.0, 0.3))]
   for i in 41..60 { years[i % 2].errors[i] = 1.0 }
   slip = each(0.0, 0.02, 1.5)
@@ -72,7 +72,7 @@ test "errors of 1 to 20 mm make no point vague, even among a few benchmarks" (se
     == Sound { earlier: sample.distances, later: sample.distances }
 }
 
-test "it takes more than a quarter of the points, and more than five, to be 25 times as precise" {
+test "a point is vague if over a quarter, and over five, are more than 25 times as precise" {
   (size, precise, error, is_vague) = each(
     (40, 11, 25.1, true),
     (40, 11, 25.0, false),
