@@ -4,7 +4,5 @@
 set -eu
 
 out=dist/slow
-stet build --lib c pipebend.stet -o $out
-cc -O2 -Wall -Wextra -iquote $out hosts/c/full_size.c $out/pipebend_rt.c $out/libpipebend.a \
-  -pthread -lm -o $out/full_size
+hosts/c/build.sh $out full_size
 $out/full_size pieces

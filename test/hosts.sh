@@ -2,25 +2,20 @@
 # Builds the library for C, and runs it from there. This starts in the project's folder.
 set -eu
 
-stet build --lib c pipebend.stet -o dist/c
-compile() {
-  cc -O2 -Wall -Wextra -iquote dist/c "hosts/c/$1.c" dist/c/pipebend_rt.c dist/c/libpipebend.a \
-    -pthread -lm -o "dist/$1"
-}
+out=dist/hosts
+hosts/c/build.sh $out bends full_size
 
 # Takes an exit status and the arguments for bends, and reads what it should print.
 expect() {
   wanted=$1 status=0
   shift
-  dist/bends "$@" </dev/null >dist/printed.txt 2>&1 || status=$?
-  diff - dist/printed.txt
+  $out/bends "$@" </dev/null >$out/printed.txt 2>&1 || status=$?
+  diff - $out/printed.txt
   [ "$status" = "$wanted" ] || { echo "bends $* exited with $status, not $wanted"; exit 1; }
 }
 
 # The header only gives this if nothing recurses, which freeing a type that holds itself would.
-grep -q '^// compare .* bytes of stack' dist/c/pipebend.h || { echo "compare has no stack size"; exit 1; }
-
-compile bends
+grep -q '^// compare .* bytes of stack' $out/pipebend.h || { echo "compare has no stack size"; exit 1; }
 
 # The sample's sag has a true curvature of 0.3 / 12^2 = 2.08e-03, at 100.
 expect 0 samples/before.txt samples/after.txt 0.0015 10 <<END
@@ -53,46 +48,46 @@ expect 0 samples/before.txt samples/after.txt 0.0015 1 <<END
       0.00 to     299.60  unknown
 END
 
-printf '0 1 0.1\n1 1 0.1\n2 1 0.1\n3 1 0.1\n' >dist/level.txt
-expect 0 dist/level.txt dist/level.txt 0.0015 10 <<END
+printf '0 1 0.1\n1 1 0.1\n2 1 0.1\n3 1 0.1\n' >$out/level.txt
+expect 0 $out/level.txt $out/level.txt 0.0015 10 <<END
       0.00 to       1.00  unknown
       1.00 to       2.00  acceptable  largest change +0.00e+00 at 1.00
       2.00 to       3.00  unknown
 END
 
-printf '0 1 0.1\n2 1 0.1\n1 1 0.1\n3 1 0.1\n' >dist/bad.txt
-expect 1 dist/level.txt dist/bad.txt 0.0015 10 <<END
+printf '0 1 0.1\n2 1 0.1\n1 1 0.1\n3 1 0.1\n' >$out/bad.txt
+expect 1 $out/level.txt $out/bad.txt 0.0015 10 <<END
 the later survey can't be used: point 3 isn't farther along than point 2
 END
 
-expect 1 /dev/null dist/level.txt 0.0015 10 <<END
+expect 1 /dev/null $out/level.txt 0.0015 10 <<END
 the earlier survey can't be used: it has fewer than 4 points
 END
 
-printf '0 1 0.1\n2 1\n' >dist/bad.txt
-expect 1 dist/bad.txt dist/level.txt 0.0015 10 <<END
-dist/bad.txt:2: expected a distance, a height and an error
+printf '0 1 0.1\n2 1\n' >$out/bad.txt
+expect 1 $out/bad.txt $out/level.txt 0.0015 10 <<END
+$out/bad.txt:2: expected a distance, a height and an error
 END
 
 # These are stations as American crews write them, with a height and no error.
-printf '0+00 100.0\n1+00 99.0\n2+00 99.0\n3+00 100.0\n' >dist/bad.txt
-expect 1 dist/level.txt dist/bad.txt 0.0015 10 <<END
-dist/bad.txt:1: expected a distance, a height and an error
+printf '0+00 100.0\n1+00 99.0\n2+00 99.0\n3+00 100.0\n' >$out/bad.txt
+expect 1 $out/level.txt $out/bad.txt 0.0015 10 <<END
+$out/bad.txt:1: expected a distance, a height and an error
 END
 
 # A line has to be three separate numbers, whatever joins two of them or cuts it short.
 for joint in + - . , e x '\0' '\0 '; do
   for line in "1.0${joint}1 0.1" "1 1.0${joint}1" "1 1 0.1${joint}z" "${joint}z 1 0.1"; do
-    printf "0 1 0.1\n$line\n2 1 0.1\n3 1 0.1\n4 1 0.1\n" >dist/bad.txt
-    expect 1 dist/level.txt dist/bad.txt 0.0015 10 <<END
-dist/bad.txt:2: expected a distance, a height and an error
+    printf "0 1 0.1\n$line\n2 1 0.1\n3 1 0.1\n4 1 0.1\n" >$out/bad.txt
+    expect 1 $out/level.txt $out/bad.txt 0.0015 10 <<END
+$out/bad.txt:2: expected a distance, a height and an error
 END
   done
 done
 
 # Any blanks may separate them, and the last line needs no ending.
-printf ' # Notes\r\n\r\n0\t1\t.1\r\n  1  +1  1e-1  \n2 1 0.1\n3 1 0.1' >dist/loose.txt
-expect 0 dist/level.txt dist/loose.txt 0.0015 10 <<END
+printf ' # Notes\r\n\r\n0\t1\t.1\r\n  1  +1  1e-1  \n2 1 0.1\n3 1 0.1' >$out/loose.txt
+expect 0 $out/level.txt $out/loose.txt 0.0015 10 <<END
       0.00 to       1.00  unknown
       1.00 to       2.00  acceptable  largest change +0.00e+00 at 1.00
       2.00 to       3.00  unknown
@@ -108,10 +103,10 @@ noisy() {
   }'
 }
 
-noisy 1 >dist/earlier.txt
-noisy 2 399 >dist/later.txt
+noisy 1 >$out/earlier.txt
+noisy 2 399 >$out/later.txt
 for no_pieces in '' 0; do
-  expect 0 dist/earlier.txt dist/later.txt 0.0015 10 $no_pieces <<END
+  expect 0 $out/earlier.txt $out/later.txt 0.0015 10 $no_pieces <<END
       0.00 to       3.00  unknown
       3.00 to     393.00  acceptable  largest change -1.99e-12 at 324.00
     393.00 to     405.00  unknown
@@ -121,7 +116,7 @@ for no_pieces in '' 0; do
 END
 done
 
-expect 0 dist/earlier.txt dist/later.txt 0.0015 10 100 <<END
+expect 0 $out/earlier.txt $out/later.txt 0.0015 10 100 <<END
       0.00 to       3.00  unknown
       3.00 to     393.00  acceptable  largest change -1.55e-05 at 375.00
     393.00 to     405.00  unknown
@@ -131,23 +126,23 @@ expect 0 dist/earlier.txt dist/later.txt 0.0015 10 100 <<END
 END
 
 for length in 29.9 -100 nan inf; do
-  expect 1 dist/earlier.txt dist/later.txt 0.0015 10 "$length" <<END
+  expect 1 $out/earlier.txt $out/later.txt 0.0015 10 "$length" <<END
 the piece length has to be zero, or finite and at least three times the limit on the distance between points
 END
 done
 
-expect 1 dist/earlier.txt dist/later.txt 0.0015 10 100m <<END
+expect 1 $out/earlier.txt $out/later.txt 0.0015 10 100m <<END
 100m isn't a number
 END
 
 # The first 300 of that line, with new sags at 60 and 120.
-noisy 1 | head -n 101 >dist/earlier.txt
+noisy 1 | head -n 101 >$out/earlier.txt
 noisy 2 | head -n 101 | awk '{
   printf "%s %.17g %s\n", $1, $2 - 0.108 * (exp(-($1 - 60)^2 / 72) + exp(-($1 - 120)^2 / 72)), $3
-}' >dist/later.txt
+}' >$out/later.txt
 
 for no_joining in '' 0; do
-  expect 0 dist/earlier.txt dist/later.txt 0.0015 10 0 $no_joining <<END
+  expect 0 $out/earlier.txt $out/later.txt 0.0015 10 0 $no_joining <<END
       0.00 to       9.00  unknown
       9.00 to      48.00  acceptable  largest change -1.28e-03 at 48.00
      48.00 to      54.00  FLAGGED     largest change -1.65e-03 at 51.00
@@ -166,7 +161,7 @@ for no_joining in '' 0; do
 END
 done
 
-expect 0 dist/earlier.txt dist/later.txt 0.0015 10 0 3 <<END
+expect 0 $out/earlier.txt $out/later.txt 0.0015 10 0 3 <<END
       0.00 to       9.00  unknown
       9.00 to      48.00  acceptable  largest change -1.28e-03 at 48.00
      48.00 to      75.00  FLAGGED     largest change +3.19e-03 at 60.00
@@ -180,7 +175,7 @@ expect 0 dist/earlier.txt dist/later.txt 0.0015 10 0 3 <<END
     297.00 to     300.00  unknown
 END
 
-expect 0 dist/earlier.txt dist/later.txt 0.0015 10 0 39 <<END
+expect 0 $out/earlier.txt $out/later.txt 0.0015 10 0 39 <<END
       0.00 to       9.00  unknown
       9.00 to      48.00  acceptable  largest change -1.28e-03 at 48.00
      48.00 to     123.00  FLAGGED     largest change +3.24e-03 at 120.00
@@ -193,22 +188,21 @@ expect 0 dist/earlier.txt dist/later.txt 0.0015 10 0 39 <<END
 END
 
 for distance in -1 nan inf; do
-  expect 1 dist/earlier.txt dist/later.txt 0.0015 10 0 "$distance" <<END
+  expect 1 $out/earlier.txt $out/later.txt 0.0015 10 0 "$distance" <<END
 the joining distance has to be finite, and not negative
 END
 done
 
-expect 1 dist/earlier.txt dist/later.txt 0.0015 10 29.9 -1 <<END
+expect 1 $out/earlier.txt $out/later.txt 0.0015 10 29.9 -1 <<END
 the piece length has to be zero, or finite and at least three times the limit on the distance between points
 END
 
-expect 1 dist/earlier.txt dist/later.txt 0.0015 10 0 3m <<END
+expect 1 $out/earlier.txt $out/later.txt 0.0015 10 0 3m <<END
 3m isn't a number
 END
 
-expect 1 dist/earlier.txt dist/later.txt 0.0015 10 100 1 1 <<END
+expect 1 $out/earlier.txt $out/later.txt 0.0015 10 100 1 1 <<END
 usage: bends BEFORE AFTER MAX_CHANGE MAX_GAP [PIECE_LENGTH [JOINING_DISTANCE]]
 END
 
-compile full_size
-dist/full_size
+$out/full_size

@@ -1,11 +1,10 @@
 #!/bin/sh
 # Joins the flags of a line as long as the Trans-Alaska Pipeline. This starts in the project's
-# folder, and has its own build, since it runs beside hosts.sh.
+# folder.
 set -eu
 
 out=dist/long_joins
-stet build --lib c pipebend.stet -o $out
-cc -O2 -iquote $out hosts/c/bends.c $out/pipebend_rt.c $out/libpipebend.a -pthread -lm -o $out/bends
+hosts/c/build.sh $out bends
 
 # The marks are a meter apart. The pipe has moved into waves 20 long, with a flag at each of their
 # 130,000 crests and troughs. Every 100 km, one year or the other has a gap from crest to crest.
