@@ -14,9 +14,11 @@ typedef struct {
   size_t size;
 } Points;
 
-static Points before, after;
-static double stations[2 * MAX_POINTS], changes[2 * MAX_POINTS];
-static double seconds;  // How long the latest comparison took.
+// Both years' surveys, and the arrays that comparing them fills.
+typedef struct {
+  Points before, after;
+  double stations[2 * MAX_POINTS], changes[2 * MAX_POINTS];
+} Line;
 
 static void expect(bool is_true, const char *what) {
   if (is_true) return;
@@ -41,17 +43,23 @@ static pipebend_Survey as_survey(const Points *points) {
   return (pipebend_Survey){{points->distances, size}, {points->heights, size}, {points->errors, size}};
 }
 
-static pipebend_Report compare(double max_change, double piece_length) {
-  pipebend_Survey earlier = as_survey(&before), later = as_survey(&after);
+// The caller frees it.
+static Line *new_line(void) {
+  Line *line = calloc(1, sizeof *line);
+  expect(line, "there's enough memory");
+  return line;
+}
+
+static pipebend_Report compare(Line *line, double max_change, double piece_length) {
+  pipebend_Survey before = as_survey(&line->before), after = as_survey(&line->after);
   pipebend_Limits limits = {.max_change = max_change, .max_gap = 10, .piece_length = piece_length};
-  clock_t start = clock();
-  pipebend_ReportOrProblem result = pipebend_compare(&earlier, &later, &limits,
-    (pipebend_MutableF64Slice){stations, 2 * MAX_POINTS}, (pipebend_MutableF64Slice){changes, 2 * MAX_POINTS});
-  seconds = (double)(clock() - start) / CLOCKS_PER_SEC;
-  printf("%zu and %zu points, with a piece length of %g, took %.2f s\n", before.size, after.size, piece_length, seconds);
+  pipebend_ReportOrProblem result = pipebend_compare(&before, &after, &limits,
+    (pipebend_MutableF64Slice){line->stations, 2 * MAX_POINTS}, (pipebend_MutableF64Slice){line->changes, 2 * MAX_POINTS});
   expect(result.kind == pipebend_ReportOrProblem_ok, "the surveys are accepted");
   return result.ok;
 }
+
+static double seconds_since(clock_t start) { return (double)(clock() - start) / CLOCKS_PER_SEC; }
 
 static double terrain(double x) { return 700 + 600 * sin(x / 150000) + 5 * sin(x / 400) + 0.4 * sin(x / 45); }
 
@@ -61,10 +69,15 @@ static double settled(double x) {
   return terrain(x) - 0.3 * exp(-z * z / 2);
 }
 
-static void test_sags_on_a_line(size_t size) {
-  survey(&before, size, terrain);
-  survey(&after, size, settled);
-  pipebend_Report report = compare(0.0015, 0);
+static Line *new_settled_line(size_t size) {
+  Line *line = new_line();
+  survey(&line->before, size, terrain);
+  survey(&line->after, size, settled);
+  return line;
+}
+
+static void test_sags_without_pieces(Line *line) {
+  pipebend_Report report = compare(line, 0.0015, 0);
 
   size_t found = 0;
   for (size_t i = 0; i < report.stretches.size; i++) {
@@ -74,16 +87,22 @@ static void test_sags_on_a_line(size_t size) {
     expect(center - 20 < stretch.start && stretch.start < center, "a flag starts just before a sag");
     expect(center < stretch.end && stretch.end < center + 20, "a flag ends just after a sag");
   }
-  expect(found == after.size / 100000, "every sag is flagged");
+  expect(found == line->after.size / 100000, "every sag is flagged");
   pipebend_drop_Report(&report);
 }
 
-// This takes the surveys, and the time to compare with, from the test above.
-static void test_the_same_line_in_pieces(void) {
-  double whole_seconds = seconds;
-  pipebend_Report report = compare(0.0015, 100);
+static void test_sags_in_pieces(Line *line) {
+  clock_t start = clock();
+  pipebend_Report whole = compare(line, 0.0015, 0);
+  double whole_seconds = seconds_since(start);
+  pipebend_drop_Report(&whole);
+
+  start = clock();
+  pipebend_Report report = compare(line, 0.0015, 100);
+  double seconds = seconds_since(start);
+  printf("%zu points took %.2f s without pieces, and %.2f s with them\n", line->after.size, whole_seconds, seconds);
   expect(seconds <= 4 * whole_seconds, "pieces take at most four times as long");
-  expect(report.pieces.size == after.size / 100, "every piece is listed");
+  expect(report.pieces.size == line->after.size / 100, "every piece is listed");
 
   // Short pieces raise stray flags too, so only the sags' own are counted.
   size_t found = 0;
@@ -92,18 +111,21 @@ static void test_the_same_line_in_pieces(void) {
     double center = 50000 + 100000.0 * found;
     if (stretch.verdict == pipebend_Verdict_flagged && stretch.start < center && center < stretch.end) found++;
   }
-  expect(found == after.size / 100000, "every sag is flagged");
+  expect(found == line->after.size / 100000, "every sag is flagged");
   pipebend_drop_Report(&report);
 }
 
 static void test_tilt_of_the_whole_line(void) {
-  survey(&before, MAX_POINTS, settled);
-  after = before;
-  for (size_t i = 0; i < after.size; i++) after.heights[i] += 0.001 * after.distances[i] - 3.7;
-  pipebend_Report report = compare(1e-13, 0);
+  Line *line = new_line();
+  Points *after = &line->after;
+  survey(&line->before, MAX_POINTS, settled);
+  *after = line->before;
+  for (size_t i = 0; i < after->size; i++) after->heights[i] += 0.001 * after->distances[i] - 3.7;
+  pipebend_Report report = compare(line, 1e-13, 0);
   expect(report.stretches.size == 3 && report.stretches.data[1].verdict == pipebend_Verdict_acceptable,
     "a tilt shows no bending beyond rounding");
   pipebend_drop_Report(&report);
+  free(line);
 }
 
 typedef _Float128 Quad;
@@ -149,24 +171,27 @@ static double gentle(double x) { return 700 + 0.01 * x + 0.01 * sin(x / 20000); 
 
 // This curve is smoothed over thousands of points, and some of them are a millimeter apart.
 static void test_precision_of_a_stiff_curve(void) {
-  survey(&after, 100000, gentle);
-  for (size_t i = 100; i < after.size; i += 100) {
-    after.distances[i] = after.distances[i - 1] + 0.001;
-    after.heights[i] = gentle(after.distances[i]) + after.errors[i] * normal();
+  Line *line = new_line();
+  Points *after = &line->after;
+  survey(after, 100000, gentle);
+  for (size_t i = 100; i < after->size; i += 100) {
+    after->distances[i] = after->distances[i - 1] + 0.001;
+    after->heights[i] = gentle(after->distances[i]) + after->errors[i] * normal();
   }
-  before = after;
-  for (size_t i = 0; i < before.size; i++) before.heights[i] = 0;
+  line->before = *after;
+  for (size_t i = 0; i < after->size; i++) line->before.heights[i] = 0;
 
-  pipebend_Report report = compare(1, 0);
+  pipebend_Report report = compare(line, 1, 0);
   expect(report.smoothness.value > 1e18, "the curve is stiff");
   // Two years' errors give each point half the weight of one.
-  Quad *wanted = reference_curvatures(&after, 2 * report.smoothness.value);
+  Quad *wanted = reference_curvatures(after, 2 * report.smoothness.value);
   double largest = 0.01 / 20000 / 20000;
-  for (size_t i = 1; i < after.size - 1; i++) {
-    expect(fabs(changes[i] - (double)wanted[i]) <= 1e-7 * largest, "each curvature has seven digits right");
+  for (size_t i = 1; i < after->size - 1; i++) {
+    expect(fabs(line->changes[i] - (double)wanted[i]) <= 1e-7 * largest, "each curvature has seven digits right");
   }
   free(wanted);
   pipebend_drop_Report(&report);
+  free(line);
 }
 
 // With the argument `pieces`, this also runs the longest line in pieces.
@@ -174,8 +199,14 @@ int main(int argc, char **argv) {
   srand48(1);
   test_precision_of_a_stiff_curve();
   test_tilt_of_the_whole_line();
-  test_sags_on_a_line(MAX_POINTS);
-  if (argc > 1 && strcmp(argv[1], "pieces") == 0) test_the_same_line_in_pieces();
-  test_sags_on_a_line(200000);
-  test_the_same_line_in_pieces();
+
+  Line *longest = new_settled_line(MAX_POINTS);
+  test_sags_without_pieces(longest);
+  if (argc > 1 && strcmp(argv[1], "pieces") == 0) test_sags_in_pieces(longest);
+  free(longest);
+
+  Line *shorter = new_settled_line(200000);
+  test_sags_without_pieces(shorter);
+  test_sags_in_pieces(shorter);
+  free(shorter);
 }
