@@ -11,8 +11,9 @@ import ./wild { tame }
 
 // The earlier survey, and what its sections' curves are fitted from. Those are of the tamed
 // heights, since a wild one would drag its curve, and choose one too stiff to predict any point.
-pub type Baseline { pub readonly before: Survey, tamed: Profile, chosen: F64 }
-  claim @before.is_complete() and @tamed.distances.size == @before.distances.size
+pub type Baseline { pub readonly before: Survey, tamed: Profile?, chosen: F64 }
+  claim @before.is_complete()
+  claim if @tamed is some(tamed) { tamed.distances.size == @before.distances.size }
 
 // `later` has the later survey's distances.
 pub fn Baseline.new(before: Survey, later: [F64], max_gap: F64) -> Baseline {
@@ -23,17 +24,13 @@ pub fn Baseline.new(before: Survey, later: [F64], max_gap: F64) -> Baseline {
   claim never panics except [smoothness.overflowed]
   claim identical(result.before, before)
 
+  // A curve is only read at distances that it lacks, so without any it needs no taming or search.
+  has_new_distances = merge(before.distances, later).size > before.size()
+  if not has_new_distances { return Baseline { before, tamed: none, chosen: 1.0 } }
+
   sections = find_sections(before.distances, max_gap)
   tamed = tame_each(before, sections)
-
-  // A curve is only read at distances that it lacks, so without any it needs no search.
-  has_new_distances = merge(before.distances, later).size > before.size()
-  chosen = if has_new_distances {
-    smoothness.choose(sections.map(section => part(tamed.survey(), section)))
-  } else {
-    1.0
-  }
-
+  chosen = smoothness.choose(sections.map(section => part(tamed.survey(), section)))
   Baseline { before, tamed, chosen }
 }
 
@@ -71,7 +68,8 @@ pub fn Baseline.fit(self, section: Range) -> Curve {
 
   // The knots are made relative to the heights as they were measured. So the curve still misses a
   // wild one, which makes only the readings next to it count for less.
-  (measured, tamed) = (part(@before, section), part(@tamed.survey(), section))
+  measured = part(@before, section)
+  tamed = if @tamed is some(whole) { part(whole.survey(), section) } else { measured }
   var knots = spline.fit(tamed, @chosen)
   for i in 0..knots.size {
     moved = tamed.heights[i] - measured.heights[i]
