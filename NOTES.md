@@ -4,7 +4,7 @@
 These hold with or without pieces, wherever the boundaries fall, and at any joining distance.
 1. **A shift, a tilt or an old shape isn't new bending.** A pipe that only shifts or tilts shows none beyond rounding, whatever the errors and whichever marks the later survey missed, and rounding in its distances gets nothing flagged or listed. On the same marks, a shape that the pipe had in both years has no effect on the answer, and none of the three makes anything flagged or unknown, apart from what noise adds or vague points leave unknown.
    - One exception is accepted. If the later survey misses a mark at the edge of an earlier gap, or adds one, its curve can rest on a guessed earlier height, and show an old bend as new even on equal distances. With exact heights all smoothnesses tie, so rounding can decide whether it does. That happened in about 1 of 1,000 drawn pairs with no noise and many missed marks.
-2. **Pipe that wasn't measured is never acceptable.** Where either survey's points are too far apart, it's unknown, and no flags are joined across it. Where only its points that aren't vague are too far apart, a flag stands, and flags can be joined across it.
+2. **A gap is never acceptable.** Where either survey's points are too far apart, the pipe is unknown, and no flags are joined across it. Where only its points that aren't vague are too far apart, the pipe isn't acceptable either, but a flag there stands, and flags can be joined across it.
 3. **Flagged stretches are in order and separate,** and cover every station above the limit.
 4. **Each curve is a weighted smoothing spline,** at the smoothness that best predicts omitted points.
 5. **Bad input is refused** with a reason, and leaves the caller's arrays as they were.
@@ -16,55 +16,34 @@ These hold with or without pieces, wherever the boundaries fall, and at any join
    - One exception is accepted. Losing the readings beside a wild height can tip cross-validation to a curve that follows noise, and noise can put a sag's bottom under the limit between its flags. That happened in 11 of 240,000 drawn trials, all with distances that differed between the years. In 15 more, the bottom was acceptable without the wild height too.
 
 ## Other rules
+
+### Input
+- Distances and heights have to be within ±1e20, errors from 1e-20 to 1e20, and points at least 1e-20 apart, so that nothing overflows. A distance that's listed twice is refused, since its copy would predict it. Average such points first.
+- `max_change` and `max_gap` have to be above zero, and may be infinite. A piece length has to be zero, or finite and at least three times `max_gap`. A joining distance has to be finite and not negative. Zero may have either sign.
+- Only the first fault is reported. The order is the earlier survey, the later, `max_change`, `max_gap`, the piece length, the joining distance and the arrays' room. Within a survey it's the sizes, and then each point's distance, height, error and order.
+
+### Curves
 - Curvature is the second derivative of height, which no tilt changes. On a slope of 10%, that's 1.5% more than the pipe's true curvature.
-- A change that equals the limit is acceptable, and a spacing that equals `max_gap` isn't a gap. Both are compared as doubles, so leave `max_gap` a little above a regular spacing.
-- A flagged stretch runs out to the next station on each side, to cover where the change crosses the limit. That may take in part of the span next to a gap, but never the gap.
-- Each section between gaps is fitted by itself. One of fewer than four points is unknown.
-- The limit is compared with the best estimate, with no allowance for noise.
-- A mark whose two distances differ is two stations. Its distances are believed, so on a slope, a wrong one looks like a rise or a drop.
-- A mark that the later survey missed is still a station, but has no movement of its own to fit.
-- Later points past an end or inside a gap of the earlier survey have no say in the smoothness, unless that would leave their section with fewer than four. A point isn't past an earlier one that's the same mark, whichever way their distances differ.
-- If a span is a gap in just the earlier year, the mark across it still keeps its own earlier height.
-- Only a point that a curve is fitted to can be unexplained, and one beside a gap of the earlier survey may have two curves. Its neighbors are those of the whole later survey, so its surroundings can reach across that gap.
-- A piece length of zero means no pieces. Any other has to be finite and at least three times `max_gap`, as doubles, and is checked after the other limits.
-- A point or station is in piece k if its distance over the piece length, as a double, rounds down to k. Each station takes its change from its own piece's comparison, which is of just the points of that piece and the one on each side. Its cut ends count as ends, and have margins. If either year has fewer than four points there, the piece's changes are unknown, and it has no smoothness.
-- With pieces, a point is unexplained if the comparison of any piece with a station in its surroundings finds it so. The surroundings are those of the whole later survey, so they reach across boundaries.
-- Whether a change is borderline goes by its size and that of the looser curve's, whatever their signs.
-- A point's kink is its distance from the straight line between its neighbors, and an end takes that of the point next to it. It's wild if that's more than ten times the largest error of those three points, plus five times the largest kink among its four nearest neighbors in the section once it's left out. A wild point is given its kink for an error, and is put on that line unless it's an end. Two in a row bear each other out, and aren't wild.
-- Vague points are still stations, and are still fitted at their stated errors. The earlier survey is vague at a later point if its stated error would be, taken as a straight line from one of its points to the next.
-- A joining distance has to be finite and not negative, and is checked after the piece length and before the arrays' room. Zero, of either sign, joins nothing.
-- Two flags are joined if the later one's start minus the earlier one's end, as a double, is at most the joining distance, and neither survey has a gap between them. Joins chain, and take in whatever is between, whether it was acceptable or unknown.
-- An unexplained point is listed once. If several curves make it so, its miss is the one that's largest in size, or on a tie that of the curve that's earlier along the line.
-- Swapping the years reverses each change exactly only when both have the same distances.
-- A miss is measured in its point's error. So that a few benchmarks can't choose the smoothness, that error counts as at least a third of each neighbor's, a ninth of the next one's, and so on. No neighbor counts as worse than the error that a quarter of the points do better than. The curve itself uses the errors as they're stated.
+- The rises are taken at the later survey's distances, and weighted by both years' errors. So a mark that the later survey missed is a station with no rise of its own, and swapping the years reverses each change exactly only when both have the same distances.
+- Each section between gaps is fitted by itself. A survey shows a station that's in the middle span of four points with no gap, so a section of fewer is unknown.
+- Two years' points are one mark if they're within a tenth of its spacing in both years. Its earlier height is carried along the earlier curve to the later distance, even across a span that's a gap in just the earlier year. If its distances differ, it's two stations. They're believed, so on a slope, a wrong one looks like a rise or a drop.
+- Where the later survey adds a mark, the earlier height is read from the earlier survey's own spline, with its wild heights tamed. It counts for less the worse that spline predicts the earlier points on each side.
+- Later points past an end or inside a gap of the earlier survey have no say in the smoothness, unless that would leave their section with fewer than four. A point isn't past an earlier one that's the same mark.
+- When a smoothness is chosen, each miss is measured in its point's error. So that a few benchmarks can't decide it, that error counts as at least a third of each neighbor's, a ninth of the next one's, and so on. No neighbor counts as worse than the error that a quarter of the points do better than. The curve itself uses the errors as they're stated.
 - Smoothnesses are tied if their prediction errors differ by less than 0.2% of an average point's, and the stiffest wins.
-- A distance that's listed twice is refused, since its copy would predict it. Average such points first.
-- Distances and heights have to be within ±1e20, errors from 1e-20 to 1e20, and points at least 1e-20 apart, so that nothing overflows.
 
-### Limits that the owner has accepted
-The first three are about pieces. The other figures are without pieces, and README.md has those with them.
-- **Pieces don't list the points that only the whole line's curve leaves unexplained,** since rule 7 forbids it. So **pieces call the narrowest sags acceptable more often** than a call without them does. Of 360 sags 12 m long and of twice the limit, 280 were acceptable with pieces of 100 m, and 21 without pieces. README.md has the table, and advises making both calls.
-- **A very long run of lost readings can be acceptable with pieces,** though it's unknown without them. Rule 7 has each comparison decide which of its own points are vague, and a run that fills three quarters of one isn't.
-- **A cut end can split a mark.** Its later distance can fall just inside a piece's comparison, and its earlier one just outside. It would then pass for an added mark, and the pipe's old shape there for movement, which breaks rule 1. So if the two differ only by rounding (a billionth of `max_gap`), that later point is left out of that comparison.
-  - A larger slip is compared as the boundary falls, and can make a little more unknown. On a tilted line of 600 m, with marks 3 m apart, errors of 3 mm, an old bend of six degrees at a boundary, and distances 2 cm off, pieces of 30 m made something unknown in 104 of 400 trials when the boundaries split marks, and in 90 when they didn't. The flags hardly changed, and with pieces of 100 m nothing did.
-- **A wild earlier height doesn't count if the later survey didn't level that mark again.** It gives no rise, and can't be told from an old shape, so the pipe there **can be acceptable**, and added marks beside it just count for less. That was so in all of 100 trials with a height 1 m out, marks 3 m apart, and the later ones 0.6 m farther along. On a mark of both years, or any later mark, it was acceptable in none.
-- **A stray flag in a margin counts like any other,** since the heights can't tell it from a bend. On a tilted line of 50 m with a gap, marks 0.25 m apart and errors of 3 mm, noise raised a flag in 45 of 2,000 trials, and made more unknown in 73.
-- **One smoothness serves a whole comparison,** which without pieces is the whole line. That does two kinds of harm.
+### Verdicts
+- The limit is compared with the best estimate, with no allowance for noise. A change that equals it is acceptable, and a spacing that equals `max_gap` isn't a gap. Both are compared as doubles, so leave `max_gap` a little above a regular spacing.
+- A flagged stretch runs out to the next station on each side, to cover where the change crosses the limit. That may take in part of the span next to a gap, but never the gap.
+- A point is vague if more than a quarter of its survey's points, and more than five, are over 25 times as precise. It's still a station, and is fitted at its stated error, but it closes no gap. Nor does a later point where the earlier survey's error would be vague, taken as a straight line from one point to the next.
+- An unexplained point's miss is its rise minus the curve's. It has to be over five times its error from both years, and over a billionth of the distance to the nearest later point. Its neighbors are those of the whole later survey, so its surroundings can reach across an earlier gap or a boundary.
+- Only a point that a curve is fitted to can be unexplained. One that several curves miss gets the miss that's largest in size, or on a tie that of the curve that's earlier along the line.
+- A margin reaches in to the first point where the curve would show all of an even bend, or over the whole section if there's none.
+- A change is borderline if its size is above two thirds of the limit, and the curve at a tenth of the smoothness is above the limit there, whatever their signs.
+- A point's kink is its distance from the straight line between its neighbors, and an end takes that of the point next to it. It's wild if that's more than ten times the largest error of those three points, plus five times the largest kink among its four nearest neighbors in the section once it's left out. Two in a row bear each other out, and aren't wild. Taming gives it its kink for an error, and puts it on that line unless it's an end.
+- If a rise is wild, the rises are tamed and fitted again. A change that isn't above the limit is unknown wherever that second curve is over a third above it, or has an unexplained point or a flagged margin. The flags, the list and the smoothness come from the first curve.
 
-  A long quiet line outvotes a short sag, which is smoothed away. It's unknown if it's borderline or leaves a point unexplained, and otherwise **can be reported as acceptable**. On 1,001 marks 3 m apart, with errors of 3 mm, a sag 48 mm deep and of twice the limit was unknown in 176 of 200 trials, and acceptable in 24. These are the shares of a lone sag's true curvature that the curve showed, as the median and range of nine trials, with the same marks in both years, a meter apart, and errors of 1 to 3 mm. The terrain makes no difference to them.
-
-  | Sag | 300 points | 3,000 | 30,000 | 300,000 |
-  |-|-|-|-|-|
-  | 300 mm deep and about 40 m long | 96% (89-110) | 93% (89-99) | 82% (80-85) | 60% (58-63) |
-  | 27 mm deep and about 12 m long | 54% (40-82) | 15% (1-21) | 0% | 0% |
-
-  And a sharp new bend makes the curve follow noise elsewhere. On 300 m, with marks 3 m apart, errors of 3 mm and a limit of 0.0015, a new sag of twice the limit brought stray flags in 8 of 200 trials, and one of eight times the limit in all 200. The first made noise borderline somewhere else in 58.
-- **Added marks can raise false flags.** README.md gives their rule. On the same line, unmoved, with an old bend of six degrees, 200 trials each gave false flags in none when the earlier survey missed two marks on the bend, in 3 when the years shared no distance, and in about half when the later survey added a mark between every two. With two added between every two, it was 188. On gentle hills with no sharp bend, those last two counts were 18 and 9, and on a level pipe none. Added marks can make an unmoved pipe unknown in places too: with that bend, in 100 of 200 trials with one between every two, and in 195 with two.
-- **Noise alone occasionally raises a flag,** which errs on the safe side. Now and then it looks like a shape, and cross-validation follows it. On the same line, unmoved, 20,000 trials flagged a level pipe 3 to 8 times. With an old bend of six degrees, they flagged it 4 to 9 times when a few marks were missed, and 20 times when the bend was in a gap of the earlier survey, or 75 for one four times as sharp.
-
-  Short surveys do much worse: a level pipe was flagged in 7% of trials with 4 or 13 marks, 2% with 30, and 0.8% with 50. So do errors that aren't independent. With a correlation of 0.8 between neighbors, 101 marks were flagged in 9 of 200 trials when 3 m apart, and in 193 when 1 m apart.
-- **Mixing instruments whose errors differ thirtyfold can hide a sag, or raise a false flag.** The rule for benchmarks only suits a few of them. If 40 of 101 marks in a row were 100 times as precise as the rest, a sag of twice the limit among the rest went unflagged in 136 of 400 trials, and at 30 times in 8. It's then unknown, since the rest are vague. With one mark of 3 mm to every four of 100 mm, and the precise ones 3 m apart, none is vague, and it was **acceptable** in 10 of 1,000. README.md has that mixture's false flags.
-- **Not every smoothness is tried,** since that would take about ten times as long. The search skips those that look worse, so rule 4 can fail at a very narrow dip in the prediction error. But none was over 0.1% worse than the best, of 200,000 short surveys with errors of 1 to 20 mm, and 200,000 with errors of 0.1 mm to 1 m.
-- **A tie between very different smoothnesses may fall either way.** Whatever picks the best has to jump from one to the other somewhere. Within a rounding error of that place, rounding decides, and so rule 1 can fail. No drawn survey has landed there.
-- **Bending that raises no flag in a margin can be acceptable there.** With marks 0.25 m apart and errors of 3 mm, an even bend of twice the limit was acceptable at an end in 1 of 200 trials on a line of 50 m, in 6 on one of 6 m, and in 94 on one of 3 m. On 50 m, a bend of 0.002 was in 9. One of twice the limit was acceptable 0.9 m from the end in 42 if it took up only the last 4 m, and in 196 if only the last 2 m.
-- **Errors are taken to be independent and honestly stated.** Understating them makes more of the line unknown. On 101 unmoved marks, that was 3% of the stations when the true errors were twice those stated, 23% at three times, and 65% at five. Honest normal errors leave about one point in two million unexplained.
+### Pieces and joining
+- A point or station is in piece k if its distance over the piece length, as a double, rounds down to k. A comparison's cut ends count as ends, and have margins. If either year has fewer than four points in it, the piece's changes are unknown, and it has no smoothness.
+- A mark's later distance can fall just inside a cut end, and its earlier one just outside. If they're within a billionth of `max_gap`, that later point is left out of that comparison, since it would pass for an added mark. A larger slip is compared as the boundary falls.
+- The distance between two flags is the later one's start minus the earlier one's end, as a double. Joins chain, and run through boundaries.

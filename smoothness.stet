@@ -16,7 +16,7 @@ const coarse_stride = 20
 const passes = 5
 
 // How many times more sharply the error may curve between two trials than it's seen to at them.
-// It's a guess, so a very narrow dip could still be missed. NOTES.md has the trials.
+// It's a guess, so a very narrow dip could still be missed. README.md has the trials.
 const safety_factor = 4.0
 
 // Prediction errors are a tie if they differ by less than this share of an average point's.
