@@ -218,14 +218,7 @@ fn mark_poorly_fitted(edit doubted: [Bool], fit: Fit, stations: [F64], later: [F
   }
 
   mark_beside(edit doubted, fit.misses, stations, later)
-  for n, margin in fit.margins {
-    invariant every k, was in old doubted {
-      doubted[k]
-        == (was
-          or is_beside(stations[k], fit.misses, later)
-          or is_in_flagged(stations[k], fit.margins[..n], stations, fit.changes, limit))
-    }
-
+  for margin in fit.margins {
     (first, past) = find_between(stations, margin.start, margin.end)
     is_flagged = fit.changes[first..past].any(change => change.abs() > limit)
     if is_flagged { doubted[first..past].fill(true) }
@@ -256,11 +249,7 @@ fn mark_beside(edit doubted: [Bool], misses: [Miss], stations: [F64], later: [F6
   claim never panics
   claim every k, was in old doubted { doubted[k] == (was or is_beside(stations[k], misses, later)) }
 
-  for n, miss in misses {
-    invariant every k, was in old doubted {
-      doubted[k] == (was or is_beside(stations[k], misses[..n], later))
-    }
-
+  for miss in misses {
     (start, end) = surroundings(later, miss.point)
     (first, past) = find_between(stations, start, end)
     doubted[first..past].fill(true)

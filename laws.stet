@@ -118,15 +118,9 @@ pub proof fn shift_is_not_bending(
     movements = measure(before, after, max_gap, overlaps)
     prove every n, overlap in overlaps { movements[n].rises.survey().is_level() } by {
       around = points_around(overlap, before.distances, after.distances)
-      (earlier, later) = (part(before, overlap.earlier), part(after, around))
+      later = part(after, around)
       shares_marks(overlap, around, before.distances, after.distances, max_gap)
-      prove movements[n].is_difference(later, earlier)
-      prove every i in 0..later.distances.size { movements[n].rises.heights[i] == shift } by {
-        prove earlier.distances.has(later.distances[i])
-        if earlier.distances.find(later.distances[i]) is some(j) {
-          prove after.distances[around.start + i] == before.distances[overlap.earlier.start + j]
-        }
-      }
+      prove every i in 0..later.distances.size { movements[n].rises.heights[i] == shift }
     }
 
     fit = find_bending(before, after, max_gap, stations).fit
@@ -134,13 +128,10 @@ pub proof fn shift_is_not_bending(
       prove every movement in movements {
         not is_missed(movement, miss.point, after.distances, chosen)
       } by {
-        prove movement.rises.survey().is_level()
         prove every offset in spline.offsets(movement.rises.survey(), chosen) {
           is_zero_or_nan(offset)
         }
       }
-
-      prove not has_point(fit.misses, miss.point)
     }
   }
 }

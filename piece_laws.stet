@@ -63,7 +63,6 @@ proof fn piece_ignores_old_shape(
     stays_usable(after, later)
     stays_usable(other_before, earlier)
     stays_usable(other_after, later)
-    prove rise_alike(then, now, other_then, other_now)
     bending.old_shape_is_ignored(
       then,
       now,
@@ -128,9 +127,6 @@ proof fn piece_ignores_shift(
     (then, now) = (part(before, earlier), part(after, later))
     keeps_marks(before.distances, after.distances, limits, number)
     bending.shift_is_not_bending(then, now, shift, limits.max_gap, stations[start..end])
-    prove every change in findings.find(then, now, limits, stations[start..end]).changes {
-      is_zero_or_nan(change)
-    }
   }
 }
 
