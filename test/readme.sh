@@ -5,11 +5,12 @@ set -eu
 
 folder=dist/readme
 rm -rf $folder
-mkdir -p $folder
+mkdir -p $folder/hosts/c $folder/samples
+cp hosts/c/bends.c $folder/hosts/c
+cp samples/*.txt $folder/samples
 
 # This stands in for `stet release`, which would run the proofs and tests again.
 hosts/c/build.sh $folder/out
-ln -s ../../hosts ../../samples $folder
 
 # Prints the lines of each block of code in one language.
 blocks() { awk -v fence='```'"$1" '/^```/ { is_wanted = $0 == fence; next } is_wanted' README.md; }
